@@ -1,0 +1,122 @@
+// One satellite's orbit: an ellipse that drifts steadily because of the Earth's bulge (J2).
+
+import math { pi, tau }
+import ./earth { equator_km }
+import ./input { OutOfRange, check_range, turning_angle }
+import ./vector { Vector }
+
+const gravity_km3_per_s2 = 398_600.4418
+const j2 = 1.08262668e-3
+
+// Nothing stays in orbit below 100 km, and beyond 1.5 million km the sun takes it from the Earth.
+const lowest_km = equator_km + 100.0
+const highest_km = 1_500_000.0
+
+// Mean orbital elements at the epoch. Angles are in degrees, and refer to the equator and the
+// equinox of that date.
+pub data Elements {
+  epoch: Moment,
+  semi_major_axis_km: F64,  // This is from the Earth's center, so it isn't an altitude.
+  eccentricity: F64 = 0.0,
+  inclination: F64,
+  ascending_node: F64 = 0.0,  // This is the node's right ascension.
+  argument_of_perigee: F64 = 0.0,
+  mean_anomaly: F64 = 0.0,
+}
+
+// An angle that grows steadily from the epoch on, in radians and radians a second.
+pub data Drift { start: F64, rate: F64 }
+
+pub inline fn Drift.after(self, seconds: F64) -> F64 { @start + @rate * seconds }
+
+pub type Orbit {
+  internal readonly epoch: Int,  // This is a whole second, like every time inside the package.
+  internal readonly major_km: F64,
+  internal readonly minor_km: F64,
+  internal readonly eccentricity: F64,
+  internal readonly sin_inclination: F64,
+  internal readonly cos_inclination: F64,
+  internal readonly anomaly: Drift,
+  internal readonly perigee: Drift,
+  internal readonly node: Drift,  // This is a longitude, so it includes the Earth's turning.
+}
+
+// Fails unless the whole ellipse is at least 100 km above the equator's radius, and within 1.5
+// million km of the Earth's center.
+pub fn Orbit.new(elements: Elements) -> Orbit fails OutOfRange {
+  Elements { epoch, semi_major_axis_km: major_km, eccentricity, .. } = elements
+  check_range("semi_major_axis_km", major_km, lowest_km, highest_km)
+  max_eccentricity = min(1.0 - lowest_km / major_km, highest_km / major_km - 1.0)
+  check_range("eccentricity", eccentricity, 0.0, max_eccentricity)
+  check_range("inclination", elements.inclination, 0.0, 180.0)
+  node = turning_angle("ascending_node", elements.ascending_node)
+  perigee = turning_angle("argument_of_perigee", elements.argument_of_perigee)
+  anomaly = turning_angle("mean_anomaly", elements.mean_anomaly)
+
+  inclination = elements.inclination.to_radians()
+  cos = inclination.cos()
+  roundness = (1.0 - eccentricity * eccentricity).sqrt()
+  motion = (gravity_km3_per_s2 / major_km.powi(3)).sqrt()
+  bulge = 0.75 * j2 * motion * (equator_km / (major_km * roundness * roundness)).powi(2)
+  anomaly_rate = motion + bulge * roundness * (3.0 * cos * cos - 1.0)
+  perigee_rate = bulge * (5.0 * cos * cos - 1.0)
+  node_rate = -2.0 * bulge * cos
+
+  // The angles are wound back to the start of the epoch's second.
+  second = epoch.seconds()
+  fraction = F64(epoch.micros().floor_mod(1_000_000)) / 1e6
+  Orbit {
+    epoch: second,
+    major_km,
+    minor_km: major_km * roundness,
+    eccentricity,
+    sin_inclination: inclination.sin(),
+    cos_inclination: cos,
+    anomaly: Drift { start: anomaly - anomaly_rate * fraction, rate: anomaly_rate },
+    perigee: Drift { start: perigee - perigee_rate * fraction, rate: perigee_rate },
+    node: Drift {
+      start: node - node_rate * fraction - earth.rotation_at(second),
+      rate: node_rate - earth.turn_rate,
+    },
+  }
+}
+
+// In km from the Earth's center.
+internal fn Orbit.position_at(self, second: Int) -> Vector {
+  elapsed = F64(second - @epoch)
+  eccentric = solve_kepler(@anomaly.after(elapsed), @eccentricity)
+  along = @major_km * (eccentric.cos() - @eccentricity)
+  across = @minor_km * eccentric.sin()
+
+  (to_node, from_node) = turned(along, across, @perigee.after(elapsed))
+  (x, y) = turned(to_node, from_node * @cos_inclination, @node.after(elapsed))
+  Vector { x, y, z: from_node * @sin_inclination }
+}
+
+fn turned(x: F64, y: F64, angle: F64) -> (F64, F64) {
+  (sin, cos) = (angle.sin(), angle.cos())
+  (x * cos - y * sin, x * sin + y * cos)
+}
+
+// Newton's method squares its error, so after a step this small nothing is left to correct.
+pub const kepler_last_step = 1e-9
+
+// The thinnest ellipse that's allowed takes about ten steps.
+pub const kepler_max_steps = 32
+
+// Returns the E from -pi to pi for which E - e sin E is the mean anomaly, less its whole turns.
+//
+// That curve bends upward from 0 to pi, so Newton's method can't overshoot from a start beyond the
+// root. Each of the three starts that it picks from is beyond it.
+fn solve_kepler(mean_anomaly: F64, e: F64) -> F64 {
+  reduced = mean_anomaly - tau * (mean_anomaly / tau).round_half_even()
+  mean = reduced.abs()
+  var eccentric = min(min(mean + e, mean / (1.0 - e)), pi)
+  for _ in 0..kepler_max_steps {
+    step = (eccentric - e * eccentric.sin() - mean) / (1.0 - e * eccentric.cos())
+    eccentric -= step
+    if step.abs() < kepler_last_step { return eccentric.copysign(reduced) }
+  }
+
+  panic("Kepler's equation didn't converge")
+}

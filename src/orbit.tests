@@ -1,0 +1,95 @@
+const epoch = Moment.from_seconds(1_800_000_000)
+const landsat = Elements { epoch, semi_major_axis_km: 7077.7, inclination: 98.2 }
+
+// This is example 2-1 of Vallado, Fundamentals of Astrodynamics and Applications.
+test "Kepler's equation has the textbook's root" {
+  root = solve_kepler(235.4.to_radians(), 0.4)
+  expect root.to_degrees().floor_mod(360.0).is_near(220.512074767522, 1e-11)
+}
+
+test "the root fits Kepler's equation, even on the thinnest ellipse" {
+  e = each(0.0, 1e-4, 0.1, 0.74, 0.95, 0.9914)
+  for step in -400..=400 {
+    mean = pi * (F64(step) / 400.0).powi(3)  // These crowd around perigee, where it's hardest.
+    root = solve_kepler(mean, e)
+    expect (root - e * root.sin() - mean).abs() < 1e-14
+  }
+}
+
+test "Landsat's track repeats after 16 days, and its orbit keeps pace with the sun" {
+  orbit = Orbit(landsat)
+  later = orbit.position_at(orbit.epoch + 16 * 86_400)
+
+  // It flies ten million km in that time.
+  expect later.minus(orbit.position_at(orbit.epoch)).length() < 150.0
+  expect ((orbit.node.rate + earth.turn_rate) * 86_400.0).to_degrees().is_near(0.9856, 0.003)
+}
+
+test "a Molniya orbit keeps its apogee over the north" {
+  orbit = Orbit(Elements {
+    epoch,
+    semi_major_axis_km: 26_560.0,
+    eccentricity: 0.74,
+    inclination: 63.4349,
+    argument_of_perigee: 270.0,
+    mean_anomaly: 180.0,
+  })
+
+  apogee = orbit.position_at(orbit.epoch)
+  expect apogee.length().is_near(46_214.4, 1e-6)
+  expect (apogee.z / apogee.length()).asin().to_degrees().is_near(63.4349, 1e-6)
+  expect (orbit.perigee.rate * 86_400.0 * 365.0).to_degrees().abs() < 0.001
+}
+
+test "a geostationary satellite stays over one spot" {
+  orbit = Orbit(Elements { epoch, semi_major_axis_km: 42_166.26, inclination: 0.0 })
+  later = orbit.position_at(orbit.epoch + each(1..=8) * 30_000)
+  expect later.minus(orbit.position_at(orbit.epoch)).length() < 1.0
+}
+
+test "an epoch's fraction of a second counts" {
+  second = epoch.seconds()
+  late = Orbit(Elements { ..landsat, epoch: epoch + 500ms }).position_at(second)
+  expect late.minus(Orbit(landsat).position_at(second)).length().is_near(3.75, 0.01)
+}
+
+test "an ellipse that touches the air or leaves the Earth is refused" {
+  expect Orbit(Elements {
+    ..landsat,
+    semi_major_axis_km: each(705.0, 2e6, F64.nan()),
+  }) fails OutOfRange { field: "semi_major_axis_km", .. }
+
+  expect Orbit(Elements {
+    ..landsat,
+    eccentricity: each(-0.01, 0.09, 1.0, F64.nan()),
+  }) fails OutOfRange { field: "eccentricity", .. }
+
+  expect Orbit(Elements {
+    ..landsat,
+    semi_major_axis_km: 1e6,
+    eccentricity: 0.6,
+  }) fails OutOfRange { field: "eccentricity", .. }
+}
+
+test "an angle that means nothing is refused" {
+  bad = each(F64.nan(), F64.infinity())
+  expect Orbit(Elements { ..landsat, inclination: each(bad, -1.0, 180.5) }) fails OutOfRange {
+    field: "inclination",
+    ..,
+  }
+
+  expect Orbit(Elements { ..landsat, ascending_node: bad }) fails OutOfRange {
+    field: "ascending_node",
+    ..,
+  }
+
+  expect Orbit(Elements { ..landsat, argument_of_perigee: bad }) fails OutOfRange {
+    field: "argument_of_perigee",
+    ..,
+  }
+
+  expect Orbit(Elements { ..landsat, mean_anomaly: bad }) fails OutOfRange {
+    field: "mean_anomaly",
+    ..,
+  }
+}

@@ -5,8 +5,16 @@ pub module
 import ./src/input
 import ./src/orbit
 import ./src/target
+import ./src/view
 
 pub type Elements = orbit.Elements
+pub type Limits = view.Limits
 pub type Orbit = orbit.Orbit
 pub type OutOfRange = input.OutOfRange
 pub type Target = target.Target
+pub type View = view.View
+
+// How the satellite sees the target at the start of the second that `moment` is in.
+pub fn look(satellite: Orbit, site: Target, moment: Moment) -> View {
+  view.view_at(satellite, site, moment.seconds())
+}

@@ -1,0 +1,44 @@
+// How a satellite sees a site at one second, and whether that's good enough. This defines a chance.
+// The fast search estimates these angles, and asks here whenever an estimate is too close to call.
+
+import ./earth
+import ./input { OutOfRange, check_range }
+import ./orbit { Orbit }
+import ./target { Target }
+
+// Angles are in degrees. Neither height allows for refraction or for hills.
+pub data View {
+  tilt: F64,       // How far the camera turns from the Earth's center, to point at the site.
+  elevation: F64,  // The satellite's height above the site's horizon.
+  sun: F64,        // The height of the sun's center above the site's horizon.
+  distance_km: F64,
+}
+
+pub fn view_at(orbit: Orbit, target: Target, second: Int) -> View {
+  position = orbit.position_at(second)
+  sight = position.minus(target.position)
+  View {
+    tilt: sight.angle_to(position).to_degrees(),
+    elevation: 90.0 - sight.angle_to(target.up).to_degrees(),
+    sun: 90.0 - earth.sun_at(second).angle_to(target.up).to_degrees(),
+    distance_km: sight.length(),
+  }
+}
+
+// What a customer accepts, in degrees.
+pub type Limits { pub readonly max_tilt: F64, pub readonly min_sun: F64 }
+
+// A `min_sun` below 0 lets in twilight, and -90 lets in the night.
+pub fn Limits.new(max_tilt: F64, min_sun: F64) -> Limits fails OutOfRange {
+  claim succeeds == (0.0 <= max_tilt <= 90.0 and -90.0 <= min_sun <= 90.0)
+  claim if succeeds { result.max_tilt == max_tilt and result.min_sun == min_sun }
+
+  check_range("max_tilt", max_tilt, 0.0, 90.0)
+  check_range("min_sun", min_sun, -90.0, 90.0)
+  Limits { max_tilt, min_sun }
+}
+
+// The tilt alone isn't enough, since a site on the far side of the Earth is straight down too.
+pub fn Limits.allow(self, view: View) -> Bool {
+  view.elevation > 0.0 and view.tilt <= @max_tilt and view.sun >= @min_sun
+}

@@ -1,0 +1,18 @@
+import overpass { Orbit, look }
+import random
+import ./plain
+import ./samples { any_elements, any_site, target_of, today }
+
+test "a view has the plain version's angles" (seed: u64) {
+  var rng = random.new(seed)
+  elements = any_elements(edit rng, today)
+  site = any_site(edit rng)
+  moment = today + 1s * rng.below(1200)
+
+  found = look(Orbit(elements), target_of(site), moment)
+  expected = plain.view_from(plain.satellite_at(elements, moment), site, moment)
+  expect found.tilt.is_near(expected.tilt, 1e-7)
+  expect found.elevation.is_near(expected.elevation, 1e-7)
+  expect found.sun.is_near(expected.sun, 1e-7)
+  expect found.distance_km.is_near(expected.distance_km, 1e-6)
+}

@@ -1,0 +1,89 @@
+// The plain version. It calls nothing of the package's, and takes the textbook's route where the
+// package takes another: axes that are fixed to the stars, the true anomaly, and bisection.
+
+import math { pi, tau }
+import overpass { Elements, View }
+
+pub data Site { latitude: F64, longitude: F64, height_km: F64 = 0.0 }
+
+type Point = [F64; 3]
+
+const radius = 6378.137
+const polar_radius = radius * (1.0 - 1.0 / 298.257223563)
+
+fn dot(a: Point, b: Point) -> F64 { a[0] * b[0] + a[1] * b[1] + a[2] * b[2] }
+
+fn length(a: Point) -> F64 { dot(a, a).sqrt() }
+
+// In degrees, from the two diagonals of the rhombus that the directions span.
+fn angle(a: Point, b: Point) -> F64 {
+  (p, q) = (length(a), length(b))
+  apart = length([a[0] / p - b[0] / q, a[1] / p - b[1] / q, a[2] / p - b[2] / q])
+  together = length([a[0] / p + b[0] / q, a[1] / p + b[1] / q, a[2] / p + b[2] / q])
+  2.0 * apart.atan2(together).to_degrees()
+}
+
+fn days_since_2000(moment: Moment) -> F64 { F64(moment.seconds() - 946_728_000) / 86_400.0 }
+
+fn eccentric_anomaly(mean: F64, e: F64) -> F64 {
+  var low = mean - e, high = mean + e
+  while high - low > 1e-14 {
+    middle = (low + high) / 2.0
+    if middle - e * middle.sin() < mean { low = middle } else { high = middle }
+  }
+
+  (low + high) / 2.0
+}
+
+pub fn satellite_at(elements: Elements, moment: Moment) -> Point {
+  (a, e) = (elements.semi_major_axis_km, elements.eccentricity)
+  i = elements.inclination.to_radians()
+  t = (moment - elements.epoch).float_seconds()
+  n = (398_600.4418 / (a * a * a)).sqrt()
+  k = 1.5 * 1.08262668e-3 * (radius / (a * (1.0 - e * e))).powi(2)
+  sin2 = i.sin() * i.sin()
+
+  node = elements.ascending_node.to_radians() - n * k * i.cos() * t
+  perigee = elements.argument_of_perigee.to_radians() + n * k * (2.0 - 2.5 * sin2) * t
+  mean_rate = n * (1.0 + k * (1.0 - e * e).sqrt() * (1.0 - 1.5 * sin2))
+  mean = (elements.mean_anomaly.to_radians() + mean_rate * t + pi).floor_mod(tau) - pi
+
+  eccentric = eccentric_anomaly(mean, e)
+  u = perigee + 2.0 * (((1.0 + e) / (1.0 - e)).sqrt() * (eccentric / 2.0).tan()).atan()
+  r = a * (1.0 - e * eccentric.cos())
+  [
+    r * (node.cos() * u.cos() - node.sin() * u.sin() * i.cos()),
+    r * (node.sin() * u.cos() + node.cos() * u.sin() * i.cos()),
+    r * u.sin() * i.sin(),
+  ]
+}
+
+fn sun_at(moment: Moment) -> Point {
+  d = days_since_2000(moment)
+  g = (357.528 + 0.9856003 * d).to_radians()
+  longitude = (280.460 + 0.9856474 * d + 1.915 * g.sin() + 0.020 * (2.0 * g).sin()).to_radians()
+  obliquity = (23.439 - 0.0000004 * d).to_radians()
+  [longitude.cos(), obliquity.cos() * longitude.sin(), obliquity.sin() * longitude.sin()]
+}
+
+// Takes the satellite's position from `satellite_at`.
+pub fn view_from(satellite: Point, site: Site, moment: Moment) -> View {
+  sidereal = 280.46061837 + 360.98564736629 * days_since_2000(moment)
+  east = (sidereal + site.longitude).to_radians()
+  north = site.latitude.to_radians()
+  reduced = (polar_radius * north.sin()).atan2(radius * north.cos())
+  from_axis = radius * reduced.cos() + site.height_km * north.cos()
+  sight = [
+    satellite[0] - from_axis * east.cos(),
+    satellite[1] - from_axis * east.sin(),
+    satellite[2] - polar_radius * reduced.sin() - site.height_km * north.sin(),
+  ]
+
+  up = [north.cos() * east.cos(), north.cos() * east.sin(), north.sin()]
+  View {
+    tilt: angle(sight, satellite),
+    elevation: 90.0 - angle(sight, up),
+    sun: 90.0 - angle(sun_at(moment), up),
+    distance_km: length(sight),
+  }
+}

@@ -99,7 +99,7 @@ fn turned(x: F64, y: F64, angle: F64) -> (F64, F64) {
 }
 
 // Newton's method squares its error, so after a step this small nothing is left to correct.
-pub const kepler_last_step = 1e-9
+pub const kepler_last_step = 1e-8
 
 // The thinnest ellipse that's allowed takes about ten steps.
 pub const kepler_max_steps = 32

@@ -11,6 +11,11 @@ pub inline fn Vector.dot(self, other: Vector) -> F64 { @x * other.x + @y * other
 
 pub inline fn Vector.length(self) -> F64 { @dot(self).sqrt() }
 
+pub inline fn Vector.direction(self) -> Vector {
+  scale = 1.0 / @length()
+  Vector { x: @x * scale, y: @y * scale, z: @z * scale }
+}
+
 // In radians. Unlike the arc cosine of a dot product, this stays accurate near 0 and pi.
 pub fn Vector.angle_to(self, other: Vector) -> F64 {
   cross = Vector {

@@ -1,0 +1,44 @@
+import random
+import ./orbit { Elements, Orbit }
+import ../tests/samples { any_elements, today }
+
+// The path of the cell that starts at `first`.
+pub fn path_of(orbit: Orbit, first: Int) -> Path {
+  var nodes = [Vector { x: 0.0, y: 0.0, z: 0.0 }; node_count], path = Path {}
+  for node in 0..node_count {
+    nodes[node] = orbit.position_at(first + middle_second + (node - margin_cells) * cell_seconds)
+  }
+
+  path.fit(nodes)
+  path
+}
+
+fn worst_error_km(orbit: Orbit, first: Int) -> F64 {
+  path = path_of(orbit, first)
+  var worst = 0.0
+  for k in 0..cell_seconds {
+    estimate = Vector { x: path.x[k], y: path.y[k], z: path.z[k] }
+    worst = max(worst, estimate.minus(orbit.position_at(first + k)).length())
+  }
+
+  worst
+}
+
+test "a path is within a tenth of a millimeter at the lowest and fastest perigee" {
+  orbit = Orbit(Elements {
+    epoch: today,
+    semi_major_axis_km: 753_239.0,
+    eccentricity: 1.0 - 6478.2 / 753_239.0,
+    inclination: each(0.0, 90.0, 180.0),
+  })
+
+  for offset in -400..400 by 25 {
+    expect worst_error_km(orbit, today.seconds() + offset) < 1e-7
+  }
+}
+
+test "a path follows any orbit" (seed: u64) {
+  var rng = random.new(seed)
+  orbit = Orbit(any_elements(edit rng, today))
+  expect worst_error_km(orbit, today.seconds() + rng.below(1200)) < 1e-7
+}

@@ -131,8 +131,13 @@ inline fn solve_kepler(mean_anomaly: Row, e: Row) -> Sines {
   panic("Kepler's equation didn't converge")
 }
 
-inline fn lesser(a: F64, b: F64) -> F64 {
+// Each of these is one vector instruction, since neither has to allow for NaN.
+pub inline fn lesser(a: F64, b: F64) -> F64 {
   if a < b { a } else { b }
+}
+
+pub inline fn greater(a: F64, b: F64) -> F64 {
+  if a > b { a } else { b }
 }
 
 // Within a quarter turn of zero, Taylor's series with this many terms is good to 4e-15.

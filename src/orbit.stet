@@ -81,6 +81,8 @@ pub fn Orbit.new(elements: Elements) -> Orbit fails OutOfRange {
   }
 }
 
+internal fn Orbit.apogee_km(self) -> F64 { @major_km * (1.0 + @eccentricity) }
+
 // In km from the Earth's center.
 internal fn Orbit.position_at(self, second: Int) -> Vector {
   elapsed = F64(second - @epoch)

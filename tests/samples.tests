@@ -3,6 +3,7 @@
 import overpass { Elements, Target }
 import random { Rng }
 import ./plain { Site }
+import ../src/vector { Vector }
 
 // This is in January 2027.
 pub const today = Moment.from_seconds(1_800_000_000)
@@ -51,3 +52,14 @@ pub fn any_site(edit rng: Rng) -> Site {
 }
 
 pub fn target_of(site: Site) -> Target { Target(site.latitude, site.longitude, site.height_km) }
+
+// A site from right under a satellite to well beyond a low one's horizon.
+pub fn site_under(edit rng: Rng, position: Vector) -> Site {
+  spread = 40.0 * between_or_end(edit rng, 0.0, 1.0).powi(3)
+  latitude = position.direction().z.asin().to_degrees() + between(edit rng, -spread, spread)
+  Site {
+    latitude: latitude.clamp(-90.0, 90.0),
+    longitude: position.y.atan2(position.x).to_degrees() + between(edit rng, -spread, spread),
+    height_km: between_or_end(edit rng, -1.0, 10.0),
+  }
+}

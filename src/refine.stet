@@ -1,0 +1,146 @@
+// Decides which seconds of a cell are chances, and which of them is best.
+//
+// Every second is graded, so nothing rests on a pass having one peak, or lasting any length of
+// time. The grades are estimates. One that's too close to call is settled by `view_at`, so the
+// answers are exactly those that `view_at` would give for each second.
+
+import masks
+import ./earth
+import ./lanes { greater, lesser }
+import ./orbit { Orbit }
+import ./path { Path, Seconds, cell_seconds, middle_second }
+import ./target { Target }
+import ./vector { Vector }
+import ./view { Limits, view_at }
+
+// How far off an estimate may be. Rounding grows with an orbit's angles, and so with the time from
+// its epoch. The tests check that real errors stay under a tenth of this.
+const least_doubt = 1e-8
+const doubt_per_second = 2e-15
+
+// The sine of the sun's height is taken as a straight line through the cell, which is off by less
+// than 5e-6.
+const sun_doubt = 1e-5
+
+// A second's aim is the squared cosine of its tilt, so higher is better.
+pub data Shot { second: Int, aim: F64 }
+
+// Judges one satellite's seconds.
+pub type Judge {
+  orbit: Orbit,
+  limits: Limits,
+  doubt: F64,
+  min_aim: F64,
+  min_sun: F64,  // This is a sine.
+  // These bring the other two estimates to the scale at which `doubt` covers their errors.
+  height_scale: F64,
+  sun_scale: F64,
+}
+
+// The judge is good for the seconds from `start` to `end`.
+pub fn Judge.new(orbit: Orbit, limits: Limits, start: Int, end: Int) -> Judge {
+  farthest = max((start - orbit.epoch).abs(), (end - orbit.epoch).abs())
+  doubt = least_doubt + doubt_per_second * F64(farthest)
+  Judge {
+    orbit,
+    limits,
+    doubt,
+    min_aim: limits.max_tilt.to_radians().cos().powi(2),
+    min_sun: limits.min_sun.to_radians().sin(),
+    height_scale: 1.0 / orbit.apogee_km(),
+    sun_scale: doubt / sun_doubt,
+  }
+}
+
+// A second's slack is how far it's inside the nearest limit, and is negative if it's outside one.
+pub data Grades { aim: Seconds = [0.0; cell_seconds], slack: Seconds = [0.0; cell_seconds] }
+
+// Takes the sun's direction in the middle of the cell.
+pub inline fn Judge.grade(self, path: Path, target: Target, sun: Vector, edit grades: Grades) {
+  (site, up) = (target.position, target.up)
+  horizon = site.dot(up)
+  light = (sun.dot(up) - @min_sun) * @sun_scale
+  brightening = earth.turn_rate * (sun.y * up.x - sun.x * up.y) * @sun_scale
+  for k in 0..cell_seconds {
+    position = Vector { x: path.x[k], y: path.y[k], z: path.z[k] }
+    sight = position.minus(site)
+    downward = fused_dot(sight, position)
+    aim = downward * downward / (fused_dot(sight, sight) * fused_dot(position, position))
+    height = (fused_dot(position, up) - horizon) * @height_scale
+    grades.aim[k] = aim
+    grades.slack[k] = lesser(lesser(aim - @min_aim, height), brightening.mul_add(offsets[k], light))
+  }
+}
+
+const offsets = offsets_from_middle()
+
+fn offsets_from_middle() -> Seconds {
+  var seconds = [0.0; cell_seconds]
+  for k in 0..cell_seconds { seconds[k] = F64(k - middle_second) }
+  seconds
+}
+
+inline fn fused_dot(a: Vector, b: Vector) -> F64 { a.x.mul_add(b.x, a.y.mul_add(b.y, a.z * b.z)) }
+
+// Returns a bit for each second that's a chance, in the cell that starts at `first`.
+pub inline fn Judge.chances(self, grades: Grades, target: Target, first: Int) -> u64 {
+  var sure = u64(masks.bitmask_x32(k => grades.slack[k] > @doubt))
+  var unsure = u64(masks.bitmask_x32(k => grades.slack[k] >= -@doubt)) & ~sure
+  while unsure != 0 {
+    k = masks.first_set_bit(unsure)
+    if @limits.allow(view_at(@orbit, target, first + k)) { sure |= u64(1) << k }
+    unsure = masks.clear_first_set_bit(unsure)
+  }
+
+  sure
+}
+
+// Returns the best of the seconds from `from` up to `to`, in the cell that starts at `first`.
+pub inline fn Judge.best_of(
+  self,
+  grades: Grades,
+  target: Target,
+  first: Int,
+  from: Int,
+  to: Int,
+) -> Shot {
+  require 0 <= from < to <= cell_seconds
+
+  (low, high) = (F64(from - middle_second), F64(to - middle_second))
+  var aims = [0.0; cell_seconds]
+  for k in 0..cell_seconds {
+    aims[k] = if (low <= offsets[k]) & (offsets[k] < high) { grades.aim[k] } else { -1.0 }
+  }
+
+  near_top = highest(aims) - 2.0 * @doubt
+  var rivals = u64(masks.bitmask_x32(k => aims[k] >= near_top))
+  leader = masks.first_set_bit(rivals)
+  var best = Shot { second: first + leader, aim: aims[leader] }
+  loop {
+    rivals = masks.clear_first_set_bit(rivals)
+    if rivals == 0 { return best }
+    k = masks.first_set_bit(rivals)
+    best = @better(best, Shot { second: first + k, aim: aims[k] }, target)
+  }
+}
+
+inline fn highest(values: Seconds) -> F64 {
+  var eight = [0.0; 8], four = [0.0; 4]
+  for k in 0..8 {
+    eight[k] = greater(greater(values[k], values[k + 8]), greater(values[k + 16], values[k + 24]))
+  }
+
+  for k in 0..4 { four[k] = greater(eight[k], eight[k + 4]) }
+  greater(greater(four[0], four[1]), greater(four[2], four[3]))
+}
+
+// The earlier one wins a tie.
+pub inline fn Judge.better(self, earlier: Shot, later: Shot, target: Target) -> Shot {
+  later_wins = if (later.aim - earlier.aim).abs() > 2.0 * @doubt {
+    later.aim > earlier.aim
+  } else {
+    view_at(@orbit, target, later.second).tilt < view_at(@orbit, target, earlier.second).tilt
+  }
+
+  if later_wins { later } else { earlier }
+}

@@ -1,0 +1,75 @@
+import random
+import ./orbit { Elements }
+import ./path { path_of }
+import ../tests/samples { any_elements, site_under, target_of, today }
+
+// One satellite and one site, through one cell.
+data Scene { orbit: Orbit, target: Target, first: Int }
+
+// Some scenes are centuries from the orbit's epoch, where rounding is worst.
+fn any_scene(seed: u64) -> Scene {
+  var rng = random.new(seed)
+  orbit = Orbit(any_elements(edit rng, today))
+  years = if rng.chance(0.5) { 0 } else { rng.between(-15_000, 15_000) }
+  first = today.seconds() + years * 31_557_600 + rng.below(600)
+  Scene { orbit, target: target_of(site_under(edit rng, orbit.position_at(first))), first }
+}
+
+fn Scene.judged(self, limits: Limits) -> (Judge, Grades) {
+  judge = Judge(@orbit, limits, @first, @first + cell_seconds)
+  var grades = Grades {}
+  judge.grade(path_of(@orbit, @first), @target, earth.sun_at(@first + middle_second), edit grades)
+  (judge, grades)
+}
+
+fn Scene.views(self) -> List<view.View> {
+  List.filled_by(cell_seconds, k => view_at(@orbit, @target, @first + k))
+}
+
+test "an aim is off by less than a tenth of the doubt" (seed: u64) {
+  scene = any_scene(seed)
+  (judge, grades) = scene.judged(Limits(30.0, 0.0))
+  for k, seen in scene.views() {
+    expect grades.aim[k].is_near(seen.tilt.to_radians().cos().powi(2), judge.doubt / 10.0)
+  }
+}
+
+test "limits that one second meets exactly, or misses by a hair, are judged exactly" (
+  seed: u64,
+  edge: u8,
+) {
+  scene = any_scene(seed)
+  views = scene.views()
+  seen = views[edge % cell_seconds]
+  limits = each(
+    Limits(seen.tilt, -90.0),
+    Limits(seen.tilt.nextafter(0.0), -90.0),
+    Limits(90.0, seen.sun),
+    Limits(90.0, seen.sun.nextafter(90.0)),
+  )
+
+  (judge, grades) = scene.judged(limits)
+  expected = masks.bitmask_x32(k => limits.allow(views[k]))
+  expect judge.chances(grades, scene.target, scene.first) == u64(expected)
+}
+
+test "the best second of any part of a cell has the least tilt" (seed: u64, a: u8, b: u8) {
+  scene = any_scene(seed)
+  from = Int(min(a % 32, b % 32))
+  to = Int(max(a % 32, b % 32)) + 1
+  (judge, grades) = scene.judged(Limits(90.0, -90.0))
+  best = judge.best_of(grades, scene.target, scene.first, from, to)
+  expect scene.views()[from..to].find_min_by(seen => seen.tilt) == best.second - scene.first - from
+}
+
+test "the first second wins when the tilt never changes" {
+  orbit = Orbit(Elements { epoch: today, semi_major_axis_km: 8000.0, inclination: 0.0 })
+  scene = Scene { orbit, target: Target(90.0, 0.0), first: today.seconds() }
+  (judge, grades) = scene.judged(Limits(90.0, -90.0))
+  best = judge.best_of(grades, scene.target, scene.first, 0, cell_seconds)
+
+  tilts = scene.views().map(seen => seen.tilt)
+  least = tilts.min_by(tilt => tilt) else panic("a cell has seconds")
+  expect tilts.count(tilt => tilt == least) > 1
+  expect tilts.find(least) == best.second - scene.first
+}

@@ -2,9 +2,11 @@
 
 pub module
 
+import parallel
 import ./src/input
 import ./src/orbit
 import ./src/schedule
+import ./src/search
 import ./src/span
 import ./src/target
 import ./src/view
@@ -18,6 +20,37 @@ pub type Span = span.Span
 pub type Target = target.Target
 pub type View = view.View
 pub type Window = schedule.Window
+
+// Returns a schedule for each target, in the same order. It has every second of the span at which
+// `limits` allows what `look` gives.
+pub fn schedules(
+  orbits: [Orbit],
+  targets: [Target],
+  limits: Limits,
+  period: Span,
+) -> List<Schedule> {
+  claim result.size == targets.size
+  claim every found in result {
+    schedule.are_sorted(found.windows) and schedule.are_apart(found.windows)
+  }
+
+  claim every found in result {
+    schedule.is_longest_wait(found.longest_wait, found.windows, period)
+  }
+
+  claim every i, found in result {
+    every window in found.windows {
+      schedule.is_inside(window, period)
+        and schedule.is_good_at_best(window, orbits, targets[i], limits)
+    }
+  }
+
+  passes = search.passes_over(orbits, targets, limits, period)
+  parallel.filled_by(
+    targets.size,
+    i => schedule.schedule_of(passes[i], orbits, targets[i], limits, period),
+  )
+}
 
 // How the satellite sees the target at the start of the second that `moment` is in.
 pub fn look(satellite: Orbit, site: Target, moment: Moment) -> View {

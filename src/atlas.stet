@@ -15,7 +15,7 @@ const rounding = 1e-6
 // A site's place is its position from south to north.
 pub type Atlas {
   pub readonly targets: List<Target>,  // These are by place.
-  pub readonly places: List<Size>,     // These are in the caller's order.
+  pub readonly origins: List<Size>,    // Each place's position in the caller's list.
   pub readonly lowest_km: F64,         // No site is closer than this to the Earth's center.
   // The sites' directions from the Earth's center, by place, and then a batch of padding.
   x: List<F32>,
@@ -30,13 +30,10 @@ pub fn Atlas.new(targets: [Target]) -> Atlas {
   var order = List.filled_by(targets.size, i => Size(i))
   order.sort_by_int(i => band_of(directions[i].z))
 
-  var places = List.filled(targets.size, Size(0))
-  for place, i in order { places[i] = place }
-
   padding = List.filled(batch_size, F32(0))
   Atlas {
     targets: order.map(i => targets[i]),
-    places,
+    origins: order,
     lowest_km: targets.map(target => target.position.length()).min_by(km => km)
       else earth.equator_km,
     x: order.map(i => F32(directions[i].x)) + padding,

@@ -10,9 +10,10 @@ test "the sites in a circle are listed once each, and no others" (seed: u64, cou
   atlas = Atlas(targets)
   atlas.list_near(center, Radius(angle), edit found)
   expect found.all(place => place < targets.size)
-  for i, target in targets {
-    expect atlas.targets[atlas.places[i]] == target
-    times_listed = found.count(place => place == atlas.places[i])
+  expect atlas.origins.sorted() == List.filled_by(targets.size, i => Size(i))
+  for place, target in atlas.targets {
+    expect target == targets[atlas.origins[place]]
+    times_listed = found.count(listed => listed == place)
     distance = target.position.angle_to(center)
     if distance <= angle { expect times_listed == 1 }
     if distance > angle + 0.002 { expect times_listed == 0 }

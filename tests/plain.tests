@@ -87,3 +87,45 @@ pub fn view_from(satellite: Point, site: Site, moment: Moment) -> View {
     distance_km: length(sight),
   }
 }
+
+// It stops just before `end`.
+pub data Run { satellite: Int, start: Moment, end: Moment, best: Moment, tilt: F64 }
+
+// Tries every second of every satellite, and returns the runs in the order that they start.
+pub fn runs(
+  satellite_count: Int,
+  max_tilt: F64,
+  min_sun: F64,
+  start: Moment,
+  seconds: Int,
+  view_of: fn(Int, Moment) -> View,
+) -> List<Run> {
+  var found = List<Run>()
+  for second in 0..seconds {
+    now = start + 1s * second
+    for satellite in 0..satellite_count {
+      view = view_of(satellite, now)
+      if view.elevation <= 0.0 or view.tilt > max_tilt or view.sun < min_sun { continue }
+      if found.find_last_where(run => run.satellite == satellite and run.end == now) is some(i) {
+        found[i].end = now + 1s
+        if view.tilt < found[i].tilt { found[i] = Run { ..found[i], best: now, tilt: view.tilt } }
+      } else {
+        found.push(Run { satellite, start: now, end: now + 1s, best: now, tilt: view.tilt })
+      }
+    }
+  }
+
+  found
+}
+
+// Counts the seconds with no chance, and returns the first of the longest stretches.
+pub fn longest_wait(found: [Run], start: Moment, seconds: Int) -> (Moment, Moment) {
+  var longest = (start, start), waited = 0s
+  for second in 0..seconds {
+    now = start + 1s * second
+    waited = if found.any(run => run.start <= now < run.end) { 0s } else { waited + 1s }
+    if waited > longest.1 - longest.0 { longest = (now + 1s - waited, now + 1s) }
+  }
+
+  longest
+}

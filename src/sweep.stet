@@ -1,0 +1,124 @@
+// Flies up to eight satellites through a span, a cell at a time, and collects their passes.
+
+import masks
+import ./atlas { Atlas }
+import ./earth
+import ./lanes { Formation, Positions, lane_count }
+import ./orbit { Orbit }
+import ./path { Path, cell_seconds, margin_cells, middle_second, node_count }
+import ./reach { Reach }
+import ./refine { Grades, Judge, Shot }
+import ./target { Target }
+import ./vector { Vector }
+import ./view { Limits }
+
+// One satellite's run of chances, over the site at `place` in the atlas. It stops just before
+// `end`.
+pub data Sighting { place: Size, start: Int, end: Int, best: Shot }
+
+// What's kept for each satellite.
+type Watch {
+  reach: Reach,
+  judge: Judge,
+  sightings: List<Sighting> = [],
+  // The position of each place's latest sighting, or 0 if it has had none.
+  latest: List<Size>,
+}
+
+// The positions in the middles of the last few cells are kept in a ring of this size.
+const ring_size = 16
+
+// Returns each satellite's sightings in the seconds from `start` up to `end`. Those of one site are
+// in time order.
+pub simd fn sweep(
+  orbits: [Orbit],
+  sites: Atlas,
+  limits: Limits,
+  start: Int,
+  end: Int,
+) -> List<List<Sighting>> {
+  require 1 <= orbits.size <= lane_count, start <= end
+
+  formation = Formation(orbits)
+  var watches = orbits.map(orbit => Watch {
+    reach: Reach(orbit, limits, sites.lowest_km),
+    judge: Judge(orbit, limits, start, end),
+    latest: List.filled(sites.targets.size, Size(0)),
+  })
+
+  var ring = [Positions {}; ring_size], near = List<Size>(), path = Path {}, grades = Grades {}
+  var nodes = [Vector { x: 0.0, y: 0.0, z: 0.0 }; node_count]
+
+  // The ring is filled ahead of the cell that's being searched, so the first passes only fill it.
+  for cell in -2 * margin_cells..(end - start).ceil_div(cell_seconds) {
+    first = start + cell * cell_seconds
+    ahead = first + middle_second + margin_cells * cell_seconds
+    ring[slot_of(cell + margin_cells)] = formation.positions_at(ahead)
+    if cell < 0 { continue }
+
+    sun = earth.sun_at(first + middle_second)
+    in_span = (u64(1) << min(end - first, cell_seconds)) - 1
+    for lane in 0..orbits.size {
+      edit watch = watches[lane]
+      below = ring[slot_of(cell)].of(lane).direction()
+      if watch.reach.is_all_dark(below, sun) { continue }
+      sites.list_near(below, watch.reach.radius, edit near)
+      if near.is_empty() { continue }
+
+      for node in 0..node_count {
+        nodes[node] = ring[slot_of(cell - margin_cells + node)].of(lane)
+      }
+
+      path.fit(nodes)
+      for place in near {
+        target = sites.targets[place]
+        if watch.reach.is_dark_at(target, sun) { continue }
+        watch.judge.grade(path, target, sun, edit grades)
+        chances = watch.judge.chances(grades, target, first) & in_span
+        watch.record_runs(chances, grades, place, target, first)
+      }
+    }
+  }
+
+  var found = List<List<Sighting>>()
+  for watch in take watches { found.push(take watch.sightings) }
+  found
+}
+
+inline fn slot_of(cell: Int) -> Int { cell.floor_mod(ring_size) }
+
+// Takes a bit for each second that's a chance, in the cell that starts at `first`.
+inline fn Watch.record_runs(
+  edit self,
+  chances: u64,
+  grades: Grades,
+  place: Size,
+  target: Target,
+  first: Int,
+) {
+  var left = chances
+  while left != 0 {
+    // Adding a run's lowest bit clears the run, and carries into the bit just after it.
+    from = masks.first_set_bit(left)
+    carried = left + (u64(1) << from)
+    to = masks.first_set_bit(carried)
+    left &= carried
+
+    best = @judge.best_of(grades, target, first, from, to)
+    @record(Sighting { place, start: first + from, end: first + to, best }, target)
+  }
+}
+
+// A run that starts where the site's latest sighting ended is the rest of that sighting.
+inline fn Watch.record(edit self, run: Sighting, target: Target) {
+  if edit @sightings.get(@latest[run.place]) is some(open)
+      and open.place == run.place
+      and open.end == run.start {
+    open.end = run.end
+    open.best = @judge.better(open.best, run.best, target)
+    return
+  }
+
+  @latest[run.place] = @sightings.size
+  @sightings.push(run)
+}

@@ -45,10 +45,10 @@ pub fn schedules(
     }
   }
 
-  passes = search.passes_over(orbits, targets, limits, period)
+  findings = search.search(orbits, targets, limits, period)
   parallel.filled_by(
     targets.size,
-    i => schedule.schedule_of(passes[i], orbits, targets[i], limits, period),
+    i => schedule.schedule_of(findings.passes_over(i), orbits, targets[i], limits, period),
   )
 }
 

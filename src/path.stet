@@ -1,6 +1,7 @@
 // Time is cut into cells, and Kepler's equation is only solved in the middle of each. The seconds
 // in between come from a polynomial through the nine nearest middles, with a second in each lane.
 
+import ./earth
 import ./vector { Vector }
 
 pub const cell_seconds = 32
@@ -20,6 +21,8 @@ pub data Path {
   y: Seconds = [0.0; cell_seconds],
   z: Seconds = [0.0; cell_seconds],
 }
+
+pub inline fn Path.at(self, k: Int) -> Vector { Vector { x: @x[k], y: @y[k], z: @z[k] } }
 
 const weights = lagrange_weights()
 
@@ -51,4 +54,16 @@ pub inline fn Path.fit(edit self, nodes: [Vector; node_count]) {
     @y[k] = y
     @z[k] = z
   }
+}
+
+// The sun crosses the sky so slowly that the same polynomial follows it with a whole cell in place
+// of each second. This becomes its direction at `first`, and in each of the 31 cells after that.
+pub inline fn Path.fit_sun(edit self, first: Int) {
+  var nodes = [Vector { x: 0.0, y: 0.0, z: 0.0 }; node_count]
+  for node in 0..node_count {
+    cells = middle_second + (node - margin_cells) * cell_seconds
+    nodes[node] = earth.sun_at(first + cells * cell_seconds)
+  }
+
+  @fit(nodes)
 }

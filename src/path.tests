@@ -17,8 +17,7 @@ fn worst_error_km(orbit: Orbit, first: Int) -> F64 {
   path = path_of(orbit, first)
   var worst = 0.0
   for k in 0..cell_seconds {
-    estimate = Vector { x: path.x[k], y: path.y[k], z: path.z[k] }
-    worst = max(worst, estimate.minus(orbit.position_at(first + k)).length())
+    worst = max(worst, path.at(k).minus(orbit.position_at(first + k)).length())
   }
 
   worst
@@ -41,4 +40,12 @@ test "a path follows any orbit" (seed: u64) {
   var rng = random.new(seed)
   orbit = Orbit(any_elements(edit rng, today))
   expect worst_error_km(orbit, today.seconds() + rng.below(1200)) < 1e-7
+}
+
+test "a path follows the sun from cell to cell" (first: i32) {
+  var suns = Path {}
+  suns.fit_sun(first)
+  for k in 0..cell_seconds {
+    expect suns.at(k).minus(earth.sun_at(Int(first) + k * cell_seconds)).length() < 1e-11
+  }
 }

@@ -62,7 +62,7 @@ pub inline fn Judge.grade(self, path: Path, target: Target, sun: Vector, edit gr
   light = (sun.dot(up) - @min_sun) * @sun_scale
   brightening = earth.turn_rate * (sun.y * up.x - sun.x * up.y) * @sun_scale
   for k in 0..cell_seconds {
-    position = Vector { x: path.x[k], y: path.y[k], z: path.z[k] }
+    position = path.at(k)
     sight = position.minus(site)
     downward = fused_dot(sight, position)
     aim = downward * downward / (fused_dot(sight, sight) * fused_dot(position, position))

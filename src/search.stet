@@ -6,34 +6,50 @@ import ./lanes { lane_count }
 import ./orbit { Orbit }
 import ./schedule { Pass }
 import ./span { Span }
-import ./sweep { sweep }
+import ./sweep { Sighting, sweep }
 import ./target { Target }
 import ./view { Limits }
 
-// Returns each target's passes, in order of satellite and then of time.
-pub fn passes_over(
-  orbits: [Orbit],
-  targets: [Target],
-  limits: Limits,
-  span: Span,
-) -> List<List<Pass>> {
+// A list of passes for each group of satellites and each target.
+pub type Findings { groups: List<List<List<Pass>>> }
+
+pub fn search(orbits: [Orbit], targets: [Target], limits: Limits, span: Span) -> Findings {
   sites = Atlas(targets)
   groups = parallel.filled_by(orbits.size.ceil_div(lane_count), group => {
-    members = orbits[group * lane_count..].first_items(lane_count)
-    sweep(members, sites, limits, span.start.seconds(), span.end.seconds())
+    leader = group * lane_count
+    members = orbits[leader..].first_items(lane_count)
+    by_target(
+      sweep(members, sites, limits, span.start.seconds(), span.end.seconds()),
+      leader,
+      sites,
+    )
   })
 
-  var passes = List.filled(targets.size, List<Pass>()), satellite: Size = 0
-  for group in take groups {
-    for sightings in group {
-      for seen in sightings {
-        pass = Pass { satellite, start: seen.start, end: seen.end, best: seen.best.second }
-        passes[sites.origins[seen.place]].push(pass)
+  Findings { groups }
+}
+
+// `leader` is the position in the fleet of the first lane's satellite.
+fn by_target(lanes: [List<Sighting>], leader: Size, sites: Atlas) -> List<List<Pass>> {
+  var passes = List.filled(sites.targets.size, List<Pass>())
+  for lane, sightings in lanes {
+    for seen in sightings {
+      pass = Pass {
+        satellite: leader + lane,
+        start: seen.start,
+        end: seen.end,
+        best: seen.best.second,
       }
 
-      satellite += 1
+      passes[sites.origins[seen.place]].push(pass)
     }
   }
 
+  passes
+}
+
+// These are in order of satellite, and then of time.
+pub fn Findings.passes_over(self, target: Size) -> List<Pass> {
+  var passes = List<Pass>()
+  for group in @groups { passes.extend(group[target]) }
   passes
 }

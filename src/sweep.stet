@@ -2,7 +2,6 @@
 
 import masks
 import ./atlas { Atlas }
-import ./earth
 import ./lanes { Formation, Positions, lane_count }
 import ./orbit { Orbit }
 import ./path { Path, cell_seconds, margin_cells, middle_second, node_count }
@@ -47,7 +46,7 @@ pub simd fn sweep(
   })
 
   var ring = [Positions {}; ring_size], near = List<Size>(), path = Path {}, grades = Grades {}
-  var nodes = [Vector { x: 0.0, y: 0.0, z: 0.0 }; node_count]
+  var nodes = [Vector { x: 0.0, y: 0.0, z: 0.0 }; node_count], suns = Path {}
 
   // The ring is filled ahead of the cell that's being searched, so the first passes only fill it.
   for cell in -2 * margin_cells..(end - start).ceil_div(cell_seconds) {
@@ -56,7 +55,8 @@ pub simd fn sweep(
     ring[slot_of(cell + margin_cells)] = formation.positions_at(ahead)
     if cell < 0 { continue }
 
-    sun = earth.sun_at(first + middle_second)
+    if cell % cell_seconds == 0 { suns.fit_sun(first + middle_second) }
+    sun = suns.at(cell % cell_seconds)
     in_span = (u64(1) << min(end - first, cell_seconds)) - 1
     for lane in 0..orbits.size {
       edit watch = watches[lane]
@@ -96,14 +96,10 @@ inline fn Watch.record_runs(
   target: Target,
   first: Int,
 ) {
-  var left = chances
-  while left != 0 {
-    // Adding a run's lowest bit clears the run, and carries into the bit just after it.
-    from = masks.first_set_bit(left)
-    carried = left + (u64(1) << from)
-    to = masks.first_set_bit(carried)
-    left &= carried
-
+  var starts = chances & ~(chances << 1), ends = ~chances & (chances << 1)
+  while starts != 0 {
+    (from, to) = (masks.first_set_bit(starts), masks.first_set_bit(ends))
+    (starts, ends) = (masks.clear_first_set_bit(starts), masks.clear_first_set_bit(ends))
     best = @judge.best_of(grades, target, first, from, to)
     @record(Sighting { place, start: first + from, end: first + to, best }, target)
   }

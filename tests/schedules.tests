@@ -1,5 +1,6 @@
 import overpass { Elements, Limits, Orbit, Schedule, Span, look, schedules }
 import random
+import time
 import ./plain { Run, Site }
 import ./samples { any_elements, any_site, between_or_end, site_under, target_of, today }
 import ../src/vector { Vector }
@@ -96,4 +97,115 @@ test "limits that cut through a pass get exactly the seconds that look allows" (
       > 0
     break
   }
+}
+
+// A camera 500 km up, which is over latitude 0, longitude 0 at noon on the equinox.
+const noon = time.parse("2027-03-20T12:07:30Z") else panic("not a time")
+
+const camera = Elements {
+  epoch: noon,
+  semi_major_axis_km: 6878.137,
+  inclination: 97.4,
+  ascending_node: 359.6756,
+}
+
+const below = Site { latitude: 0.0, longitude: 0.0 }
+
+fn around_noon() -> Job {
+  Job {
+    fleet: [camera],
+    sites: [below],
+    limits: Limits(30.0, 10.0),
+    start: noon - 2m,
+    seconds: 240,
+  }
+}
+
+fn times(schedule: Schedule) -> List<(Int, Int, Int)> {
+  schedule.windows.map(
+    w => ((w.start - noon).seconds(), (w.best - noon).seconds(), (w.end - noon).seconds())
+  )
+}
+
+// A tilt of 30 degrees reaches 293 km along the ground, which passes at 7.12 km a second.
+test "a pass straight overhead has the window that's worked out by hand" {
+  expect times(around_noon().run()[0]) == [(-41, 0, 42)]
+}
+
+test "a window of one second is found, wherever it falls in the span" {
+  job = Job { ..around_noon(), limits: Limits(0.4, 10.0), start: noon - 1s * each(0..70) }
+  expect times(job.run()[0]) == [(0, 0, 1)]
+}
+
+test "a window is cut at the ends of the span, and its best moment stays inside" {
+  expect times(Job { ..around_noon(), start: noon + 10s, seconds: 5 }.run()[0]) == [(10, 10, 15)]
+  expect times(Job { ..around_noon(), seconds: 100 }.run()[0]) == [(-41, -21, -20)]
+}
+
+test "twin satellites and repeated sites each get their own windows" {
+  found =
+    Job { ..around_noon(), fleet: List.filled(17, camera), sites: List.filled(33, below) }.run()
+  expect found == List.filled(33, found[0])
+  expect found[0].windows.map(window => Int(window.satellite)) == List.filled_by(17, i => Int(i))
+}
+
+test "no satellites, no sites or no time gives no windows" {
+  expect Job { ..around_noon(), sites: [] }.run() == []
+  job = each(Job { ..around_noon(), fleet: [] }, Job { ..around_noon(), start: noon, seconds: 0 })
+  expect job.run()
+    == [Schedule { windows: [], longest_wait: Span(job.start, job.start + 1s * job.seconds) }]
+}
+
+test "nothing is offered at night, or through the Earth" {
+  half_way_round = Elements { ..camera, mean_anomaly: 180.0 }
+  midnight = Site { latitude: 0.0, longitude: 180.0 }
+  job = Job { ..around_noon(), fleet: [half_way_round], sites: [below, midnight] }
+  expect job.run().map(schedule => schedule.windows.size) == [0, 0]
+  expect Job { ..job, limits: Limits(30.0, -90.0) }.run().map(schedule => schedule.windows.size)
+    == [0, 1]
+}
+
+test "with no limit on tilt, a window runs from horizon to horizon" {
+  job = Job { ..around_noon(), limits: Limits(90.0, 10.0), start: noon - 10m, seconds: 1200 }
+  expect job.expect_plain_answers() == 1
+}
+
+test "a satellite that hangs over a site offers it from dawn to dusk" {
+  set_time_limit(120s)
+  hanging = Elements { ..camera, semi_major_axis_km: 42_166.26, inclination: 0.0 }
+  site = Site { latitude: 20.0, longitude: 10.0 }
+  job = Job {
+    ..around_noon(),
+    fleet: [hanging],
+    sites: [site],
+    start: noon - 8h,
+    seconds: 15 * 3600,
+  }
+
+  expect job.expect_exact_answers() == 1
+  window = job.run()[0].windows[0]
+  expect 10h + 30m < window.end - window.start < 10h + 40m
+}
+
+test "a search works at either end of time, however far that is from the epoch" {
+  start = Moment.from_seconds(each(-576_460_752_303, 576_460_752_303 - 100))
+  elements = Elements { ..camera, epoch: each(noon, start), semi_major_axis_km: 20_000.0 }
+  sites = [-90.0, 90.0].map(latitude => Site { latitude, longitude: 0.0 })
+    + [0.0, 120.0, 240.0].map(longitude => Site { latitude: 0.0, longitude })
+  job = Job { fleet: [elements], sites, limits: Limits(90.0, -90.0), start, seconds: 100 }
+  expect job.expect_exact_answers() > 0
+}
+
+test "a satellite that only just clears the horizon, or only just fails to, is judged exactly" {
+  // This closes in on the longitude where the horizon is, at noon.
+  var seen = 10.0, hidden = 40.0
+  for _ in 0..60 {
+    middle = (seen + hidden) / 2.0
+    is_up = look(Orbit(camera), overpass.Target(0.0, middle), noon).elevation > 0.0
+    if is_up { seen = middle } else { hidden = middle }
+  }
+
+  sites = [seen, hidden].map(longitude => Site { latitude: 0.0, longitude })
+  job = Job { ..around_noon(), sites, limits: Limits(90.0, 10.0), start: noon, seconds: 1 }
+  expect job.expect_exact_answers() == 1
 }

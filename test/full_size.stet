@@ -1,0 +1,65 @@
+// Searches a week for 200 satellites and 1,000 sites, and then tries every second of that week for
+// a few of the pairs.
+
+import overpass { Elements, Limits, Orbit, Span, Target, look, schedules }
+
+const start = Moment.from_seconds(1_800_000_000)
+const seconds = 7 * 86_400
+
+// Most fly low, and every fiftieth is on a Molniya orbit.
+fn orbit_of(i: Size) -> Orbit {
+  is_high = i % 50 == 49
+  Orbit(Elements {
+    epoch: start,
+    semi_major_axis_km: if is_high { 26_560.0 } else { 6860.0 + F64(i) },
+    eccentricity: if is_high { 0.74 } else { 0.001 },
+    inclination: if is_high { 63.4 } else { 97.4 },
+    ascending_node: 36.0 * F64(i % 10),
+    argument_of_perigee: 270.0,
+    mean_anomaly: 137.5 * F64(i),
+  })
+}
+
+// The start, the best moment and the end of each window.
+fn plain_times(orbit: Orbit, target: Target) -> List<(Moment, Moment, Moment)> {
+  var found = List<(Moment, Moment, Moment)>(), least_tilt = 0.0
+  for second in 0..seconds {
+    now = start + 1s * second
+    view = look(orbit, target, now)
+    if view.elevation <= 0.0 or view.tilt > 30.0 or view.sun < 10.0 { continue }
+    if edit found.last() is some(open) and open.2 == now {
+      open.2 = now + 1s
+      if view.tilt >= least_tilt { continue }
+      open.1 = now
+    } else {
+      found.push((now, now, now + 1s))
+    }
+
+    least_tilt = view.tilt
+  }
+
+  found
+}
+
+fn main() -> u8 {
+  orbits = List.filled_by(200, i => orbit_of(i))
+  targets =
+    List.filled_by(1000, i => Target((F64(i) / 500.0 - 1.0).asin().to_degrees(), 137.5 * F64(i)))
+  found = schedules(orbits, targets, Limits(30.0, 10.0), Span(start, start + 1s * seconds))
+
+  // An orbit that nearly repeats each day may miss a site all week, so a pair may have no windows.
+  var compared = 0
+  for (satellite, site) in [(0, 400), (49, 800), (77, 500), (134, 10), (199, 300), (198, 700)] {
+    windows = found[site].windows.filter(window => window.satellite == satellite)
+    expected = plain_times(orbits[satellite], targets[site])
+    if windows.map(w => (w.start, w.best, w.end)) != expected {
+      Log.line("satellite {satellite} has the wrong windows over site {site}")
+      return 1
+    }
+
+    compared += expected.size
+  }
+
+  Console.print("{compared} windows were compared")
+  if compared >= 20 { 0 } else { 1 }
+}

@@ -36,10 +36,19 @@ test "a path is within a tenth of a millimeter at the lowest and fastest perigee
   }
 }
 
-test "a path follows any orbit" (seed: u64) {
+// Weeks from the epoch, an angle's last bit is worth 6e-14 radians. Out near the moon, a few of
+// those come to more than the polynomial's own error.
+fn expect_close_path(seed: u64) {
   var rng = random.new(seed)
   orbit = Orbit(any_elements(edit rng, today))
-  expect worst_error_km(orbit, today.seconds() + rng.below(1200)) < 1e-7
+  first = today.seconds() + rng.below(1200)
+  expect worst_error_km(orbit, first) < max(1e-7, 3e-13 * orbit.position_at(first).length())
+}
+
+test "a path follows any orbit" (seed: u64) { expect_close_path(seed) }
+
+test "a path 1.47 million km out is only off by rounding" {
+  expect_close_path(13398647702977203549)
 }
 
 test "a path follows the sun from cell to cell" (first: i32) {

@@ -83,6 +83,14 @@ pub fn Orbit.new(elements: Elements) -> Orbit fails OutOfRange {
 
 internal fn Orbit.apogee_km(self) -> F64 { @major_km * (1.0 + @eccentricity) }
 
+internal fn Orbit.perigee_km(self) -> F64 { @major_km * (1.0 - @eccentricity) }
+
+// A bound on how fast the point below the satellite moves, in radians a second.
+internal fn Orbit.fastest_turn(self) -> F64 {
+  at_perigee = @anomaly.rate * ((1.0 + @eccentricity) / (1.0 - @eccentricity).powi(3)).sqrt()
+  at_perigee + @perigee.rate.abs() + @node.rate.abs()
+}
+
 // In km from the Earth's center.
 internal fn Orbit.position_at(self, second: Int) -> Vector {
   elapsed = F64(second - @epoch)

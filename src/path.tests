@@ -1,12 +1,15 @@
 import random
+import ./lanes { Formation }
 import ./orbit { Elements, Orbit }
 import ../tests/samples { any_elements, today }
 
 // The path of the cell that starts at `first`.
 pub fn path_of(orbit: Orbit, first: Int) -> Path {
   var nodes = [Vector { x: 0.0, y: 0.0, z: 0.0 }; node_count], path = Path {}
+  formation = Formation([orbit])
   for node in 0..node_count {
-    nodes[node] = orbit.position_at(first + middle_second + (node - margin_cells) * cell_seconds)
+    middle = first + middle_second + (node - margin_cells) * cell_seconds
+    nodes[node] = formation.positions_at(middle).of(0)
   }
 
   path.fit(nodes)

@@ -28,7 +28,7 @@ pub type Reach {
 
 // No site may be closer to the Earth's center than `lowest_km`.
 pub fn Reach.new(orbit: Orbit, limits: Limits, lowest_km: F64) -> Reach {
-  travel = fastest_turn(orbit) * F64(middle_second)
+  travel = orbit.fastest_turn() * F64(middle_second)
   angle =
     widest_sight(orbit.apogee_km() / lowest_km, limits.max_tilt.to_radians()) + travel + rounding
   from_sun = (90.0 - limits.min_sun).to_radians() + sun_travel
@@ -64,11 +64,4 @@ fn widest_sight(ratio: F64, max_tilt: F64) -> F64 {
   } else {
     (lean.cos() / ratio).acos() + lean
   }
-}
-
-// A bound on how fast the point below the satellite moves, in radians a second.
-fn fastest_turn(orbit: Orbit) -> F64 {
-  e = orbit.eccentricity
-  at_perigee = orbit.anomaly.rate * ((1.0 + e) / (1.0 - e).powi(3)).sqrt()
-  at_perigee + orbit.perigee.rate.abs() + orbit.node.rate.abs()
 }

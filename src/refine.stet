@@ -8,15 +8,10 @@ import masks
 import ./earth
 import ./lanes { greater, lesser }
 import ./orbit { Orbit }
-import ./path { Path, Seconds, cell_seconds, middle_second }
-import ./target { Target }
+import ./path { Path, Seconds, cell_seconds, middle_second, node_count }
+import ./target { Target, max_height_km }
 import ./vector { Vector }
 import ./view { Limits, view_at }
-
-// How far off an estimate may be. Rounding grows with an orbit's angles, and so with the time from
-// its epoch. The tests check that real errors stay under a tenth of this.
-const least_doubt = 1e-8
-const doubt_per_second = 2e-15
 
 // The sine of the sun's height is taken as a straight line through the cell, which is off by less
 // than 5e-6.
@@ -39,8 +34,7 @@ pub type Judge {
 
 // The judge is good for the seconds from `start` to `end`.
 pub fn Judge.new(orbit: Orbit, limits: Limits, start: Int, end: Int) -> Judge {
-  farthest = max((start - orbit.epoch).abs(), (end - orbit.epoch).abs())
-  doubt = least_doubt + doubt_per_second * F64(farthest)
+  doubt = doubt_for(orbit, max((start - orbit.epoch).abs(), (end - orbit.epoch).abs()))
   Judge {
     orbit,
     limits,
@@ -50,6 +44,19 @@ pub fn Judge.new(orbit: Orbit, limits: Limits, start: Int, end: Int) -> Judge {
     height_scale: 1.0 / orbit.apogee_km(),
     sun_scale: doubt / sun_doubt,
   }
+}
+
+// How far off an estimate may be, up to `elapsed` seconds from the epoch. The tests check that real
+// errors stay under a tenth of this. It's kept small for a high orbit, whose tilt changes so slowly
+// that most seconds would otherwise be too close to call.
+fn doubt_for(orbit: Orbit, elapsed: Int) -> F64 {
+  // These two are errors in the satellite's position, as angles at the Earth's center.
+  polynomial = 4.0 * (orbit.fastest_turn() * F64(cell_seconds)).powi(node_count)
+  rounding = 1e-15 * (orbit.fastest_turn() * F64(elapsed) + orbit.node.start.abs() + 20.0)
+
+  // They look larger from a site, which is closer.
+  nearest_km = orbit.perigee_km() - earth.equator_km - max_height_km
+  20.0 * (polynomial + rounding) * orbit.perigee_km() / nearest_km
 }
 
 // A second's slack is how far it's inside the nearest limit, and is negative if it's outside one.

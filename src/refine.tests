@@ -6,12 +6,13 @@ import ../tests/samples { any_elements, site_under, target_of, today }
 // One satellite and one site, through one cell.
 data Scene { orbit: Orbit, target: Target, first: Int }
 
-// Some scenes are centuries from the orbit's epoch, where rounding is worst.
+// Some scenes are centuries from today or from the orbit's epoch, where rounding is worst.
 fn any_scene(seed: u64) -> Scene {
   var rng = random.new(seed)
-  orbit = Orbit(any_elements(edit rng, today))
-  years = if rng.chance(0.5) { 0 } else { rng.between(-15_000, 15_000) }
-  first = today.seconds() + years * 31_557_600 + rng.below(600)
+  distant = today + 8766h * rng.between(-15_000, 15_000)
+  kind = rng.below(4)
+  orbit = Orbit(any_elements(edit rng, if kind == 0 { distant } else { today }))
+  first = (if kind < 2 { distant } else { today }).seconds() + rng.below(600)
   Scene { orbit, target: target_of(site_under(edit rng, orbit.position_at(first))), first }
 }
 
@@ -31,6 +32,17 @@ test "an aim is off by less than a tenth of the doubt" (seed: u64) {
   (judge, grades) = scene.judged(Limits(30.0, 0.0))
   for k, seen in scene.views() {
     expect grades.aim[k].is_near(seen.tilt.to_radians().cos().powi(2), judge.doubt / 10.0)
+  }
+}
+
+test "a height above the horizon is off by less than a tenth of the doubt" (seed: u64) {
+  scene = any_scene(seed)
+  (judge, _) = scene.judged(Limits(30.0, 0.0))
+  estimates = path_of(scene.orbit, scene.first)
+  for k, seen in scene.views() {
+    height = estimates.at(k).minus(scene.target.position).dot(scene.target.up)
+    error = height - seen.distance_km * seen.elevation.to_radians().sin()
+    expect error.abs() * judge.height_scale < judge.doubt / 10.0
   }
 }
 

@@ -4,6 +4,8 @@ import ./earth { equator_km, flattening }
 import ./input { OutOfRange, check_range, turning_angle }
 import ./vector { Vector }
 
+pub const max_height_km = 10.0
+
 // `position` is in km from the Earth's center, and `up` is a unit vector at right angles to the
 // site's horizon.
 pub type Target { internal readonly position: Vector, internal readonly up: Vector }
@@ -14,7 +16,7 @@ pub fn Target.new(latitude: F64, longitude: F64, height_km: F64 = 0.0) -> Target
   claim succeeds == (latitude.abs() <= 90.0 and longitude.is_finite() and -1.0 <= height_km <= 10.0)
 
   check_range("latitude", latitude, -90.0, 90.0)
-  check_range("height_km", height_km, -1.0, 10.0)
+  check_range("height_km", height_km, -1.0, max_height_km)
   east = turning_angle("longitude", longitude)
   north = latitude.to_radians()
 

@@ -9,7 +9,7 @@ pub type Span { pub readonly start: Moment, pub readonly end: Moment } where sta
 const last_second = 576_460_752_303
 
 // The span of the whole seconds from `start` up to `end`, so both are rounded up. Fails if `end` is
-// the earlier one, and gives the numbers in that failure as seconds since 1970.
+// then the earlier one, and gives the numbers in that failure as seconds since 1970.
 pub fn Span.new(start: Moment, end: Moment) -> Span fails OutOfRange {
   (first, stop) = (start.micros().ceil_div(1_000_000), end.micros().ceil_div(1_000_000))
   if not (first <= stop <= last_second) {

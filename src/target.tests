@@ -18,3 +18,8 @@ test "a site that isn't on the ground is refused" {
   expect Target(0.0, each(F64.infinity(), F64.nan())) fails OutOfRange { field: "longitude", .. }
   expect Target(0.0, 0.0, each(-1.5, 350.0)) fails OutOfRange { field: "height_km", .. }
 }
+
+test "a refusal names the field and its range" {
+  message = ("{Target(95.0, 0.0).up.z}") catch e { "{e}" }
+  expect message == "latitude is 95, but has to be from -90 to 90"
+}

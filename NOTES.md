@@ -13,3 +13,13 @@
 4. The best moment is inside its window, and no second of that window has less tilt.
 5. The longest wait has no chance in it, and I never wait longer than that.
 6. An impossible orbit, site or limit is refused, and never turned into an answer.
+
+## Other rules
+- Windows that start on the same second are in the order of their satellites in the list.
+- Of two equally long waits, the first is reported. A site that's always covered has a wait of zero, at the span's start.
+- A view exactly at a limit is allowed. A satellite exactly on the horizon isn't.
+- `max_tilt` is from 0 to 90, and `min_sun` from -90 to 90. A negative `min_sun` lets in twilight or night.
+- Latitude is from -90 to 90, and inclination from 0 to 180. Longitudes and an orbit's other angles may go round any number of times.
+- Both ends of a span are rounded up to a whole second, and `look` rounds its moment down. An epoch keeps its fraction.
+- An empty fleet or an empty span gives schedules with no windows.
+- Times are UTC, and leap seconds aren't counted.

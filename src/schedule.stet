@@ -106,7 +106,6 @@ fn check_apart(windows: [Window]) {
   claim are_apart(windows)
 
   for at in 1..windows.size {
-    invariant are_apart(windows[..min(at, windows.size)])
     invariant every i in 0..at - 1 {
       windows[i].satellite < windows[at - 1].satellite
         or (windows[i].satellite == windows[at - 1].satellite
@@ -149,10 +148,8 @@ fn longest_wait_among(windows: [Window], span: Span) -> Span {
   claim is_longest_wait(result, windows, span)
 
   var longest = Span.between(span.start, span.start), covered_to = span.start
-  for at, window in windows {
-    invariant span.start <= longest.start and longest.end <= covered_to <= span.end
-    invariant every done in windows[..at] { done.end <= covered_to }
-    invariant has_no_chance(windows, longest.start, longest.end)
+  for window in windows {
+    // No wait that starts before `covered_to` is longer than the longest so far.
     invariant every start: Moment, end: Moment {
       if span.start <= start < end and start < covered_to and has_no_chance(windows, start, end) {
         end - start <= longest.end - longest.start

@@ -2,7 +2,6 @@
 
 pub module
 
-import parallel
 import ./src/input
 import ./src/orbit
 import ./src/schedule
@@ -29,27 +28,26 @@ pub fn schedules(
   limits: Limits,
   period: Span,
 ) -> List<Schedule> {
-  claim result.size == targets.size
-  claim every found in result {
+  tested claim result.size == targets.size
+  tested claim every found in result {
     schedule.are_sorted(found.windows) and schedule.are_apart(found.windows)
   }
 
-  claim every found in result {
+  tested claim every found in result {
     schedule.is_longest_wait(found.longest_wait, found.windows, period)
   }
 
-  claim every i, found in result {
+  tested claim every found in result {
     every window in found.windows {
-      schedule.is_inside(window, period)
-        and schedule.is_good_at_best(window, orbits, targets[i], limits)
+      schedule.is_inside(window, period) and schedule.is_allowed(window.view, limits)
     }
   }
 
-  findings = search.search(orbits, targets, limits, period)
-  parallel.filled_by(
-    targets.size,
-    i => schedule.schedule_of(findings.passes_over(i), orbits, targets[i], limits, period),
-  )
+  tested claim every i, found in result {
+    every window in found.windows { schedule.has_true_view(window, orbits, targets[i]) }
+  }
+
+  search.search(orbits, targets, limits, period)
 }
 
 // How the satellite sees the target at the start of the second that `moment` is in.

@@ -1,5 +1,6 @@
 // Advances eight orbits side by side, with one satellite in each SIMD lane. This is
-// `Orbit.position_at` again, with polynomials for the sines and no branch inside a lane.
+// `Orbit.position_at` again, with no branch inside a lane. The search uses short polynomials for
+// the sines, and the views that it returns use the exact ones.
 
 import math { pi, tau }
 import ./orbit { Drift, Orbit, kepler_last_step, kepler_max_steps }
@@ -20,6 +21,10 @@ pub inline fn Positions.of(self, lane: Lane) -> Vector {
   Vector { x: @x[lane], y: @y[lane], z: @z[lane] }
 }
 
+pub inline fn Positions.set(edit self, lane: Lane, position: Vector) {
+  (@x[lane], @y[lane], @z[lane]) = (position.x, position.y, position.z)
+}
+
 type Drifts { start: Row, rate: Row }
 
 // An Orbit's fields, with a row for each.
@@ -35,55 +40,59 @@ pub type Formation {
   node: Drifts,
 }
 
+// Spare lanes repeat the last orbit, so they never add a step to Newton's method.
 pub fn Formation.new(orbits: [Orbit]) -> Formation {
   require 1 <= orbits.size <= lane_count
 
+  Formation.of(orbits, lane => min(lane, orbits.size - 1))
+}
+
+// `satellite_in` gives the position in `orbits` of each lane's satellite.
+pub inline fn Formation.of(orbits: [Orbit], satellite_in: fn(Lane) -> Int) -> Formation {
+  var satellites = [0; lane_count]
+  for k in 0..lane_count { satellites[k] = satellite_in(k) }
   Formation {
-    epoch: row_of(orbits, orbit => F64(orbit.epoch)),
-    major_km: row_of(orbits, orbit => orbit.major_km),
-    minor_km: row_of(orbits, orbit => orbit.minor_km),
-    eccentricity: row_of(orbits, orbit => orbit.eccentricity),
-    sin_inclination: row_of(orbits, orbit => orbit.sin_inclination),
-    cos_inclination: row_of(orbits, orbit => orbit.cos_inclination),
-    anomaly: drifts_of(orbits, orbit => orbit.anomaly),
-    perigee: drifts_of(orbits, orbit => orbit.perigee),
-    node: drifts_of(orbits, orbit => orbit.node),
+    epoch: row_of(k => F64(orbits[satellites[k]].epoch)),
+    major_km: row_of(k => orbits[satellites[k]].major_km),
+    minor_km: row_of(k => orbits[satellites[k]].minor_km),
+    eccentricity: row_of(k => orbits[satellites[k]].eccentricity),
+    sin_inclination: row_of(k => orbits[satellites[k]].sin_inclination),
+    cos_inclination: row_of(k => orbits[satellites[k]].cos_inclination),
+    anomaly: drifts_of(k => orbits[satellites[k]].anomaly),
+    perigee: drifts_of(k => orbits[satellites[k]].perigee),
+    node: drifts_of(k => orbits[satellites[k]].node),
   }
 }
 
-// Spare lanes repeat the first orbit, so they never add a step to Newton's method.
-fn row_of(orbits: [Orbit], field: fn(Orbit) -> F64) -> Row {
-  require 1 <= orbits.size <= lane_count
-
-  var row = [field(orbits[0]); lane_count]
-  for lane, orbit in orbits { row[lane] = field(orbit) }
+pub inline fn row_of(value_in: fn(Lane) -> F64) -> Row {
+  var row = [0.0; lane_count]
+  for k in 0..lane_count { row[k] = value_in(k) }
   row
 }
 
-fn drifts_of(orbits: [Orbit], field: fn(Orbit) -> Drift) -> Drifts {
-  require 1 <= orbits.size <= lane_count
-
-  Drifts {
-    start: row_of(orbits, orbit => field(orbit).start),
-    rate: row_of(orbits, orbit => field(orbit).rate),
-  }
+inline fn drifts_of(drift_in: fn(Lane) -> Drift) -> Drifts {
+  Drifts { start: row_of(k => drift_in(k).start), rate: row_of(k => drift_in(k).rate) }
 }
 
-inline fn Drifts.after(self, seconds: Row) -> Row {
-  var angles = [0.0; lane_count]
-  for k in 0..lane_count { angles[k] = @start[k] + @rate[k] * seconds[k] }
-  angles
-}
+inline fn Drifts.after(self, seconds: Row) -> Row { row_of(k => @start[k] + @rate[k] * seconds[k]) }
 
 pub simd fn Formation.positions_at(self, second: Int) -> Positions {
-  now = F64(second)
-  var elapsed = [0.0; lane_count]
-  for k in 0..lane_count { elapsed[k] = now - @epoch[k] }
-
+  elapsed = row_of(k => F64(second) - @epoch[k])
   perigee = sines_of(@perigee.after(elapsed))
   node = sines_of(@node.after(elapsed))
-  eccentric = solve_kepler(@anomaly.after(elapsed), @eccentricity)
+  @placed(solve_kepler(@anomaly.after(elapsed), @eccentricity), perigee, node)
+}
 
+// This rounds every step as `Orbit.position_at` does, so it has the same bits. Each lane has its
+// own whole second.
+pub inline fn Formation.exact_positions(self, seconds: Row) -> Positions {
+  elapsed = row_of(k => seconds[k] - @epoch[k])
+  perigee = exact_sines_of(@perigee.after(elapsed))
+  node = exact_sines_of(@node.after(elapsed))
+  @placed(exact_sines_of(exact_roots(@anomaly.after(elapsed), @eccentricity)), perigee, node)
+}
+
+inline fn Formation.placed(self, eccentric: Sines, perigee: Sines, node: Sines) -> Positions {
   var positions = Positions {}
   for k in 0..lane_count {
     along = @major_km[k] * (eccentric.cos[k] - @eccentricity[k])
@@ -129,6 +138,35 @@ inline fn solve_kepler(mean_anomaly: Row, e: Row) -> Sines {
   }
 
   panic("Kepler's equation didn't converge")
+}
+
+// Returns the eccentric anomalies. A lane stops where `Orbit.position_at` would.
+inline fn exact_roots(mean_anomaly: Row, e: Row) -> Row {
+  reduced = row_of(k => orbit.within_half_a_turn(mean_anomaly[k]))
+  var eccentric = row_of(k => orbit.kepler_start(reduced[k].abs(), e[k]))
+  var last_step = [1.0; lane_count]
+  for _ in 0..kepler_max_steps {
+    var unsettled: u64 = 0
+    for k in 0..lane_count {
+      step = orbit.kepler_step(eccentric[k], reduced[k].abs(), e[k])
+      last_step[k] = if last_step[k].abs() < kepler_last_step { 0.0 } else { step }
+      eccentric[k] -= last_step[k]
+      unsettled |= if last_step[k].abs() < kepler_last_step { 0 } else { 1 }
+    }
+
+    if unsettled == 0 { return row_of(k => eccentric[k].copysign(reduced[k])) }
+  }
+
+  panic("Kepler's equation didn't converge")
+}
+
+inline fn exact_sines_of(angles: Row) -> Sines {
+  var sines = Sines { sin: [0.0; lane_count], cos: [0.0; lane_count] }
+  for k in 0..lane_count {
+    (sines.sin[k], sines.cos[k]) = (angles[k].sin(), angles[k].cos())
+  }
+
+  sines
 }
 
 // Each of these is one vector instruction, since neither has to allow for NaN.

@@ -115,18 +115,28 @@ pub const kepler_last_step = 1e-8
 pub const kepler_max_steps = 32
 
 // Returns the E from -pi to pi for which E - e sin E is the mean anomaly, less its whole turns.
-//
-// That curve bends upward from 0 to pi, so Newton's method can't overshoot from a start beyond the
-// root. Each of the three starts that it picks from is beyond it.
 fn solve_kepler(mean_anomaly: F64, e: F64) -> F64 {
-  reduced = mean_anomaly - tau * (mean_anomaly / tau).round_half_even()
-  mean = reduced.abs()
-  var eccentric = min(min(mean + e, mean / (1.0 - e)), pi)
+  reduced = within_half_a_turn(mean_anomaly)
+  var eccentric = kepler_start(reduced.abs(), e)
   for _ in 0..kepler_max_steps {
-    step = (eccentric - e * eccentric.sin() - mean) / (1.0 - e * eccentric.cos())
+    step = kepler_step(eccentric, reduced.abs(), e)
     eccentric -= step
     if step.abs() < kepler_last_step { return eccentric.copysign(reduced) }
   }
 
   panic("Kepler's equation didn't converge")
+}
+
+internal inline fn within_half_a_turn(angle: F64) -> F64 {
+  angle - tau * (angle / tau).round_half_even()
+}
+
+// The curve bends upward from 0 to pi, so Newton's method can't overshoot from a start beyond the
+// root. Each of these three starts is beyond it.
+internal inline fn kepler_start(mean: F64, e: F64) -> F64 {
+  min(min(mean + e, mean / (1.0 - e)), pi)
+}
+
+internal inline fn kepler_step(eccentric: F64, mean: F64, e: F64) -> F64 {
+  (eccentric - e * eccentric.sin() - mean) / (1.0 - e * eccentric.cos())
 }

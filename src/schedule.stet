@@ -1,7 +1,9 @@
 // What a customer is told about one site. The search only proposes passes, and each is checked here
 // before it's offered as a window.
 
+import ./lanes { lane_count }
 import ./orbit { Orbit }
+import ./snapshot { Snapshot, views_of }
 import ./span { Span }
 import ./target { Target }
 import ./view { Limits, View, view_at }
@@ -24,8 +26,9 @@ pub data Schedule {
   longest_wait: Span,
 }
 
-// A window as the search proposes it, in seconds since 1970.
-pub data Pass { satellite: Size, start: Int, end: Int, best: Int }
+// A window as the search proposes it, in seconds since 1970. `best` is the position of the snapshot
+// of its best second, which also names the satellite.
+pub data Pass { start: Int, end: Int, best: Size }
 
 // Whether two windows of one satellite always have a gap between them.
 pub spec fn are_apart(windows: [Window]) -> Bool {
@@ -48,17 +51,13 @@ pub spec fn is_inside(window: Window, span: Span) -> Bool {
   span.start <= window.start <= window.best < window.end <= span.end
 }
 
-pub spec fn is_good_at_best(
-  window: Window,
-  orbits: [Orbit],
-  target: Target,
-  limits: Limits,
-) -> Bool {
+pub spec fn is_allowed(view: View, limits: Limits) -> Bool {
+  view.elevation > 0.0 and view.sun >= limits.min_sun and view.tilt <= limits.max_tilt
+}
+
+pub spec fn has_true_view(window: Window, orbits: [Orbit], target: Target) -> Bool {
   window.satellite < orbits.size
     and identical(window.view, view_at(orbits[window.satellite], target, window.best.seconds()))
-    and window.view.elevation > 0.0
-    and window.view.sun >= limits.min_sun
-    and window.view.tilt <= limits.max_tilt
 }
 
 // Whether no window has any of the time from `start` to `end`.
@@ -77,69 +76,115 @@ pub spec fn is_longest_wait(wait: Span, windows: [Window], span: Span) -> Bool {
     }
 }
 
-// Takes the passes in order of satellite, and then of time. Panics if one of them breaks a rule,
-// since only a bug in the search could cause that.
-pub fn schedule_of(
-  passes: [Pass],
-  orbits: [Orbit],
-  target: Target,
+// Makes schedules one after another, in the same scratch space.
+pub type Scheduler {
   limits: Limits,
   span: Span,
-) -> Schedule {
-  claim result.windows.size == passes.size
-  claim are_sorted(result.windows) and are_apart(result.windows)
-  claim every window in result.windows { is_inside(window, span) }
-  claim every window in result.windows { is_good_at_best(window, orbits, target, limits) }
-  claim is_longest_wait(result.longest_wait, result.windows, span)
+  // The end of each satellite's latest window, or none between two schedules.
+  ends: List<Int>,
+}
 
-  var windows = passes.map(pass => checked_window(pass, orbits, target, limits, span))
-  check_apart(windows)
-  windows.sort_by_int(window => window.start.micros())
-  longest_wait = longest_wait_among(windows, span)
+const no_end = Int.min_value()
+
+pub fn Scheduler.new(satellite_count: Size, limits: Limits, span: Span) -> Scheduler {
+  Scheduler { limits, span, ends: List.filled(satellite_count, no_end) }
+}
+
+// Takes the passes in any order, though it's fastest if they're nearly in order of their starts.
+// Panics if one of them breaks a rule, since only a bug in the search could cause that.
+pub fn Scheduler.schedule_of(
+  edit self,
+  passes: [Pass],
+  snapshots: [Snapshot],
+  target: Target,
+) -> Schedule {
+  tested claim result.windows.size == passes.size
+  tested claim are_sorted(result.windows) and are_apart(result.windows)
+  tested claim every window in result.windows {
+    is_inside(window, @span) and is_allowed(window.view, @limits)
+  }
+
+  tested claim is_longest_wait(result.longest_wait, result.windows, @span)
+
+  var windows = windows_of(passes, snapshots, target)
+  put_in_order(edit windows)
+  check_each(windows, @limits, @span)
+  check_apart(windows, edit @ends)
+  longest_wait = longest_wait_among(windows, @span)
   Schedule { windows, longest_wait }
 }
 
-// Takes the windows in order of satellite, and then of time, so it only has to compare neighbors.
-fn check_apart(windows: [Window]) {
-  proved require every window in windows { window.start < window.end }
+simd fn windows_of(passes: [Pass], snapshots: [Snapshot], target: Target) -> List<Window> {
+  var windows = List<Window>()
+  windows.reserve_exact(passes.size)
+  for first in 0..passes.size by lane_count {
+    batch = passes[first..min(first + lane_count, passes.size)]
+    views = views_of(target, snapshots, k => batch[min(k, batch.size - 1)].best)
+    for k, pass in batch {
+      windows.push(Window {
+        satellite: snapshots[pass.best].satellite,
+        start: Moment.from_seconds(pass.start),
+        end: Moment.from_seconds(pass.end),
+        best: Moment.from_seconds(snapshots[pass.best].second),
+        view: views.of(k),
+      })
+    }
+  }
 
-  claim are_apart(windows)
+  windows
+}
 
-  for at in 1..windows.size {
-    invariant every i in 0..at - 1 {
-      windows[i].satellite < windows[at - 1].satellite
-        or (windows[i].satellite == windows[at - 1].satellite
-          and windows[i].end < windows[at - 1].start)
+fn put_in_order(edit windows: [Window]) {
+  if not nudge_into_order(edit windows) {
+    windows.sort_by_int(window => window.satellite)
+    windows.sort_by_int(window => window.start.micros())
+  }
+}
+
+// This is an insertion sort, which gives up and returns false once a full sort would be faster.
+fn nudge_into_order(edit windows: [Window]) -> Bool {
+  var swaps = 0
+  for next in 1..windows.size {
+    var at = next
+    while at > 0 and comes_before(windows[at], windows[at - 1]) {
+      windows.swap(at - 1, at)
+      at -= 1
+      swaps += 1
     }
 
-    (a, b) = (windows[at - 1], windows[at])
-    if not (a.satellite < b.satellite or (a.satellite == b.satellite and a.end < b.start)) {
-      panic("the search proposed passes that overlap or are out of order")
+    if swaps > 8 * next { return false }
+  }
+
+  true
+}
+
+inline fn comes_before(a: Window, b: Window) -> Bool {
+  a.start < b.start or (a.start == b.start and a.satellite < b.satellite)
+}
+
+fn check_each(windows: [Window], limits: Limits, span: Span) {
+  for window in windows {
+    if not (span.start <= window.start <= window.best < window.end <= span.end) {
+      panic("the search proposed a pass whose times are out of order")
+    }
+
+    if not limits.allow(window.view) {
+      panic("the search proposed a moment that the limits don't allow")
     }
   }
 }
 
-fn checked_window(
-  pass: Pass,
-  orbits: [Orbit],
-  target: Target,
-  limits: Limits,
-  span: Span,
-) -> Window {
-  claim is_inside(result, span) and is_good_at_best(result, orbits, target, limits)
+// Takes the windows in order of their starts.
+fn check_apart(windows: [Window], edit ends: [Int]) {
+  for window in windows {
+    if window.start.micros() <= ends[window.satellite] {
+      panic("the search proposed passes that overlap")
+    }
 
-  (start, end) = (Moment.from_seconds(pass.start), Moment.from_seconds(pass.end))
-  best = Moment.from_seconds(pass.best)
-  if not (span.start <= start <= best < end <= span.end) {
-    panic("the search proposed a pass whose times are out of order")
+    ends[window.satellite] = window.end.micros()
   }
 
-  view = view_at(orbits[pass.satellite], target, best.seconds())
-  if not limits.allow(view) {
-    panic("the search proposed a moment that the limits don't allow")
-  }
-
-  Window { satellite: pass.satellite, start, end, best, view }
+  for window in windows { ends[window.satellite] = no_end }
 }
 
 fn longest_wait_among(windows: [Window], span: Span) -> Span {

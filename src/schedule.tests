@@ -9,17 +9,31 @@ fn hanging() -> Orbit {
   Orbit(Elements { epoch: at(0), semi_major_axis_km: 42_166.26, inclination: 0.0 })
 }
 
+data Proposal { satellite: Size, start: Int, end: Int, best: Int }
+
+fn schedule_over(site: Target, limits: Limits, proposals: [Proposal]) -> Schedule {
+  var snapshots = proposals.map(it => Snapshot { satellite: it.satellite, second: it.best })
+  snapshot.develop(edit snapshots, [hanging(), hanging()])
+  passes = List.filled_by(proposals.size, i => Pass {
+    start: proposals[i].start,
+    end: proposals[i].end,
+    best: i,
+  })
+
+  var scheduler = Scheduler(2, limits, Span(at(0), at(100)))
+  scheduler.schedule_of(passes, snapshots, site)
+}
+
 // The limits allow any pass of either satellite.
-fn schedule_for(passes: [Pass]) -> Schedule {
-  below = Target(0.0, -100.0)
-  schedule_of(passes, [hanging(), hanging()], below, Limits(10.0, -90.0), Span(at(0), at(100)))
+fn schedule_for(passes: [Proposal]) -> Schedule {
+  schedule_over(Target(0.0, -100.0), Limits(10.0, -90.0), passes)
 }
 
-fn pass(satellite: Size, start: Int, end: Int) -> Pass {
-  Pass { satellite, start, end, best: start }
+fn pass(satellite: Size, start: Int, end: Int) -> Proposal {
+  Proposal { satellite, start, end, best: start }
 }
 
-fn wait_for(passes: [Pass]) -> (Int, Int) {
+fn wait_for(passes: [Proposal]) -> (Int, Int) {
   wait = schedule_for(passes).longest_wait
   (wait.start.seconds(), wait.end.seconds())
 }
@@ -29,6 +43,12 @@ test "windows are in order of their starts, and then of their satellites" {
     schedule_for([pass(0, 20, 30), pass(0, 50, 60), pass(1, 10, 25), pass(1, 50, 55)]).windows
   expect windows.map(w => (w.start.seconds(), Int(w.satellite)))
     == [(10, 1), (20, 0), (50, 0), (50, 1)]
+}
+
+test "passes that come in reverse are put in order too" {
+  ordered = List.filled_by(each(4, 100), i => pass(i % 2, i - i % 2, i - i % 2 + 1))
+  expect schedule_for(ordered.reversed()).windows.map(w => (w.start.seconds(), w.satellite))
+    == ordered.map(it => (it.start, it.satellite))
 }
 
 test "the longest wait may be before, between or after the windows" {
@@ -54,7 +74,7 @@ test "the first of two equal waits is reported" {
 test "passes that overlap, touch, leave the span or miss their best moment are never offered" {
   overlapping = [pass(0, 10, 30), pass(0, each(20, 30), 40)]
   outside = [pass(0, 10, 30), pass(0, 90, 101)]
-  without_best = [pass(0, 10, 30), Pass { ..pass(0, 40, 50), best: 50 }]
+  without_best = [pass(0, 10, 30), Proposal { ..pass(0, 40, 50), best: 50 }]
   passes = each(overlapping, outside, without_best)
   sim.allow_panics(1)
   expect tasks.isolated(() => schedule_for(passes)) fails tasks.StopReport { .. }
@@ -63,9 +83,8 @@ test "passes that overlap, touch, leave the span or miss their best moment are n
 test "a pass in the dark, or below the horizon, is never offered" {
   (site, limits) =
     each((Target(0.0, -100.0), Limits(10.0, 45.0)), (Target(0.0, 80.0), Limits(10.0, -90.0)))
-  span = Span(at(0), at(100))
   sim.allow_panics(1)
-  expect tasks.isolated(
-    () => schedule_of([pass(0, 10, 20)], [hanging()], site, limits, span)
-  ) fails tasks.StopReport { .. }
+  expect tasks.isolated(() => schedule_over(site, limits, [
+    pass(0, 10, 20),
+  ])) fails tasks.StopReport { .. }
 }

@@ -4,16 +4,14 @@ import parallel
 import ./atlas { Atlas }
 import ./lanes { lane_count }
 import ./orbit { Orbit }
-import ./schedule { Pass }
+import ./schedule { Pass, Schedule, Scheduler }
+import ./snapshot { Snapshot }
 import ./span { Span }
 import ./sweep { Sighting, sweep }
 import ./target { Target }
 import ./view { Limits }
 
-// A list of passes for each group of satellites and each target.
-pub type Findings { groups: List<List<List<Pass>>> }
-
-pub fn search(orbits: [Orbit], targets: [Target], limits: Limits, span: Span) -> Findings {
+pub fn search(orbits: [Orbit], targets: [Target], limits: Limits, span: Span) -> List<Schedule> {
   sites = Atlas(targets)
   groups = parallel.filled_by(orbits.size.ceil_div(lane_count), group => {
     leader = group * lane_count
@@ -25,15 +23,30 @@ pub fn search(orbits: [Orbit], targets: [Target], limits: Limits, span: Span) ->
     )
   })
 
-  Findings { groups }
+  parallel.filled_by(targets.size, i => {
+    var passes = List<Pass>(), snapshots = List<Snapshot>()
+    for group in groups {
+      for swept in group[i] {
+        passes.push(Pass { start: swept.start, end: swept.end, best: snapshots.size })
+        snapshots.push(Snapshot { satellite: swept.satellite, second: swept.best })
+      }
+    }
+
+    snapshot.develop(edit snapshots, orbits)
+    var scheduler = Scheduler(orbits.size, limits, span)
+    scheduler.schedule_of(passes, snapshots, targets[i])
+  })
 }
 
+// A pass that the sweep found, in seconds since 1970.
+data Swept { satellite: Size, start: Int, end: Int, best: Int }
+
 // `leader` is the position in the fleet of the first lane's satellite.
-fn by_target(lanes: [List<Sighting>], leader: Size, sites: Atlas) -> List<List<Pass>> {
-  var passes = List.filled(sites.targets.size, List<Pass>())
+fn by_target(lanes: [List<Sighting>], leader: Size, sites: Atlas) -> List<List<Swept>> {
+  var passes = List.filled(sites.targets.size, List<Swept>())
   for lane, sightings in lanes {
     for seen in sightings {
-      pass = Pass {
+      pass = Swept {
         satellite: leader + lane,
         start: seen.start,
         end: seen.end,
@@ -44,12 +57,5 @@ fn by_target(lanes: [List<Sighting>], leader: Size, sites: Atlas) -> List<List<P
     }
   }
 
-  passes
-}
-
-// These are in order of satellite, and then of time.
-pub fn Findings.passes_over(self, target: Size) -> List<Pass> {
-  var passes = List<Pass>()
-  for group in @groups { passes.extend(group[target]) }
   passes
 }

@@ -3,6 +3,8 @@
 
 pub data Vector { x: F64, y: F64, z: F64 }
 
+pub const zero = Vector { x: 0.0, y: 0.0, z: 0.0 }
+
 pub inline fn Vector.minus(self, other: Vector) -> Vector {
   Vector { x: @x - other.x, y: @y - other.y, z: @z - other.z }
 }
@@ -17,7 +19,7 @@ pub inline fn Vector.direction(self) -> Vector {
 }
 
 // In radians. Unlike the arc cosine of a dot product, this stays accurate near 0 and pi.
-pub fn Vector.angle_to(self, other: Vector) -> F64 {
+pub inline fn Vector.angle_to(self, other: Vector) -> F64 {
   cross = Vector {
     x: @y * other.z - @z * other.y,
     y: @z * other.x - @x * other.z,

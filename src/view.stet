@@ -5,6 +5,7 @@ import ./earth
 import ./input { OutOfRange, check_range }
 import ./orbit { Orbit }
 import ./target { Target }
+import ./vector { Vector }
 
 // Angles are in degrees. Neither height allows for refraction or for hills.
 pub data View {
@@ -15,12 +16,16 @@ pub data View {
 }
 
 pub fn view_at(orbit: Orbit, target: Target, second: Int) -> View {
-  position = orbit.position_at(second)
+  view_from(orbit.position_at(second), earth.sun_at(second), target)
+}
+
+// Takes the satellite's position and the sun's direction.
+pub inline fn view_from(position: Vector, sun: Vector, target: Target) -> View {
   sight = position.minus(target.position)
   View {
     tilt: sight.angle_to(position).to_degrees(),
     elevation: 90.0 - sight.angle_to(target.up).to_degrees(),
-    sun: 90.0 - earth.sun_at(second).angle_to(target.up).to_degrees(),
+    sun: 90.0 - sun.angle_to(target.up).to_degrees(),
     distance_km: sight.length(),
   }
 }

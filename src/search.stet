@@ -1,9 +1,10 @@
-// Shares a fleet out among the processor's cores, and sorts what they find by site.
+// Shares the search out among the processor's cores.
 
 import parallel
 import ./atlas { Atlas }
 import ./lanes { lane_count }
 import ./orbit { Orbit }
+import ./region { Region, regions_of }
 import ./schedule { Pass, Schedule, Scheduler }
 import ./snapshot { Snapshot }
 import ./span { Span }
@@ -11,9 +12,58 @@ import ./sweep { Sighting, sweep }
 import ./target { Target }
 import ./view { Limits }
 
+const max_region_size = 128
+
 pub fn search(orbits: [Orbit], targets: [Target], limits: Limits, span: Span) -> List<Schedule> {
+  swept = sweep_all(orbits, targets, limits, span)
+  regions = regions_of(targets, max_region_size)
+  found =
+    parallel.map(regions, region => schedules_in(region, swept, orbits, targets, limits, span))
+
+  var schedules = List.filled(targets.size, Schedule { windows: [], longest_wait: span })
+  for i, batch in take found {
+    for k, schedule in take batch { schedules[regions[i].origins[k]] = schedule }
+  }
+
+  schedules
+}
+
+fn schedules_in(
+  region: Region,
+  swept: [List<List<Swept>>],
+  orbits: [Orbit],
+  targets: [Target],
+  limits: Limits,
+  span: Span,
+) -> List<Schedule> {
+  var passes = List.filled(region.origins.size, List<Pass>()), snapshots = List<Snapshot>()
+  for group in swept {
+    for site, origin in region.origins {
+      for pass in group[origin] {
+        passes[site].push(Pass { start: pass.start, end: pass.end, best: snapshots.size })
+        snapshots.push(Snapshot { satellite: pass.satellite, second: pass.best })
+      }
+    }
+  }
+
+  snapshot.develop(edit snapshots, orbits)
+  var scheduler = Scheduler(orbits.size, limits, span), schedules = List<Schedule>()
+  for site, origin in region.origins {
+    schedules.push(scheduler.schedule_of(passes[site], snapshots, targets[origin]))
+  }
+
+  schedules
+}
+
+// Returns a list of passes for each group of satellites and each target.
+fn sweep_all(
+  orbits: [Orbit],
+  targets: [Target],
+  limits: Limits,
+  span: Span,
+) -> List<List<List<Swept>>> {
   sites = Atlas(targets)
-  groups = parallel.filled_by(orbits.size.ceil_div(lane_count), group => {
+  parallel.filled_by(orbits.size.ceil_div(lane_count), group => {
     leader = group * lane_count
     members = orbits[leader..].first_items(lane_count)
     by_target(
@@ -21,20 +71,6 @@ pub fn search(orbits: [Orbit], targets: [Target], limits: Limits, span: Span) ->
       leader,
       sites,
     )
-  })
-
-  parallel.filled_by(targets.size, i => {
-    var passes = List<Pass>(), snapshots = List<Snapshot>()
-    for group in groups {
-      for swept in group[i] {
-        passes.push(Pass { start: swept.start, end: swept.end, best: snapshots.size })
-        snapshots.push(Snapshot { satellite: swept.satellite, second: swept.best })
-      }
-    }
-
-    snapshot.develop(edit snapshots, orbits)
-    var scheduler = Scheduler(orbits.size, limits, span)
-    scheduler.schedule_of(passes, snapshots, targets[i])
   })
 }
 

@@ -1,0 +1,104 @@
+// Groups the sites into small regions, so that the work of following a satellite is shared by all
+// the sites that it flies over together.
+
+import parallel
+import ./target { Target }
+import ./vector { Vector }
+
+// In radians at the Earth's center. This is about 500 km.
+pub const max_radius = 0.08
+
+pub type Region {
+  pub readonly origins: List<Size>,  // Each site's position in the caller's list.
+  pub readonly center: Vector,       // This is a unit vector.
+  pub readonly radius: F64,          // Every site is within this angle of the center.
+}
+
+// A site's direction from the Earth's center. It only guides the grouping, so it can be rough.
+data Pin { direction: [F32; 3], origin: Size }
+
+// A list of pins that's this long is worth a second core.
+const parallel_size = 4096
+
+// Every site is in one region, and no region has more than `max_size` of them.
+pub fn regions_of(targets: [Target], max_size: Size) -> List<Region> {
+  require max_size > 0
+
+  var pins = List.filled_by(targets.size, origin => {
+    up = targets[origin].up
+    Pin { direction: [F32(up.x), F32(up.y), F32(up.z)], origin }
+  })
+
+  divide(edit pins, targets, max_size)
+}
+
+// Halves the box around the pins until each part is small enough.
+fn divide(edit pins: [Pin], targets: [Target], max_size: Size) -> List<Region> {
+  if pins.is_empty() { return [] }
+  var low = copy pins[0].direction, high = copy pins[0].direction
+  for pin in pins {
+    for axis in 0..3 {
+      low[axis] = if pin.direction[axis] < low[axis] { pin.direction[axis] } else { low[axis] }
+      high[axis] = if pin.direction[axis] > high[axis] { pin.direction[axis] } else { high[axis] }
+    }
+  }
+
+  var longest = 0
+  for axis in 1..3 {
+    if high[axis] - low[axis] > high[longest] - low[longest] { longest = axis }
+  }
+
+  length = F64(high[longest] - low[longest])
+  if pins.size <= max_size and length <= 2.0 * max_radius {
+    middle = Vector { x: F64(low[0] + high[0]), y: F64(low[1] + high[1]), z: F64(low[2] + high[2]) }
+    region = region_around(middle.direction(), pins, targets)
+    if region.radius <= max_radius { return [region] }
+  }
+
+  // Sites that are all but on top of each other can be divided anywhere.
+  cut = if length < 1e-3 {
+    pins.size / 2
+  } else {
+    partition(edit pins, longest, 0.5 * (low[longest] + high[longest]))
+  }
+
+  divide_both(edit pins[..cut], edit pins[cut..], targets, max_size)
+}
+
+fn divide_both(
+  edit left: [Pin],
+  edit right: [Pin],
+  targets: [Target],
+  max_size: Size,
+) -> List<Region> {
+  if min(left.size, right.size) < parallel_size {
+    return divide(edit left, targets, max_size) + divide(edit right, targets, max_size)
+  }
+
+  (first, second) = parallel.both_complete(
+    () => divide(edit left, targets, max_size),
+    () => divide(edit right, targets, max_size),
+  )
+  first + second
+}
+
+// Moves the pins that are below `limit` on an axis to the front, and returns their number.
+fn partition(edit pins: [Pin], axis: Int, limit: F32) -> Size {
+  var below = 0
+  for i in 0..pins.size {
+    is_below = pins[i].direction[axis] < limit
+    pins.swap(below, i)
+    below += Int(is_below)
+  }
+
+  below
+}
+
+fn region_around(center: Vector, pins: [Pin], targets: [Target]) -> Region {
+  var chord = 0.0
+  for pin in pins {
+    chord = max(chord, targets[pin.origin].position.direction().minus(center).length())
+  }
+
+  Region { origins: pins.map(pin => pin.origin), center, radius: 2.0 * (chord / 2.0).asin() }
+}

@@ -3,6 +3,7 @@
 // the sines, and the views that it returns use the exact ones.
 
 import math { pi, tau }
+import ./earth
 import ./orbit { Drift, Orbit, kepler_last_step, kepler_max_steps }
 import ./vector { Vector }
 
@@ -108,7 +109,7 @@ inline fn Formation.placed(self, eccentric: Sines, perigee: Sines, node: Sines) 
   positions
 }
 
-type Sines { sin: Row, cos: Row }
+pub data Sines { sin: Row, cos: Row }
 
 // Returns the sines of the eccentric anomalies. All lanes step until the slowest is done, which
 // takes two steps on the nearly round orbits that cameras fly.
@@ -169,6 +170,13 @@ inline fn exact_sines_of(angles: Row) -> Sines {
   sines
 }
 
+// The sun's direction at each lane's whole second.
+pub inline fn suns_at(seconds: Row) -> Positions {
+  var suns = Positions {}
+  for k in 0..lane_count { suns.set(k, earth.sun_after(seconds[k] - F64(earth.j2000))) }
+  suns
+}
+
 // Each of these is one vector instruction, since neither has to allow for NaN.
 pub inline fn lesser(a: F64, b: F64) -> F64 {
   if a < b { a } else { b }
@@ -194,7 +202,7 @@ fn taylor_terms(first: Int) -> [F64; term_count] {
   terms
 }
 
-inline fn sines_of(angles: Row) -> Sines {
+pub inline fn sines_of(angles: Row) -> Sines {
   var sines = Sines { sin: [0.0; lane_count], cos: [0.0; lane_count] }
   for k in 0..lane_count {
     half_turns = (angles[k] * (1.0 / pi)).round_half_even()

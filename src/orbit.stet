@@ -91,6 +91,13 @@ internal fn Orbit.fastest_turn(self) -> F64 {
   at_perigee + @perigee.rate.abs() + @node.rate.abs()
 }
 
+// A bound on how far rounding moves the satellite from `start` to `end`, as an angle at the Earth's
+// center.
+internal fn Orbit.rounding(self, start: Int, end: Int) -> F64 {
+  elapsed = max((start - @epoch).abs(), (end - @epoch).abs())
+  1e-15 * (@fastest_turn() * F64(elapsed) + @node.start.abs() + 20.0)
+}
+
 // In km from the Earth's center.
 internal fn Orbit.position_at(self, second: Int) -> Vector {
   elapsed = F64(second - @epoch)

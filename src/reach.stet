@@ -6,15 +6,12 @@ import ./atlas { Radius }
 import ./earth
 import ./orbit { Orbit }
 import ./path { middle_second }
-import ./target { Target }
+import ./target { Target, lean }
 import ./vector { Vector }
 import ./view { Limits }
 
-// The most that a site's up leans from the line through the Earth's center.
-const lean = 0.2.to_radians()
-
 // This is far more than rounding moves any angle, in radians.
-const rounding = 1e-4
+pub const rounding = 1e-4
 
 // How far the sun moves across the sky in half a cell, at most.
 const sun_travel = earth.turn_rate * F64(middle_second) + rounding

@@ -34,7 +34,7 @@ pub type Judge {
 
 // The judge is good for the seconds from `start` to `end`.
 pub fn Judge.new(orbit: Orbit, limits: Limits, start: Int, end: Int) -> Judge {
-  doubt = doubt_for(orbit, max((start - orbit.epoch).abs(), (end - orbit.epoch).abs()))
+  doubt = doubt_for(orbit, orbit.rounding(start, end))
   Judge {
     orbit,
     limits,
@@ -46,13 +46,13 @@ pub fn Judge.new(orbit: Orbit, limits: Limits, start: Int, end: Int) -> Judge {
   }
 }
 
-// How far off an estimate may be, up to `elapsed` seconds from the epoch. The tests check that real
+// How far off an estimate may be. The tests check that real
 // errors stay under a tenth of this. It's kept small for a high orbit, whose tilt changes so slowly
 // that most seconds would otherwise be too close to call.
-fn doubt_for(orbit: Orbit, elapsed: Int) -> F64 {
-  // These two are errors in the satellite's position, as angles at the Earth's center.
+fn doubt_for(orbit: Orbit, rounding: F64) -> F64 {
+  // Like `rounding`, this is an error in the satellite's position, as an angle at the Earth's
+  // center.
   polynomial = 4.0 * (orbit.fastest_turn() * F64(cell_seconds)).powi(node_count)
-  rounding = 1e-15 * (orbit.fastest_turn() * F64(elapsed) + orbit.node.start.abs() + 20.0)
 
   // They look larger from a site, which is closer.
   nearest_km = orbit.perigee_km() - earth.equator_km - max_height_km

@@ -3,8 +3,7 @@
 // Most of that work is placing the satellite and the sun. It's kept in a snapshot, which all the
 // sites that are best seen in the same second can share.
 
-import ./earth
-import ./lanes { Formation, Positions, Row, lane_count, row_of }
+import ./lanes { Formation, Positions, Row, lane_count, row_of, suns_at }
 import ./orbit { Orbit }
 import ./target { Target }
 import ./vector { Vector }
@@ -24,9 +23,7 @@ pub simd fn develop(edit snapshots: [Snapshot], orbits: [Orbit]) {
     last = batch.size - 1
     seconds = row_of(k => F64(batch[min(k, last)].second))
     positions = Formation.of(orbits, k => batch[min(k, last)].satellite).exact_positions(seconds)
-
-    var suns = Positions {}
-    for k in 0..lane_count { suns.set(k, earth.sun_after(seconds[k] - F64(earth.j2000))) }
+    suns = suns_at(seconds)
     for k, edit snapshot in batch {
       (snapshot.position, snapshot.sun) = (positions.of(k), suns.of(k))
     }

@@ -6,6 +6,13 @@ import ./vector { Vector }
 
 pub const max_height_km = 10.0
 
+// No site is closer to the Earth's center than the first of these, or farther than the second.
+pub const innermost_km = equator_km * (1.0 - flattening) - 1.0
+pub const outermost_km = equator_km + max_height_km
+
+// The most that a site's up leans from the line through the Earth's center.
+pub const lean = 0.2.to_radians()
+
 // `position` is in km from the Earth's center, and `up` is a unit vector at right angles to the
 // site's horizon.
 pub type Target { internal readonly position: Vector, internal readonly up: Vector }

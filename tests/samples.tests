@@ -43,6 +43,18 @@ pub fn any_elements(edit rng: Rng, near: Moment) -> Elements {
   }
 }
 
+// A satellite on a low, nearly round orbit, as most cameras fly.
+pub fn low_elements(edit rng: Rng, near: Moment) -> Elements {
+  perigee = between_or_end(edit rng, 6478.2, 7800.0)
+  eccentricity = 0.05 * between_or_end(edit rng, 0.0, 1.0).powi(3)
+  Elements {
+    ..any_elements(edit rng, near),
+    semi_major_axis_km: perigee / (1.0 - eccentricity),
+    eccentricity,
+    mean_anomaly: between(edit rng, -360.0, 720.0),
+  }
+}
+
 pub fn any_site(edit rng: Rng) -> Site {
   Site {
     latitude: between_or_end(edit rng, -90.0, 90.0),

@@ -26,8 +26,19 @@ const max_rounding = 1e-8
 // One satellite's bounds, in radians and seconds.
 pub data Cruise {
   satellite: Size,
-  reach: F64,  // It can't photograph a site that's farther than this from the point below it.
-  sway: F64,   // It's never farther than this from where a steady pace would put it.
+  reach: F64,       // It can't photograph a site that's farther than this from the point below it.
+  sway: F64,        // It's never farther than this from where a steady pace would put it.
+  fastest: F64,     // The point below it never moves faster than this.
+  rounding: F64,    // Rounding never moves it by more than this.
+  max_drop: F64,    // This is the drop at the edge of its reach.
+  near_drop: F64,   // Up to this drop, the tilt only turns once.
+  least_bend: F64,  // In a visit, drop'' is at least this.
+  // These three hold up to the near drop.
+  max_lift: F64,
+  max_climb: F64,  // This bounds lift'.
+  least_clearance: F64,
+  // The midpoint of two seconds with the same tilt is within this of the least tilt, in seconds.
+  skew: F64,
 }
 
 // Returns none unless all of the satellite's passes from `start` to `end` are simple.
@@ -53,7 +64,7 @@ pub fn Cruise.of(satellite: Size, orbit: Orbit, limits: Limits, start: Int, end:
   fastest = orbit.fastest_turn()
   slowest = orbit.anomaly.rate * (1.0 - sway) - spin - orbit.perigee.rate.abs()
   swerve = (2.0 * spin + sway * fastest) * fastest
-  least_bend = slowest * slowest * widest.cos() - swerve * widest.sin()  // This bounds drop''.
+  least_bend = slowest * slowest * widest.cos() - swerve * widest.sin()
   if least_bend < 0.25 * fastest * fastest { return none }
 
   // The rest is only needed near the satellite, which is a little farther than it reaches.
@@ -70,5 +81,18 @@ pub fn Cruise.of(satellite: Size, orbit: Orbit, limits: Limits, start: Int, end:
     (2.0 * slope * climb + 2.0 * near_drop * climb_rate + pull * clearance_rate) / clearance
   if pull_rate > 0.25 * least_bend { return none }
 
-  Cruise { satellite, reach, sway }
+  Cruise {
+    satellite,
+    reach,
+    sway,
+    fastest,
+    rounding: orbit.rounding(start, end),
+    max_drop: 1.0 - reach.cos(),
+    near_drop,
+    least_bend,
+    max_lift: ratio - 1.0,
+    max_climb: climb,
+    least_clearance: clearance,
+    skew: (fastest * fastest * fastest / least_bend + 4.0 * clearance_rate / clearance) / 12.0,
+  }
 }

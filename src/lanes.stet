@@ -78,7 +78,12 @@ inline fn drifts_of(drift_in: fn(Lane) -> Drift) -> Drifts {
 inline fn Drifts.after(self, seconds: Row) -> Row { row_of(k => @start[k] + @rate[k] * seconds[k]) }
 
 pub simd fn Formation.positions_at(self, second: Int) -> Positions {
-  elapsed = row_of(k => F64(second) - @epoch[k])
+  @positions_after([F64(second); lane_count], [0.0; lane_count])
+}
+
+// Each lane's time is a whole second and an offset from it, which keeps its fraction precise.
+pub inline fn Formation.positions_after(self, seconds: Row, offsets: Row) -> Positions {
+  elapsed = row_of(k => seconds[k] - @epoch[k] + offsets[k])
   perigee = sines_of(@perigee.after(elapsed))
   node = sines_of(@node.after(elapsed))
   @placed(solve_kepler(@anomaly.after(elapsed), @eccentricity), perigee, node)

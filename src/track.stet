@@ -179,14 +179,15 @@ inline fn doubts(cruise: Cruise, half: F64, distance: F64) -> (F64, F64, F64) {
   off_circle = cube * cube * (1.0 / 23_040.0)
   drop_error = off_circle * (1.5 + 100.0 * cruise.sway) + 4.0 * cruise.rounding
   lift_error = (off_circle * 2.0 * cruise.sway + 4.0 * cruise.rounding) * (1.0 + cruise.max_lift)
-  per_second = 36.0 / half + 1.0
+  per_second = 36.0 / half
+  jitter = 4.0 * cruise.rounding  // Rounding can also differ from one second to the next.
 
   // The terms of a drop add up to spread² / 2 at most, and none that matters is rounded over 8
   // times.
   spread = distance + travel
   drop_doubt = drop_error + 4.0 * f32_rounding * spread * spread
-  slope_doubt = drop_error * per_second + 8.0 * f32_rounding * spread * cruise.fastest
-  climb_doubt = lift_error * per_second + 20.0 * f32_rounding * cruise.max_climb
+  slope_doubt = drop_error * per_second + jitter + 8.0 * f32_rounding * spread * cruise.fastest
+  climb_doubt = lift_error * per_second + jitter + 20.0 * f32_rounding * cruise.max_climb
   pull_doubt =
     2.0 * (cruise.near_drop * climb_doubt + drop_doubt * cruise.max_climb) / cruise.least_clearance
   (

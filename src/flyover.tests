@@ -1,0 +1,93 @@
+import random
+import ./scout
+import ./track { Outing, any_outing }
+import ./view { View, view_at }
+
+fn Outing.views(self, site: Int) -> List<View> {
+  target = @targets[@region.origins[site]]
+  List.filled_by(2 * @visit.half + 1, i => view_at(@orbit, target, @visit.middle - @visit.half + i))
+}
+
+// Compares each site that isn't too close to call with every second, and returns what was solved.
+fn Outing.expect_exact(self) -> Solved {
+  var solved = Solved {}
+  flyover = Flyover(@track(), @visit.half, @cruise, steepness_of(@limits))
+  flyover.solve(tiles_of(@region, @targets)[0], edit solved)
+  for site in 0..@region.origins.size {
+    if (solved.unsure >> site) & 1 == 1 { continue }
+    tilts = @views(site).map(seen => seen.tilt)
+    first = tilts.find_where(tilt => tilt <= @limits.max_tilt)
+    expect ((solved.found >> site) & 1 == 1) == (first is not none)
+    if first is none { continue }
+    expect first == Int(solved.first[site]) + @visit.half
+    expect tilts.find_min_by(tilt => tilt) == Int(solved.best[site]) + @visit.half
+    expect tilts.find_last_where(tilt => tilt <= @limits.max_tilt)
+      == Int(solved.last[site]) + @visit.half
+  }
+
+  solved
+}
+
+test "a site's window is what trying every second gives" (seed: u64) {
+  set_time_limit(120s)
+  var rng = random.new(seed)
+  _ = any_outing(edit rng).expect_exact()
+}
+
+test "few sites are too close to call" {
+  set_time_limit(120s)
+  var rng = random.new(1), found = 0, unsure = 0
+  for _ in 0..100 {
+    solved = any_outing(edit rng).expect_exact()
+    found += solved.found.count_ones()
+    unsure += solved.unsure.count_ones()
+  }
+
+  expect found > 200 and unsure < found / 20
+}
+
+test "a limit that one second meets exactly, or misses by a hair, is too close to call" (
+  seed: u64,
+) {
+  var rng = random.new(seed), solved = Solved {}
+  outing = any_outing(edit rng)
+  tilts = outing.views(0).map(seen => seen.tilt).filter(tilt => tilt <= outing.limits.max_tilt)
+  tilt = rng.choice(tilts) else return
+  steepness = steepness_of(Limits(each(tilt, tilt.nextafter(0.0)), 0.0))
+  flyover = Flyover(outing.track(), outing.visit.half, outing.cruise, steepness)
+  flyover.solve(tiles_of(outing.region, outing.targets)[0], edit solved)
+  expect solved.unsure & 1 == 1
+}
+
+test "two seconds that tie for best are too close to call" (seed: u64) {
+  var rng = random.new(seed)
+  outing = any_outing(edit rng)
+  best = outing.views(0).find_min_by(seen => seen.tilt) else panic("a visit has seconds")
+  second = outing.visit.middle - outing.visit.half + best
+
+  // This moves the site along the track, until its best second ties with the next.
+  position = outing.targets[outing.region.origins[0]].position
+  ahead = outing.orbit.position_at(second + 2).minus(outing.orbit.position_at(second))
+  var low = 0.0, high = 1.0, site = outing.targets[outing.region.origins[0]]
+  up = site.up
+  for _ in 0..50 {
+    part = (low + high) / 2.0
+    step = part / position.length()
+    (x, y, z) = (up.x + step * ahead.x, up.y + step * ahead.y, up.z + step * ahead.z)
+    site = Target(z.atan2(x.hypot(y)).to_degrees(), y.atan2(x).to_degrees())
+    is_early =
+      view_at(outing.orbit, site, second).tilt < view_at(outing.orbit, site, second + 1).tilt
+    if is_early { low = part } else { high = part }
+  }
+
+  // A tie only matters in a window, and a site that's far to the side may not come to one.
+  if low == 0.0
+      or high == 1.0
+      or not outing.limits.allow(View { ..view_at(outing.orbit, site, second), sun: 90.0 }) {
+    return
+  }
+
+  alone = region.regions_of([site], 1)[0]
+  visit = scout.Visit { ..outing.visit, middle: second }
+  expect Outing { ..outing, targets: [site], region: alone, visit }.expect_exact().unsure == 1
+}

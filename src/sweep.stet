@@ -2,7 +2,7 @@
 
 import masks
 import ./atlas { Atlas }
-import ./lanes { Formation, Positions, lane_count }
+import ./lanes { Formation, Positions, Row, lane_count, row_of, suns_at }
 import ./orbit { Orbit }
 import ./path { Path, cell_seconds, margin_cells, middle_second, node_count }
 import ./reach { Reach }
@@ -17,7 +17,6 @@ pub data Sighting { place: Size, start: Int, end: Int, best: Shot }
 
 // What's kept for each satellite.
 type Watch {
-  reach: Reach,
   judge: Judge,
   sightings: List<Sighting> = [],
   // The position of each place's latest sighting, or 0 if it has had none.
@@ -39,14 +38,14 @@ pub simd fn sweep(
   require 1 <= orbits.size <= lane_count, start <= end
 
   formation = Formation(orbits)
+  reaches = orbits.map(orbit => Reach(orbit, limits, sites.lowest_km))
   var watches = orbits.map(orbit => Watch {
-    reach: Reach(orbit, limits, sites.lowest_km),
     judge: Judge(orbit, limits, start, end),
     latest: List.filled(sites.targets.size, Size(0)),
   })
 
   var ring = [Positions {}; ring_size], near = List<Size>(), path = Path {}, grades = Grades {}
-  var nodes = [Vector { x: 0.0, y: 0.0, z: 0.0 }; node_count], suns = Path {}
+  var nodes = [vector.zero; node_count], suns = Path {}
 
   // The ring is filled ahead of the cell that's being searched, so the first passes only fill it.
   for cell in -2 * margin_cells..(end - start).ceil_div(cell_seconds) {
@@ -57,12 +56,13 @@ pub simd fn sweep(
 
     if cell % cell_seconds == 0 { suns.fit_sun(first + middle_second) }
     sun = suns.at(cell % cell_seconds)
-    in_span = (u64(1) << min(end - first, cell_seconds)) - 1
+    in_span = seconds_before(end, first)
     for lane in 0..orbits.size {
       edit watch = watches[lane]
+      reach = reaches[lane]
       below = ring[slot_of(cell)].of(lane).direction()
-      if watch.reach.is_all_dark(below, sun) { continue }
-      sites.list_near(below, watch.reach.radius, edit near)
+      if reach.is_all_dark(below, sun) { continue }
+      sites.list_near(below, reach.radius, edit near)
       if near.is_empty() { continue }
 
       for node in 0..node_count {
@@ -72,7 +72,7 @@ pub simd fn sweep(
       path.fit(nodes)
       for place in near {
         target = sites.targets[place]
-        if watch.reach.is_dark_at(target, sun) { continue }
+        if reach.is_dark_at(target, sun) { continue }
         watch.judge.grade(path, target, sun, edit grades)
         chances = watch.judge.chances(grades, target, first) & in_span
         watch.record_runs(chances, grades, place, target, first)
@@ -83,6 +83,50 @@ pub simd fn sweep(
   var found = List<List<Sighting>>()
   for watch in take watches { found.push(take watch.sightings) }
   found
+}
+
+// Does the same for one satellite and one site, with a cell in each lane. It suits a short span,
+// since it rules nothing out.
+pub simd fn sweep_one(
+  orbit: Orbit,
+  target: Target,
+  limits: Limits,
+  start: Int,
+  end: Int,
+) -> List<Sighting> {
+  require start <= end
+
+  cells = (end - start).ceil_div(cell_seconds)
+  formation = Formation([orbit])
+  var middles = List<Vector>(), suns = Positions {}
+  for cell in -margin_cells..cells + margin_cells by lane_count {
+    positions = formation.positions_after(middle_seconds(start, cell), [0.0; lane_count])
+    for lane in 0..lane_count { middles.push(positions.of(lane)) }
+  }
+
+  var watch = Watch { judge: Judge(orbit, limits, start, end), latest: [0] }
+  var nodes = [vector.zero; node_count], path = Path {}, grades = Grades {}
+  for cell in 0..cells {
+    if cell % lane_count == 0 { suns = suns_at(middle_seconds(start, cell)) }
+    nodes.copy_from(middles[cell..cell + node_count])
+    path.fit(nodes)
+    first = start + cell * cell_seconds
+    watch.judge.grade(path, target, suns.of(cell % lane_count), edit grades)
+    chances = watch.judge.chances(grades, target, first) & seconds_before(end, first)
+    watch.record_runs(chances, grades, 0, target, first)
+  }
+
+  take watch.sightings
+}
+
+// The middles of eight cells in a row.
+inline fn middle_seconds(start: Int, cell: Int) -> Row {
+  row_of(lane => F64(start + (cell + lane) * cell_seconds + middle_second))
+}
+
+// Returns a bit for each second before `end`, in the cell that starts at `first`.
+inline fn seconds_before(end: Int, first: Int) -> u64 {
+  (u64(1) << min(end - first, cell_seconds)) - 1
 }
 
 inline fn slot_of(cell: Int) -> Int { cell.floor_mod(ring_size) }

@@ -2,7 +2,9 @@ import overpass { Elements, Limits, Orbit, Schedule, Span, look, schedules }
 import random
 import time
 import ./plain { Run, Site }
-import ./samples { any_elements, any_site, between_or_end, site_under, target_of, today }
+import ./samples {
+  any_elements, any_site, between_or_end, low_elements, site_under, target_of, today,
+}
 import ../src/vector { Vector }
 
 data Job { fleet: List<Elements>, sites: List<Site>, limits: Limits, start: Moment, seconds: Int }
@@ -64,12 +66,14 @@ fn Job.expect_exact_answers(self) -> Int {
   found.sum(schedule => schedule.windows.size)
 }
 
+fn any_job(seed: u64) -> Job { job_of(seed, any_elements) }
+
 // Most of the sites lie near some satellite's track, so that a short span has windows.
-fn any_job(seed: u64) -> Job {
+fn job_of(seed: u64, elements_near: fn(edit random.Rng, Moment) -> Elements) -> Job {
   var rng = random.new(seed), fleet = List<Elements>(), sites = List<Site>()
   start = today + 1s * rng.below(40_000_000)
   seconds = rng.between(1, 700)
-  for _ in 0..rng.between(1, 11) { fleet.push(any_elements(edit rng, start)) }
+  for _ in 0..rng.between(1, 11) { fleet.push(elements_near(edit rng, start)) }
   sites.push(any_site(edit rng))
   for _ in 0..3 {
     [x, y, z] = plain.satellite_at(fleet[rng.below(fleet.size)], start + 1s * rng.below(seconds))
@@ -85,9 +89,14 @@ test "random fleets get the plain version's windows and waits" (seed: u64) {
   _ = any_job(seed).expect_plain_answers()
 }
 
+test "random low fleets get the plain version's windows and waits" (seed: u64) {
+  set_time_limit(120s)
+  _ = job_of(seed, low_elements).expect_plain_answers()
+}
+
 test "limits that cut through a pass get exactly the seconds that look allows" (seed: u64) {
   set_time_limit(120s)
-  job = any_job(seed)
+  job = each(any_job(seed), job_of(seed, low_elements))
   found = Job { ..job, limits: Limits(90.0, -90.0) }.run()
   for schedule in found {
     window = schedule.windows.first() else continue

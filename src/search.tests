@@ -1,0 +1,32 @@
+import random
+import ../tests/samples { between, between_or_end, low_elements, site_under, target_of, today }
+
+// The sweep grades every second, so it doesn't rely on anything that the solver does.
+test "solving for the windows gives what sweeping for them does" (seed: u64) {
+  set_time_limit(120s)
+  var rng = random.new(seed), orbits = List<Orbit>(), targets = List<Target>()
+  start = today
+    + 1s * if rng.chance(0.2) { rng.between(-1 << 38, 1 << 38) } else { rng.below(1 << 25) }
+  seconds = rng.between(1, 30_000)
+  for _ in 0..rng.between(1, 10) { orbits.push(Orbit(low_elements(edit rng, start))) }
+  for _ in 0..3 {
+    position = orbits[rng.below(orbits.size)].position_at(start.seconds() + rng.below(seconds))
+    for _ in 0..rng.below(40) { targets.push(target_of(site_under(edit rng, position))) }
+  }
+
+  // Half the time, it's dawn or dusk where the first site is seen.
+  span = Span(start, start + 1s * seconds)
+  tilt = between_or_end(edit rng, 0.0, 65.0)
+  seen =
+    search(orbits, targets.first_items(1), Limits(tilt, -90.0), span).flat_map(it => it.windows)
+  min_sun = if rng.chance(0.5) and seen.first() is some(window) {
+    window.view.sun
+  } else {
+    between(edit rng, -90.0, 30.0)
+  }
+
+  limits = Limits(tilt, min_sun)
+  request = Request { orbits, targets, limits, start: start.seconds(), end: span.end.seconds() }
+  expect search(orbits, targets, limits, span)
+    == search_by([], List.filled_by(orbits.size, i => Size(i)), request, span)
+}

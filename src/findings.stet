@@ -1,4 +1,5 @@
-// Collects the passes over one region's sites, and the snapshots of their best seconds.
+// Finds the windows that the cruising satellites give one region. They're kept in a few bytes each
+// until all are counted, so that each site's list can be made at its final size.
 
 import hint
 import masks
@@ -8,42 +9,40 @@ import ./flyover { Flyover, Solved, steepness_of, tile_size, tiles_of }
 import ./lanes { lane_count }
 import ./orbit { Orbit }
 import ./region { Region }
-import ./schedule { Pass }
 import ./scout { Visit, visits_to }
-import ./snapshot { Snapshot }
 import ./sweep { sweep_one }
 import ./target { Target }
 import ./track { tracks_of }
 import ./view { Limits }
+import ./viewer { Pass }
 
 // What's being searched, in the seconds from `start` up to `end`.
 pub data Request { orbits: [Orbit], targets: [Target], limits: Limits, start: Int, end: Int }
 
+// The windows that a visit gives a party of eight sites, in seconds from the visit's middle. A lane
+// with no window repeats the best second of one that has.
+pub data Haul {
+  first: [i16; lane_count] = [0; lane_count],
+  best: [i16; lane_count] = [0; lane_count],
+  last: [i16; lane_count] = [0; lane_count],
+  found: u8,  // This has a bit for each lane that holds a window.
+  party: u16,
+}
+
+const parties_per_tile = tile_size / lane_count
+
 pub type Findings {
-  pub readonly passes: List<List<Pass>>,  // There's a list for each of the region's sites.
-  pub snapshots: List<Snapshot> = [],
+  pub readonly visits: List<Visit>,
+  hauls: List<Haul>,        // These are in the order of their visits.
+  haul_starts: List<Size>,  // This has the position of each visit's first haul, and then their end.
 }
 
-pub fn Findings.new(region: Region) -> Findings {
-  Findings { passes: List.filled(region.origins.size, List<Pass>()) }
-}
-
-// The pass gets a snapshot of its own.
-pub fn Findings.add(edit self, site: Size, satellite: Size, start: Int, end: Int, best: Int) {
-  @passes[site].push(Pass { start, end, best: @snapshots.size })
-  @snapshots.push(Snapshot { satellite, second: best })
-}
-
-// Each site's passes are added very nearly in order of their starts.
-pub simd fn Findings.add_cruises(edit self, cruises: [Cruise], region: Region, request: Request) {
+pub simd fn Findings.new(cruises: [Cruise], region: Region, request: Request) -> Findings {
   Request { orbits, targets, limits, start, end } = request
   visits = visits_to(region, cruises, orbits, limits, start, end)
-  for edit passes in @passes { passes.reserve(visits.size) }
   (tiles, steepness) = (tiles_of(region, targets), steepness_of(limits))
-
-  // For each second of a visit, this has the position of its snapshot. A position from before the
-  // visit began means that it has none.
-  var shared = List<Int>(), solved = Solved {}
+  var hauls = List<Haul>(), haul_starts: List<Size> = [0], solved = Solved {}
+  hauls.reserve(visits.size * region.origins.size.ceil_div(lane_count))
   for batch in visits.chunks(lane_count) {
     tracks = tracks_of(batch, region, cruises, orbits)
     for lane, visit in batch {
@@ -52,44 +51,79 @@ pub simd fn Findings.add_cruises(edit self, cruises: [Cruise], region: Region, r
       daylight = if visit.is_all_lit { none } else { some(Daylight(visit, limits)) }
       is_whole =
         visit.is_all_lit and start <= visit.middle - visit.half and visit.middle + visit.half < end
-      shared.grow_to(2 * visit.half + 1, -1)
-      earlier = @snapshots.size
-
       for t, tile in tiles {
         flyover.solve(tile, edit solved)
-        if not is_whole {
-          trim(edit solved, visit, daylight, region.origins[t * tile_size..], request)
+        origins = region.origins[t * tile_size..]
+        if not is_whole and solved.found != 0 {
+          trim(edit solved, visit, daylight, origins, request)
         }
 
-        var found = solved.found
-        while found != 0 {
-          k = masks.first_set_bit(found)
-          found = masks.clear_first_set_bit(found)
-          edit best = shared[visit.half + Int(solved.best[k])]
-          if best < earlier {
-            best = @snapshots.size
-            @snapshots.push(Snapshot {
-              satellite: cruise.satellite,
-              second: visit.middle + Int(solved.best[k]),
-            })
-          }
-
-          @passes[t * tile_size + k].push(Pass {
-            start: visit.middle + Int(solved.first[k]),
-            end: visit.middle + Int(solved.last[k]) + 1,
-            best,
-          })
+        add_hauls(edit hauls, t, solved)
+        if solved.unsure != 0 {
+          settle(edit hauls, t, solved.unsure, cruise, visit, origins, request)
         }
+      }
 
-        var unsure = solved.unsure
-        while unsure != 0 {
-          site = t * tile_size + masks.first_set_bit(unsure)
-          unsure = masks.clear_first_set_bit(unsure)
-          @settle(site, targets[region.origins[site]], cruise.satellite, visit, request)
-        }
+      haul_starts.push(hauls.size)
+    }
+  }
+
+  Findings { visits, hauls, haul_starts }
+}
+
+inline fn add_hauls(edit hauls: List<Haul>, tile: Int, solved: Solved) {
+  for part in 0..parties_per_tile {
+    at = part * lane_count
+    found = (solved.found >> at) & 0xff
+    if found == 0 { continue }
+    spare = solved.best[at + masks.first_set_bit(found)]
+    var haul = Haul { found: u8(found), party: u16(tile * parties_per_tile + part) }
+    for k in 0..lane_count {
+      (haul.first[k], haul.last[k]) = (solved.first[at + k], solved.last[at + k])
+      haul.best[k] = if (u16(found) >> k) & 1 == 1 { solved.best[at + k] } else { spare }
+    }
+
+    hauls.push(haul)
+  }
+}
+
+// Takes a position in `visits`.
+pub inline fn Findings.hauls_of(self, visit: Size) -> [Haul] {
+  @hauls[@haul_starts[visit]..@haul_starts[visit + 1]]
+}
+
+// Returns the number of windows that each site has, and then zeros to fill the last party.
+pub simd fn Findings.counts(self, region: Region) -> List<Int> {
+  var counts = List.filled(region.origins.size.round_up(lane_count), 0)
+  for haul in @hauls {
+    edit row = counts.chunk(haul.party, lane_count)
+    for k in 0..lane_count { row[k] += Int((u64(haul.found) >> k) & 1) }
+  }
+
+  counts
+}
+
+// Lists the windows one by one.
+pub fn Findings.passes(self, cruises: [Cruise]) -> List<Pass> {
+  var passes = List<Pass>()
+  for i, visit in @visits {
+    for haul in @hauls_of(i) {
+      var found = u64(haul.found)
+      while found != 0 {
+        k = masks.first_set_bit(found)
+        found = masks.clear_first_set_bit(found)
+        passes.push(Pass {
+          site: Int(haul.party) * lane_count + k,
+          satellite: cruises[visit.cruise].satellite,
+          start: visit.middle + Int(haul.first[k]),
+          end: visit.middle + Int(haul.last[k]) + 1,
+          best: visit.middle + Int(haul.best[k]),
+        })
       }
     }
   }
+
+  passes
 }
 
 // Cuts a tile's windows at the ends of the span, and where it's too dark. The tilt only turns once,
@@ -111,8 +145,8 @@ fn trim(edit solved: Solved, visit: Visit, daylight: Daylight?, origins: [Size],
     }
 
     if lit is :seconds(from, to) {
-      (solved.first[k], solved.last[k]) = (i32(from), i32(to))
-      solved.best[k] = solved.best[k].clamp(i32(from), i32(to))
+      (solved.first[k], solved.last[k]) = (i16(from), i16(to))
+      solved.best[k] = solved.best[k].clamp(i16(from), i16(to))
     } else {
       solved.found &= ~(u64(1) << k)
       if lit is :unsure { solved.unsure |= u64(1) << k }
@@ -120,20 +154,33 @@ fn trim(edit solved: Solved, visit: Visit, daylight: Daylight?, origins: [Size],
   }
 }
 
-// Grades every second of a visit that was too close to call.
-fn Findings.settle(
-  edit self,
-  site: Size,
-  target: Target,
-  satellite: Size,
+// Grades every second of the visit, for the lanes of a tile that were too close to call.
+fn settle(
+  edit hauls: List<Haul>,
+  tile: Int,
+  unsure: u64,
+  cruise: Cruise,
   visit: Visit,
+  origins: [Size],
   request: Request,
 ) {
   hint.no_inline()
   start = max(visit.middle - visit.half, request.start)
   end = min(visit.middle + visit.half + 1, request.end)
   if start >= end { return }
-  for seen in sweep_one(request.orbits[satellite], target, request.limits, start, end) {
-    @add(site, satellite, seen.start, seen.end, seen.best.second)
+  var left = unsure
+  while left != 0 {
+    k = masks.first_set_bit(left)
+    left = masks.clear_first_set_bit(left)
+    (orbit, target) = (request.orbits[cruise.satellite], request.targets[origins[k]])
+    for seen in sweep_one(orbit, target, request.limits, start, end) {
+      hauls.push(Haul {
+        first: [i16(seen.start - visit.middle); lane_count],
+        best: [i16(seen.best.second - visit.middle); lane_count],
+        last: [i16(seen.end - 1 - visit.middle); lane_count],
+        found: u8(1) << (k % lane_count),
+        party: u16(tile * parties_per_tile + k / lane_count),
+      })
+    }
   }
 }

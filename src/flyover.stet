@@ -76,9 +76,9 @@ pub inline fn Flyover.new(track: Track, half: Int, cruise: Cruise, steepness: F6
 // The seconds are counted from the visit's middle. They only allow for the tilt, and not for the
 // sun or the ends of the span.
 pub data Solved {
-  first: [i32; tile_size] = [0; tile_size],
-  best: [i32; tile_size] = [0; tile_size],
-  last: [i32; tile_size] = [0; tile_size],
+  first: [i16; tile_size] = [0; tile_size],
+  best: [i16; tile_size] = [0; tile_size],
+  last: [i16; tile_size] = [0; tile_size],
   // These have a bit for each site that has such a window, and for each that's too close to call.
   found: u64 = 0,
   unsure: u64 = 0,
@@ -222,7 +222,7 @@ inline fn column(rows: [Row; term_count], k: Int) -> Polynomial {
   [rows[0][k], rows[1][k], rows[2][k], rows[3][k], rows[4][k], rows[5][k]]
 }
 
-inline fn whole(seconds: F32) -> i32 { i32(seconds.to_int_clamped(-1 << 20, 1 << 20)) }
+inline fn whole(seconds: F32) -> i16 { i16(seconds.to_int_clamped(-32_768, 32_767)) }
 
 inline fn lesser(a: F32, b: F32) -> F32 {
   if a < b { a } else { b }

@@ -9,9 +9,10 @@ import ./vector { Vector }
 pub const max_radius = 0.08
 
 pub type Region {
-  pub readonly origins: List<Size>,  // Each site's position in the caller's list.
-  pub readonly center: Vector,       // This is a unit vector.
-  pub readonly radius: F64,          // Every site is within this angle of the center.
+  // Each site's position in the caller's list, with neighbors together.
+  pub readonly origins: List<Size>,
+  pub readonly center: Vector,  // This is a unit vector.
+  pub readonly radius: F64,     // Every site is within this angle of the center.
 }
 
 // A site's direction from the Earth's center. It only guides the grouping, so it can be rough.
@@ -52,7 +53,9 @@ fn divide(edit pins: [Pin], targets: [Target], max_size: Size) -> List<Region> {
   if pins.size <= max_size and length <= 2.0 * max_radius {
     middle = Vector { x: F64(low[0] + high[0]), y: F64(low[1] + high[1]), z: F64(low[2] + high[2]) }
     region = region_around(middle.direction(), pins, targets)
-    if region.radius <= max_radius { return [region] }
+    if region.radius <= max_radius {
+      return [Region { ..region, origins: winding_through(edit pins, low, high) }]
+    }
   }
 
   // Sites that are all but on top of each other can be divided anywhere.
@@ -94,11 +97,33 @@ fn partition(edit pins: [Pin], axis: Int, limit: F32) -> Size {
   below
 }
 
+// The sites in a vector's lanes should be close together, so that a satellite sees all of them or
+// none. This winds to and fro across the box, in strips that are as wide as this many sites are.
+const neighborhood = 8
+
+fn winding_through(edit pins: [Pin], low: [F32; 3], high: [F32; 3]) -> List<Size> {
+  if pins.size > neighborhood {
+    var axes = [0, 1, 2]
+    axes.sort_by(axis => low[axis] - high[axis])
+    (along, across) = (axes[0], axes[1])
+    strips = F32((pins.size / neighborhood).isqrt())
+    (strip_scale, step_scale) =
+      (strips / (high[across] - low[across]), 32.0 / (high[along] - low[along]))
+    pins.sort_by_int(pin => {
+      strip = ((pin.direction[across] - low[across]) * strip_scale).to_int_clamped(0, 1023)
+      step = ((pin.direction[along] - low[along]) * step_scale).to_int_clamped(0, 31)
+      32 * strip + if strip % 2 == 0 { step } else { 31 - step }
+    })
+  }
+
+  pins.map(pin => pin.origin)
+}
+
 fn region_around(center: Vector, pins: [Pin], targets: [Target]) -> Region {
   var chord = 0.0
   for pin in pins {
     chord = max(chord, targets[pin.origin].position.direction().minus(center).length())
   }
 
-  Region { origins: pins.map(pin => pin.origin), center, radius: 2.0 * (chord / 2.0).asin() }
+  Region { origins: [], center, radius: 2.0 * (chord / 2.0).asin() }
 }

@@ -1,9 +1,7 @@
 // What a customer is told about one site. The search only proposes passes, and each is checked here
 // before it's offered as a window.
 
-import ./lanes { lane_count }
 import ./orbit { Orbit }
-import ./snapshot { Snapshot, views_of }
 import ./span { Span }
 import ./target { Target }
 import ./view { Limits, View, view_at }
@@ -25,10 +23,6 @@ pub data Schedule {
   // may be the one before the first window or the one after the last.
   longest_wait: Span,
 }
-
-// A window as the search proposes it, in seconds since 1970. `best` is the position of the snapshot
-// of its best second, which also names the satellite.
-pub data Pass { start: Int, end: Int, best: Size }
 
 // Whether two windows of one satellite always have a gap between them.
 pub spec fn are_apart(windows: [Window]) -> Bool {
@@ -90,15 +84,10 @@ pub fn Scheduler.new(satellite_count: Size, limits: Limits, span: Span) -> Sched
   Scheduler { limits, span, ends: List.filled(satellite_count, no_end) }
 }
 
-// Takes the passes in any order, though it's fastest if they're nearly in order of their starts.
+// Takes the windows in any order, though it's fastest if they're nearly in order of their starts.
 // Panics if one of them breaks a rule, since only a bug in the search could cause that.
-pub fn Scheduler.schedule_of(
-  edit self,
-  passes: [Pass],
-  snapshots: [Snapshot],
-  target: Target,
-) -> Schedule {
-  tested claim result.windows.size == passes.size
+pub fn Scheduler.schedule_of(edit self, take windows: List<Window>) -> Schedule {
+  tested claim result.windows.size == (old windows).size
   tested claim are_sorted(result.windows) and are_apart(result.windows)
   tested claim every window in result.windows {
     is_inside(window, @span) and is_allowed(window.view, @limits)
@@ -106,32 +95,11 @@ pub fn Scheduler.schedule_of(
 
   tested claim is_longest_wait(result.longest_wait, result.windows, @span)
 
-  var windows = windows_of(passes, snapshots, target)
   put_in_order(edit windows)
   check_each(windows, @limits, @span)
   check_apart(windows, edit @ends)
   longest_wait = longest_wait_among(windows, @span)
   Schedule { windows, longest_wait }
-}
-
-simd fn windows_of(passes: [Pass], snapshots: [Snapshot], target: Target) -> List<Window> {
-  var windows = List<Window>()
-  windows.reserve_exact(passes.size)
-  for first in 0..passes.size by lane_count {
-    batch = passes[first..min(first + lane_count, passes.size)]
-    views = views_of(target, snapshots, k => batch[min(k, batch.size - 1)].best)
-    for k, pass in batch {
-      windows.push(Window {
-        satellite: snapshots[pass.best].satellite,
-        start: Moment.from_seconds(pass.start),
-        end: Moment.from_seconds(pass.end),
-        best: Moment.from_seconds(snapshots[pass.best].second),
-        view: views.of(k),
-      })
-    }
-  }
-
-  windows
 }
 
 fn put_in_order(edit windows: [Window]) {

@@ -12,16 +12,14 @@ fn hanging() -> Orbit {
 data Proposal { satellite: Size, start: Int, end: Int, best: Int }
 
 fn schedule_over(site: Target, limits: Limits, proposals: [Proposal]) -> Schedule {
-  var snapshots = proposals.map(it => Snapshot { satellite: it.satellite, second: it.best })
-  snapshot.develop(edit snapshots, [hanging(), hanging()])
-  passes = List.filled_by(proposals.size, i => Pass {
-    start: proposals[i].start,
-    end: proposals[i].end,
-    best: i,
-  })
-
   var scheduler = Scheduler(2, limits, Span(at(0), at(100)))
-  scheduler.schedule_of(passes, snapshots, site)
+  scheduler.schedule_of(proposals.map(it => Window {
+    satellite: it.satellite,
+    start: at(it.start),
+    end: at(it.end),
+    best: at(it.best),
+    view: view_at(hanging(), site, it.best),
+  }))
 }
 
 // The limits allow any pass of either satellite.

@@ -14,11 +14,14 @@ import ./region { Region }
 import ./target { lean }
 import ./view { Limits }
 
+// The slowest cruise with the widest reach comes to about 740 seconds.
+pub const max_half = 768
+
 // The seconds within `half` of `middle`, in which a satellite may see a site of the region.
 pub data Visit {
   cruise: Size,  // This is a position in the list of cruises.
   middle: Int,
-  half: Int,
+  half: Int where 0 < it <= max_half,
   is_all_lit: Bool = false,  // This is true if the sun is surely high enough at every site.
 }
 

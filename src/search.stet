@@ -5,19 +5,20 @@
 
 import parallel
 import ./atlas { Atlas }
+import ./crowd
 import ./cruise { Cruise }
 import ./findings { Findings, Request }
 import ./lanes { lane_count }
 import ./orbit { Orbit }
 import ./region { Region, regions_of }
-import ./schedule { Schedule, Scheduler }
-import ./snapshot
+import ./schedule { Schedule, Scheduler, Window }
 import ./span { Span }
 import ./sweep { sweep }
 import ./target { Target }
 import ./view { Limits }
+import ./viewer { Pass }
 
-const max_region_size = 128
+const max_region_size = 512
 
 pub fn search(orbits: [Orbit], targets: [Target], limits: Limits, span: Span) -> List<Schedule> {
   request = Request {
@@ -60,24 +61,41 @@ fn schedules_in(
   request: Request,
   span: Span,
 ) -> List<Schedule> {
-  var findings = Findings(region)
-  findings.add_cruises(cruises, region, request)
+  findings = Findings(cruises, region, request)
+  counts = findings.counts(region)
+  sites = region.origins.map(origin => request.targets[origin])
+  var lists = List.filled_by(sites.size, site => {
+    var windows = List<Window>()
+    windows.reserve_exact(counts[site] + swept.sum(group => group[region.origins[site]].size))
+    windows
+  })
+
+  if crowd.is_dense(region) {
+    crowd.add_windows(findings, cruises, sites, request, edit lists)
+  } else {
+    viewer.add_windows(findings.passes(cruises), request.orbits, sites, edit lists)
+  }
+
+  var passes = List<Pass>()
   for site, origin in region.origins {
+    passes.clear()
     for group in swept {
       for pass in group[origin] {
-        findings.add(site, pass.satellite, pass.start, pass.end, pass.best)
+        passes.push(Pass {
+          site,
+          satellite: pass.satellite,
+          start: pass.start,
+          end: pass.end,
+          best: pass.best,
+        })
       }
     }
+
+    viewer.add_windows(passes, request.orbits, sites, edit lists)
   }
 
-  snapshot.develop(edit findings.snapshots, request.orbits)
   var scheduler = Scheduler(request.orbits.size, request.limits, span), schedules = List<Schedule>()
-  for site, origin in region.origins {
-    schedules.push(
-      scheduler.schedule_of(findings.passes[site], findings.snapshots, request.targets[origin])
-    )
-  }
-
+  for windows in take lists { schedules.push(scheduler.schedule_of(windows)) }
   schedules
 }
 

@@ -18,13 +18,18 @@ pub inline fn Vector.direction(self) -> Vector {
   Vector { x: @x * scale, y: @y * scale, z: @z * scale }
 }
 
-// In radians. Unlike the arc cosine of a dot product, this stays accurate near 0 and pi.
-pub inline fn Vector.angle_to(self, other: Vector) -> F64 {
-  cross = Vector {
-    x: @y * other.z - @z * other.y,
-    y: @z * other.x - @x * other.z,
-    z: @x * other.y - @y * other.x,
-  }
+// An angle as its sine and its cosine, both times the same length. Unlike the arc cosine of a dot
+// product, this stays accurate near 0 and pi.
+pub data Angle { sin: F64, cos: F64 }
 
-  cross.length().atan2(@dot(other))
+pub inline fn Angle.radians(self) -> F64 { @sin.atan2(@cos) }
+
+pub inline fn Angle.degrees(self) -> F64 { @radians().to_degrees() }
+
+pub inline fn Angle.between(a: Vector, b: Vector) -> Angle {
+  cross = Vector { x: a.y * b.z - a.z * b.y, y: a.z * b.x - a.x * b.z, z: a.x * b.y - a.y * b.x }
+  Angle { sin: cross.length(), cos: a.dot(b) }
 }
+
+// In radians.
+pub fn Vector.angle_to(self, other: Vector) -> F64 { Angle.between(self, other).radians() }

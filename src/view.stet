@@ -5,7 +5,7 @@ import ./earth
 import ./input { OutOfRange, check_range }
 import ./orbit { Orbit }
 import ./target { Target }
-import ./vector { Vector }
+import ./vector { Angle, Vector }
 
 // Angles are in degrees. Neither height allows for refraction or for hills.
 pub data View {
@@ -16,18 +16,31 @@ pub data View {
 }
 
 pub fn view_at(orbit: Orbit, target: Target, second: Int) -> View {
-  view_from(orbit.position_at(second), earth.sun_at(second), target)
+  sight = sight_of(orbit.position_at(second), earth.sun_at(second), target.position, target.up)
+  view_of(
+    sight.tilt.degrees(),
+    sight.from_up.degrees(),
+    sight.sun_from_up.degrees(),
+    sight.distance_km,
+  )
 }
 
-// Takes the satellite's position and the sun's direction.
-pub inline fn view_from(position: Vector, sun: Vector, target: Target) -> View {
-  sight = position.minus(target.position)
-  View {
-    tilt: sight.angle_to(position).to_degrees(),
-    elevation: 90.0 - sight.angle_to(target.up).to_degrees(),
-    sun: 90.0 - sun.angle_to(target.up).to_degrees(),
-    distance_km: sight.length(),
+// A view before its arc tangents are taken.
+pub data Sight { tilt: Angle, from_up: Angle, sun_from_up: Angle, distance_km: F64 }
+
+pub inline fn sight_of(satellite: Vector, sun: Vector, site: Vector, up: Vector) -> Sight {
+  line = satellite.minus(site)
+  Sight {
+    tilt: Angle.between(line, satellite),
+    from_up: Angle.between(line, up),
+    sun_from_up: Angle.between(sun, up),
+    distance_km: line.length(),
   }
+}
+
+// Takes a sight's angles in degrees.
+pub inline fn view_of(tilt: F64, from_up: F64, sun_from_up: F64, distance_km: F64) -> View {
+  View { tilt, elevation: 90.0 - from_up, sun: 90.0 - sun_from_up, distance_km }
 }
 
 // What a customer accepts, in degrees.

@@ -5,9 +5,12 @@
 
 import hint
 import masks
+import math
+import ./almanac { Almanac }
 import ./cruise { Cruise }
-import ./findings { Findings, Haul, Request }
-import ./lanes { Formation, Positions, lane_count, row_of, suns_at }
+import ./findings { Findings, Haul }
+import ./lanes { Formation, Positions, lane_count, row_of }
+import ./orbit { Orbit }
 import ./region { Region }
 import ./schedule { Window }
 import ./scout { max_half }
@@ -20,6 +23,14 @@ import ./vector { Vector }
 pub fn is_dense(region: Region) -> Bool {
   seconds_per_radian = 900.0
   F64(region.origins.size) >= 2.0 * region.radius * seconds_per_radian + F64(lane_count)
+}
+
+// Roughly how many times `add_windows` will ask for the sun in each second of a search. That's the
+// share of the time that each satellite spends over the region by day.
+pub fn demand_for_sun(region: Region, total_reach: F64, cruise_count: Size) -> F64 {
+  if not is_dense(region) { return 0.0 }
+  area = 4.0 * region.radius * (total_reach + region.radius * F64(cruise_count))
+  0.5 * area / (4.0 * math.pi)
 }
 
 // Eight sites.
@@ -38,27 +49,6 @@ fn parties_of(sites: [Target]) -> List<Party> {
   })
 }
 
-// This has room for the longest visit, in whole rows.
-const max_spread = 2 * max_half + lane_count
-
-type Column = [F64; max_spread]
-type Second = Int where 0 <= it < max_spread
-
-// A vector for each second, from a visit's first best second on.
-type Trail {
-  x: Column = [0.0; max_spread],
-  y: Column = [0.0; max_spread],
-  z: Column = [0.0; max_spread],
-}
-
-inline fn Trail.at(self, i: Second) -> Vector { Vector { x: @x[i], y: @y[i], z: @z[i] } }
-
-inline fn Trail.store(edit self, first: Int, vectors: Positions) {
-  @x[first..first + lane_count].copy_from(vectors.x)
-  @y[first..first + lane_count].copy_from(vectors.y)
-  @z[first..first + lane_count].copy_from(vectors.z)
-}
-
 // This many hauls are taken through each step together, and stay in the fastest cache.
 const batch_size = 16
 
@@ -67,61 +57,70 @@ pub simd fn add_windows(
   findings: Findings,
   cruises: [Cruise],
   sites: [Target],
-  request: Request,
+  orbits: [Orbit],
+  almanac: Almanac,
   edit windows: [List<Window>],
 ) {
   parties = parties_of(sites)
-  var satellite_trail = Trail {}, sun_trail = Trail {}, sights = List.filled(batch_size, Sights {})
+  var positions = List<Vector>(), suns = List<Vector>(), sights = List.filled(batch_size, Sights {})
   for i, visit in findings.visits {
     hauls = findings.hauls_of(i)
     if hauls.is_empty() { continue }
     satellite = cruises[visit.cruise].satellite
     (earliest, latest) = best_range(hauls)
-    formation = Formation.of(request.orbits, _ => satellite)
-    for first in 0..=latest - earliest by lane_count {
-      seconds = row_of(k => F64(visit.middle + earliest + first) + F64(k))
-      satellite_trail.store(first, formation.exact_positions(seconds))
-    }
-
-    for first in 0..=latest - earliest by lane_count {
-      sun_trail.store(first, suns_at(row_of(k => F64(visit.middle + earliest + first) + F64(k))))
-    }
+    count = latest - earliest + 1
+    suns.grow_to(count, vector.zero)
+    almanac.look_up(visit.middle + earliest, edit suns[..count])
+    positions.grow_to(count.round_up(lane_count), vector.zero)
+    place(orbits[satellite], visit.middle + earliest, edit positions[..count.round_up(lane_count)])
 
     for batch in hauls.chunks(batch_size) {
-      take_sights(batch, earliest, satellite_trail, sun_trail, parties, edit sights[..batch.size])
+      take_sights(
+        batch,
+        earliest,
+        positions[..count],
+        suns[..count],
+        parties,
+        edit sights[..batch.size],
+      )
       take_arc_tangents(edit sights[..batch.size])
       push_windows(batch, sights[..batch.size], satellite, visit.middle, edit windows)
     }
   }
 }
 
-// The trails begin at `earliest`, in seconds from the visit's middle.
+// Fills in the satellite's position at each second from `first` on.
+simd fn place(orbit: Orbit, first: Int, edit positions: [Vector]) {
+  hint.no_inline()
+  formation = Formation.of([orbit], _ => 0)
+  for at in 0..positions.size by lane_count {
+    row = formation.exact_positions(row_of(k => F64(first + at) + F64(k)))
+    edit places = positions[at..at + lane_count]
+    for k in 0..lane_count { places[k] = row.of(k) }
+  }
+}
+
+// The two lists of vectors begin at `earliest`, in seconds from the visit's middle.
 simd fn take_sights(
   hauls: [Haul],
   earliest: Int,
-  satellite_trail: Trail,
-  sun_trail: Trail,
+  positions: [Vector],
+  suns: [Vector],
   parties: [Party],
   edit sights: [Sights],
 ) {
-  require sights.size == hauls.size, -max_half <= earliest <= max_half
+  require sights.size == hauls.size, suns.size == positions.size, -max_half <= earliest <= max_half
 
   hint.no_inline()
   for h, haul in hauls {
     party = parties[haul.party]
-    var positions = Positions {}, suns = Positions {}, places = Positions {}, ups = Positions {}
+    var satellites = Positions {}, lights = Positions {}
     for k in 0..lane_count {
-      second = Second(Int(haul.best[k]) - earliest)
-      positions.set(k, satellite_trail.at(second))
-      suns.set(k, sun_trail.at(second))
+      satellites.set(k, positions[Int(haul.best[k]) - earliest])
+      lights.set(k, suns[Int(haul.best[k]) - earliest])
     }
 
-    for k in 0..lane_count {
-      places.set(k, party.places.of(k))
-      ups.set(k, party.ups.of(k))
-    }
-
-    sights[h] = Sights.of(positions, suns, places, ups)
+    sights[h] = Sights.of(satellites, lights, party.places, party.ups)
   }
 }
 

@@ -1,5 +1,6 @@
 import random
 import ./cruise { any_cruise }
+import ./findings { Request }
 import ./region { regions_of }
 import ./viewer
 import ../tests/samples { between, between_or_end, site_under, today }
@@ -21,7 +22,7 @@ test "a crowd gets the same windows as when each has a lane of its own" (seed: u
   sites = region.origins.map(origin => targets[origin])
   var found = List.filled(sites.size, List<Window>())
   var expected = List.filled(sites.size, List<Window>())
-  add_windows(findings, [cruise], sites, request, edit found)
+  add_windows(findings, [cruise], sites, [orbit], Almanac.blank(), edit found)
   viewer.add_windows(findings.passes([cruise]), [orbit], sites, edit expected)
   expect found == expected
   expect findings.counts(region)[..sites.size] == found.map(windows => Int(windows.size))

@@ -4,6 +4,7 @@
 // over all the sites first, in groups of eight.
 
 import parallel
+import ./almanac { Almanac }
 import ./atlas { Atlas }
 import ./crowd
 import ./cruise { Cruise }
@@ -44,7 +45,9 @@ pub fn search(orbits: [Orbit], targets: [Target], limits: Limits, span: Span) ->
 fn search_by(cruises: [Cruise], others: [Size], request: Request, span: Span) -> List<Schedule> {
   swept = sweep_all(others, request)
   regions = regions_of(request.targets, max_region_size)
-  found = parallel.map(regions, region => schedules_in(region, cruises, swept, request, span))
+  almanac = almanac_for(regions, cruises, request)
+  found =
+    parallel.map(regions, region => schedules_in(region, cruises, swept, almanac, request, span))
 
   var schedules = List.filled(request.targets.size, Schedule { windows: [], longest_wait: span })
   for i, batch in take found {
@@ -54,10 +57,18 @@ fn search_by(cruises: [Cruise], others: [Size], request: Request, span: Span) ->
   schedules
 }
 
+// A whole almanac is only worth its time and memory if most of it will be read several times.
+fn almanac_for(regions: [Region], cruises: [Cruise], request: Request) -> Almanac {
+  total_reach = cruises.sum(cruise => cruise.reach)
+  demand = regions.sum(region => crowd.demand_for_sun(region, total_reach, cruises.size))
+  if demand > 3.0 { Almanac(request.start, request.end) } else { Almanac.blank() }
+}
+
 fn schedules_in(
   region: Region,
   cruises: [Cruise],
   swept: [List<List<Swept>>],
+  almanac: Almanac,
   request: Request,
   span: Span,
 ) -> List<Schedule> {
@@ -71,7 +82,7 @@ fn schedules_in(
   })
 
   if crowd.is_dense(region) {
-    crowd.add_windows(findings, cruises, sites, request, edit lists)
+    crowd.add_windows(findings, cruises, sites, request.orbits, almanac, edit lists)
   } else {
     viewer.add_windows(findings.passes(cruises), request.orbits, sites, edit lists)
   }

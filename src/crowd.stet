@@ -165,6 +165,7 @@ simd fn push_windows(
     while found != 0 {
       k = masks.first_set_bit(found)
       found = masks.clear_first_set_bit(found)
+      lists[k].prefetch(lists[k].size + 2)
       lists[k].push(Window {
         satellite,
         start: starts[k],

@@ -1,6 +1,7 @@
 // What a customer is told about one site. The search only proposes passes, and each is checked here
 // before it's offered as a window.
 
+import hint
 import ./orbit { Orbit }
 import ./span { Span }
 import ./target { Target }
@@ -85,8 +86,13 @@ pub fn Scheduler.new(satellite_count: Size, limits: Limits, span: Span) -> Sched
 }
 
 // Takes the windows in any order, though it's fastest if they're nearly in order of their starts.
-// Panics if one of them breaks a rule, since only a bug in the search could cause that.
-pub fn Scheduler.schedule_of(edit self, take windows: List<Window>) -> Schedule {
+// Panics if one of them breaks a rule, since only a bug in the search could cause that. The
+// `upcoming` windows are only fetched into the cache meanwhile, for the next call.
+pub fn Scheduler.schedule_of(
+  edit self,
+  take windows: List<Window>,
+  upcoming: [Window] = [],
+) -> Schedule {
   tested claim result.windows.size == (old windows).size
   tested claim are_sorted(result.windows) and are_apart(result.windows)
   tested claim every window in result.windows {
@@ -96,9 +102,8 @@ pub fn Scheduler.schedule_of(edit self, take windows: List<Window>) -> Schedule 
   tested claim is_longest_wait(result.longest_wait, result.windows, @span)
 
   put_in_order(edit windows)
-  check_each(windows, @limits, @span)
-  check_apart(windows, edit @ends)
-  longest_wait = longest_wait_among(windows, @span)
+  longest_wait = checked_wait(windows, @limits, @span, edit @ends, upcoming)
+  forget(windows, edit @ends)
   Schedule { windows, longest_wait }
 }
 
@@ -111,8 +116,10 @@ fn put_in_order(edit windows: [Window]) {
 
 // This is an insertion sort, which gives up and returns false once a full sort would be faster.
 fn nudge_into_order(edit windows: [Window]) -> Bool {
+  hint.no_inline()
   var swaps = 0
   for next in 1..windows.size {
+    if windows[next - 1].start < windows[next].start { continue }
     var at = next
     while at > 0 and comes_before(windows[at], windows[at - 1]) {
       windows.swap(at - 1, at)
@@ -130,8 +137,26 @@ inline fn comes_before(a: Window, b: Window) -> Bool {
   a.start < b.start or (a.start == b.start and a.satellite < b.satellite)
 }
 
-fn check_each(windows: [Window], limits: Limits, span: Span) {
-  for window in windows {
+fn forget(windows: [Window], edit ends: [Int]) {
+  if ends.size <= 4 * windows.size {
+    ends.fill(no_end)
+  } else {
+    for window in windows { ends[window.satellite] = no_end }
+  }
+}
+
+// Checks the windows and returns the longest wait, in one pass over them.
+fn checked_wait(
+  windows: [Window],
+  limits: Limits,
+  span: Span,
+  edit ends: [Int],
+  upcoming: [Window],
+) -> Span {
+  hint.no_inline()
+  var wait_start = span.start, wait_end = span.start, waited = 0, covered_to = span.start
+  for i, window in windows {
+    upcoming.prefetch(i)
     if not (span.start <= window.start <= window.best < window.end <= span.end) {
       panic("the search proposed a pass whose times are out of order")
     }
@@ -139,47 +164,26 @@ fn check_each(windows: [Window], limits: Limits, span: Span) {
     if not limits.allow(window.view) {
       panic("the search proposed a moment that the limits don't allow")
     }
-  }
-}
 
-// Takes the windows in order of their starts.
-fn check_apart(windows: [Window], edit ends: [Int]) {
-  for window in windows {
     if window.start.micros() <= ends[window.satellite] {
       panic("the search proposed passes that overlap")
     }
 
     ends[window.satellite] = window.end.micros()
-  }
 
-  for window in windows { ends[window.satellite] = no_end }
-}
-
-fn longest_wait_among(windows: [Window], span: Span) -> Span {
-  proved require are_sorted(windows), every window in windows { is_inside(window, span) }
-
-  claim is_longest_wait(result, windows, span)
-
-  var longest = Span.between(span.start, span.start), covered_to = span.start
-  for window in windows {
-    // No wait that starts before `covered_to` is longer than the longest so far.
-    invariant every start: Moment, end: Moment {
-      if span.start <= start < end and start < covered_to and has_no_chance(windows, start, end) {
-        end - start <= longest.end - longest.start
-      }
-    }
-
-    if window.start - covered_to > longest.duration() {
-      longest = Span.between(covered_to, window.start)
+    if window.start.micros() - covered_to.micros() > waited {
+      hint.cold_path()
+      (wait_start, wait_end) = (covered_to, window.start)
+      waited = wait_end.micros() - wait_start.micros()
     }
 
     // A later window may end sooner, if it's another satellite's.
     covered_to = max(covered_to, window.end)
   }
 
-  if span.end - covered_to > longest.duration() {
+  if span.end.micros() - covered_to.micros() > waited {
     Span.between(covered_to, span.end)
   } else {
-    longest
+    Span.between(wait_start, wait_end)
   }
 }

@@ -106,7 +106,11 @@ fn schedules_in(
   }
 
   var scheduler = Scheduler(request.orbits.size, request.limits, span), schedules = List<Schedule>()
-  for windows in take lists { schedules.push(scheduler.schedule_of(windows)) }
+  for site in 0..lists.size {
+    windows = lists[site].take()
+    schedules.push(scheduler.schedule_of(windows, lists[min(site + 1, lists.size - 1)]))
+  }
+
   schedules
 }
 

@@ -1,7 +1,10 @@
 // Cuts a window down to the seconds in which the sun is high enough, in a visit near dawn or dusk.
 
+import masks
 import ./earth { sun_at, turn_rate }
+import ./flyover { Tile, tile_size }
 import ./scout { Visit }
+import ./target { lean }
 import ./vector { Vector }
 import ./view { Limits }
 
@@ -13,6 +16,8 @@ pub type Daylight {
   per_half: F64,
   min_sun: F64,  // This is a sine.
   doubt: F64,
+  // The sine of the sun's height stays within this of its height over a round Earth in mid-visit.
+  swing: F32,
 }
 
 pub fn Daylight.new(visit: Visit, limits: Limits) -> Daylight {
@@ -25,7 +30,21 @@ pub fn Daylight.new(visit: Visit, limits: Limits) -> Daylight {
     // The parabola is off by less than half of the first term, and rounding by less than the
     // second.
     doubt: (turn_rate * F64(visit.half)).powi(3) / 6.0 + 1e-9,
+    swing: F32(turn_rate * F64(visit.half) + lean),
   }
+}
+
+// Returns a bit for each of a tile's sites that's lit all through the visit, and for each that's
+// dark.
+pub inline fn Daylight.sort_out(self, tile: Tile, center: Vector) -> (u64, u64) {
+  (x, y, z) = (F32(@middle.x), F32(@middle.y), F32(@middle.z))
+  at_center = F32(@middle.dot(center) - @min_sun)
+  var light = [F32(0); tile_size]
+  for k in 0..tile_size {
+    light[k] = at_center + tile.x[k] * x + tile.y[k] * y + tile.z[k] * z
+  }
+
+  (u64(masks.bitmask_x16(k => light[k] > @swing)), u64(masks.bitmask_x16(k => light[k] < -@swing)))
 }
 
 // The first and the last second that are lit.

@@ -49,13 +49,20 @@ pub simd fn Findings.new(cruises: [Cruise], region: Region, request: Request) ->
       cruise = cruises[visit.cruise]
       flyover = Flyover(tracks.of(lane), visit.half, cruise, steepness)
       daylight = if visit.is_all_lit { none } else { some(Daylight(visit, limits)) }
-      is_whole =
-        visit.is_all_lit and start <= visit.middle - visit.half and visit.middle + visit.half < end
+      is_in_span = start <= visit.middle - visit.half and visit.middle + visit.half < end
       for t, tile in tiles {
-        flyover.solve(tile, edit solved)
+        (lit, dark) = if daylight is some(sun) {
+          sun.sort_out(tile, region.center)
+        } else {
+          (tile.in_use, 0)
+        }
+
+        if tile.in_use & ~dark == 0 { continue }
+        flyover.solve(tile, tile.in_use & ~dark, edit solved)
         origins = region.origins[t * tile_size..]
-        if not is_whole and solved.found != 0 {
-          trim(edit solved, visit, daylight, origins, request)
+        to_trim = if is_in_span { solved.found & ~lit } else { solved.found }
+        if to_trim != 0 {
+          trim(edit solved, to_trim, visit, daylight, origins, request)
         }
 
         add_hauls(edit hauls, t, solved)
@@ -126,11 +133,18 @@ pub fn Findings.passes(self, cruises: [Cruise]) -> List<Pass> {
   passes
 }
 
-// Cuts a tile's windows at the ends of the span, and where it's too dark. The tilt only turns once,
-// so the best of what's left is the second that's nearest to the best of all.
-fn trim(edit solved: Solved, visit: Visit, daylight: Daylight?, origins: [Size], request: Request) {
+// Cuts some lanes' windows at the ends of the span, and where it's too dark. The tilt only turns
+// once, so the best of what's left is the second that's nearest to the best of all.
+fn trim(
+  edit solved: Solved,
+  lanes: u64,
+  visit: Visit,
+  daylight: Daylight?,
+  origins: [Size],
+  request: Request,
+) {
   hint.no_inline()
-  var left = solved.found
+  var left = lanes
   while left != 0 {
     k = masks.first_set_bit(left)
     left = masks.clear_first_set_bit(left)
@@ -173,7 +187,7 @@ fn settle(
     k = masks.first_set_bit(left)
     left = masks.clear_first_set_bit(left)
     (orbit, target) = (request.orbits[cruise.satellite], request.targets[origins[k]])
-    for seen in sweep_one(orbit, target, request.limits, start, end) {
+    for seen in sweep_one(orbit, target, cruise.reach, request.limits, start, end) {
       hauls.push(Haul {
         first: [i16(seen.start - visit.middle); lane_count],
         best: [i16(seen.best.second - visit.middle); lane_count],

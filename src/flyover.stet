@@ -18,7 +18,7 @@ pub const tile_size = 16
 type Row = [F32; tile_size]
 
 // Up to 16 of a region's sites.
-pub type Tile {
+pub data Tile {
   in_use: u64,  // This has a bit for each lane that holds a site.
   // A site's direction from the Earth's center, less that of the region's center.
   x: Row = [0.0; tile_size],
@@ -84,7 +84,8 @@ pub data Solved {
   unsure: u64 = 0,
 }
 
-pub inline fn Flyover.solve(self, tile: Tile, edit solved: Solved) {
+// `wanted` has a bit for each lane to solve.
+pub inline fn Flyover.solve(self, tile: Tile, wanted: u64, edit solved: Solved) {
   var drops = [[F32(0); tile_size]; term_count]
   for power in 0..term_count {
     for k in 0..tile_size {
@@ -107,7 +108,7 @@ pub inline fn Flyover.solve(self, tile: Tile, edit solved: Solved) {
     between[k] = @inside(x - near.turn / (near.bend * near.clearance)).floor() + 0.5
   }
 
-  in_reach = tile.in_use & ~u64(masks.bitmask_x16(k => beyond[k] > 0.0))
+  in_reach = wanted & ~u64(masks.bitmask_x16(k => beyond[k] > 0.0))
   (solved.found, solved.unsure) = (0, 0)
   if in_reach == 0 { return }
 

@@ -12,7 +12,8 @@ fn Outing.views(self, site: Int) -> List<View> {
 fn Outing.expect_exact(self) -> Solved {
   var solved = Solved {}
   flyover = Flyover(@track(), @visit.half, @cruise, steepness_of(@limits))
-  flyover.solve(tiles_of(@region, @targets)[0], edit solved)
+  tile = tiles_of(@region, @targets)[0]
+  flyover.solve(tile, tile.in_use, edit solved)
   for site in 0..@region.origins.size {
     if (solved.unsure >> site) & 1 == 1 { continue }
     tilts = @views(site).map(seen => seen.tilt)
@@ -55,7 +56,7 @@ test "a limit that one second meets exactly, or misses by a hair, is too close t
   tilt = rng.choice(tilts) else return
   steepness = steepness_of(Limits(each(tilt, tilt.nextafter(0.0)), 0.0))
   flyover = Flyover(outing.track(), outing.visit.half, outing.cruise, steepness)
-  flyover.solve(tiles_of(outing.region, outing.targets)[0], edit solved)
+  flyover.solve(tiles_of(outing.region, outing.targets)[0], 1, edit solved)
   expect solved.unsure & 1 == 1
 }
 

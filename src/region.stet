@@ -33,7 +33,7 @@ pub fn regions_of(targets: [Target], max_size: Size) -> List<Region> {
   divide(edit pins, targets, max_size)
 }
 
-// Halves the box around the pins until each part is small enough.
+// Cuts the box around the pins until each part is small enough.
 fn divide(edit pins: [Pin], targets: [Target], max_size: Size) -> List<Region> {
   if pins.is_empty() { return [] }
   var low = copy pins[0].direction, high = copy pins[0].direction
@@ -62,7 +62,7 @@ fn divide(edit pins: [Pin], targets: [Target], max_size: Size) -> List<Region> {
   cut = if length < 1e-3 {
     pins.size / 2
   } else {
-    partition(edit pins, longest, 0.5 * (low[longest] + high[longest]))
+    partition(edit pins, longest, gap_in(pins, longest, low[longest], high[longest]))
   }
 
   divide_both(edit pins[..cut], edit pins[cut..], targets, max_size)
@@ -83,6 +83,25 @@ fn divide_both(
     () => divide(edit right, targets, max_size),
   )
   first + second
+}
+
+// Returns a place between `low` and `high` that has few pins, so that a cut there is unlikely to go
+// through a city. It's in the middle half, which keeps the recursion shallow.
+fn gap_in(pins: [Pin], axis: Int, low: F32, high: F32) -> F32 {
+  var counts = [0; 32]
+  step = (high - low) / 32.0
+  for i in 0..pins.size by pins.size.ceil_div(512) {
+    counts[((pins[i].direction[axis] - low) / step).to_int_clamped(0, 31)] += 1
+  }
+
+  var emptiest = 16
+  for distance in 1..8 {
+    for bin in [16 - distance, 16 + distance] {
+      if 2 * counts[bin] < counts[emptiest] { emptiest = bin }
+    }
+  }
+
+  low + (F32(emptiest) + 0.5) * step
 }
 
 // Moves the pins that are below `limit` on an axis to the front, and returns their number.

@@ -85,11 +85,12 @@ pub simd fn sweep(
   found
 }
 
-// Does the same for one satellite and one site, with a cell in each lane. It suits a short span,
-// since it rules nothing out.
+// Does the same for one satellite and one site, with a cell in each lane. The satellite can't
+// photograph a site that's more than `reach` radians from the point below it.
 pub simd fn sweep_one(
   orbit: Orbit,
   target: Target,
+  reach: F64,
   limits: Limits,
   start: Int,
   end: Int,
@@ -98,7 +99,8 @@ pub simd fn sweep_one(
 
   cells = (end - start).ceil_div(cell_seconds)
   formation = Formation([orbit])
-  var middles = List<Vector>(), suns = Positions {}
+  var middles = List<Vector>()
+  middles.reserve(cells + 2 * margin_cells + lane_count)
   for cell in -margin_cells..cells + margin_cells by lane_count {
     positions = formation.positions_after(middle_seconds(start, cell), [0.0; lane_count])
     for lane in 0..lane_count { middles.push(positions.of(lane)) }
@@ -106,12 +108,20 @@ pub simd fn sweep_one(
 
   var watch = Watch { judge: Judge(orbit, limits, start, end), latest: [0] }
   var nodes = [vector.zero; node_count], path = Path {}, grades = Grades {}
+  var suns = Positions {}, suns_from = -lane_count
+  site = target.position.direction()
+  least_dot = (reach + orbit.fastest_turn() * F64(middle_second)).cos()
   for cell in 0..cells {
-    if cell % lane_count == 0 { suns = suns_at(middle_seconds(start, cell)) }
+    if middles[cell + margin_cells].direction().dot(site) < least_dot { continue }
+    if cell >= suns_from + lane_count {
+      suns_from = cell
+      suns = suns_at(middle_seconds(start, cell))
+    }
+
     nodes.copy_from(middles[cell..cell + node_count])
     path.fit(nodes)
     first = start + cell * cell_seconds
-    watch.judge.grade(path, target, suns.of(cell % lane_count), edit grades)
+    watch.judge.grade(path, target, suns.of(cell - suns_from), edit grades)
     chances = watch.judge.chances(grades, target, first) & seconds_before(end, first)
     watch.record_runs(chances, grades, 0, target, first)
   }

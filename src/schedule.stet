@@ -109,8 +109,7 @@ pub fn Scheduler.schedule_of(
 
 fn put_in_order(edit windows: [Window]) {
   if not nudge_into_order(edit windows) {
-    windows.sort_by_int(window => window.satellite)
-    windows.sort_by_int(window => window.start.micros())
+    windows.sort_by(window => (window.start, window.satellite))
   }
 }
 

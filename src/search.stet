@@ -19,7 +19,9 @@ import ./target { Target }
 import ./view { Limits }
 import ./viewer { Pass }
 
-const max_region_size = 512
+// A larger region shares more work, but its lists no longer fit in the cache, and a few sites would
+// leave cores with nothing to do.
+fn region_size_for(site_count: Size) -> Size { (site_count / 16).clamp(128, 1024) }
 
 pub fn search(orbits: [Orbit], targets: [Target], limits: Limits, span: Span) -> List<Schedule> {
   request = Request {
@@ -44,10 +46,26 @@ pub fn search(orbits: [Orbit], targets: [Target], limits: Limits, span: Span) ->
 
 fn search_by(cruises: [Cruise], others: [Size], request: Request, span: Span) -> List<Schedule> {
   swept = sweep_all(others, request)
-  regions = regions_of(request.targets, max_region_size)
+
+  // The largest regions go first, so that the cores finish together.
+  var regions = regions_of(request.targets, region_size_for(request.targets.size))
+  regions.sort_by_int(region => -region.origins.size)
   almanac = almanac_for(regions, cruises, request)
-  found =
-    parallel.map(regions, region => schedules_in(region, cruises, swept, almanac, request, span))
+  squads = squads_of(cruises, regions.size, request)
+  found = parallel.map(regions, region => {
+    sites = region.origins.map(origin => request.targets[origin])
+    var lists = if squads.size == 1 {
+      cruise_windows(cruises, region, sites, almanac, request)
+    } else {
+      joined(
+        parallel.map(squads, squad => cruise_windows(squad, region, sites, almanac, request)),
+        sites.size,
+      )
+    }
+
+    add_swept(swept, region, sites, request, edit lists)
+    schedules_of(lists, request, span)
+  })
 
   var schedules = List.filled(request.targets.size, Schedule { windows: [], longest_wait: span })
   for i, batch in take found {
@@ -64,20 +82,28 @@ fn almanac_for(regions: [Region], cruises: [Cruise], request: Request) -> Almana
   if demand > 3.0 { Almanac(request.start, request.end) } else { Almanac.blank() }
 }
 
-fn schedules_in(
-  region: Region,
+const max_squads = 16
+
+// A few regions can't keep the cores busy, so then the fleet is divided too, unless the whole
+// search is quicker than waking a core.
+fn squads_of(cruises: [Cruise], region_count: Size, request: Request) -> List<[Cruise]> {
+  satellite_days = F64(cruises.size) * F64(request.end - request.start) / 86_400.0
+  if region_count > 2 or satellite_days < 400.0 { return [cruises] }
+  cruises.chunks(cruises.size.ceil_div(max_squads).round_up(lane_count)).list()
+}
+
+// Returns a list for each of the region's sites, which is very nearly in order.
+fn cruise_windows(
   cruises: [Cruise],
-  swept: [List<List<Swept>>],
+  region: Region,
+  sites: [Target],
   almanac: Almanac,
   request: Request,
-  span: Span,
-) -> List<Schedule> {
+) -> List<List<Window>> {
   findings = Findings(cruises, region, request)
-  counts = findings.counts(region)
-  sites = region.origins.map(origin => request.targets[origin])
-  var lists = List.filled_by(sites.size, site => {
+  var lists = findings.counts(region)[..sites.size].map(count => {
     var windows = List<Window>()
-    windows.reserve_exact(counts[site] + swept.sum(group => group[region.origins[site]].size))
+    windows.reserve_exact(count)
     windows
   })
 
@@ -87,6 +113,27 @@ fn schedules_in(
     viewer.add_windows(findings.passes(cruises), request.orbits, sites, edit lists)
   }
 
+  lists
+}
+
+// Takes a list for each squad and each site.
+fn joined(squads: [List<List<Window>>], site_count: Size) -> List<List<Window>> {
+  List.filled_by(site_count, site => {
+    var windows = List<Window>()
+    windows.reserve_exact(squads.sum(lists => lists[site].size))
+    for lists in squads { windows.extend(lists[site]) }
+    windows
+  })
+}
+
+fn add_swept(
+  swept: [List<List<Swept>>],
+  region: Region,
+  sites: [Target],
+  request: Request,
+  edit lists: [List<Window>],
+) {
+  if swept.is_empty() { return }
   var passes = List<Pass>()
   for site, origin in region.origins {
     passes.clear()
@@ -102,10 +149,14 @@ fn schedules_in(
       }
     }
 
+    lists[site].reserve_exact(passes.size)
     viewer.add_windows(passes, request.orbits, sites, edit lists)
   }
+}
 
+fn schedules_of(take lists: List<List<Window>>, request: Request, span: Span) -> List<Schedule> {
   var scheduler = Scheduler(request.orbits.size, request.limits, span), schedules = List<Schedule>()
+  schedules.reserve_exact(lists.size)
   for site in 0..lists.size {
     windows = lists[site].take()
     schedules.push(scheduler.schedule_of(windows, lists[min(site + 1, lists.size - 1)]))

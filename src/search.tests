@@ -30,3 +30,18 @@ test "solving for the windows gives what sweeping for them does" (seed: u64) {
   expect search(orbits, targets, limits, span)
     == search_by([], List.filled_by(orbits.size, i => Size(i)), request, span)
 }
+
+test "a fleet that's divided into squads gives what sweeping does" {
+  set_time_limit(120s)
+  var rng = random.new(1), orbits = List<Orbit>()
+  for _ in 0..300 { orbits.push(Orbit(low_elements(edit rng, today))) }
+  (targets, limits, span) =
+    ([Target(48.0, 2.0), Target(49.0, 3.0)], Limits(30.0, 0.0), Span(today, today + 48h))
+  request = Request { orbits, targets, limits, start: today.seconds(), end: span.end.seconds() }
+  cruises = orbits.filter_map(orbit => Cruise.of(0, orbit, limits, request.start, request.end))
+  expect squads_of(cruises, 1, request).size > 1
+
+  found = search(orbits, targets, limits, span)
+  expect found[0].windows.size > 100
+  expect found == search_by([], List.filled_by(orbits.size, i => Size(i)), request, span)
+}

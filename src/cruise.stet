@@ -14,8 +14,9 @@
 import math { pi }
 import ./orbit { Orbit }
 import ./reach { rounding }
-import ./region { max_radius }
+import ./region { Region, max_radius }
 import ./target { innermost_km, lean, outermost_km }
+import ./vector { Vector }
 import ./view { Limits }
 
 // The bounds below are only worked out as far as these.
@@ -39,6 +40,14 @@ pub data Cruise {
   least_clearance: F64,
   // The midpoint of two seconds with the same tilt is within this of the least tilt, in seconds.
   skew: F64,
+  // A search that's shorter than a lap stays on one side of the globe. A region is out of reach if
+  // its center's dot product with `midway` is less than this.
+  least_dot: F64,
+  midway: Vector,
+}
+
+pub inline fn Cruise.may_reach(self, region: Region) -> Bool {
+  @midway.dot(region.center) >= @least_dot
 }
 
 // Returns none unless all of the satellite's passes from `start` to `end` are simple.
@@ -81,6 +90,13 @@ pub fn Cruise.of(satellite: Size, orbit: Orbit, limits: Limits, start: Int, end:
     (2.0 * slope * climb + 2.0 * near_drop * climb_rate + pull * clearance_rate) / clearance
   if pull_rate > 0.25 * least_bend { return none }
 
+  range = reach + max_radius + fastest * F64((end - start) / 2 + 1)
+  (least_dot, midway) = if range < pi {
+    (range.cos(), orbit.position_at((start + end) / 2).direction())
+  } else {
+    (-1.0, vector.zero)
+  }
+
   Cruise {
     satellite,
     reach,
@@ -94,5 +110,7 @@ pub fn Cruise.of(satellite: Size, orbit: Orbit, limits: Limits, start: Int, end:
     max_climb: climb,
     least_clearance: clearance,
     skew: (fastest * fastest * fastest / least_bend + 4.0 * clearance_rate / clearance) / 12.0,
+    least_dot,
+    midway,
   }
 }

@@ -1,5 +1,6 @@
 import random { Rng }
 import ./orbit { Elements }
+import ./region { regions_of }
 import ./view { view_at }
 import ../tests/samples { between_or_end, low_elements, site_under, target_of, today }
 
@@ -50,5 +51,18 @@ test "in a cruise's reach, the tilt falls and then rises, and the site is above 
     if is_rising { expect seen.tilt > last_tilt }
     is_rising = seen.tilt > last_tilt
     last_tilt = seen.tilt
+  }
+}
+
+test "a short search only rules out the regions that it can't reach" (seed: u64) {
+  var rng = random.new(seed)
+  (start, end) = (today.seconds(), today.seconds() + rng.between(1, 6000))
+  (_, orbit, limits) = any_cruise(edit rng, start)
+  cruise = Cruise.of(0, orbit, limits, start, end) else panic("it cruises for a whole day")
+  second = each(start, end - 1)
+  target = target_of(site_under(edit rng, orbit.position_at(second)))
+  region = regions_of([target], 1)[0]
+  if orbit.position_at(second).angle_to(region.center) < cruise.reach + max_radius {
+    expect cruise.may_reach(region)
   }
 }

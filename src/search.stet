@@ -1,7 +1,7 @@
 // Shares the search out among the processor's cores.
 //
 // Most satellites cruise, and their windows are solved for one region at a time. The rest are swept
-// over all the sites first, in groups of eight.
+// over all the sites first, in groups of up to eight.
 
 import parallel
 import ./almanac { Almanac }
@@ -94,12 +94,13 @@ fn squads_of(cruises: [Cruise], region_count: Size, request: Request) -> List<[C
 
 // Returns a list for each of the region's sites, which is very nearly in order.
 fn cruise_windows(
-  cruises: [Cruise],
+  squad: [Cruise],
   region: Region,
   sites: [Target],
   almanac: Almanac,
   request: Request,
 ) -> List<List<Window>> {
+  cruises = squad.filter(cruise => cruise.may_reach(region))
   findings = Findings(cruises, region, request)
   var lists = findings.counts(region)[..sites.size].map(count => {
     var windows = List<Window>()
@@ -168,11 +169,17 @@ fn schedules_of(take lists: List<List<Window>>, request: Request, span: Span) ->
 // A pass that the sweep found, in seconds since 1970.
 data Swept { satellite: Size, start: Int, end: Int, best: Int }
 
+const min_groups = 4
+
 // Returns a list of passes for each group of satellites and each target.
 fn sweep_all(satellites: [Size], request: Request) -> List<List<List<Swept>>> {
   if satellites.is_empty() { return [] }
   sites = Atlas(request.targets)
-  parallel.map(satellites.chunks(lane_count).list(), group => {
+
+  // Grading takes far longer than Kepler's equation, so a few satellites are better off on a core
+  // each.
+  group_size = min(satellites.size.ceil_div(min_groups), lane_count)
+  parallel.map(satellites.chunks(group_size).list(), group => {
     orbits = group.map(satellite => request.orbits[satellite])
     var passes = List.filled(sites.targets.size, List<Swept>())
     for lane, sightings in sweep(orbits, sites, request.limits, request.start, request.end) {

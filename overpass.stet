@@ -28,16 +28,16 @@ pub fn schedules(
   limits: Limits,
   period: Span,
 ) -> List<Schedule> {
-  tested claim result.size == targets.size
-  tested claim every found in result {
+  claim result.size == targets.size
+  claim every found in result {
     schedule.are_sorted(found.windows) and schedule.are_apart(found.windows)
   }
 
-  tested claim every found in result {
+  claim every found in result {
     schedule.is_longest_wait(found.longest_wait, found.windows, period)
   }
 
-  tested claim every found in result {
+  claim every found in result {
     every window in found.windows {
       schedule.is_inside(window, period) and schedule.is_allowed(window.view, limits)
     }

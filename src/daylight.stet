@@ -27,15 +27,13 @@ pub fn Daylight.new(visit: Visit, limits: Limits) -> Daylight {
     after: sun_at(visit.middle + visit.half),
     per_half: 1.0 / F64(visit.half),
     min_sun: limits.min_sun.to_radians().sin(),
-    // The parabola is off by less than half of the first term, and rounding by less than the
-    // second.
+    // The first term is twice the parabola's error, and the second covers rounding.
     doubt: (turn_rate * F64(visit.half)).powi(3) / 6.0 + 1e-9,
     swing: F32(turn_rate * F64(visit.half) + lean),
   }
 }
 
-// Returns a bit for each of a tile's sites that's lit all through the visit, and for each that's
-// dark.
+// Returns two masks of a tile's sites: those that stay lit all visit, and those that stay dark.
 pub inline fn Daylight.sort_out(self, tile: Tile, center: Vector) -> (u64, u64) {
   (x, y, z) = (F32(@middle.x), F32(@middle.y), F32(@middle.z))
   at_center = F32(@middle.dot(center) - @min_sun)

@@ -2,7 +2,7 @@
 // explains the drop, the lift, the clearance and the pull.
 //
 // Newton's method only guesses the window's ends and its best second. Since the tilt falls and
-// rises just once, a guess is proved right by the seconds on either side of it. Where those are too
+// rises just once, a guess is confirmed by the seconds on either side of it. Where those are too
 // close to call, the lane says so, and the caller has to settle it.
 
 import masks
@@ -140,8 +140,7 @@ pub inline fn Flyover.solve(self, tile: Tile, wanted: u64, edit solved: Solved) 
 
   undecided = in_reach & ~u64(masks.bitmask_x16(k => missed_margin[k] > 0.0))
   for _ in 0..max_guesses {
-    // Of the second nearest an end and one of its neighbors, one has to be inside and the other
-    // not.
+    // A guess and one of its neighbors have to be on opposite sides of the limit.
     var margin = [F32(0); tile_size]
     for k in 0..tile_size {
       (first, first_margin) = @end_near(drops, tile, k, opens[k], -1.0)

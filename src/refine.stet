@@ -50,8 +50,7 @@ pub fn Judge.new(orbit: Orbit, limits: Limits, start: Int, end: Int) -> Judge {
 // errors stay under a tenth of this. It's kept small for a high orbit, whose tilt changes so slowly
 // that most seconds would otherwise be too close to call.
 fn doubt_for(orbit: Orbit, rounding: F64) -> F64 {
-  // Like `rounding`, this is an error in the satellite's position, as an angle at the Earth's
-  // center.
+  // Like `rounding`, this is an error in the satellite's position, seen from the Earth's center.
   polynomial = 4.0 * (orbit.fastest_turn() * F64(cell_seconds)).powi(node_count)
 
   // They look larger from a site, which is closer.

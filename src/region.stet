@@ -34,6 +34,7 @@ pub fn regions_of(targets: [Target], max_size: Size) -> List<Region> {
 }
 
 // Cuts the box around the pins until each part is small enough.
+// allow(may-not-terminate): each cut leaves at most three quarters of the box, or half of the pins.
 fn divide(edit pins: [Pin], targets: [Target], max_size: Size) -> List<Region> {
   if pins.is_empty() { return [] }
   var low = copy pins[0].direction, high = copy pins[0].direction

@@ -71,11 +71,21 @@ pub spec fn is_longest_wait(wait: Span, windows: [Window], span: Span) -> Bool {
     }
 }
 
+// Whether a schedule keeps every rule that doesn't depend on which site it's for.
+pub spec fn is_sound(schedule: Schedule, limits: Limits, span: Span) -> Bool {
+  are_sorted(schedule.windows)
+    and are_apart(schedule.windows)
+    and is_longest_wait(schedule.longest_wait, schedule.windows, span)
+    and every window in schedule.windows {
+      is_inside(window, span) and is_allowed(window.view, limits)
+    }
+}
+
 // Makes schedules one after another, in the same scratch space.
 pub type Scheduler {
-  limits: Limits,
-  span: Span,
-  // The end of each satellite's latest window, or none between two schedules.
+  pub readonly limits: Limits,
+  pub readonly span: Span,
+  // The end of each satellite's latest window, in microseconds. It's `no_end` between schedules.
   ends: List<Int>,
 }
 
@@ -93,13 +103,13 @@ pub fn Scheduler.schedule_of(
   take windows: List<Window>,
   upcoming: [Window] = [],
 ) -> Schedule {
-  tested claim result.windows.size == (old windows).size
-  tested claim are_sorted(result.windows) and are_apart(result.windows)
-  tested claim every window in result.windows {
+  claim result.windows.size == (old windows).size
+  claim are_sorted(result.windows) and are_apart(result.windows)
+  claim every window in result.windows {
     is_inside(window, @span) and is_allowed(window.view, @limits)
   }
 
-  tested claim is_longest_wait(result.longest_wait, result.windows, @span)
+  claim is_longest_wait(result.longest_wait, result.windows, @span)
 
   put_in_order(edit windows)
   longest_wait = checked_wait(windows, @limits, @span, edit @ends, upcoming)
@@ -108,6 +118,8 @@ pub fn Scheduler.schedule_of(
 }
 
 fn put_in_order(edit windows: [Window]) {
+  claim are_sorted(windows)
+
   if not nudge_into_order(edit windows) {
     windows.sort_by(window => (window.start, window.satellite))
   }
@@ -115,12 +127,19 @@ fn put_in_order(edit windows: [Window]) {
 
 // This is an insertion sort, which gives up and returns false once a full sort would be faster.
 fn nudge_into_order(edit windows: [Window]) -> Bool {
+  claim if result { windows.is_sorted_by(window => window.start) }
+
   hint.no_inline()
   var swaps = 0
   for next in 1..windows.size {
+    invariant every i in 1..next { windows[i - 1].start <= windows[i].start }
+
     if windows[next - 1].start < windows[next].start { continue }
     var at = next
     while at > 0 and comes_before(windows[at], windows[at - 1]) {
+      invariant every i in 1..next + 1 { i == at or windows[i - 1].start <= windows[i].start }
+      invariant if 0 < at < next { windows[at - 1].start <= windows[at + 1].start }
+
       windows.swap(at - 1, at)
       at -= 1
       swaps += 1
@@ -152,9 +171,37 @@ fn checked_wait(
   edit ends: [Int],
   upcoming: [Window],
 ) -> Span {
+  proved require are_sorted(windows)
+
+  claim every window in windows { is_inside(window, span) and is_allowed(window.view, limits) }
+  claim are_apart(windows)
+  claim is_longest_wait(result, windows, span)
+
   hint.no_inline()
   var wait_start = span.start, wait_end = span.start, waited = 0, covered_to = span.start
   for i, window in windows {
+    invariant every k in 0..i {
+      windows[k].satellite < ends.size and windows[k].end.micros() <= ends[windows[k].satellite]
+    }
+
+    invariant every j in 0..i {
+      every k in 0..j {
+        if windows[k].satellite == windows[j].satellite { windows[k].end < windows[j].start }
+      }
+    }
+
+    invariant span.start <= wait_start <= wait_end <= covered_to <= span.end
+    invariant waited == wait_end.micros() - wait_start.micros()
+    invariant every k in 0..i { windows[k].end <= covered_to }
+    invariant has_no_chance(windows, wait_start, wait_end)
+
+    // No wait that starts before `covered_to` is longer than the longest so far.
+    invariant every start: Moment, end: Moment {
+      if span.start <= start < end and start < covered_to and has_no_chance(windows, start, end) {
+        end - start <= wait_end - wait_start
+      }
+    }
+
     upcoming.prefetch(i)
     if not (span.start <= window.start <= window.best < window.end <= span.end) {
       panic("the search proposed a pass whose times are out of order")

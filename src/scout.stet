@@ -85,8 +85,7 @@ simd fn scout(
   sin_tilt = row_of(k => fleet[k].sin_inclination)
   cos_tilt = row_of(k => fleet[k].cos_inclination)
 
-  // These are how far the region is east of the node, and how far round from it a steady satellite
-  // is.
+  // Both are measured from the node: the region's longitude, and a steady satellite's progress.
   spin = Turning {
     start: row_of(k => east - fleet[k].node.after(F64(start - fleet[k].epoch))),
     rate: row_of(k => -fleet[k].node.rate),
@@ -126,6 +125,8 @@ simd fn scout(
   per_fast_pace = row_of(k => 1.0 / (pace[k] + wobble[k]))
   duration = F64(end - start)
   in_use = (u64(1) << cruises.size) - 1
+
+  // allow(may-not-terminate): in each pass, every clock moves on by at least the nudge.
   loop {
     // Each clock moves on to a crossing, unless it's in one.
     var leaves = [0.0; lane_count], running: u64 = 0

@@ -12,7 +12,7 @@ import ./findings { Findings, Request }
 import ./lanes { lane_count }
 import ./orbit { Orbit }
 import ./region { Region, regions_of }
-import ./schedule { Schedule, Scheduler, Window }
+import ./schedule { Schedule, Scheduler, Window, is_sound }
 import ./span { Span }
 import ./sweep { sweep }
 import ./target { Target }
@@ -45,6 +45,9 @@ pub fn search(orbits: [Orbit], targets: [Target], limits: Limits, span: Span) ->
 }
 
 fn search_by(cruises: [Cruise], others: [Size], request: Request, span: Span) -> List<Schedule> {
+  claim result.size == request.targets.size
+  claim every found in result { is_sound(found, request.limits, span) }
+
   swept = sweep_all(others, request)
 
   // The largest regions go first, so that the cores finish together.
@@ -66,6 +69,23 @@ fn search_by(cruises: [Cruise], others: [Size], request: Request, span: Span) ->
     add_swept(swept, region, sites, request, edit lists)
     schedules_of(lists, request, span)
   })
+
+  in_callers_order(found, regions, request, span)
+}
+
+// Takes a list of schedules for each region.
+fn in_callers_order(
+  take found: List<List<Schedule>>,
+  regions: [Region],
+  request: Request,
+  span: Span,
+) -> List<Schedule> {
+  proved require every batch in found {
+    every schedule in batch { is_sound(schedule, request.limits, span) }
+  }
+
+  claim result.size == request.targets.size
+  claim every schedule in result { is_sound(schedule, request.limits, span) }
 
   var schedules = List.filled(request.targets.size, Schedule { windows: [], longest_wait: span })
   for i, batch in take found {
@@ -156,6 +176,8 @@ fn add_swept(
 }
 
 fn schedules_of(take lists: List<List<Window>>, request: Request, span: Span) -> List<Schedule> {
+  claim every found in result { is_sound(found, request.limits, span) }
+
   var scheduler = Scheduler(request.orbits.size, request.limits, span), schedules = List<Schedule>()
   schedules.reserve_exact(lists.size)
   for site in 0..lists.size {
@@ -176,8 +198,8 @@ fn sweep_all(satellites: [Size], request: Request) -> List<List<List<Swept>>> {
   if satellites.is_empty() { return [] }
   sites = Atlas(request.targets)
 
-  // Grading takes far longer than Kepler's equation, so a few satellites are better off on a core
-  // each.
+  // Grading takes far longer than Kepler's equation, so a small fleet leaves lanes empty, not
+  // cores.
   group_size = min(satellites.size.ceil_div(min_groups), lane_count)
   parallel.map(satellites.chunks(group_size).list(), group => {
     orbits = group.map(satellite => request.orbits[satellite])

@@ -30,8 +30,7 @@ pub inline fn Sights.of(
   Sights { sins, coss, distance_km }
 }
 
-// These are slow and wait for nothing else, so they have a loop of their own, in which they
-// overlap.
+// These are slow, so they have a loop of their own, in which the processor can overlap them.
 pub simd fn take_arc_tangents(edit batch: [Sights]) {
   hint.no_inline()
   for edit sights in batch {

@@ -1,6 +1,5 @@
 // Turns passes into windows, by working out the view at each one's best second. Each lane has a
-// pass of its own, so this suits any mix of satellites and sites. crowd.stet is faster for dense
-// sites.
+// pass of its own, so this suits any mix of satellites and sites. Dense sites go to crowd.stet.
 
 import ./lanes { Formation, Positions, lane_count, row_of, suns_at }
 import ./orbit { Orbit }

@@ -25,12 +25,12 @@ pub fn is_dense(region: Region) -> Bool {
   F64(region.origins.size) >= 2.0 * region.radius * seconds_per_radian + F64(lane_count)
 }
 
-// Roughly how many times `add_windows` will ask for the sun in each second of a search. That's the
-// share of the time that each satellite spends over the region by day.
-pub fn demand_for_sun(region: Region, total_reach: F64, cruise_count: Size) -> F64 {
+// Roughly the share of the time that a satellite spends over a dense region, summed over the fleet.
+// `add_windows` asks for the sun in each such second that's lit.
+pub fn time_over(region: Region, total_reach: F64, cruise_count: Size) -> F64 {
   if not is_dense(region) { return 0.0 }
   area = 4.0 * region.radius * (total_reach + region.radius * F64(cruise_count))
-  0.5 * area / (4.0 * math.pi)
+  area / (4.0 * math.pi)
 }
 
 // Eight sites.

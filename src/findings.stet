@@ -31,6 +31,9 @@ pub data Haul {
 
 const parties_per_tile = tile_size / lane_count
 
+// A narrow camera finds far fewer hauls than it could, so only this many are allowed for at first.
+const max_reserved_hauls = 1 << 18
+
 pub type Findings {
   pub readonly visits: List<Visit>,
   hauls: List<Haul>,        // These are in the order of their visits.
@@ -42,7 +45,7 @@ pub simd fn Findings.new(cruises: [Cruise], region: Region, request: Request) ->
   visits = visits_to(region, cruises, orbits, limits, start, end)
   (tiles, steepness) = (tiles_of(region, targets), steepness_of(limits))
   var hauls = List<Haul>(), haul_starts: List<Size> = [0], solved = Solved {}
-  hauls.reserve(visits.size * region.origins.size.ceil_div(lane_count))
+  hauls.reserve(min(visits.size * region.origins.size.ceil_div(lane_count), max_reserved_hauls))
   for batch in visits.chunks(lane_count) {
     tracks = tracks_of(batch, region, cruises, orbits)
     for lane, visit in batch {

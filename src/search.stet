@@ -95,11 +95,16 @@ fn in_callers_order(
   schedules
 }
 
-// A whole almanac is only worth its time and memory if most of it will be read several times.
+// This comes to 100 MB. The rest of a longer search works out the sun as it goes.
+const max_almanac_seconds = 1 << 22
+
+// An almanac is only worth its time and memory if most of it will be read several times.
 fn almanac_for(regions: [Region], cruises: [Cruise], request: Request) -> Almanac {
   total_reach = cruises.sum(cruise => cruise.reach)
-  demand = regions.sum(region => crowd.demand_for_sun(region, total_reach, cruises.size))
-  if demand > 3.0 { Almanac(request.start, request.end) } else { Almanac.blank() }
+  lit_share = (1.0 - request.limits.min_sun.to_radians().sin()) / 2.0
+  demand = regions.sum(region => crowd.time_over(region, total_reach, cruises.size))
+  if demand * lit_share < 3.0 { return Almanac.blank() }
+  Almanac(request.start, min(request.end, request.start + max_almanac_seconds))
 }
 
 const max_squads = 16

@@ -1,4 +1,5 @@
 import random
+import ./cruise { any_cruise }
 import ../tests/samples { between, between_or_end, low_elements, site_under, target_of, today }
 
 // The sweep grades every second, so it doesn't rely on anything that the solver does.
@@ -44,4 +45,16 @@ test "a fleet that's divided into squads gives what sweeping does" {
   found = search(orbits, targets, limits, span)
   expect found[0].windows.size > 100
   expect found == search_by([], List.filled_by(orbits.size, i => Size(i)), request, span)
+}
+
+test "an almanac is only made for a busy search by day" {
+  var rng = random.new(1)
+  (cruise, orbit, _) = any_cruise(edit rng, 0)
+  targets = List.filled_by(100, i => Target(0.02 * F64(i), 0.0))
+  request = Request { orbits: [orbit], targets, limits: Limits(30.0, 10.0), start: 0, end: 100 }
+  (regions, fleet) = (regions_of(targets, 100), List.filled(100_000, cruise))
+  expect almanac_for(regions, fleet, request) == Almanac(0, 100)
+  expect almanac_for(regions, [cruise], request) == Almanac.blank()
+  expect almanac_for(regions, fleet, Request { ..request, limits: Limits(30.0, 90.0) })
+    == Almanac.blank()
 }

@@ -50,30 +50,33 @@ Angles are in degrees. The first four fail with `OutOfRange`, which names the fi
 Orbits are Kepler's ellipses with the steady drift from the Earth's bulge (J2), so a sun-synchronous one keeps pace with the sun. There's no drag or short wobble, so a real low satellite will be kilometers from its prediction, and more with each day. Use fresh elements. Those in a TLE are meant for another model (SGP4), and need converting. The sun is good to about 0.01° from 1950 to 2050. Clouds, hills and refraction are left out.
 
 ## Speed
-Kepler's equation is solved every 32 seconds, for eight satellites at once with one in each SIMD lane. Bounds rule out the sites that are too far or too dark. For the rest, every second in between is estimated, and one that's too close to call is settled by `look`. Each group of eight satellites can run on its own core.
+bench/planning.stet times a day's planning, with satellites 450 to 700 km up, 30° of tilt and sites around 60 cities. It gave these on four Xeon cores with AVX-512:
 
-bench/main.stet gave these on four Xeon cores, with satellites 500 km up and 30° of tilt:
+| Satellites | Sites | Days | Windows | Time | On one core | Memory |
+|-:|-:|-:|-:|-:|-:|-:|
+| 200 | 20,000 | 14 | 13,577,733 | 0.46 s | 1.7 s | 960 MB |
+| 6 | 100,000 | 30 | 4,558,120 | 0.12 s | 0.47 s | 340 MB |
+| 200 | 1, in each of 50 searches | 14 | 32,482 | 15 ms | 25 ms | 9 MB |
 
-| Satellites | Sites | Days | Windows | Time | Memory |
-|-:|-:|-:|-:|-:|-:|
-| 200 | 1,000 | 7 | 413,472 | 0.16 s (0.57 s on one core) | 50 MB |
-| 200 | 10,000 | 7 | 4,161,217 | 1.1 s | 500 MB |
-| 200 | 1,000 | 365 | 20,228,119 | 8.3 s | 2.1 GB |
+A window takes 64 bytes, so the answer is most of that memory. With only AVX2, the first row takes 0.62 s. A program that calls `cores.use_huge_pages()` at its start saves about a seventh of that row's time, for 5% more memory. Scattered sites share less work: in bench/main.stet, a week for 200 satellites and 1,000 of them (413,472 windows) takes 69 ms.
 
-Calling `look` for every second of the first row would take most of a day. The search is only that slow where the tilt doesn't change at all, as under a perfectly stationary satellite, since every second then ties for best.
+Kepler's equation is solved eight times at once, with a satellite in each SIMD lane, and there are two ways from there to the windows. Both give exactly what calling `look` for every second would.
+- **Low, nearly round orbits are solved for,** if the camera stays well inside the horizon (src/cruise.stet). Sites are grouped into regions, and each satellite jumps from one visit of a region to the next (scout). Polynomials follow it through the visit (track), and give the windows of 16 sites at a time (flyover). About three in a thousand are too close to call, and are graded like the others below.
+- **Any other orbit is swept,** which takes several times as long for each window, and far longer over a single site. It's placed every 32 seconds, bounds rule out the sites that are too far or too dark, and every second in between is graded (sweep). One that's too close to call is settled by `look`. That's slowest where the tilt doesn't change at all, as under a perfectly stationary satellite, since every second then ties for best.
 
 ## What's proved, checked and tested
 **Proved,** for every call that returns:
-- There's one schedule for each target, and its windows are in order of their starts.
+- There are as many schedules as targets, and each one's windows are in order of their starts.
 - The longest wait is inside the span, none of the schedule's windows falls in it, and no other such stretch is longer.
 - A target or a pair of limits is refused exactly when a number is out of its range.
 
 **Checked on every call.** It's proved that no schedule gets past these checks. If a bug in the search broke one, the call would panic.
-- Two windows of one satellite over one site never overlap or touch.
+- Two windows of one satellite in one schedule never overlap or touch.
 - A window is inside the span, and its best moment is inside the window.
-- At the best moment, by the angles that `look` gives, the satellite is above the horizon and both limits are met.
+- By the angles in a window's `view`, the satellite is above the horizon and both limits are met.
 
 **Only tested:**
-- That no window is missed, that each starts and ends on the right second, and that its best moment has the least tilt. Random fleets are compared with a plain version that shares no code with the package and tries every second (tests/plain.tests). With limits that a second meets exactly, and for a few pairs of a full-size search, they're compared with `look` at every second.
+- That each schedule is for the target in the same position, and that a window's `view` is what `look` gives at its best moment, to the last bit.
+- That no window is missed, that each starts and ends on the right second, and that its best moment has the least tilt. Random fleets are compared with a plain version that shares no code with the package and tries every second (tests/plain.tests). With limits that a second meets exactly, and for a few pairs of two full-size searches, they're compared with `look` at every second. Longer random searches are both solved and swept, and have to agree.
 - That `look`'s angles are right. They're compared with that plain version, with textbook examples, and with how Landsat, Molniya and geostationary orbits behave.
 - That impossible orbits and spans are refused.

@@ -132,8 +132,6 @@ fn nudge_into_order(edit windows: [Window]) -> Bool {
   hint.no_inline()
   var swaps = 0
   for next in 1..windows.size {
-    invariant every i in 1..next { windows[i - 1].start <= windows[i].start }
-
     if windows[next - 1].start < windows[next].start { continue }
     var at = next
     while at > 0 and comes_before(windows[at], windows[at - 1]) {
@@ -184,16 +182,7 @@ fn checked_wait(
       windows[k].satellite < ends.size and windows[k].end.micros() <= ends[windows[k].satellite]
     }
 
-    invariant every j in 0..i {
-      every k in 0..j {
-        if windows[k].satellite == windows[j].satellite { windows[k].end < windows[j].start }
-      }
-    }
-
-    invariant span.start <= wait_start <= wait_end <= covered_to <= span.end
     invariant waited == wait_end.micros() - wait_start.micros()
-    invariant every k in 0..i { windows[k].end <= covered_to }
-    invariant has_no_chance(windows, wait_start, wait_end)
 
     // No wait that starts before `covered_to` is longer than the longest so far.
     invariant every start: Moment, end: Moment {

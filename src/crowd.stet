@@ -3,7 +3,6 @@
 // Much of a view's work is placing the satellite and the sun. Here that's done once for each second
 // of a visit, and shared by all the sites that are best seen in that second.
 
-import hint
 import masks
 import math
 import ./almanac { Almanac }
@@ -91,7 +90,6 @@ pub simd fn add_windows(
 
 // Fills in the satellite's position at each second from `first` on.
 simd fn place(orbit: Orbit, first: Int, edit positions: [Vector]) {
-  hint.no_inline()
   formation = Formation.of([orbit], _ => 0)
   for at in 0..positions.size by lane_count {
     row = formation.exact_positions(row_of(k => F64(first + at) + F64(k)))
@@ -111,7 +109,6 @@ simd fn take_sights(
 ) {
   require sights.size == hauls.size, suns.size == positions.size, -max_half <= earliest <= max_half
 
-  hint.no_inline()
   for h, haul in hauls {
     party = parties[haul.party]
     var satellites = Positions {}, lights = Positions {}
@@ -149,7 +146,6 @@ simd fn push_windows(
 ) {
   require sights.size == hauls.size, -1 << 40 < middle < 1 << 40
 
-  hint.no_inline()
   var starts = [Moment.epoch(); lane_count]
   var ends = [Moment.epoch(); lane_count]
   var bests = [Moment.epoch(); lane_count]

@@ -1,7 +1,6 @@
 // Finds the windows that the cruising satellites give one region. They're kept in a few bytes each
 // until all are counted, so that each site's list can be made at its final size.
 
-import hint
 import masks
 import ./cruise { Cruise }
 import ./daylight { Daylight, Lit }
@@ -40,7 +39,7 @@ pub type Findings {
   haul_starts: List<Size>,  // This has the position of each visit's first haul, and then their end.
 }
 
-pub simd fn Findings.new(cruises: [Cruise], region: Region, request: Request) -> Findings {
+pub fn Findings.new(cruises: [Cruise], region: Region, request: Request) -> Findings {
   Request { orbits, targets, limits, start, end } = request
   visits = visits_to(region, cruises, orbits, limits, start, end)
   (tiles, steepness) = (tiles_of(region, targets), steepness_of(limits))
@@ -146,7 +145,6 @@ fn trim(
   origins: [Size],
   request: Request,
 ) {
-  hint.no_inline()
   var left = lanes
   while left != 0 {
     k = masks.first_set_bit(left)
@@ -181,7 +179,6 @@ fn settle(
   origins: [Size],
   request: Request,
 ) {
-  hint.no_inline()
   start = max(visit.middle - visit.half, request.start)
   end = min(visit.middle + visit.half + 1, request.end)
   if start >= end { return }

@@ -85,7 +85,7 @@ pub data Solved {
 }
 
 // `wanted` has a bit for each lane to solve.
-pub inline fn Flyover.solve(self, tile: Tile, wanted: u64, edit solved: Solved) {
+pub simd fn Flyover.solve(self, tile: Tile, wanted: u64, edit solved: Solved) {
   var drops = [[F32(0); tile_size]; term_count]
   for power in 0..term_count {
     for k in 0..tile_size {

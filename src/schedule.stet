@@ -1,7 +1,6 @@
 // What a customer is told about one site. The search only proposes passes, and each is checked here
 // before it's offered as a window.
 
-import hint
 import ./orbit { Orbit }
 import ./span { Span }
 import ./target { Target }
@@ -129,7 +128,6 @@ fn put_in_order(edit windows: [Window]) {
 fn nudge_into_order(edit windows: [Window]) -> Bool {
   claim if result { windows.is_sorted_by(window => window.start) }
 
-  hint.no_inline()
   var swaps = 0
   for next in 1..windows.size {
     if windows[next - 1].start < windows[next].start { continue }
@@ -175,7 +173,6 @@ fn checked_wait(
   claim are_apart(windows)
   claim is_longest_wait(result, windows, span)
 
-  hint.no_inline()
   var wait_start = span.start, wait_end = span.start, waited = 0, covered_to = span.start
   for i, window in windows {
     invariant every k in 0..i {
@@ -207,7 +204,6 @@ fn checked_wait(
     ends[window.satellite] = window.end.micros()
 
     if window.start.micros() - covered_to.micros() > waited {
-      hint.cold_path()
       (wait_start, wait_end) = (covered_to, window.start)
       waited = wait_end.micros() - wait_start.micros()
     }

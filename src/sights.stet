@@ -1,6 +1,5 @@
 // Finishes many views together, with the same bits as `view_at` would give each.
 
-import hint
 import ./lanes { Positions, Row, lane_count, row_of }
 import ./vector { Angle }
 import ./view { View, sight_of, view_of }
@@ -32,7 +31,6 @@ pub inline fn Sights.of(
 
 // These are slow, so they have a loop of their own, in which the processor can overlap them.
 pub simd fn take_arc_tangents(edit batch: [Sights]) {
-  hint.no_inline()
   for edit sights in batch {
     for i in 0..3 {
       (sins, coss) = (row_of(k => sights.sins[i][k]), row_of(k => sights.coss[i][k]))

@@ -20,6 +20,6 @@
 - A view exactly at a limit is allowed. A satellite exactly on the horizon isn't.
 - `max_tilt` is from 0 to 90, and `min_sun` from -90 to 90. A negative `min_sun` lets in twilight or night.
 - Latitude is from -90 to 90, and inclination from 0 to 180. Longitudes and an orbit's other angles may go round any number of times.
-- Both ends of a span are rounded up to a whole second, and `look` rounds its moment down. An epoch keeps its fraction.
+- Both ends of a span are rounded up to a whole second, and it's refused if its end is then the earlier one. `look` rounds its moment down. An epoch keeps its fraction.
 - An empty fleet or an empty span gives schedules with no windows.
 - Times are UTC, and leap seconds aren't counted.

@@ -41,9 +41,26 @@ pub type Orbit {
   internal readonly node: Drift,  // This is a longitude, so it includes the Earth's turning.
 }
 
+// Whether the elements describe an ellipse that stays in bounds, or at most `slack_km` outside
+// them.
+spec fn is_possible(elements: Elements, slack_km: F64) -> Bool {
+  (major_km, e) = (elements.semi_major_axis_km, elements.eccentricity)
+  0.0 <= e < 1.0
+    and major_km * (1.0 - e) >= 6478.137 - slack_km
+    and major_km * (1.0 + e) <= 1_500_000.0 + slack_km
+    and 0.0 <= elements.inclination <= 180.0
+    and elements.ascending_node.is_finite()
+    and elements.argument_of_perigee.is_finite()
+    and elements.mean_anomaly.is_finite()
+}
+
 // Fails unless the whole ellipse is at least 100 km above the equator's radius, and within 1.5
 // million km of the Earth's center.
 pub fn Orbit.new(elements: Elements) -> Orbit fails OutOfRange {
+  // Rounding may decide an ellipse that's within a millimeter of a limit.
+  claim if succeeds { is_possible(elements, 1e-6) }
+  claim if is_possible(elements, -1e-6) { succeeds }
+
   Elements { epoch, semi_major_axis_km: major_km, eccentricity, .. } = elements
   check_range("semi_major_axis_km", major_km, lowest_km, highest_km)
   max_eccentricity = min(1.0 - lowest_km / major_km, highest_km / major_km - 1.0)

@@ -71,6 +71,10 @@ test "an ellipse that touches the air or leaves the Earth is refused" {
   }) fails OutOfRange { field: "eccentricity", .. }
 }
 
+test "a circle right at either limit is accepted" {
+  expect Orbit(Elements { ..landsat, semi_major_axis_km: each(6478.137, 1_500_000.0) }) succeeds
+}
+
 test "an angle that means nothing is refused" {
   bad = each(F64.nan(), F64.infinity())
   expect Orbit(Elements { ..landsat, inclination: each(bad, -1.0, 180.5) }) fails OutOfRange {

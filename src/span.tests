@@ -11,3 +11,8 @@ test "a span that runs backward, or past the last second, is refused" {
   expect Span(noon, noon - 1s) fails OutOfRange { field: "end", .. }
   expect Span(noon, Moment.from_seconds(last_second) + 1ms) fails OutOfRange { field: "end", .. }
 }
+
+test "ends that round up to the same second make an empty span, whichever comes first" {
+  (start, end) = each((noon + 200ms, noon + 700ms), (noon + 700ms, noon + 200ms))
+  expect Span(start, end) == Span(noon + 1s, noon + 1s)
+}

@@ -35,10 +35,15 @@ pub spec fn are_apart(windows: [Window]) -> Bool {
   }
 }
 
+// Whether the windows are in order of their starts, and then of their satellites.
 pub spec fn are_sorted(windows: [Window]) -> Bool {
   every j in 0..windows.size {
-    every i in 0..j { windows[i].start <= windows[j].start }
+    every i in 0..j { may_precede(windows[i], windows[j]) }
   }
+}
+
+spec fn may_precede(a: Window, b: Window) -> Bool {
+  a.start < b.start or (a.start == b.start and a.satellite <= b.satellite)
 }
 
 pub spec fn is_inside(window: Window, span: Span) -> Bool {
@@ -59,15 +64,23 @@ spec fn has_no_chance(windows: [Window], start: Moment, end: Moment) -> Bool {
   every window in windows { start == end or window.end <= start or end <= window.start }
 }
 
+// Whether a wait is shorter than the worst one, or is as long and doesn't come before it.
+spec fn is_no_worse(start: Moment, end: Moment, worst_start: Moment, worst_end: Moment) -> Bool {
+  end - start < worst_end - worst_start
+    or (end - start == worst_end - worst_start and worst_start <= start)
+}
+
+// A site that's always covered has an empty wait, at the span's start.
 pub spec fn is_longest_wait(wait: Span, windows: [Window], span: Span) -> Bool {
   span.start <= wait.start
     and wait.end <= span.end
     and has_no_chance(windows, wait.start, wait.end)
     and every start: Moment, end: Moment {
       if span.start <= start < end <= span.end and has_no_chance(windows, start, end) {
-        end - start <= wait.end - wait.start
+        is_no_worse(start, end, wait.start, wait.end)
       }
     }
+    and (wait.start < wait.end or wait.start == span.start)
 }
 
 // Whether a schedule keeps every rule that doesn't depend on which site it's for.
@@ -102,7 +115,8 @@ pub fn Scheduler.schedule_of(
   take windows: List<Window>,
   upcoming: [Window] = [],
 ) -> Schedule {
-  claim result.windows.size == (old windows).size
+  // No window is lost, changed or made up.
+  claim is_permutation(result.windows, old windows)
   claim are_sorted(result.windows) and are_apart(result.windows)
   claim every window in result.windows {
     is_inside(window, @span) and is_allowed(window.view, @limits)
@@ -117,7 +131,7 @@ pub fn Scheduler.schedule_of(
 }
 
 fn put_in_order(edit windows: [Window]) {
-  claim are_sorted(windows)
+  claim are_sorted(windows) and is_permutation(windows, old windows)
 
   if not nudge_into_order(edit windows) {
     windows.sort_by(window => (window.start, window.satellite))
@@ -126,15 +140,19 @@ fn put_in_order(edit windows: [Window]) {
 
 // This is an insertion sort, which gives up and returns false once a full sort would be faster.
 fn nudge_into_order(edit windows: [Window]) -> Bool {
-  claim if result { windows.is_sorted_by(window => window.start) }
+  claim if result { are_sorted(windows) }
+  claim is_permutation(windows, old windows)
 
   var swaps = 0
   for next in 1..windows.size {
+    invariant are_sorted(windows.first_items(next))
+
     if windows[next - 1].start < windows[next].start { continue }
     var at = next
     while at > 0 and comes_before(windows[at], windows[at - 1]) {
-      invariant every i in 1..next + 1 { i == at or windows[i - 1].start <= windows[i].start }
-      invariant if 0 < at < next { windows[at - 1].start <= windows[at + 1].start }
+      invariant every j in 0..next + 1 {
+        every i in 0..j { j == at or may_precede(windows[i], windows[j]) }
+      }
 
       windows.swap(at - 1, at)
       at -= 1
@@ -180,11 +198,14 @@ fn checked_wait(
     }
 
     invariant waited == wait_end.micros() - wait_start.micros()
+    invariant span.start <= wait_start <= wait_end <= covered_to <= span.end
+    invariant waited > 0 or wait_start == span.start
+    invariant has_no_chance(windows, wait_start, wait_end)
 
-    // No wait that starts before `covered_to` is longer than the longest so far.
+    // No wait that starts before `covered_to` beats the longest so far.
     invariant every start: Moment, end: Moment {
       if span.start <= start < end and start < covered_to and has_no_chance(windows, start, end) {
-        end - start <= wait_end - wait_start
+        is_no_worse(start, end, wait_start, wait_end)
       }
     }
 

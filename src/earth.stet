@@ -32,7 +32,7 @@ inline fn rotation_after(seconds: F64) -> F64 {
 
 // The direction of the sun's center, as a unit vector. This is the Astronomical Almanac's short
 // formula, which is good to about 0.01 degrees from 1950 to 2050.
-pub fn sun_at(second: Int) -> Vector { sun_after(F64(second - j2000)) }
+pub fn sun_at(second: Int) -> Vector { sun_after(F64(second) - F64(j2000)) }
 
 // Takes the whole seconds since `j2000`.
 pub inline fn sun_after(seconds: F64) -> Vector {

@@ -41,6 +41,26 @@ pub type Formation {
   node: Drifts,
 }
 
+// Whether a lane has this orbit's fields.
+pub spec fn Formation.holds(self, k: Lane, orbit: Orbit) -> Bool {
+  identical(@epoch[k], F64(orbit.epoch))
+    and identical(@major_km[k], orbit.major_km)
+    and identical(@minor_km[k], orbit.minor_km)
+    and identical(@eccentricity[k], orbit.eccentricity)
+    and identical(@sin_inclination[k], orbit.sin_inclination)
+    and identical(@cos_inclination[k], orbit.cos_inclination)
+    and identical(@anomaly.of(k), orbit.anomaly)
+    and identical(@perigee.of(k), orbit.perigee)
+    and identical(@node.of(k), orbit.node)
+}
+
+spec fn Drifts.of(self, k: Lane) -> Drift { Drift { start: @start[k], rate: @rate[k] } }
+
+// Whether this is what `Orbit.position_at` gives, to the last bit.
+pub spec fn is_position(position: Vector, orbit: Orbit, second: Int) -> Bool {
+  orbit.position_at(second) returns _ and identical(position, orbit.position_at(second))
+}
+
 // Spare lanes repeat the last orbit, so they never add a step to Newton's method.
 pub fn Formation.new(orbits: [Orbit]) -> Formation {
   require 1 <= orbits.size <= lane_count
@@ -52,6 +72,14 @@ pub fn Formation.new(orbits: [Orbit]) -> Formation {
 pub inline fn Formation.of(orbits: [Orbit], satellite_in: fn(Lane) -> Int) -> Formation {
   var satellites = [0; lane_count]
   for k in 0..lane_count { satellites[k] = satellite_in(k) }
+  Formation.of_each(orbits, satellites)
+}
+
+inline fn Formation.of_each(orbits: [Orbit], satellites: [Int; lane_count]) -> Formation {
+  claim every k in 0..lane_count {
+    0 <= satellites[k] < orbits.size and result.holds(k, orbits[satellites[k]])
+  }
+
   Formation {
     epoch: row_of(k => F64(orbits[satellites[k]].epoch)),
     major_km: row_of(k => orbits[satellites[k]].major_km),
@@ -92,6 +120,14 @@ pub inline fn Formation.positions_after(self, seconds: Row, offsets: Row) -> Pos
 // This rounds every step as `Orbit.position_at` does, so it has the same bits. Each lane has its
 // own whole second.
 pub inline fn Formation.exact_positions(self, seconds: Row) -> Positions {
+  claim every k in 0..lane_count {
+    every orbit: Orbit, second: Int {
+      if @holds(k, orbit) and identical(seconds[k], F64(second)) {
+        is_position(result.of(k), orbit, second)
+      }
+    }
+  }
+
   elapsed = row_of(k => seconds[k] - @epoch[k])
   perigee = exact_sines_of(@perigee.after(elapsed))
   node = exact_sines_of(@node.after(elapsed))
@@ -99,19 +135,32 @@ pub inline fn Formation.exact_positions(self, seconds: Row) -> Positions {
 }
 
 inline fn Formation.placed(self, eccentric: Sines, perigee: Sines, node: Sines) -> Positions {
-  var positions = Positions {}
-  for k in 0..lane_count {
-    along = @major_km[k] * (eccentric.cos[k] - @eccentricity[k])
-    across = @minor_km[k] * eccentric.sin[k]
-    to_node = along * perigee.cos[k] - across * perigee.sin[k]
-    from_node = along * perigee.sin[k] + across * perigee.cos[k]
-    flat = from_node * @cos_inclination[k]
-    positions.x[k] = to_node * node.cos[k] - flat * node.sin[k]
-    positions.y[k] = to_node * node.sin[k] + flat * node.cos[k]
-    positions.z[k] = from_node * @sin_inclination[k]
+  claim every k in 0..lane_count {
+    identical(result.of(k), @placed_in(k, eccentric, perigee, node))
   }
 
+  var positions = Positions {}
+  for k in 0..lane_count { positions.set(k, @placed_in(k, eccentric, perigee, node)) }
   positions
+}
+
+inline fn Formation.placed_in(
+  self,
+  k: Lane,
+  eccentric: Sines,
+  perigee: Sines,
+  node: Sines,
+) -> Vector {
+  along = @major_km[k] * (eccentric.cos[k] - @eccentricity[k])
+  across = @minor_km[k] * eccentric.sin[k]
+  to_node = along * perigee.cos[k] - across * perigee.sin[k]
+  from_node = along * perigee.sin[k] + across * perigee.cos[k]
+  flat = from_node * @cos_inclination[k]
+  Vector {
+    x: to_node * node.cos[k] - flat * node.sin[k],
+    y: to_node * node.sin[k] + flat * node.cos[k],
+    z: from_node * @sin_inclination[k],
+  }
 }
 
 pub data Sines { sin: Row, cos: Row }
@@ -148,25 +197,87 @@ inline fn solve_kepler(mean_anomaly: Row, e: Row) -> Sines {
 
 // Returns the eccentric anomalies. A lane stops where `Orbit.position_at` would.
 inline fn exact_roots(mean_anomaly: Row, e: Row) -> Row {
+  claim every k in 0..lane_count {
+    identical(some(result[k]), orbit.kepler_root(mean_anomaly[k], e[k]))
+  }
+
   reduced = row_of(k => orbit.within_half_a_turn(mean_anomaly[k]))
   var eccentric = row_of(k => orbit.kepler_start(reduced[k].abs(), e[k]))
   var last_step = [1.0; lane_count]
-  for _ in 0..kepler_max_steps {
-    var unsettled: u64 = 0
-    for k in 0..lane_count {
-      step = orbit.kepler_step(eccentric[k], reduced[k].abs(), e[k])
-      last_step[k] = if last_step[k].abs() < kepler_last_step { 0.0 } else { step }
-      eccentric[k] -= last_step[k]
-      unsettled |= if last_step[k].abs() < kepler_last_step { 0 } else { 1 }
+  for done in 0..kepler_max_steps {
+    invariant every k in 0..lane_count {
+      identical(
+        orbit.kepler_root(mean_anomaly[k], e[k]),
+        root_ahead(eccentric[k], last_step[k], reduced[k], e[k], done),
+      )
     }
 
-    if unsettled == 0 { return row_of(k => eccentric[k].copysign(reduced[k])) }
+    spec (guess, step) = (eccentric, last_step)
+    is_settled = step_lanes(edit eccentric, edit last_step, reduced, e)
+    prove every k in 0..lane_count {
+      identical(
+        root_ahead(eccentric[k], last_step[k], reduced[k], e[k], done + 1),
+        root_ahead(guess[k], step[k], reduced[k], e[k], done),
+      )
+    } by {
+      a_step_keeps_the_root(guess[k], step[k], reduced[k], e[k], done)
+    }
+
+    if is_settled { return row_of(k => eccentric[k].copysign(reduced[k])) }
   }
 
   panic("Kepler's equation didn't converge")
 }
 
+// The root that a lane has settled on, or will.
+spec fn root_ahead(guess: F64, last_step: F64, reduced: F64, e: F64, done: Int) -> F64? {
+  if last_step.abs() < kepler_last_step { return guess.copysign(reduced) }
+  orbit.root_from(guess, reduced, e, done)
+}
+
+// A lane that has settled stays where it is.
+spec fn next_step(guess: F64, last_step: F64, reduced: F64, e: F64) -> F64 {
+  if last_step.abs() < kepler_last_step { 0.0 } else { orbit.kepler_step(guess, reduced.abs(), e) }
+}
+
+proof fn a_step_keeps_the_root(guess: F64, last_step: F64, reduced: F64, e: F64, done: Int) {
+  require done < kepler_max_steps
+
+  spec step = next_step(guess, last_step, reduced, e)
+
+  claim identical(
+    root_ahead(guess - step, step, reduced, e, done + 1),
+    root_ahead(guess, last_step, reduced, e, done),
+  )
+}
+
+// Takes one of Newton's steps in each lane that hasn't settled, and returns whether all now have.
+inline fn step_lanes(edit eccentric: Row, edit last_step: Row, reduced: Row, e: Row) -> Bool {
+  claim every k in 0..lane_count {
+    step = next_step((old eccentric)[k], (old last_step)[k], reduced[k], e[k])
+    identical(last_step[k], step) and identical(eccentric[k], (old eccentric)[k] - step)
+  }
+
+  claim if result {
+    every k in 0..lane_count { last_step[k].abs() < kepler_last_step }
+  }
+
+  var unsettled: u64 = 0
+  for k in 0..lane_count {
+    step = orbit.kepler_step(eccentric[k], reduced[k].abs(), e[k])
+    last_step[k] = if last_step[k].abs() < kepler_last_step { 0.0 } else { step }
+    eccentric[k] -= last_step[k]
+    unsettled |= if last_step[k].abs() < kepler_last_step { 0 } else { 1 }
+  }
+
+  unsettled == 0
+}
+
 inline fn exact_sines_of(angles: Row) -> Sines {
+  claim every k in 0..lane_count {
+    identical(result.sin[k], angles[k].sin()) and identical(result.cos[k], angles[k].cos())
+  }
+
   var sines = Sines { sin: [0.0; lane_count], cos: [0.0; lane_count] }
   for k in 0..lane_count {
     (sines.sin[k], sines.cos[k]) = (angles[k].sin(), angles[k].cos())
@@ -177,6 +288,12 @@ inline fn exact_sines_of(angles: Row) -> Sines {
 
 // The sun's direction at each lane's whole second.
 pub inline fn suns_at(seconds: Row) -> Positions {
+  claim every k in 0..lane_count {
+    every second: Int {
+      if identical(seconds[k], F64(second)) { identical(result.of(k), earth.sun_at(second)) }
+    }
+  }
+
   var suns = Positions {}
   for k in 0..lane_count { suns.set(k, earth.sun_after(seconds[k] - F64(earth.j2000))) }
   suns

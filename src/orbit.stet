@@ -117,8 +117,9 @@ internal fn Orbit.rounding(self, start: Int, end: Int) -> F64 {
 
 // In km from the Earth's center.
 internal fn Orbit.position_at(self, second: Int) -> Vector {
-  elapsed = F64(second - @epoch)
+  elapsed = F64(second) - F64(@epoch)
   eccentric = solve_kepler(@anomaly.after(elapsed), @eccentricity)
+    else panic("Kepler's equation didn't converge")
   along = @major_km * (eccentric.cos() - @eccentricity)
   across = @minor_km * eccentric.sin()
 
@@ -139,16 +140,36 @@ pub const kepler_last_step = 1e-8
 pub const kepler_max_steps = 32
 
 // Returns the E from -pi to pi for which E - e sin E is the mean anomaly, less its whole turns.
-fn solve_kepler(mean_anomaly: F64, e: F64) -> F64 {
+fn solve_kepler(mean_anomaly: F64, e: F64) -> F64? {
+  claim identical(result, kepler_root(mean_anomaly, e))
+
   reduced = within_half_a_turn(mean_anomaly)
   var eccentric = kepler_start(reduced.abs(), e)
-  for _ in 0..kepler_max_steps {
+  for done in 0..kepler_max_steps {
+    invariant identical(kepler_root(mean_anomaly, e), root_from(eccentric, reduced, e, done))
+
     step = kepler_step(eccentric, reduced.abs(), e)
     eccentric -= step
     if step.abs() < kepler_last_step { return eccentric.copysign(reduced) }
   }
 
-  panic("Kepler's equation didn't converge")
+  none
+}
+
+// The root that Newton's method settles on, to the last bit. The lanes have to find the same one.
+internal spec fn kepler_root(mean_anomaly: F64, e: F64) -> F64? {
+  reduced = within_half_a_turn(mean_anomaly)
+  root_from(kepler_start(reduced.abs(), e), reduced, e, 0)
+}
+
+// The same, from the guess that's left after `done` steps.
+internal spec fn root_from(guess: F64, reduced: F64, e: F64, done: Int) -> F64? {
+  decreases kepler_max_steps - done
+
+  if done >= kepler_max_steps { return none }
+  step = kepler_step(guess, reduced.abs(), e)
+  if step.abs() < kepler_last_step { return (guess - step).copysign(reduced) }
+  root_from(guess - step, reduced, e, done + 1)
 }
 
 internal inline fn within_half_a_turn(angle: F64) -> F64 {

@@ -3,7 +3,7 @@ const landsat = Elements { epoch, semi_major_axis_km: 7077.7, inclination: 98.2 
 
 // This is example 2-1 of Vallado, Fundamentals of Astrodynamics and Applications.
 test "Kepler's equation has the textbook's root" {
-  root = solve_kepler(235.4.to_radians(), 0.4)
+  root = solve_kepler(235.4.to_radians(), 0.4) else panic("no root")
   expect root.to_degrees().floor_mod(360.0).is_near(220.512074767522, 1e-11)
 }
 
@@ -11,7 +11,7 @@ test "the root fits Kepler's equation, even on the thinnest ellipse" {
   e = each(0.0, 1e-4, 0.1, 0.74, 0.95, 0.9914)
   for step in -400..=400 {
     mean = pi * (F64(step) / 400.0).powi(3)  // These crowd around perigee, where it's hardest.
-    root = solve_kepler(mean, e)
+    root = solve_kepler(mean, e) else panic("no root")
     expect (root - e * root.sin() - mean).abs() < 1e-14
   }
 }

@@ -4,7 +4,7 @@
 
 import math { pi, tau }
 import ./earth
-import ./orbit { Drift, Orbit, kepler_last_step, kepler_max_steps }
+import ./orbit { Drift, Orbit, is_position, kepler_last_step, kepler_max_steps }
 import ./vector { Vector }
 
 pub const lane_count = 8
@@ -55,11 +55,6 @@ pub spec fn Formation.holds(self, k: Lane, orbit: Orbit) -> Bool {
 }
 
 spec fn Drifts.of(self, k: Lane) -> Drift { Drift { start: @start[k], rate: @rate[k] } }
-
-// Whether this is what `Orbit.position_at` gives, to the last bit.
-pub spec fn is_position(position: Vector, orbit: Orbit, second: Int) -> Bool {
-  orbit.position_at(second) returns _ and identical(position, orbit.position_at(second))
-}
 
 // Spare lanes repeat the last orbit, so they never add a step to Newton's method.
 pub fn Formation.new(orbits: [Orbit]) -> Formation {

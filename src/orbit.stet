@@ -128,6 +128,11 @@ internal fn Orbit.position_at(self, second: Int) -> Vector {
   Vector { x, y, z: from_node * @sin_inclination }
 }
 
+// Whether this is what `Orbit.position_at` gives, to the last bit.
+pub spec fn is_position(position: Vector, orbit: Orbit, second: Int) -> Bool {
+  orbit.position_at(second) returns _ and identical(position, orbit.position_at(second))
+}
+
 fn turned(x: F64, y: F64, angle: F64) -> (F64, F64) {
   (sin, cos) = (angle.sin(), angle.cos())
   (x * cos - y * sin, x * sin + y * cos)

@@ -4,7 +4,7 @@
 import ./orbit { Orbit }
 import ./span { Span }
 import ./target { Target }
-import ./view { Limits, View, view_at }
+import ./view { Limits, View, is_view }
 
 // A run of seconds in which one satellite can photograph the site. It includes `start`, and stops
 // just before `end`.
@@ -56,7 +56,14 @@ pub spec fn is_allowed(view: View, limits: Limits) -> Bool {
 
 pub spec fn has_true_view(window: Window, orbits: [Orbit], target: Target) -> Bool {
   window.satellite < orbits.size
-    and identical(window.view, view_at(orbits[window.satellite], target, window.best.seconds()))
+    and is_view(window.view, orbits[window.satellite], target, window.best.seconds())
+}
+
+// Whether each list only has true views of the site in its position.
+pub spec fn have_true_views(lists: [List<Window>], orbits: [Orbit], sites: [Target]) -> Bool {
+  lists.size == sites.size and every site, windows in lists {
+    every window in windows { has_true_view(window, orbits, sites[site]) }
+  }
 }
 
 // Whether no window has any of the time from `start` to `end`.

@@ -1,6 +1,7 @@
 import sim
 import tasks
 import ./orbit { Elements }
+import ./view { view_at }
 
 fn at(second: Int) -> Moment { Moment.from_seconds(second) }
 

@@ -3,7 +3,7 @@
 
 import ./earth
 import ./input { OutOfRange, check_range }
-import ./orbit { Orbit }
+import ./orbit { Orbit, is_position }
 import ./target { Target }
 import ./vector { Angle, Vector }
 
@@ -16,13 +16,7 @@ pub data View {
 }
 
 pub fn view_at(orbit: Orbit, target: Target, second: Int) -> View {
-  sight = sight_of(orbit.position_at(second), earth.sun_at(second), target.position, target.up)
-  view_of(
-    sight.tilt.degrees(),
-    sight.from_up.degrees(),
-    sight.sun_from_up.degrees(),
-    sight.distance_km,
-  )
+  sight_of(orbit.position_at(second), earth.sun_at(second), target.position, target.up).view()
 }
 
 // A view before its arc tangents are taken.
@@ -36,6 +30,25 @@ pub inline fn sight_of(satellite: Vector, sun: Vector, site: Vector, up: Vector)
     sun_from_up: Angle.between(sun, up),
     distance_km: line.length(),
   }
+}
+
+pub fn Sight.view(self) -> View {
+  view_of(@tilt.degrees(), @from_up.degrees(), @sun_from_up.degrees(), @distance_km)
+}
+
+// Whether this is what `view_at` gives, to the last bit.
+pub spec fn is_view(view: View, orbit: Orbit, target: Target, second: Int) -> Bool {
+  opaque
+
+  view_at(orbit, target, second) returns _ and identical(view, view_at(orbit, target, second))
+}
+
+pub proof fn is_made_of_parts(position: Vector, orbit: Orbit, target: Target, second: Int) {
+  require is_position(position, orbit, second)
+
+  spec sight = sight_of(position, earth.sun_at(second), target.position, target.up)
+
+  claim is_view(sight.view(), orbit, target, second)
 }
 
 // Takes a sight's angles in degrees.

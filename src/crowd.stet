@@ -3,19 +3,23 @@
 // Much of a view's work is placing the satellite and the sun. Here that's done once for each second
 // of a visit, and shared by all the sites that are best seen in that second.
 
+part proofs/crowd
+
 import masks
 import math
-import ./almanac { Almanac }
+import cpu/simd512
+import ./almanac { Almanac, are_suns }
 import ./cruise { Cruise }
 import ./findings { Findings, Haul }
-import ./lanes { Formation, Positions, lane_count, row_of }
-import ./orbit { Orbit }
+import ./lanes { Formation, Lane, Positions, lane_count, row_of }
+import ./orbit { Orbit, is_position }
 import ./region { Region }
-import ./schedule { Window }
+import ./schedule { Window, have_true_views }
 import ./scout { max_half }
 import ./sights { Sights, take_arc_tangents }
 import ./target { Target }
 import ./vector { Vector }
+import ./view { View, is_view, sight_of }
 
 // Whether this is faster than giving each window a lane. A visit sees about half of the sites, and
 // its best seconds are spread over the time that it takes to cross them.
@@ -36,16 +40,26 @@ pub fn time_over(region: Region, total_reach: F64, cruise_count: Size) -> F64 {
 type Party { places: Positions = Positions {}, ups: Positions = Positions {} }
 
 fn parties_of(sites: [Target]) -> List<Party> {
-  sites.chunks(lane_count).map(members => {
-    var party = Party {}
-    for k in 0..lane_count {
-      site = members[min(k, members.size - 1)]
-      party.places.set(k, site.position)
-      party.ups.set(k, site.up)
-    }
+  claim are_parties(result, sites)
 
-    party
-  })
+  List.filled_by(
+    sites.size.ceil_div(lane_count),
+    i => party_of(sites[i * lane_count..].first_items(lane_count)),
+  )
+}
+
+// Spare lanes repeat the last site.
+inline fn party_of(members: [Target]) -> Party {
+  claim every k, site in members.first_items(lane_count) { result.has(k, site) }
+
+  var party = Party {}
+  for k in 0..lane_count {
+    site = members[min(k, members.size - 1)]
+    party.places.set(k, site.position)
+    party.ups.set(k, site.up)
+  }
+
+  party
 }
 
 // This many hauls are taken through each step together, and stay in the fastest cache.
@@ -60,6 +74,9 @@ pub simd fn add_windows(
   almanac: Almanac,
   edit windows: [List<Window>],
 ) {
+  claim if have_true_views(old windows, orbits, sites) { have_true_views(windows, orbits, sites) }
+
+  simd512.enable()  // The steps that are inlined here work on rows of 64 bytes.
   parties = parties_of(sites)
   var positions = List<Vector>(), suns = List<Vector>(), sights = List.filled(batch_size, Sights {})
   for i, visit in findings.visits {
@@ -73,52 +90,113 @@ pub simd fn add_windows(
     positions.grow_to(count.round_up(lane_count), vector.zero)
     place(orbits[satellite], visit.middle + earliest, edit positions[..count.round_up(lane_count)])
 
+    flight = Flight {
+      satellite,
+      middle: visit.middle,
+      earliest,
+      positions: positions[..count],
+      suns: suns[..count],
+    }
+
     for batch in hauls.chunks(batch_size) {
-      take_sights(
-        batch,
-        earliest,
-        positions[..count],
-        suns[..count],
-        parties,
-        edit sights[..batch.size],
-      )
-      take_arc_tangents(edit sights[..batch.size])
-      push_windows(batch, sights[..batch.size], satellite, visit.middle, edit windows)
+      add_batch(batch, flight, parties, orbits, sites, edit sights[..batch.size], edit windows)
     }
   }
 }
 
+// Where the satellite and the sun are in one visit. The two lists begin at `earliest`, in seconds
+// from the visit's middle.
+type Flight { satellite: Size, middle: Int, earliest: Int, positions: [Vector], suns: [Vector] }
+
+// A Moment holds every whole second that's this close to 1970.
+const max_second = 576_460_752_303
+
+inline fn add_batch(
+  hauls: [Haul],
+  flight: Flight,
+  parties: [Party],
+  orbits: [Orbit],
+  sites: [Target],
+  edit sights: [Sights],
+  edit windows: [List<Window>],
+) {
+  proved require flight.is_true(orbits), are_parties(parties, sites)
+
+  claim if have_true_views(old windows, orbits, sites) { have_true_views(windows, orbits, sites) }
+
+  take_sights(hauls, flight, parties, orbits, sites, edit sights)
+  take_arc_tangents(edit sights)
+  push_windows(hauls, sights, flight, orbits, sites, edit windows)
+}
+
 // Fills in the satellite's position at each second from `first` on.
 simd fn place(orbit: Orbit, first: Int, edit positions: [Vector]) {
+  claim are_positions(positions, orbit, first)
+
   formation = Formation.of([orbit], _ => 0)
   for at in 0..positions.size by lane_count {
-    row = formation.exact_positions(row_of(k => F64(first + at) + F64(k)))
+    invariant every i in 0..min(at, positions.size) { is_placed(positions[i], orbit, first + i) }
+
+    row = formation.exact_positions(row_of(k => F64(first + at + k)))
+    prove every k in 0..lane_count { is_placed(row.of(k), orbit, first + at + k) }
     edit places = positions[at..at + lane_count]
     for k in 0..lane_count { places[k] = row.of(k) }
   }
 }
 
-// The two lists of vectors begin at `earliest`, in seconds from the visit's middle.
 simd fn take_sights(
   hauls: [Haul],
-  earliest: Int,
-  positions: [Vector],
-  suns: [Vector],
+  flight: Flight,
   parties: [Party],
+  orbits: [Orbit],
+  sites: [Target],
   edit sights: [Sights],
 ) {
-  require sights.size == hauls.size, suns.size == positions.size, -max_half <= earliest <= max_half
+  require sights.size == hauls.size, flight.suns.size == flight.positions.size
+  require -max_half <= flight.earliest <= max_half
+  require -max_second <= flight.middle + flight.earliest <= max_second + 1 - flight.suns.size
+  proved require flight.is_true(orbits), are_parties(parties, sites)
+
+  claim every h, haul in hauls {
+    every k in 0..lane_count {
+      flight.has_view(haul, k, sights[h].sight(k).view(), orbits, sites)
+    }
+  }
 
   for h, haul in hauls {
-    party = parties[haul.party]
-    var satellites = Positions {}, lights = Positions {}
-    for k in 0..lane_count {
-      satellites.set(k, positions[Int(haul.best[k]) - earliest])
-      lights.set(k, suns[Int(haul.best[k]) - earliest])
+    invariant every done in 0..h {
+      every k in 0..lane_count {
+        flight.has_view(hauls[done], k, sights[done].sight(k).view(), orbits, sites)
+      }
     }
 
+    party = parties[haul.party]
+    (satellites, lights) = flight.at_best(haul)
     sights[h] = Sights.of(satellites, lights, party.places, party.ups)
+    prove every k in 0..lane_count {
+      flight.has_view(haul, k, sights[h].sight(k).view(), orbits, sites)
+    } by {
+      is_sighted(flight, haul, k, party, orbits, sites)
+    }
   }
+}
+
+// Returns where the satellite and the sun are at each lane's best second.
+inline fn Flight.at_best(self, haul: Haul) -> (Positions, Positions) {
+  claim every k in 0..lane_count {
+    at = haul.best[k] - @earliest
+    0 <= at < min(@positions.size, @suns.size)
+      and identical(result.0.of(k), @positions[at])
+      and identical(result.1.of(k), @suns[at])
+  }
+
+  var satellites = Positions {}, lights = Positions {}
+  for k in 0..lane_count {
+    satellites.set(k, @positions[Int(haul.best[k]) - @earliest])
+    lights.set(k, @suns[Int(haul.best[k]) - @earliest])
+  }
+
+  (satellites, lights)
 }
 
 inline fn best_range(hauls: [Haul]) -> (Int, Int) {
@@ -140,37 +218,77 @@ inline fn best_range(hauls: [Haul]) -> (Int, Int) {
 simd fn push_windows(
   hauls: [Haul],
   sights: [Sights],
-  satellite: Size,
-  middle: Int,
+  flight: Flight,
+  orbits: [Orbit],
+  sites: [Target],
   edit windows: [List<Window>],
 ) {
-  require sights.size == hauls.size, -1 << 40 < middle < 1 << 40
-
-  var starts = [Moment.epoch(); lane_count]
-  var ends = [Moment.epoch(); lane_count]
-  var bests = [Moment.epoch(); lane_count]
-  for h, haul in hauls {
-    for k in 0..lane_count {
-      starts[k] = moment_of(middle + Int(haul.first[k]))
-      ends[k] = moment_of(middle + Int(haul.last[k]) + 1)
-      bests[k] = moment_of(middle + Int(haul.best[k]))
-    }
-
-    edit lists = windows[Int(haul.party) * lane_count..]
-    var found = u64(haul.found)
-    while found != 0 {
-      k = masks.first_set_bit(found)
-      found = masks.clear_first_set_bit(found)
-      lists[k].prefetch(lists[k].size + 2)
-      lists[k].push(Window {
-        satellite,
-        start: starts[k],
-        end: ends[k],
-        best: bests[k],
-        view: sights[h].view(k),
-      })
-    }
+  require sights.size == hauls.size, -1 << 40 < flight.middle < 1 << 40
+  proved require every h, haul in hauls {
+    every k in 0..lane_count { flight.has_view(haul, k, sights[h].view(k), orbits, sites) }
   }
+
+  claim if have_true_views(old windows, orbits, sites) { have_true_views(windows, orbits, sites) }
+
+  for h, haul in hauls {
+    push_haul(haul, sights[h], flight, orbits, sites, edit windows)
+  }
+}
+
+inline fn push_haul(
+  haul: Haul,
+  sights: Sights,
+  flight: Flight,
+  orbits: [Orbit],
+  sites: [Target],
+  edit windows: [List<Window>],
+) {
+  require -1 << 40 < flight.middle < 1 << 40
+  proved require every k in 0..lane_count {
+    flight.has_view(haul, k, sights.view(k), orbits, sites)
+  }
+
+  claim if have_true_views(old windows, orbits, sites) { have_true_views(windows, orbits, sites) }
+
+  starts = moments_of(flight.middle, haul.first)
+  ends = moments_of(flight.middle + 1, haul.last)
+  bests = moments_of(flight.middle, haul.best)
+  var found = u64(haul.found)
+  while found != 0 {
+    invariant if have_true_views(old windows, orbits, sites) {
+      have_true_views(windows, orbits, sites)
+    }
+
+    k = masks.first_set_bit(found)
+    found = masks.clear_first_set_bit(found)
+    site = Int(haul.party) * lane_count + k
+    window = Window {
+      satellite: flight.satellite,
+      start: starts[k],
+      end: ends[k],
+      best: bests[k],
+      view: sights.view(k),
+    }
+
+    prove if site < sites.size { schedule.has_true_view(window, orbits, sites[site]) }
+    windows[site].prefetch(windows[site].size + 2)
+    windows[site].push(window)
+  }
+}
+
+inline fn moments_of(middle: Int, offsets: [i16; lane_count]) -> [Moment; lane_count] {
+  require -1 << 40 <= middle <= 1 << 40
+
+  claim every k in 0..lane_count { is_at(result[k], middle + offsets[k]) }
+
+  var moments = [Moment.epoch(); lane_count]
+  for k in 0..lane_count { moments[k] = moment_of(middle + Int(offsets[k])) }
+  moments
+}
+
+// Whether a moment is at this second, if that's one that a Moment can hold.
+spec fn is_at(moment: Moment, second: Int) -> Bool {
+  if -max_second <= second <= max_second { moment.micros() == second * 1_000_000 }
 }
 
 // This is `Moment.from_seconds`, in a form that's vectorized.

@@ -29,10 +29,13 @@ pub fn schedules(
   period: Span,
 ) -> List<Schedule> {
   claim result.size == targets.size
+
+  // Windows are in order of their starts and satellites, and one satellite's never overlap.
   claim every found in result {
     schedule.are_sorted(found.windows) and schedule.are_apart(found.windows)
   }
 
+  // The wait has no window in it, and is the first of the longest that don't.
   claim every found in result {
     schedule.is_longest_wait(found.longest_wait, found.windows, period)
   }
@@ -43,8 +46,18 @@ pub fn schedules(
     }
   }
 
-  tested claim every i, found in result {
+  // A window's view is what its satellite sees of the target in that position, at its best moment.
+  claim every i, found in result {
     every window in found.windows { schedule.has_true_view(window, orbits, targets[i]) }
+  }
+
+  // Nobody is offered a best moment at which their site is hidden, too dark or too far to the side.
+  claim every i, found in result {
+    every window in found.windows {
+      if look(orbits[window.satellite], targets[i], window.best) returns seen {
+        seen.elevation > 0.0 and seen.sun >= limits.min_sun and seen.tilt <= limits.max_tilt
+      }
+    }
   }
 
   search.search(orbits, targets, limits, period)

@@ -12,7 +12,7 @@ import ./findings { Findings, Request }
 import ./lanes { lane_count }
 import ./orbit { Orbit }
 import ./region { Region, regions_of }
-import ./schedule { Schedule, Scheduler, Window, is_sound }
+import ./schedule { Schedule, Scheduler, Window, has_true_view, have_true_views, is_sound }
 import ./span { Span }
 import ./sweep { sweep }
 import ./target { Target }
@@ -46,7 +46,7 @@ pub fn search(orbits: [Orbit], targets: [Target], limits: Limits, span: Span) ->
 
 fn search_by(cruises: [Cruise], others: [Size], request: Request, span: Span) -> List<Schedule> {
   claim result.size == request.targets.size
-  claim every found in result { is_sound(found, request.limits, span) }
+  claim every i, found in result { is_right(found, request.targets[i], request, span) }
 
   swept = sweep_all(others, request)
 
@@ -55,22 +55,39 @@ fn search_by(cruises: [Cruise], others: [Size], request: Request, span: Span) ->
   regions.sort_by_int(region => -region.origins.size)
   almanac = almanac_for(regions, cruises, request)
   squads = squads_of(cruises, regions.size, request)
-  found = parallel.map(regions, region => {
-    sites = region.origins.map(origin => request.targets[origin])
-    var lists = if squads.size == 1 {
-      cruise_windows(cruises, region, sites, almanac, request)
-    } else {
-      joined(
-        parallel.map(squads, squad => cruise_windows(squad, region, sites, almanac, request)),
-        sites.size,
-      )
-    }
-
-    add_swept(swept, region, sites, request, edit lists)
-    schedules_of(lists, request, span)
-  })
-
+  found =
+    parallel.map(regions, region => region_schedules(region, squads, swept, almanac, request, span))
   in_callers_order(found, regions, request, span)
+}
+
+// Whether a schedule keeps the rules, and has only true views of this site.
+spec fn is_right(found: Schedule, site: Target, request: Request, span: Span) -> Bool {
+  is_sound(found, request.limits, span)
+    and every window in found.windows { has_true_view(window, request.orbits, site) }
+}
+
+// The same, for each of a region's sites.
+spec fn are_right(batch: [Schedule], region: Region, request: Request, span: Span) -> Bool {
+  batch.size == region.origins.size and every k, origin in region.origins {
+    origin < request.targets.size and is_right(batch[k], request.targets[origin], request, span)
+  }
+}
+
+// Returns a schedule for each of the region's sites.
+fn region_schedules(
+  region: Region,
+  squads: [[Cruise]],
+  swept: [List<List<Swept>>],
+  almanac: Almanac,
+  request: Request,
+  span: Span,
+) -> List<Schedule> {
+  claim are_right(result, region, request, span)
+
+  sites = region.origins.map(origin => request.targets[origin])
+  var lists = fleet_windows(squads, region, sites, almanac, request)
+  add_swept(swept, region, sites, request, edit lists)
+  schedules_of(lists, request, span)
 }
 
 // Takes a list of schedules for each region.
@@ -80,12 +97,11 @@ fn in_callers_order(
   request: Request,
   span: Span,
 ) -> List<Schedule> {
-  proved require every batch in found {
-    every schedule in batch { is_sound(schedule, request.limits, span) }
-  }
+  proved require found.size == regions.size
+  proved require every i, batch in found { are_right(batch, regions[i], request, span) }
 
   claim result.size == request.targets.size
-  claim every schedule in result { is_sound(schedule, request.limits, span) }
+  claim every i, schedule in result { is_right(schedule, request.targets[i], request, span) }
 
   var schedules = List.filled(request.targets.size, Schedule { windows: [], longest_wait: span })
   for i, batch in take found {
@@ -125,6 +141,8 @@ fn cruise_windows(
   almanac: Almanac,
   request: Request,
 ) -> List<List<Window>> {
+  claim have_true_views(result, request.orbits, sites)
+
   cruises = squad.filter(cruise => cruise.may_reach(region))
   findings = Findings(cruises, region, request)
   var lists = findings.counts(region)[..sites.size].map(count => {
@@ -142,14 +160,39 @@ fn cruise_windows(
   lists
 }
 
-// Takes a list for each squad and each site.
-fn joined(squads: [List<List<Window>>], site_count: Size) -> List<List<Window>> {
-  List.filled_by(site_count, site => {
-    var windows = List<Window>()
-    windows.reserve_exact(squads.sum(lists => lists[site].size))
-    for lists in squads { windows.extend(lists[site]) }
-    windows
-  })
+// Does the same for all the squads.
+fn fleet_windows(
+  squads: [[Cruise]],
+  region: Region,
+  sites: [Target],
+  almanac: Almanac,
+  request: Request,
+) -> List<List<Window>> {
+  claim have_true_views(result, request.orbits, sites)
+
+  if squads.size == 1 {
+    return cruise_windows(squads[0], region, sites, almanac, request)
+  }
+
+  found = parallel.map(squads, squad => cruise_windows(squad, region, sites, almanac, request))
+  List.filled_by(sites.size, site => joined(found, site, sites, request.orbits))
+}
+
+// Takes a list for each squad and each site, and returns all of one site's windows.
+fn joined(
+  squads: [List<List<Window>>],
+  site: Size,
+  sites: [Target],
+  orbits: [Orbit],
+) -> List<Window> {
+  claim if site < sites.size and every lists in squads { have_true_views(lists, orbits, sites) } {
+    every window in result { has_true_view(window, orbits, sites[site]) }
+  }
+
+  var windows = List<Window>()
+  windows.reserve_exact(squads.sum(lists => lists[site].size))
+  for lists in squads { windows.extend(lists[site]) }
+  windows
 }
 
 fn add_swept(
@@ -159,6 +202,10 @@ fn add_swept(
   request: Request,
   edit lists: [List<Window>],
 ) {
+  claim if have_true_views(old lists, request.orbits, sites) {
+    have_true_views(lists, request.orbits, sites)
+  }
+
   if swept.is_empty() { return }
   var passes = List<Pass>()
   for site, origin in region.origins {
@@ -181,7 +228,10 @@ fn add_swept(
 }
 
 fn schedules_of(take lists: List<List<Window>>, request: Request, span: Span) -> List<Schedule> {
-  claim every found in result { is_sound(found, request.limits, span) }
+  claim result.size == (old lists).size
+  claim every site, found in result {
+    is_sound(found, request.limits, span) and is_permutation(found.windows, (old lists)[site])
+  }
 
   var scheduler = Scheduler(request.orbits.size, request.limits, span), schedules = List<Schedule>()
   schedules.reserve_exact(lists.size)

@@ -21,14 +21,26 @@ data Pin { direction: [F32; 3], origin: Size }
 // A list of pins that's this long is worth a second core.
 const parallel_size = 4096
 
+pub spec fn is_in_a_region(origin: Int, regions: [Region]) -> Bool {
+  any region in regions { region.origins.any(it => it == origin) }
+}
+
+spec fn is_pinned(origin: Int, pins: [Pin]) -> Bool { pins.count(pin => pin.origin == origin) > 0 }
+
 // Every site is in one region, and no region has more than `max_size` of them.
 pub fn regions_of(targets: [Target], max_size: Size) -> List<Region> {
   require max_size > 0
+
+  claim every origin in 0..targets.size { is_in_a_region(origin, result) }
 
   var pins = List.filled_by(targets.size, origin => {
     up = targets[origin].up
     Pin { direction: [F32(up.x), F32(up.y), F32(up.z)], origin }
   })
+
+  prove every origin in 0..targets.size {
+    pins[origin].origin == origin and is_pinned(origin, pins)
+  }
 
   divide(edit pins, targets, max_size)
 }
@@ -36,6 +48,10 @@ pub fn regions_of(targets: [Target], max_size: Size) -> List<Region> {
 // Cuts the box around the pins until each part is small enough.
 // allow(may-not-terminate): each cut leaves at most three quarters of the box, or half of the pins.
 fn divide(edit pins: [Pin], targets: [Target], max_size: Size) -> List<Region> {
+  claim every origin: Size {
+    if is_pinned(origin, old pins) { is_in_a_region(origin, result) }
+  }
+
   if pins.is_empty() { return [] }
   var low = copy pins[0].direction, high = copy pins[0].direction
   for pin in pins {
@@ -75,6 +91,12 @@ fn divide_both(
   targets: [Target],
   max_size: Size,
 ) -> List<Region> {
+  claim every origin: Size {
+    if is_pinned(origin, old left) or is_pinned(origin, old right) {
+      is_in_a_region(origin, result)
+    }
+  }
+
   if min(left.size, right.size) < parallel_size {
     return divide(edit left, targets, max_size) + divide(edit right, targets, max_size)
   }
@@ -107,6 +129,8 @@ fn gap_in(pins: [Pin], axis: Int, low: F32, high: F32) -> F32 {
 
 // Moves the pins that are below `limit` on an axis to the front, and returns their number.
 fn partition(edit pins: [Pin], axis: Int, limit: F32) -> Size {
+  claim is_permutation(pins, old pins)
+
   var below = 0
   for i in 0..pins.size {
     is_below = pins[i].direction[axis] < limit
@@ -122,6 +146,10 @@ fn partition(edit pins: [Pin], axis: Int, limit: F32) -> Size {
 const neighborhood = 8
 
 fn winding_through(edit pins: [Pin], low: [F32; 3], high: [F32; 3]) -> List<Size> {
+  claim every origin: Size {
+    if is_pinned(origin, old pins) { result.any(it => it == origin) }
+  }
+
   if pins.size > neighborhood {
     var axes = [0, 1, 2]
     axes.sort_by(axis => low[axis] - high[axis])

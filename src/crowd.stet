@@ -10,7 +10,8 @@ import math
 import cpu/simd512
 import ./almanac { Almanac, are_suns }
 import ./cruise { Cruise }
-import ./findings { Findings, Haul }
+import ./findings { Findings, Haul, hauls_have }
+import ./kept { Run, add_window, have_all_runs, is_at, is_offered }
 import ./lanes { Formation, Lane, Positions, lane_count, row_of }
 import ./orbit { Orbit, is_position }
 import ./region { Region }
@@ -75,11 +76,22 @@ pub simd fn add_windows(
   edit windows: [List<Window>],
 ) {
   claim if have_true_views(old windows, orbits, sites) { have_true_views(windows, orbits, sites) }
+  claim have_all_runs(windows, old windows)
+  claim every site: Size, run: Run {
+    if findings.has(site, run, cruises) { is_offered(windows, site, run) }
+  }
 
   simd512.enable()  // The steps that are inlined here work on rows of 64 bytes.
   parties = parties_of(sites)
   var positions = List<Vector>(), suns = List<Vector>(), sights = List.filled(batch_size, Sights {})
   for i, visit in findings.visits {
+    invariant have_all_runs(windows, old windows)
+    invariant every site: Size, run: Run {
+      every done in 0..i {
+        if findings.has_in(done, site, run, cruises) { is_offered(windows, site, run) }
+      }
+    }
+
     hauls = findings.hauls_of(i)
     if hauls.is_empty() { continue }
     satellite = cruises[visit.cruise].satellite
@@ -98,9 +110,7 @@ pub simd fn add_windows(
       suns: suns[..count],
     }
 
-    for batch in hauls.chunks(batch_size) {
-      add_batch(batch, flight, parties, orbits, sites, edit sights[..batch.size], edit windows)
-    }
+    add_visit(hauls, flight, parties, orbits, sites, edit sights, edit windows)
   }
 }
 
@@ -111,7 +121,7 @@ type Flight { satellite: Size, middle: Int, earliest: Int, positions: [Vector], 
 // A Moment holds every whole second that's this close to 1970.
 const max_second = 576_460_752_303
 
-inline fn add_batch(
+inline fn add_visit(
   hauls: [Haul],
   flight: Flight,
   parties: [Party],
@@ -123,10 +133,26 @@ inline fn add_batch(
   proved require flight.is_true(orbits), are_parties(parties, sites)
 
   claim if have_true_views(old windows, orbits, sites) { have_true_views(windows, orbits, sites) }
+  claim have_all_runs(windows, old windows)
+  claim every site: Size, run: Run {
+    if flight.has(hauls, site, run) { is_offered(windows, site, run) }
+  }
 
-  take_sights(hauls, flight, parties, orbits, sites, edit sights)
-  take_arc_tangents(edit sights)
-  push_windows(hauls, sights, flight, orbits, sites, edit windows)
+  for at in 0..hauls.size by batch_size {
+    invariant have_all_runs(windows, old windows)
+    invariant every site: Size, run: Run {
+      every done in 0..min(at, hauls.size) {
+        if hauls[done].has(site, run, flight.satellite, flight.middle) {
+          is_offered(windows, site, run)
+        }
+      }
+    }
+
+    batch = hauls[at..].first_items(batch_size)
+    take_sights(batch, flight, parties, orbits, sites, edit sights[..batch.size])
+    take_arc_tangents(edit sights[..batch.size])
+    push_windows(batch, sights[..batch.size], flight, orbits, sites, edit windows)
+  }
 }
 
 // Fills in the satellite's position at each second from `first` on.
@@ -229,8 +255,21 @@ simd fn push_windows(
   }
 
   claim if have_true_views(old windows, orbits, sites) { have_true_views(windows, orbits, sites) }
+  claim have_all_runs(windows, old windows)
+  claim every site: Size, run: Run {
+    if flight.has(hauls, site, run) { is_offered(windows, site, run) }
+  }
 
   for h, haul in hauls {
+    invariant have_all_runs(windows, old windows)
+    invariant every site: Size, run: Run {
+      every done in 0..h {
+        if hauls[done].has(site, run, flight.satellite, flight.middle) {
+          is_offered(windows, site, run)
+        }
+      }
+    }
+
     push_haul(haul, sights[h], flight, orbits, sites, edit windows)
   }
 }
@@ -249,6 +288,10 @@ inline fn push_haul(
   }
 
   claim if have_true_views(old windows, orbits, sites) { have_true_views(windows, orbits, sites) }
+  claim have_all_runs(windows, old windows)
+  claim every site: Size, run: Run {
+    if haul.has(site, run, flight.satellite, flight.middle) { is_offered(windows, site, run) }
+  }
 
   starts = moments_of(flight.middle, haul.first)
   ends = moments_of(flight.middle + 1, haul.last)
@@ -257,6 +300,14 @@ inline fn push_haul(
   while found != 0 {
     invariant if have_true_views(old windows, orbits, sites) {
       have_true_views(windows, orbits, sites)
+    }
+
+    invariant have_all_runs(windows, old windows)
+    invariant every site: Size, run: Run {
+      if haul.has(site, run, flight.satellite, flight.middle)
+          and not has_bit(found, site - haul.party * lane_count) {
+        is_offered(windows, site, run)
+      }
     }
 
     k = masks.first_set_bit(found)
@@ -272,7 +323,7 @@ inline fn push_haul(
 
     prove if site < sites.size { schedule.has_true_view(window, orbits, sites[site]) }
     windows[site].prefetch(windows[site].size + 2)
-    windows[site].push(window)
+    add_window(edit windows, site, window)
   }
 }
 
@@ -284,11 +335,6 @@ inline fn moments_of(middle: Int, offsets: [i16; lane_count]) -> [Moment; lane_c
   var moments = [Moment.epoch(); lane_count]
   for k in 0..lane_count { moments[k] = moment_of(middle + Int(offsets[k])) }
   moments
-}
-
-// Whether a moment is at this second, if that's one that a Moment can hold.
-spec fn is_at(moment: Moment, second: Int) -> Bool {
-  if -max_second <= second <= max_second { moment.micros() == second * 1_000_000 }
 }
 
 // This is `Moment.from_seconds`, in a form that's vectorized.

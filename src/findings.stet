@@ -5,6 +5,7 @@ import masks
 import ./cruise { Cruise }
 import ./daylight { Daylight, Lit }
 import ./flyover { Flyover, Solved, steepness_of, tile_size, tiles_of }
+import ./kept { Run }
 import ./lanes { lane_count }
 import ./orbit { Orbit }
 import ./region { Region }
@@ -13,7 +14,7 @@ import ./sweep { sweep_one }
 import ./target { Target }
 import ./track { tracks_of }
 import ./view { Limits }
-import ./viewer { Pass }
+import ./viewer { Pass, add_pass, has_pass }
 
 // What's being searched, in the seconds from `start` up to `end`.
 pub data Request { orbits: [Orbit], targets: [Target], limits: Limits, start: Int, end: Int }
@@ -28,6 +29,17 @@ pub data Haul {
   party: u16,
 }
 
+// Whether a site's lane holds a window, and this is it.
+pub spec fn Haul.has(self, site: Int, run: Run, satellite: Size, middle: Int) -> Bool {
+  k = site - @party * lane_count
+  0 <= k < lane_count
+    and has_bit(@found, k)
+    and run.satellite == satellite
+    and run.start == middle + @first[k]
+    and run.end == middle + @last[k] + 1
+    and run.best == middle + @best[k]
+}
+
 const parties_per_tile = tile_size / lane_count
 
 // A narrow camera finds far fewer hauls than it could, so only this many are allowed for at first.
@@ -38,6 +50,38 @@ pub type Findings {
   hauls: List<Haul>,        // These are in the order of their visits.
   haul_starts: List<Size>,  // This has the position of each visit's first haul, and then their end.
 }
+  // Every haul belongs to a visit.
+  claim @haul_starts.size == @visits.size + 1
+  claim @haul_starts[0] == 0 and @haul_starts[@visits.size] == @hauls.size
+  claim every i in 0..@visits.size { @haul_starts[i] <= @haul_starts[i + 1] <= @hauls.size }
+
+// Whether this run was found for the region's site in this position.
+pub spec fn Findings.has(self, site: Int, run: Run, cruises: [Cruise]) -> Bool {
+  opaque
+
+  any i in 0..@visits.size { @has_in(i, site, run, cruises) }
+}
+
+// The same, in one visit.
+pub spec fn Findings.has_in(self, i: Int, site: Int, run: Run, cruises: [Cruise]) -> Bool {
+  opaque
+
+  0 <= i < @visits.size
+    and @visits[i].cruise < cruises.size
+    and hauls_have(
+      @hauls[@haul_starts[i]..@haul_starts[i + 1]],
+      site,
+      run,
+      cruises[@visits[i].cruise].satellite,
+      @visits[i].middle,
+    )
+}
+
+pub spec fn hauls_have(hauls: [Haul], site: Int, run: Run, satellite: Size, middle: Int) -> Bool {
+  opaque
+
+  any haul in hauls { haul.has(site, run, satellite, middle) }
+}
 
 pub fn Findings.new(cruises: [Cruise], region: Region, request: Request) -> Findings {
   Request { orbits, targets, limits, start, end } = request
@@ -45,9 +89,14 @@ pub fn Findings.new(cruises: [Cruise], region: Region, request: Request) -> Find
   (tiles, steepness) = (tiles_of(region, targets), steepness_of(limits))
   var hauls = List<Haul>(), haul_starts: List<Size> = [0], solved = Solved {}
   hauls.reserve(min(visits.size * region.origins.size.ceil_div(lane_count), max_reserved_hauls))
-  for batch in visits.chunks(lane_count) {
+  for first in 0..visits.size by lane_count {
+    invariant haul_starts.size == min(first, visits.size) + 1
+
+    batch = visits[first..].first_items(lane_count)
     tracks = tracks_of(batch, region, cruises, orbits)
     for lane, visit in batch {
+      invariant haul_starts.size == first + lane + 1
+
       cruise = cruises[visit.cruise]
       flyover = Flyover(tracks.of(lane), visit.half, cruise, steepness)
       daylight = if visit.is_all_lit { none } else { some(Daylight(visit, limits)) }
@@ -114,25 +163,70 @@ pub simd fn Findings.counts(self, region: Region) -> List<Int> {
 
 // Lists the windows one by one.
 pub fn Findings.passes(self, cruises: [Cruise]) -> List<Pass> {
+  claim every site: Size, run: Run {
+    if @has(site, run, cruises) { has_pass(result, site, run) }
+  }
+
   var passes = List<Pass>()
   for i, visit in @visits {
-    for haul in @hauls_of(i) {
-      var found = u64(haul.found)
-      while found != 0 {
-        k = masks.first_set_bit(found)
-        found = masks.clear_first_set_bit(found)
-        passes.push(Pass {
-          site: Int(haul.party) * lane_count + k,
-          satellite: cruises[visit.cruise].satellite,
-          start: visit.middle + Int(haul.first[k]),
-          end: visit.middle + Int(haul.last[k]) + 1,
-          best: visit.middle + Int(haul.best[k]),
-        })
+    invariant every site: Size, run: Run {
+      every done in 0..i {
+        if @has_in(done, site, run, cruises) { has_pass(passes, site, run) }
       }
     }
+
+    list_hauls(@hauls_of(i), cruises[visit.cruise].satellite, visit.middle, edit passes)
   }
 
   passes
+}
+
+inline fn list_hauls(hauls: [Haul], satellite: Size, middle: Int, edit passes: List<Pass>) {
+  claim every site: Size, run: Run {
+    if has_pass(old passes, site, run) or hauls_have(hauls, site, run, satellite, middle) {
+      has_pass(passes, site, run)
+    }
+  }
+
+  for h, haul in hauls {
+    invariant every site: Size, run: Run {
+      if has_pass(old passes, site, run)
+          or any done in 0..h { hauls[done].has(site, run, satellite, middle) } {
+        has_pass(passes, site, run)
+      }
+    }
+
+    list_haul(haul, satellite, middle, edit passes)
+  }
+}
+
+inline fn list_haul(haul: Haul, satellite: Size, middle: Int, edit passes: List<Pass>) {
+  claim every site: Size, run: Run {
+    if has_pass(old passes, site, run) or haul.has(site, run, satellite, middle) {
+      has_pass(passes, site, run)
+    }
+  }
+
+  var found = u64(haul.found)
+  while found != 0 {
+    invariant every site: Size, run: Run {
+      if has_pass(old passes, site, run)
+          or (haul.has(site, run, satellite, middle)
+            and not has_bit(found, site - haul.party * lane_count)) {
+        has_pass(passes, site, run)
+      }
+    }
+
+    k = masks.first_set_bit(found)
+    found = masks.clear_first_set_bit(found)
+    add_pass(edit passes, Pass {
+      site: Int(haul.party) * lane_count + k,
+      satellite,
+      start: middle + Int(haul.first[k]),
+      end: middle + Int(haul.last[k]) + 1,
+      best: middle + Int(haul.best[k]),
+    })
+  }
 }
 
 // Cuts some lanes' windows at the ends of the span, and where it's too dark. The tilt only turns

@@ -2,6 +2,7 @@
 // pass of its own, so this suits any mix of satellites and sites. Dense sites go to crowd.stet.
 
 import ./earth
+import ./kept { Run, add_window, has_run, have_all_runs }
 import ./lanes { Formation, Positions, lane_count, row_of, suns_at }
 import ./orbit { Orbit, is_position }
 import ./schedule { Window, have_true_views }
@@ -11,6 +12,32 @@ import ./view { View, is_view }
 
 // One satellite's run of chances, in seconds since 1970. It stops just before `end`.
 pub data Pass { site: Size, satellite: Size, start: Int, end: Int, best: Int }
+
+pub spec fn Pass.run(self) -> Run {
+  Run { satellite: @satellite, start: @start, end: @end, best: @best }
+}
+
+// Whether it's a window in its site's list.
+pub spec fn Pass.is_in(self, lists: [List<Window>]) -> Bool {
+  @site < lists.size and has_run(lists[@site], @run())
+}
+
+pub spec fn has_pass(passes: [Pass], site: Int, run: Run) -> Bool {
+  opaque
+
+  any pass in passes { pass.site == site and pass.run() == run }
+}
+
+pub inline fn add_pass(edit passes: List<Pass>, pass: Pass) {
+  claim every site: Size, run: Run {
+    if has_pass(old passes, site, run) or (site == pass.site and run == pass.run()) {
+      has_pass(passes, site, run)
+    }
+  }
+
+  passes.push(pass)
+  prove passes[passes.size - 1] == pass
+}
 
 // A batch is small enough to stay in the fastest cache.
 const batch_size = 8 * lane_count
@@ -23,20 +50,42 @@ pub simd fn add_windows(
   edit windows: [List<Window>],
 ) {
   claim if have_true_views(old windows, orbits, sites) { have_true_views(windows, orbits, sites) }
+  claim have_all_runs(windows, old windows)
+  claim every pass in passes { pass.is_in(windows) }
 
   var sights = List<Sights>()
-  for batch in passes.chunks(batch_size) {
-    take_sights(batch, orbits, sites, edit sights)
-    take_arc_tangents(edit sights)
-    for i, pass in batch {
-      windows[pass.site].push(Window {
-        satellite: pass.satellite,
-        start: Moment.from_seconds(pass.start),
-        end: Moment.from_seconds(pass.end),
-        best: Moment.from_seconds(pass.best),
-        view: sights[i / lane_count].view(i % lane_count),
-      })
-    }
+  for at in 0..passes.size by batch_size {
+    invariant have_all_runs(windows, old windows)
+    invariant every i in 0..min(at, passes.size) { passes[i].is_in(windows) }
+
+    add_batch(passes[at..].first_items(batch_size), orbits, sites, edit sights, edit windows)
+  }
+}
+
+inline fn add_batch(
+  batch: [Pass],
+  orbits: [Orbit],
+  sites: [Target],
+  edit sights: List<Sights>,
+  edit windows: [List<Window>],
+) {
+  claim if have_true_views(old windows, orbits, sites) { have_true_views(windows, orbits, sites) }
+  claim have_all_runs(windows, old windows)
+  claim every pass in batch { pass.is_in(windows) }
+
+  take_sights(batch, orbits, sites, edit sights)
+  take_arc_tangents(edit sights)
+  for i, pass in batch {
+    invariant have_all_runs(windows, old windows)
+    invariant every done in 0..i { batch[done].is_in(windows) }
+
+    add_window(edit windows, pass.site, Window {
+      satellite: pass.satellite,
+      start: Moment.from_seconds(pass.start),
+      end: Moment.from_seconds(pass.end),
+      best: Moment.from_seconds(pass.best),
+      view: sights[i / lane_count].view(i % lane_count),
+    })
   }
 }
 

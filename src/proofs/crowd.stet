@@ -72,3 +72,7 @@ proof fn is_sighted(
     )
   }
 }
+
+spec fn Flight.has(self, hauls: [Haul], site: Int, run: Run) -> Bool {
+  hauls_have(hauls, site, run, @satellite, @middle)
+}

@@ -2,6 +2,7 @@
 
 pub module
 
+import ./src/findings
 import ./src/input
 import ./src/orbit
 import ./src/schedule
@@ -59,6 +60,9 @@ pub fn schedules(
       }
     }
   }
+
+  // Every satellite and target is searched, and each pass that's found is offered as a window.
+  claim search.offers_all_found(result, findings.Request(orbits, targets, limits, period))
 
   search.search(orbits, targets, limits, period)
 }

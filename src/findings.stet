@@ -10,6 +10,7 @@ import ./lanes { lane_count }
 import ./orbit { Orbit }
 import ./region { Region }
 import ./scout { Visit, visits_to }
+import ./span { Span }
 import ./sweep { sweep_one }
 import ./target { Target }
 import ./track { tracks_of }
@@ -18,6 +19,10 @@ import ./viewer { Pass, add_pass, has_pass }
 
 // What's being searched, in the seconds from `start` up to `end`.
 pub data Request { orbits: [Orbit], targets: [Target], limits: Limits, start: Int, end: Int }
+
+pub fn Request.new(orbits: [Orbit], targets: [Target], limits: Limits, span: Span) -> Request {
+  Request { orbits, targets, limits, start: span.start.seconds(), end: span.end.seconds() }
+}
 
 // The windows that a visit gives a party of eight sites, in seconds from the visit's middle. A lane
 // with no window repeats the best second of one that has.

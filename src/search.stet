@@ -3,89 +3,83 @@
 // Most satellites cruise, and their windows are solved for one region at a time. The rest are swept
 // over all the sites first, in groups of up to eight.
 
+part promises
+
 import parallel
 import ./almanac { Almanac }
 import ./atlas { Atlas }
 import ./crowd
 import ./cruise { Cruise }
 import ./findings { Findings, Request }
+import ./kept { Run, has_all_runs, has_run, have_all_runs }
 import ./lanes { lane_count }
 import ./orbit { Orbit }
-import ./region { Region, regions_of }
+import ./region { Region, is_in_a_region, regions_of }
 import ./schedule { Schedule, Scheduler, Window, has_true_view, have_true_views, is_sound }
 import ./span { Span }
 import ./sweep { sweep }
 import ./target { Target }
 import ./view { Limits }
-import ./viewer { Pass }
+import ./viewer { Pass, add_pass, has_pass }
+
+pub fn search(orbits: [Orbit], targets: [Target], limits: Limits, span: Span) -> List<Schedule> {
+  request = Request(orbits, targets, limits, span)
+  carry_out(Plan(request), request, span)
+}
+
+// How the work is divided. Each satellite is either in a squad, or among those that are swept.
+type Plan { regions: List<Region>, squads: List<List<Cruise>>, swept: List<Size>, almanac: Almanac }
 
 // A larger region shares more work, but its lists no longer fit in the cache, and a few sites would
 // leave cores with nothing to do.
 fn region_size_for(site_count: Size) -> Size { (site_count / 16).clamp(128, 1024) }
 
-pub fn search(orbits: [Orbit], targets: [Target], limits: Limits, span: Span) -> List<Schedule> {
-  request = Request {
-    orbits,
-    targets,
-    limits,
-    start: span.start.seconds(),
-    end: span.end.seconds(),
-  }
+fn Plan.new(request: Request) -> Plan {
+  claim result.covers(request)
 
-  var cruises = List<Cruise>(), others = List<Size>()
-  for satellite, orbit in orbits {
-    if Cruise.of(satellite, orbit, limits, request.start, request.end) is some(cruise) {
+  var cruises = List<Cruise>(), swept = List<Size>()
+  for satellite, orbit in request.orbits {
+    invariant every done in 0..satellite { swept.has(done) or flies_in(done, cruises) }
+
+    if Cruise.of(satellite, orbit, request.limits, request.start, request.end) is some(cruise) {
       cruises.push(cruise)
+      prove cruises[cruises.size - 1].satellite == satellite
     } else {
-      others.push(satellite)
+      swept.push(satellite)
     }
   }
-
-  search_by(cruises, others, request, span)
-}
-
-fn search_by(cruises: [Cruise], others: [Size], request: Request, span: Span) -> List<Schedule> {
-  claim result.size == request.targets.size
-  claim every i, found in result { is_right(found, request.targets[i], request, span) }
-
-  swept = sweep_all(others, request)
 
   // The largest regions go first, so that the cores finish together.
   var regions = regions_of(request.targets, region_size_for(request.targets.size))
   regions.sort_by_int(region => -region.origins.size)
-  almanac = almanac_for(regions, cruises, request)
   squads = squads_of(cruises, regions.size, request)
-  found =
-    parallel.map(regions, region => region_schedules(region, squads, swept, almanac, request, span))
-  in_callers_order(found, regions, request, span)
+  almanac = almanac_for(regions, cruises, request)
+  Plan { regions, squads, swept, almanac }
 }
 
-// Whether a schedule keeps the rules, and has only true views of this site.
-spec fn is_right(found: Schedule, site: Target, request: Request, span: Span) -> Bool {
-  is_sound(found, request.limits, span)
-    and every window in found.windows { has_true_view(window, request.orbits, site) }
-}
+fn carry_out(plan: Plan, request: Request, span: Span) -> List<Schedule> {
+  claim result.size == request.targets.size
+  claim every i, found in result { is_right(found, request.targets[i], request, span) }
+  claim plan.is_kept_by(result, request)
 
-// The same, for each of a region's sites.
-spec fn are_right(batch: [Schedule], region: Region, request: Request, span: Span) -> Bool {
-  batch.size == region.origins.size and every k, origin in region.origins {
-    origin < request.targets.size and is_right(batch[k], request.targets[origin], request, span)
-  }
+  swept = sweep_all(plan.swept, request)
+  found = parallel.map(plan.regions, region => region_schedules(region, plan, swept, request, span))
+  in_callers_order(found, plan, swept, request, span)
 }
 
 // Returns a schedule for each of the region's sites.
 fn region_schedules(
   region: Region,
-  squads: [[Cruise]],
+  plan: Plan,
   swept: [List<List<Swept>>],
-  almanac: Almanac,
   request: Request,
   span: Span,
 ) -> List<Schedule> {
   claim are_right(result, region, request, span)
+  claim have_all_found(result, region, plan.squads, swept, request)
 
   sites = region.origins.map(origin => request.targets[origin])
-  var lists = fleet_windows(squads, region, sites, almanac, request)
+  var lists = fleet_windows(plan.squads, region, sites, plan.almanac, request)
   add_swept(swept, region, sites, request, edit lists)
   schedules_of(lists, request, span)
 }
@@ -93,19 +87,52 @@ fn region_schedules(
 // Takes a list of schedules for each region.
 fn in_callers_order(
   take found: List<List<Schedule>>,
-  regions: [Region],
+  plan: Plan,
+  swept: [List<List<Swept>>],
   request: Request,
   span: Span,
 ) -> List<Schedule> {
+  spec regions = plan.regions
   proved require found.size == regions.size
-  proved require every i, batch in found { are_right(batch, regions[i], request, span) }
+  proved require every i, batch in found {
+    are_right(batch, regions[i], request, span)
+      and have_all_found(batch, regions[i], plan.squads, swept, request)
+  }
 
   claim result.size == request.targets.size
   claim every i, schedule in result { is_right(schedule, request.targets[i], request, span) }
+  claim every origin, schedule in result {
+    if is_in_a_region(origin, regions) {
+      plan.is_kept_for(origin, schedule.windows, swept, request)
+    }
+  }
 
   var schedules = List.filled(request.targets.size, Schedule { windows: [], longest_wait: span })
   for i, batch in take found {
-    for k, schedule in take batch { schedules[regions[i].origins[k]] = schedule }
+    invariant every done in 0..i {
+      every origin in regions[done].origins {
+        origin < schedules.size
+          and plan.is_kept_for(origin, schedules[origin].windows, swept, request)
+      }
+    }
+
+    for k, schedule in take batch {
+      invariant every done in 0..i {
+        every origin in regions[done].origins {
+          origin < schedules.size
+            and plan.is_kept_for(origin, schedules[origin].windows, swept, request)
+        }
+      }
+
+      invariant every done in 0..k {
+        origin = regions[i].origins[done]
+        origin < schedules.size
+          and plan.is_kept_for(origin, schedules[origin].windows, swept, request)
+      }
+
+      prove plan.is_kept_for(regions[i].origins[k], schedule.windows, swept, request)
+      schedules[plan.regions[i].origins[k]] = schedule
+    }
   }
 
   schedules
@@ -127,10 +154,35 @@ const max_squads = 16
 
 // A few regions can't keep the cores busy, so then the fleet is divided too, unless the whole
 // search is quicker than waking a core.
-fn squads_of(cruises: [Cruise], region_count: Size, request: Request) -> List<[Cruise]> {
+fn squads_of(cruises: [Cruise], region_count: Size, request: Request) -> List<List<Cruise>> {
+  claim every cruise in cruises {
+    any squad in result { flies_in(cruise.satellite, squad) }
+  }
+
   satellite_days = F64(cruises.size) * F64(request.end - request.start) / 86_400.0
   if region_count > 2 or satellite_days < 400.0 { return [cruises] }
-  cruises.chunks(cruises.size.ceil_div(max_squads).round_up(lane_count)).list()
+  size = cruises.size.ceil_div(max_squads).round_up(lane_count)
+  var squads = List<List<Cruise>>()
+  for first in 0..cruises.size by size {
+    invariant every i in 0..min(first, cruises.size) {
+      any squad in squads { flies_in(cruises[i].satellite, squad) }
+    }
+
+    squads.push(cruises[first..].first_items(size))
+    prove every i in first..min(first + size, cruises.size) {
+      identical(squads[squads.size - 1][i - first], cruises[i])
+        and flies_in(cruises[i].satellite, squads[squads.size - 1])
+    }
+  }
+
+  squads
+}
+
+// Returns the squad's satellites that may reach the region, and what they find there.
+fn solve(squad: [Cruise], region: Region, request: Request) -> (List<Cruise>, Findings) {
+  cruises = squad.filter(cruise => cruise.may_reach(region))
+  findings = Findings(cruises, region, request)
+  (cruises, findings)
 }
 
 // Returns a list for each of the region's sites, which is very nearly in order.
@@ -142,9 +194,9 @@ fn cruise_windows(
   request: Request,
 ) -> List<List<Window>> {
   claim have_true_views(result, request.orbits, sites)
+  claim every site, windows in result { has_solved(windows, site, squad, region, request) }
 
-  cruises = squad.filter(cruise => cruise.may_reach(region))
-  findings = Findings(cruises, region, request)
+  (cruises, findings) = solve(squad, region, request)
   var lists = findings.counts(region)[..sites.size].map(count => {
     var windows = List<Window>()
     windows.reserve_exact(count)
@@ -162,13 +214,16 @@ fn cruise_windows(
 
 // Does the same for all the squads.
 fn fleet_windows(
-  squads: [[Cruise]],
+  squads: [List<Cruise>],
   region: Region,
   sites: [Target],
   almanac: Almanac,
   request: Request,
 ) -> List<List<Window>> {
   claim have_true_views(result, request.orbits, sites)
+  claim every site, windows in result {
+    every squad in squads { has_solved(windows, site, squad, region, request) }
+  }
 
   if squads.size == 1 {
     return cruise_windows(squads[0], region, sites, almanac, request)
@@ -189,9 +244,20 @@ fn joined(
     every window in result { has_true_view(window, orbits, sites[site]) }
   }
 
+  claim every lists in squads { site < lists.size and has_all_runs(result, lists[site]) }
+
   var windows = List<Window>()
   windows.reserve_exact(squads.sum(lists => lists[site].size))
-  for lists in squads { windows.extend(lists[site]) }
+  for i, lists in squads {
+    invariant every done in 0..i {
+      site < squads[done].size and has_all_runs(windows, squads[done][site])
+    }
+
+    spec before = windows
+    windows.extend(lists[site])
+    proof kept.joining_keeps_runs(before, lists[site])
+  }
+
   windows
 }
 
@@ -202,28 +268,64 @@ fn add_swept(
   request: Request,
   edit lists: [List<Window>],
 ) {
+  proved require lists.size == region.origins.size
+
   claim if have_true_views(old lists, request.orbits, sites) {
     have_true_views(lists, request.orbits, sites)
+  }
+
+  claim have_all_runs(lists, old lists)
+  claim every site, origin in region.origins {
+    site < lists.size and has_swept(lists[site], origin, swept)
   }
 
   if swept.is_empty() { return }
   var passes = List<Pass>()
   for site, origin in region.origins {
-    passes.clear()
-    for group in swept {
-      for pass in group[origin] {
-        passes.push(Pass {
-          site,
-          satellite: pass.satellite,
-          start: pass.start,
-          end: pass.end,
-          best: pass.best,
-        })
-      }
+    invariant have_all_runs(lists, old lists)
+    invariant every done in 0..site { has_swept(lists[done], region.origins[done], swept) }
+
+    list_swept(swept, origin, site, edit passes)
+    spec before = lists
+    lists[site].reserve_exact(passes.size)
+    prove identical(lists, before)
+    viewer.add_windows(passes, request.orbits, sites, edit lists)
+  }
+}
+
+// Fills `passes` with those of the target at `origin`, which is its region's `site`.
+inline fn list_swept(
+  swept: [List<List<Swept>>],
+  origin: Size,
+  site: Size,
+  edit passes: List<Pass>,
+) {
+  claim every group in swept {
+    origin < group.size and every pass in group[origin] { has_pass(passes, site, pass.run()) }
+  }
+
+  passes.clear()
+  for i, group in swept {
+    invariant every done in 0..i {
+      origin < swept[done].size
+        and every pass in swept[done][origin] { has_pass(passes, site, pass.run()) }
     }
 
-    lists[site].reserve_exact(passes.size)
-    viewer.add_windows(passes, request.orbits, sites, edit lists)
+    for k, pass in group[origin] {
+      invariant every done in 0..i {
+        every earlier in swept[done][origin] { has_pass(passes, site, earlier.run()) }
+      }
+
+      invariant every done in 0..k { has_pass(passes, site, group[origin][done].run()) }
+
+      add_pass(edit passes, Pass {
+        site,
+        satellite: pass.satellite,
+        start: pass.start,
+        end: pass.end,
+        best: pass.best,
+      })
+    }
   }
 }
 
@@ -232,6 +334,8 @@ fn schedules_of(take lists: List<List<Window>>, request: Request, span: Span) ->
   claim every site, found in result {
     is_sound(found, request.limits, span) and is_permutation(found.windows, (old lists)[site])
   }
+
+  claim every site, found in result { has_all_runs(found.windows, (old lists)[site]) }
 
   var scheduler = Scheduler(request.orbits.size, request.limits, span), schedules = List<Schedule>()
   schedules.reserve_exact(lists.size)

@@ -3,6 +3,11 @@ import ./cruise { any_cruise }
 import ../tests/samples { between, between_or_end, low_elements, site_under, target_of, today }
 
 // The sweep grades every second, so it doesn't rely on anything that the solver does.
+fn sweep_for(request: Request, span: Span) -> List<Schedule> {
+  swept = List.filled_by(request.orbits.size, i => Size(i))
+  carry_out(Plan { ..Plan(request), squads: [[]], swept }, request, span)
+}
+
 test "solving for the windows gives what sweeping for them does" (seed: u64) {
   set_time_limit(120s)
   var rng = random.new(seed), orbits = List<Orbit>(), targets = List<Target>()
@@ -28,8 +33,7 @@ test "solving for the windows gives what sweeping for them does" (seed: u64) {
 
   limits = Limits(tilt, min_sun)
   request = Request { orbits, targets, limits, start: start.seconds(), end: span.end.seconds() }
-  expect search(orbits, targets, limits, span)
-    == search_by([], List.filled_by(orbits.size, i => Size(i)), request, span)
+  expect search(orbits, targets, limits, span) == sweep_for(request, span)
 }
 
 test "a fleet that's divided into squads gives what sweeping does" {
@@ -44,7 +48,7 @@ test "a fleet that's divided into squads gives what sweeping does" {
 
   found = search(orbits, targets, limits, span)
   expect found[0].windows.size > 100
-  expect found == search_by([], List.filled_by(orbits.size, i => Size(i)), request, span)
+  expect found == sweep_for(request, span)
 }
 
 test "an almanac is only made for a busy search by day" {

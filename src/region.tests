@@ -1,6 +1,14 @@
 import random
 import ../tests/samples { any_site, site_under, target_of }
 
+// One region of all the sites, whose center is right over the first. `regions_of` picks a center
+// that happens to leave room for the sites' lean, but nothing promises that.
+pub fn region_over_first(targets: [Target]) -> Region {
+  pins = List.filled_by(targets.size, origin => Pin { direction: [0.0; 3], origin })
+  region = region_around(targets[0].position.direction(), pins, targets)
+  Region { ..region, origins: pins.map(pin => pin.origin) }
+}
+
 fn expect_sound_regions(targets: [Target], max_size: Size) -> List<Region> {
   regions = regions_of(targets, max_size)
   expect regions.flat_map(region => region.origins).sorted()

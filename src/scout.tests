@@ -1,5 +1,6 @@
 import random
 import ./cruise { any_cruise }
+import ./daylight { any_twilight }
 import ./orbit { Elements }
 import ./region { regions_of }
 import ./target { Target }
@@ -27,6 +28,18 @@ test "a satellite is only in range of a region during a visit" (seed: u64) {
     }
 
     second += max(1, whole(gap / orbit.fastest_turn()))
+  }
+}
+
+test "a visit is only dropped if every site stays dark, and only all lit if none does" (seed: u64) {
+  var rng = random.new(seed)
+  for _ in 0..10 {
+    twilight = any_twilight(edit rng)
+    lights = twilight.targets.flat_map(target => twilight.lights(target))
+    var visits: List<Visit> = [twilight.visit]
+    drop_dark(edit visits, twilight.region, twilight.limits)
+    if visits.is_empty() { expect not lights.has(true) }
+    if visits.any(visit => visit.is_all_lit) { expect not lights.has(false) }
   }
 }
 

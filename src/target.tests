@@ -9,6 +9,15 @@ test "sites are on the WGS 84 ellipsoid" {
   expect is_at(Target(45.0, 0.0), 4517.591, 0.0, 4487.348)
 }
 
+test "every site is within the limits that the search's bounds rely on" {
+  height_km = each(-1.0, 10.0)
+  for tenths in -900..=900 {
+    target = Target(F64(tenths) / 10.0, 37.0, height_km)
+    expect innermost_km - 1e-9 <= target.position.length() <= outermost_km + 1e-9
+    expect target.up.angle_to(target.position) < lean
+  }
+}
+
 test "a longitude may go round more than once" {
   expect Target(10.0, -170.0) == Target(10.0, 550.0)
 }

@@ -4,7 +4,7 @@ import ./region { regions_of }
 import ./scout { visits_to }
 import ./target { Target }
 import ./view { Limits }
-import ../tests/samples { between, between_or_end, site_under, target_of, today }
+import ../tests/samples { site_under, sites_around, today }
 
 // One satellite's visit to one region.
 pub data Outing {
@@ -24,14 +24,7 @@ pub fn any_outing(edit rng: Rng) -> Outing {
     start = today.seconds() + if rng.chance(0.2) { rng.between(-1 << 38, 1 << 38) } else { 0 }
     (cruise, orbit, limits) = any_cruise(edit rng, start)
     site = site_under(edit rng, orbit.position_at(start + 1000))
-    spread = between_or_end(edit rng, 0.0, 4.0)
-    var targets = List<Target>()
-    for _ in 0..rng.between(1, 16) {
-      north = (site.latitude + between(edit rng, -spread, spread)).clamp(-90.0, 90.0)
-      east = site.longitude + between(edit rng, -spread, spread)
-      targets.push(Target(north, east, between_or_end(edit rng, -1.0, 10.0)))
-    }
-
+    targets = sites_around(edit rng, site)
     region = regions_of(targets, 16)[0]
     visits = visits_to(region, [cruise], [orbit], Limits(0.0, -90.0), start, start + 2000)
     if visits.first() is some(visit) {

@@ -65,6 +65,19 @@ pub fn any_site(edit rng: Rng) -> Site {
 
 pub fn target_of(site: Site) -> Target { Target(site.latitude, site.longitude, site.height_km) }
 
+// Up to 16 sites, which are at most 4 degrees north or east of this one.
+pub fn sites_around(edit rng: Rng, site: Site) -> List<Target> {
+  spread = between_or_end(edit rng, 0.0, 4.0)
+  var targets = List<Target>()
+  for _ in 0..rng.between(1, 16) {
+    north = (site.latitude + between(edit rng, -spread, spread)).clamp(-90.0, 90.0)
+    east = site.longitude + between(edit rng, -spread, spread)
+    targets.push(Target(north, east, between_or_end(edit rng, -1.0, 10.0)))
+  }
+
+  targets
+}
+
 // A site from right under a satellite to well beyond a low one's horizon.
 pub fn site_under(edit rng: Rng, position: Vector) -> Site {
   spread = 40.0 * between_or_end(edit rng, 0.0, 1.0).powi(3)

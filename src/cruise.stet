@@ -28,12 +28,13 @@ const max_rounding = 1e-8
 pub data Cruise {
   satellite: Size,
   reach: F64,       // It can't photograph a site that's farther than this from the point below it.
+  widest: F64,      // No site of a region is farther off than this while the satellite visits it.
   sway: F64,        // It's never farther than this from where a steady pace would put it.
   fastest: F64,     // The point below it never moves faster than this.
   rounding: F64,    // Rounding never moves it by more than this.
   max_drop: F64,    // This is the drop at the edge of its reach.
   near_drop: F64,   // Up to this drop, the tilt only turns once.
-  least_bend: F64,  // In a visit, drop'' is at least this.
+  least_bend: F64,  // Out to the widest angle, drop'' is at least this.
   // These three hold up to the near drop.
   max_lift: F64,
   max_climb: F64,  // This bounds lift'.
@@ -63,8 +64,7 @@ pub fn Cruise.of(satellite: Size, orbit: Orbit, limits: Limits, start: Int, end:
   reach = cos_height.asin() - tilt + rounding
   if reach > max_reach { return none }
 
-  // No site of a region is farther off than this while the satellite visits it. The camera's line
-  // of sight has to come out of the far side of the Earth beyond that.
+  // The camera's line of sight has to come out of the far side of the Earth beyond a visit's sites.
   sway = 2.1 * e
   widest = 1.7 * (reach + max_radius + 2.0 * sway) + max_radius
   if widest > pi - cos_height.asin() - tilt { return none }
@@ -100,6 +100,7 @@ pub fn Cruise.of(satellite: Size, orbit: Orbit, limits: Limits, start: Int, end:
   Cruise {
     satellite,
     reach,
+    widest,
     sway,
     fastest,
     rounding: orbit.rounding(start, end),

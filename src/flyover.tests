@@ -39,7 +39,7 @@ test "few sites are too close to call" {
   set_time_limit(120s)
   var rng = random.new(1), found = 0, unsure = 0
   for _ in 0..100 {
-    solved = any_outing(edit rng).expect_exact()
+    solved = any_outing(edit rng, edge_share: 0.0).expect_exact()
     found += solved.found.count_ones()
     unsure += solved.unsure.count_ones()
   }

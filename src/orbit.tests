@@ -1,6 +1,11 @@
 const epoch = Moment.from_seconds(1_800_000_000)
 const landsat = Elements { epoch, semi_major_axis_km: 7077.7, inclination: 98.2 }
 
+// The circle that keeps the same pace, in the same plane.
+pub fn circle_of(orbit: Orbit) -> Orbit {
+  Orbit { ..orbit, minor_km: orbit.major_km, eccentricity: 0.0 }
+}
+
 // This is example 2-1 of Vallado, Fundamentals of Astrodynamics and Applications.
 test "Kepler's equation has the textbook's root" {
   root = solve_kepler(235.4.to_radians(), 0.4) else panic("no root")

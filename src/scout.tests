@@ -1,10 +1,11 @@
 import random
 import ./cruise { any_cruise }
 import ./daylight { any_twilight }
-import ./orbit { Elements }
-import ./region { regions_of }
+import ./orbit { Elements, within_half_a_turn }
+import ./region { region_over_first, regions_of }
 import ./target { Target }
-import ../tests/samples { between, site_under, target_of, today }
+import ./vector { Vector }
+import ../tests/samples { between, between_or_end, site_under, target_of, today }
 
 test "a satellite is only in range of a region during a visit" (seed: u64) {
   set_time_limit(120s)
@@ -28,6 +29,54 @@ test "a satellite is only in range of a region during a visit" (seed: u64) {
     }
 
     second += max(1, whole(gap / orbit.fastest_turn()))
+  }
+}
+
+// A day's visits to a region that's anything up to the largest, with a site in its center.
+data Tour { cruise: Cruise, orbit: Orbit, region: Region, visits: List<Visit> }
+
+fn any_tour(seed: u64) -> Tour {
+  var rng = random.new(seed)
+  start = today.seconds() + rng.below(40_000_000)
+  (cruise, orbit, _) = any_cruise(edit rng, start)
+  site = site_under(edit rng, orbit.position_at(start + rng.below(86_400)))
+  south = between_or_end(edit rng, 0.0, 4.5).copysign(site.latitude)
+  region = region_over_first([target_of(site), Target(site.latitude - south, site.longitude)])
+  visits = visits_to(region, [cruise], [orbit], Limits(30.0, -90.0), start, start + 86_400)
+  Tour { cruise, orbit, region, visits }
+}
+
+test "no site is beyond the widest angle during a visit" (seed: u64) {
+  Tour { cruise, orbit, region, visits } = any_tour(seed)
+  for visit in visits {
+    for second in [visit.middle - visit.half, visit.middle + visit.half] {
+      expect orbit.position_at(second).angle_to(region.center) + region.radius <= cruise.widest
+    }
+  }
+}
+
+// How far the satellite has to go round its orbit's plane until it's level with a direction.
+fn lead_of(orbit: Orbit, second: Int, direction: Vector) -> F64 {
+  node = orbit.node.after(F64(second - orbit.epoch))
+  (sin, cos) = (orbit.sin_inclination, orbit.cos_inclination)
+  to_node = Vector { x: node.cos(), y: node.sin(), z: 0.0 }
+  to_top = Vector { x: -cos * node.sin(), y: cos * node.cos(), z: sin }
+  position = orbit.position_at(second)
+  within_half_a_turn(
+    direction.dot(to_top).atan2(direction.dot(to_node))
+      - position.dot(to_top).atan2(position.dot(to_node))
+  )
+}
+
+// A region that's off to one side is in range for less than that, which would hide a wrong pace.
+test "a visit lasts until the satellite is its whole range past the region, and starts as early" (
+  seed: u64,
+) {
+  Tour { cruise, orbit, region, visits } = any_tour(seed)
+  range = cruise.reach + region.radius
+  for visit in visits {
+    expect lead_of(orbit, visit.middle - visit.half + 1, region.center) >= range
+    expect lead_of(orbit, visit.middle + visit.half - 1, region.center) <= -range
   }
 }
 

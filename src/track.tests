@@ -19,10 +19,10 @@ pub data Outing {
 pub fn Outing.track(self) -> Track { tracks_of([@visit], @region, [@cruise], [@orbit]).of(0) }
 
 // Some are thousands of years from today, where the sun and the Earth's turning are roughest.
-pub fn any_outing(edit rng: Rng) -> Outing {
+pub fn any_outing(edit rng: Rng, edge_share: F64 = 0.5) -> Outing {
   loop {
     start = today.seconds() + if rng.chance(0.2) { rng.between(-1 << 38, 1 << 38) } else { 0 }
-    (cruise, orbit, limits) = any_cruise(edit rng, start)
+    (cruise, orbit, limits) = any_cruise(edit rng, start, edge_share)
     site = site_under(edit rng, orbit.position_at(start + 1000))
     targets = sites_around(edit rng, site)
     region = regions_of(targets, 16)[0]

@@ -122,3 +122,14 @@ test "sites well to either side of the limit are sorted out, and one that's on i
 test "a site whose horizon leans away from the sun isn't called lit" {
   expect at_noon([45.0], min_sun_at: 44.95).sorted_out() == (0, 0)
 }
+
+// The parabola is all but exact here, so only the sun's own rounding is left.
+test "a second that's right on the limit is too close to call, in a short visit far from today" (
+  seed: u64,
+) {
+  var rng = random.new(seed)
+  visit = Visit { cruise: 0, middle: rng.between(-1 << 39, 1 << 39), half: 2 }
+  target = target_of(any_site(edit rng))
+  limits = Limits(90.0, sun_height(target, visit.middle + 1))
+  expect Daylight(visit, limits).lit_part(target.up, 1, 1) == :unsure
+}

@@ -86,18 +86,7 @@ pub data Solved {
 
 // `wanted` has a bit for each lane to solve.
 pub simd fn Flyover.solve(self, tile: Tile, wanted: u64, edit solved: Solved) {
-  var drops = [[F32(0); tile_size]; term_count]
-  for power in 0..term_count {
-    for k in 0..tile_size {
-      along = tile.x[k].mul_add(
-        @track.x[power],
-        tile.y[k].mul_add(@track.y[power], tile.z[k] * @track.z[power]),
-      )
-      drops[power][k] = @track.drop[power] - along
-    }
-  }
-
-  for k in 0..tile_size { drops[0][k] += tile.drop[k] }
+  drops = @drops_of(tile)
 
   // The drop is all but a parabola. If even its lowest point is out of reach, there's no window.
   var beyond = [F32(0); tile_size], between = [F32(0); tile_size]
@@ -159,6 +148,23 @@ pub simd fn Flyover.solve(self, tile: Tile, wanted: u64, edit solved: Solved) {
       closes[k] = @better_guess(drops, tile, k, closes[k])
     }
   }
+}
+
+// Returns the terms of each site's drop.
+inline fn Flyover.drops_of(self, tile: Tile) -> [Row; term_count] {
+  var drops = [[F32(0); tile_size]; term_count]
+  for power in 0..term_count {
+    for k in 0..tile_size {
+      along = tile.x[k].mul_add(
+        @track.x[power],
+        tile.y[k].mul_add(@track.y[power], tile.z[k] * @track.z[power]),
+      )
+      drops[power][k] = @track.drop[power] - along
+    }
+  }
+
+  for k in 0..tile_size { drops[0][k] += tile.drop[k] }
+  drops
 }
 
 // The parabola is nearly always enough, but the ends of a long window may be seconds from it.

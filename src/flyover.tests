@@ -1,4 +1,5 @@
 import random
+import ./cruise { Measured }
 import ./scout
 import ./track { Outing, any_outing }
 import ./view { View, view_at }
@@ -91,4 +92,73 @@ test "two seconds that tie for best are too close to call" (seed: u64) {
   alone = region.regions_of([site], 1)[0]
   visit = scout.Visit { ..outing.visit, middle: second }
   expect Outing { ..outing, targets: [site], region: alone, visit }.expect_exact().unsure == 1
+}
+
+// The squared tangent of the tilt.
+fn steepness_at(now: Measured) -> F64 {
+  now.drop * (2.0 - now.drop) / (now.lift + now.drop).powi(2)
+}
+
+// The worst errors of one outing's estimates, each as a share of its doubt.
+data Errors { drop: F64 = 0.0, lift: F64 = 0.0, excess: F64 = 0.0, turn: F64 = 0.0 }
+
+fn Outing.errors(self) -> Errors {
+  (track, steepness) = (@track(), steepness_of(@limits))
+  (flyover, tile) =
+    (Flyover(track, @visit.half, @cruise, steepness), tiles_of(@region, @targets)[0])
+  drops = flyover.drops_of(tile)
+  var worst = Errors {}
+  for k, origin in @region.origins {
+    for i in -8..=8 {
+      x = i * @visit.half / 8
+      (now, guess) = (@measured(origin, x), flyover.sample(drops, tile, k, F32(x)))
+      worst.drop = max(worst.drop, share(guess.drop, now.drop, track.drop_doubt))
+      worst.lift = max(worst.lift, share(guess.lift, now.lift, track.lift_doubt))
+      if now.drop > @cruise.near_drop { continue }
+      excess = now.drop * (2.0 - now.drop) - steepness * (now.lift + now.drop).powi(2)
+      worst.excess = max(
+        worst.excess,
+        share(flyover.excess_at(drops, tile, k, F32(x)), excess, flyover.excess_doubt),
+      )
+    }
+
+    // The turn is read between two seconds, and stands for the change in tilt from one to the next.
+    var low = -@visit.half, high = @visit.half - 1
+    while high - low > 1 {
+      x = (low + high) / 2
+      if flyover.sample(drops, tile, k, F32(x) + 0.5).turn < 0.0 { low = x } else { high = x }
+    }
+
+    for x in [low, high] {
+      guess = flyover.sample(drops, tile, k, F32(x) + 0.5)
+      if guess.drop > flyover.near_drop or guess.turn.abs() > guess.bend * guess.clearance {
+        continue
+      }
+
+      change = steepness_at(@measured(origin, x + 1)) - steepness_at(@measured(origin, x))
+      turn = change * F64(guess.lift + guess.drop).powi(3) / (2.0 * F64(guess.clearance))
+      worst.turn = max(worst.turn, share(guess.turn / guess.clearance, turn, track.turn_doubt))
+    }
+  }
+
+  worst
+}
+
+fn Outing.measured(self, origin: Size, x: Int) -> Measured {
+  Measured.at(@orbit, @targets[origin], @visit.middle + x)
+}
+
+fn share(estimate: F32, truth: F64, doubt: F32) -> F64 {
+  error = (F64(estimate) - truth).abs() / F64(doubt)
+  if error.is_nan() { F64.infinity() } else { error }
+}
+
+// The worst that 30,000 outings gave were 0.53, 0.58, 0.31 and 0.27.
+test "each estimate is within its doubt" (seed: u64) {
+  var rng = random.new(seed)
+  for _ in 0..5 {
+    Errors { drop, lift, excess, turn } = any_outing(edit rng).errors()
+    expect drop < 1.0 and lift < 1.0
+    expect excess < 1.0 and turn < 1.0
+  }
 }

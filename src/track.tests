@@ -21,8 +21,12 @@ pub fn Outing.track(self) -> Track { tracks_of([@visit], @region, [@cruise], [@o
 // Some are thousands of years from today, where the sun and the Earth's turning are roughest.
 pub fn any_outing(edit rng: Rng, edge_share: F64 = 0.5) -> Outing {
   loop {
-    start = today.seconds() + if rng.chance(0.2) { rng.between(-1 << 38, 1 << 38) } else { 0 }
-    (cruise, orbit, limits) = any_cruise(edit rng, start, edge_share)
+    epoch = today.seconds() + if rng.chance(0.2) { rng.between(-1 << 38, 1 << 38) } else { 0 }
+    (_, orbit, limits) = any_cruise(edit rng, epoch, edge_share)
+
+    // Centuries from the epoch, rounding is as large as a cruise allows.
+    start = epoch + if rng.chance(edge_share / 2.0) { rng.between(-1 << 33, 1 << 33) } else { 0 }
+    cruise = Cruise.of(0, orbit, limits, start, start + 86_400) else continue
     site = site_under(edit rng, orbit.position_at(start + 1000))
     targets = sites_around(edit rng, site)
     region = regions_of(targets, 16)[0]

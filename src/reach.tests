@@ -28,13 +28,13 @@ test "a site is kept even if it only just meets the limits, at one end of the ce
   }
 }
 
-// It has come this many degrees from the equator, heading north along longitude 0.
-fn northbound(km: F64, degrees: F64) -> Orbit {
+// It has come this many degrees from the equator, heading north along a meridian.
+fn northbound(km: F64, degrees: F64, longitude: F64 = 0.0) -> Orbit {
   Orbit(orbit.Elements {
     epoch: today,
     semi_major_axis_km: km,
     inclination: 90.0,
-    ascending_node: earth.rotation_at(today.seconds()).to_degrees(),
+    ascending_node: earth.rotation_at(today.seconds()).to_degrees() + longitude,
     mean_anomaly: degrees,
   })
 }
@@ -46,6 +46,17 @@ test "a site whose horizon leans toward the satellite is kept, though it's over 
   edge = (target.position.length() / 400_000.0).acos()
   expect target.position.angle_to(orbit.position_at(today.seconds())) > edge
   expect is_kept(orbit, target, Limits(seen.tilt, -90.0), today.seconds())
+}
+
+// At midnight in January, the sun is beyond the south pole, and a southern horizon leans toward it.
+// A satellite this far off hardly moves, so the site is at the very edge of its reach.
+test "a site at the edge of reach is kept, though only its lean gives it enough light" {
+  sun = earth.sun_at(today.seconds())
+  midnight = sun.y.atan2(sun.x).to_degrees() + 180.0
+  orbit = northbound(400_000.0, -each(0.0, 20.0, 40.0), longitude: midnight)
+  target = Target(-45.0, midnight)
+  seen = view_at(orbit, target, today.seconds())
+  expect is_kept(orbit, target, Limits(seen.tilt, seen.sun), today.seconds())
 }
 
 test "a site that's too far or too dark is ruled out" {

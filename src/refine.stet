@@ -88,11 +88,37 @@ fn offsets_from_middle() -> Seconds {
 
 inline fn fused_dot(a: Vector, b: Vector) -> F64 { a.x.mul_add(b.x, a.y.mul_add(b.y, a.z * b.z)) }
 
+// Whether `view_at` agrees that the second is a chance, or that it isn't.
+spec fn Judge.is_judged(self, is_chance: Bool, target: Target, second: Int) -> Bool {
+  Int.min_value() <= second <= Int.max_value()
+    and view_at(@orbit, target, second) returns _
+    and is_chance == @limits.allow(view_at(@orbit, target, second))
+}
+
+// A grade that's too close to call agrees with either answer.
+spec fn Judge.grade_agrees(self, slack: F64, target: Target, second: Int) -> Bool {
+  -@doubt <= slack <= @doubt or @is_judged(slack > @doubt, target, second)
+}
+
 // Returns a bit for each second that's a chance, in the cell that starts at `first`.
 pub inline fn Judge.chances(self, grades: Grades, target: Target, first: Int) -> u64 {
+  // If no grade is on the wrong side by more than the doubt, these are exactly the chances.
+  claim every k in 0..cell_seconds {
+    if @grade_agrees(grades.slack[k], target, first + k) {
+      @is_judged(has_bit(result, k), target, first + k)
+    }
+  }
+
   var sure = u64(masks.bitmask_x32(k => grades.slack[k] > @doubt))
   var unsure = u64(masks.bitmask_x32(k => grades.slack[k] >= -@doubt)) & ~sure
   while unsure != 0 {
+    invariant unsure < 1 << cell_seconds and unsure & sure == 0
+    invariant every k in 0..cell_seconds {
+      if @grade_agrees(grades.slack[k], target, first + k) and not has_bit(unsure, k) {
+        @is_judged(has_bit(sure, k), target, first + k)
+      }
+    }
+
     k = masks.first_set_bit(unsure)
     if @limits.allow(view_at(@orbit, target, first + k)) { sure |= u64(1) << k }
     unsure = masks.clear_first_set_bit(unsure)

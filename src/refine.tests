@@ -46,6 +46,17 @@ test "a height above the horizon is off by less than a tenth of the doubt" (seed
   }
 }
 
+test "the sun's height is off by less than half of the doubt" (seed: u64) {
+  scene = any_scene(seed)
+  for k, seen in scene.views() {
+    if seen.elevation <= 0.0 { continue }
+
+    // This second is right on the sun's limit, so its slack is all error.
+    (judge, grades) = scene.judged(Limits(90.0, seen.sun))
+    expect grades.slack[k].abs() < judge.doubt / 2.0
+  }
+}
+
 test "limits that one second meets exactly, or misses by a hair, are judged exactly" (
   seed: u64,
   edge: u8,

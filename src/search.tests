@@ -1,6 +1,9 @@
 import random
 import ./cruise { any_cruise }
-import ../tests/samples { between, between_or_end, low_elements, site_under, target_of, today }
+import ./view { view_at }
+import ../tests/samples {
+  between, between_or_end, low_elements, site_under, sites_around, target_of, today,
+}
 
 // The sweep grades every second, so it doesn't rely on anything that the solver does.
 fn sweep_for(request: Request, span: Span) -> List<Schedule> {
@@ -34,6 +37,23 @@ test "solving for the windows gives what sweeping for them does" (seed: u64) {
   limits = Limits(tilt, min_sun)
   request = Request { orbits, targets, limits, start: start.seconds(), end: span.end.seconds() }
   expect search(orbits, targets, limits, span) == sweep_for(request, span)
+}
+
+test "a satellite that only just cruises gives a city at dawn or dusk what sweeping does" (
+  seed: u64,
+) {
+  set_time_limit(120s)
+  var rng = random.new(seed), targets = List<Target>()
+  start = today + 1s * rng.below(1 << 25)
+  (_, orbit, camera) = any_cruise(edit rng, start.seconds(), edge_share: 0.8)
+  second = start.seconds() + rng.below(1000)
+  city = site_under(edit rng, orbit.position_at(second))
+  for _ in 0..rng.between(1, 4) { targets.append(sites_around(edit rng, city)) }
+
+  limits = Limits(camera.max_tilt, view_at(orbit, targets[0], second).sun)
+  span = Span(start, start + 1s * rng.between(1, 8000))
+  expect search([orbit], targets, limits, span)
+    == sweep_for(Request([orbit], targets, limits, span), span)
 }
 
 test "a fleet that's divided into squads gives what sweeping does" {

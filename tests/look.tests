@@ -1,4 +1,4 @@
-import overpass { Orbit, look }
+import overpass { Elements, Orbit, Target, look }
 import random
 import ./plain
 import ./samples { any_elements, any_site, target_of, today }
@@ -15,4 +15,13 @@ test "a view has the plain version's angles" (seed: u64) {
   expect found.elevation.is_near(expected.elevation, 1e-7)
   expect found.sun.is_near(expected.sun, 1e-7)
   expect found.distance_km.is_near(expected.distance_km, 1e-6)
+}
+
+test "a moment is rounded down to its second, before 1970 too" {
+  second = each(today, Moment.from_seconds(-100))
+  orbit = Orbit(Elements { epoch: second, semi_major_axis_km: 7000.0, inclination: 98.0 })
+  site = Target(10.0, 20.0)
+  expect look(orbit, site, second + 999_999us) == look(orbit, site, second)
+  expect look(orbit, site, second - 1us) == look(orbit, site, second - 1s)
+  expect look(orbit, site, second - 1s) != look(orbit, site, second)
 }

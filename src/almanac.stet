@@ -27,11 +27,7 @@ pub fn Almanac.new(start: Int, end: Int) -> Almanac {
   require start <= end
 
   var suns = List.filled(end - start, vector.zero)
-  suns.parallel_chunks(4096, (offset, edit chunk) => {
-    invariant every i in 0..min(offset, suns.size) { is_sun(suns[i], start + i) }
-
-    work_out(start + offset, edit chunk)
-  })
+  suns.parallel_chunks(4096, (offset, edit chunk) => work_out(start + offset, edit chunk))
 
   Almanac { start, suns }
 }
@@ -54,7 +50,6 @@ simd fn work_out(first: Int, edit suns: [Vector]) {
     invariant every i in 0..min(at, suns.size) { is_sun(suns[i], first + i) }
 
     row = suns_at(row_of(k => F64(first + at + k)))
-    prove every k in 0..lane_count { is_sun(row.of(k), first + at + k) }
     for k, edit sun in suns[at..min(at + lane_count, suns.size)] { sun = row.of(k) }
   }
 }

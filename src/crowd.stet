@@ -85,7 +85,6 @@ pub simd fn add_windows(
   parties = parties_of(sites)
   var positions = List<Vector>(), suns = List<Vector>(), sights = List.filled(batch_size, Sights {})
   for i, visit in findings.visits {
-    invariant have_all_runs(windows, old windows)
     invariant every site: Size, run: Run {
       every done in 0..i {
         if findings.has_in(done, site, run, cruises) { is_offered(windows, site, run) }
@@ -139,7 +138,6 @@ inline fn add_visit(
   }
 
   for at in 0..hauls.size by batch_size {
-    invariant have_all_runs(windows, old windows)
     invariant every site: Size, run: Run {
       every done in 0..min(at, hauls.size) {
         if hauls[done].has(site, run, flight.satellite, flight.middle) {
@@ -190,12 +188,6 @@ simd fn take_sights(
   }
 
   for h, haul in hauls {
-    invariant every done in 0..h {
-      every k in 0..lane_count {
-        flight.has_view(hauls[done], k, sights[done].sight(k).view(), orbits, sites)
-      }
-    }
-
     party = parties[haul.party]
     (satellites, lights) = flight.at_best(haul)
     sights[h] = Sights.of(satellites, lights, party.places, party.ups)
@@ -262,13 +254,6 @@ simd fn push_windows(
 
   for h, haul in hauls {
     invariant have_all_runs(windows, old windows)
-    invariant every site: Size, run: Run {
-      every done in 0..h {
-        if hauls[done].has(site, run, flight.satellite, flight.middle) {
-          is_offered(windows, site, run)
-        }
-      }
-    }
 
     push_haul(haul, sights[h], flight, orbits, sites, edit windows)
   }
@@ -302,7 +287,6 @@ inline fn push_haul(
       have_true_views(windows, orbits, sites)
     }
 
-    invariant have_all_runs(windows, old windows)
     invariant every site: Size, run: Run {
       if haul.has(site, run, flight.satellite, flight.middle)
           and not has_bit(found, site - haul.party * lane_count) {

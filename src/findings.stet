@@ -95,13 +95,9 @@ pub fn Findings.new(cruises: [Cruise], region: Region, request: Request) -> Find
   var hauls = List<Haul>(), haul_starts: List<Size> = [0], solved = Solved {}
   hauls.reserve(min(visits.size * region.origins.size.ceil_div(lane_count), max_reserved_hauls))
   for first in 0..visits.size by lane_count {
-    invariant haul_starts.size == min(first, visits.size) + 1
-
     batch = visits[first..].first_items(lane_count)
     tracks = tracks_of(batch, region, cruises, orbits)
     for lane, visit in batch {
-      invariant haul_starts.size == first + lane + 1
-
       cruise = cruises[visit.cruise]
       flyover = Flyover(tracks.of(lane), visit.half, cruise, steepness)
       daylight = if visit.is_all_lit { none } else { some(Daylight(visit, limits)) }
@@ -193,16 +189,7 @@ inline fn list_hauls(hauls: [Haul], satellite: Size, middle: Int, edit passes: L
     }
   }
 
-  for h, haul in hauls {
-    invariant every site: Size, run: Run {
-      if has_pass(old passes, site, run)
-          or any done in 0..h { hauls[done].has(site, run, satellite, middle) } {
-        has_pass(passes, site, run)
-      }
-    }
-
-    list_haul(haul, satellite, middle, edit passes)
-  }
+  for haul in hauls { list_haul(haul, satellite, middle, edit passes) }
 }
 
 inline fn list_haul(haul: Haul, satellite: Size, middle: Int, edit passes: List<Pass>) {

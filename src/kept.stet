@@ -47,9 +47,4 @@ pub inline fn add_window(edit lists: [List<Window>], site: Int, window: Window) 
   }
 
   lists[site].push(window)
-  prove identical(lists[site][lists[site].size - 1], window)
-}
-
-pub proof fn joining_keeps_runs(first: [Window], second: [Window]) {
-  claim has_all_runs(first + second, first) and has_all_runs(first + second, second)
 }

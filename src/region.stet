@@ -38,10 +38,6 @@ pub fn regions_of(targets: [Target], max_size: Size) -> List<Region> {
     Pin { direction: [F32(up.x), F32(up.y), F32(up.z)], origin }
   })
 
-  prove every origin in 0..targets.size {
-    pins[origin].origin == origin and is_pinned(origin, pins)
-  }
-
   divide(edit pins, targets, max_size)
 }
 

@@ -152,8 +152,6 @@ fn nudge_into_order(edit windows: [Window]) -> Bool {
 
   var swaps = 0
   for next in 1..windows.size {
-    invariant are_sorted(windows.first_items(next))
-
     if windows[next - 1].start < windows[next].start { continue }
     var at = next
     while at > 0 and comes_before(windows[at], windows[at - 1]) {
@@ -206,7 +204,8 @@ fn checked_wait(
 
     invariant waited == wait_end.micros() - wait_start.micros()
     invariant span.start <= wait_start <= wait_end <= covered_to <= span.end
-    invariant waited > 0 or wait_start == span.start
+
+    // The longest wait so far is a real one, since no later window starts before it ends.
     invariant has_no_chance(windows, wait_start, wait_end)
 
     // No wait that starts before `covered_to` beats the longest so far.

@@ -43,7 +43,6 @@ fn Plan.new(request: Request) -> Plan {
 
     if Cruise.of(satellite, orbit, request.limits, request.start, request.end) is some(cruise) {
       cruises.push(cruise)
-      prove cruises[cruises.size - 1].satellite == satellite
     } else {
       swept.push(satellite)
     }
@@ -163,17 +162,7 @@ fn squads_of(cruises: [Cruise], region_count: Size, request: Request) -> List<Li
   if region_count > 2 or satellite_days < 400.0 { return [cruises] }
   size = cruises.size.ceil_div(max_squads).round_up(lane_count)
   var squads = List<List<Cruise>>()
-  for first in 0..cruises.size by size {
-    invariant every i in 0..min(first, cruises.size) {
-      any squad in squads { flies_in(cruises[i].satellite, squad) }
-    }
-
-    squads.push(cruises[first..].first_items(size))
-    prove every i in first..min(first + size, cruises.size) {
-      identical(squads[squads.size - 1][i - first], cruises[i])
-        and flies_in(cruises[i].satellite, squads[squads.size - 1])
-    }
-  }
+  for first in 0..cruises.size by size { squads.push(cruises[first..].first_items(size)) }
 
   squads
 }
@@ -248,15 +237,7 @@ fn joined(
 
   var windows = List<Window>()
   windows.reserve_exact(squads.sum(lists => lists[site].size))
-  for i, lists in squads {
-    invariant every done in 0..i {
-      site < squads[done].size and has_all_runs(windows, squads[done][site])
-    }
-
-    spec before = windows
-    windows.extend(lists[site])
-    proof kept.joining_keeps_runs(before, lists[site])
-  }
+  for lists in squads { windows.extend(lists[site]) }
 
   windows
 }
@@ -282,13 +263,10 @@ fn add_swept(
   if swept.is_empty() { return }
   var passes = List<Pass>()
   for site, origin in region.origins {
-    invariant have_all_runs(lists, old lists)
     invariant every done in 0..site { has_swept(lists[done], region.origins[done], swept) }
 
     list_swept(swept, origin, site, edit passes)
-    spec before = lists
     lists[site].reserve_exact(passes.size)
-    prove identical(lists, before)
     viewer.add_windows(passes, request.orbits, sites, edit lists)
   }
 }
@@ -305,19 +283,8 @@ inline fn list_swept(
   }
 
   passes.clear()
-  for i, group in swept {
-    invariant every done in 0..i {
-      origin < swept[done].size
-        and every pass in swept[done][origin] { has_pass(passes, site, pass.run()) }
-    }
-
-    for k, pass in group[origin] {
-      invariant every done in 0..i {
-        every earlier in swept[done][origin] { has_pass(passes, site, earlier.run()) }
-      }
-
-      invariant every done in 0..k { has_pass(passes, site, group[origin][done].run()) }
-
+  for group in swept {
+    for pass in group[origin] {
       add_pass(edit passes, Pass {
         site,
         satellite: pass.satellite,

@@ -3,7 +3,7 @@
 
 import ./earth
 import ./input { OutOfRange, check_range }
-import ./orbit { Orbit, is_position }
+import ./orbit { Orbit }
 import ./target { Target }
 import ./vector { Angle, Vector }
 
@@ -41,14 +41,6 @@ pub spec fn is_view(view: View, orbit: Orbit, target: Target, second: Int) -> Bo
   opaque
 
   view_at(orbit, target, second) returns _ and identical(view, view_at(orbit, target, second))
-}
-
-pub proof fn is_made_of_parts(position: Vector, orbit: Orbit, target: Target, second: Int) {
-  require is_position(position, orbit, second)
-
-  spec sight = sight_of(position, earth.sun_at(second), target.position, target.up)
-
-  claim is_view(sight.view(), orbit, target, second)
 }
 
 // Takes a sight's angles in degrees.

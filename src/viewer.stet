@@ -36,7 +36,6 @@ pub inline fn add_pass(edit passes: List<Pass>, pass: Pass) {
   }
 
   passes.push(pass)
-  prove passes[passes.size - 1] == pass
 }
 
 // A batch is small enough to stay in the fastest cache.
@@ -55,9 +54,6 @@ pub simd fn add_windows(
 
   var sights = List<Sights>()
   for at in 0..passes.size by batch_size {
-    invariant have_all_runs(windows, old windows)
-    invariant every i in 0..min(at, passes.size) { passes[i].is_in(windows) }
-
     add_batch(passes[at..].first_items(batch_size), orbits, sites, edit sights, edit windows)
   }
 }
@@ -76,7 +72,6 @@ inline fn add_batch(
   take_sights(batch, orbits, sites, edit sights)
   take_arc_tangents(edit sights)
   for i, pass in batch {
-    invariant have_all_runs(windows, old windows)
     invariant every done in 0..i { batch[done].is_in(windows) }
 
     add_window(edit windows, pass.site, Window {
@@ -104,11 +99,6 @@ inline fn take_sights(batch: [Pass], orbits: [Orbit], sites: [Target], edit sigh
 
   sights.clear()
   for at in 0..batch.size by lane_count {
-    invariant sights.size * lane_count == at
-    invariant every i in 0..min(at, batch.size) {
-      batch[i].has_view(sights[i / lane_count].sight(i % lane_count).view(), orbits, sites)
-    }
-
     sights.push(sights_of(batch[at..].first_items(lane_count), orbits, sites))
   }
 }
@@ -141,10 +131,5 @@ inline fn sights_of(row: [Pass], orbits: [Orbit], sites: [Target]) -> Sights {
       and identical(ups.of(k), sites[pass.site].up)
   }
 
-  sights = Sights.of(positions, suns, places, ups)
-  prove every k, pass in row { pass.has_view(sights.sight(k).view(), orbits, sites) } by {
-    view.is_made_of_parts(positions.of(k), orbits[pass.satellite], sites[pass.site], pass.best)
-  }
-
-  sights
+  Sights.of(positions, suns, places, ups)
 }

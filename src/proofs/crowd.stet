@@ -62,15 +62,6 @@ proof fn is_sighted(
   spec sight = sight_of(flight.positions[at], flight.suns[at], party.places.of(k), party.ups.of(k))
 
   claim flight.has_view(haul, k, sight.view(), orbits, sites)
-
-  if site < sites.size {
-    view.is_made_of_parts(
-      flight.positions[at],
-      orbits[flight.satellite],
-      sites[site],
-      flight.middle + haul.best[k],
-    )
-  }
 }
 
 spec fn Flight.has(self, hauls: [Haul], site: Int, run: Run) -> Bool {

@@ -1,5 +1,6 @@
 import random
 import ./cruise { any_cruise }
+import ./orbit { Elements }
 import ./view { view_at }
 import ../tests/samples {
   between, between_or_end, low_elements, site_under, sites_around, target_of, today,
@@ -54,6 +55,23 @@ test "a satellite that only just cruises gives a city at dawn or dusk what sweep
   span = Span(start, start + 1s * rng.between(1, 8000))
   expect search([orbit], targets, limits, span)
     == sweep_for(Request([orbit], targets, limits, span), span)
+}
+
+test "a crowd is solved for in the first and the last seconds of time" {
+  start = Moment.from_seconds(each(-576_460_752_303, 576_460_752_303 - 60))
+  orbit = Orbit(Elements { epoch: start, semi_major_axis_km: 6878.0, inclination: 97.4 })
+  below = orbit.position_at(start.seconds() + each(0, 59))
+  east = below.y.atan2(below.x).to_degrees()
+  north = below.direction().z.asin().to_degrees()
+  targets = List.filled_by(100, i => Target(north + 0.02 * F64(i - 50), east))
+  (limits, span) = (Limits(30.0, -90.0), Span(start, start + 60s))
+  request = Request([orbit], targets, limits, span)
+  plan = Plan(request)
+  expect plan.swept.is_empty() and plan.regions.all(crowd.is_dense)
+
+  found = search([orbit], targets, limits, span)
+  expect found.all(schedule => schedule.windows.size == 1)
+  expect found == sweep_for(request, span)
 }
 
 test "a fleet that's divided into squads gives what sweeping does" {

@@ -66,17 +66,20 @@ Kepler's equation is solved eight times at once, with a satellite in each SIMD l
 
 ## What's proved, checked and tested
 **Proved,** for every call that returns:
-- There are as many schedules as targets, and each one's windows are in order of their starts.
-- The longest wait is inside the span, none of the schedule's windows falls in it, and no other such stretch is longer.
-- A target or a pair of limits is refused exactly when a number is out of its range.
+- There's a schedule for each target, in the same order. A window's `view` is what `look` gives for its satellite and that target at its best moment, to the last bit.
+- Windows are in order of their starts, and then of their satellites.
+- The longest wait is inside the span, none of the schedule's windows falls in it, and no other such stretch is longer. Of equal ones it's the first, and an empty one is at the span's start.
+- No pass is lost once it's found. Every target is in a region, every satellite goes to the solver or the sweep, and each pass that those report for a target is one of its windows, with the same start, end and best moment. Finding the passes is only tested, so a solver or a sweep that reported none would meet this.
+- A target or a pair of limits is refused exactly when a number is out of its range. So is an orbit, except that rounding may decide one that's within a millimeter of a limit on its height.
+- A span's ends are rounded up to whole seconds. It's refused exactly when its end is then the earlier one, or is past the last second that a `Moment` holds.
 
 **Checked on every call.** It's proved that no schedule gets past these checks. If a bug in the search broke one, the call would panic.
+- At a window's best moment, `look` has the satellite above the target's horizon, the sun high enough and the tilt within the limit.
 - Two windows of one satellite in one schedule never overlap or touch.
 - A window is inside the span, and its best moment is inside the window.
-- By the angles in a window's `view`, the satellite is above the horizon and both limits are met.
 
 **Only tested:**
-- That each schedule is for the target in the same position, and that a window's `view` is what `look` gives at its best moment, to the last bit.
-- That no window is missed, that each starts and ends on the right second, and that its best moment has the least tilt. Random fleets are compared with a plain version that shares no code with the package and tries every second (tests/plain.tests). With limits that a second meets exactly, and for a few pairs of two full-size searches, they're compared with `look` at every second. Longer random searches are both solved and swept, and have to agree.
+- That every pass is found, that each starts and ends on the right second, and that its best moment has the least tilt. Random fleets are compared with a plain version that shares no code with the package and tries every second (tests/plain.tests). With limits that a second meets exactly, and for a few pairs of two full-size searches, they're compared with `look` at every second. Longer random searches are both solved and swept, and have to agree.
+- The bounds that let the search skip seconds and sites, which are derived by hand (cruise, scout, daylight, track, flyover, reach and refine). Tests measure them against the real orbit and sun, favoring satellites that only just cruise and limits that a second only just meets. Given grades that are within their bound, it's proved that the sweep picks exactly the right seconds from them.
 - That `look`'s angles are right. They're compared with that plain version, with textbook examples, and with how Landsat, Molniya and geostationary orbits behave.
-- That impossible orbits and spans are refused.
+- That a search returns, and doesn't panic.

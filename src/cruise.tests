@@ -1,4 +1,3 @@
-import arrays
 import random { Rng }
 import ./orbit { Elements, circle_of }
 import ./region { regions_of }
@@ -57,9 +56,9 @@ fn last_where<E>(first: F64, last: F64, holds: fn(F64) -> Bool fails E) -> F64 {
 pub data Measured { drop: F64, slope: F64, bend: F64, lift: F64, climb: F64 }
 
 pub fn Measured.at(orbit: Orbit, target: Target, second: Int) -> Measured {
-  positions = arrays.map([-1, 0, 1], offset => orbit.position_at(second + offset))
-  drops = arrays.map(positions, it => 2.0 * (it.angle_to(target.position) / 2.0).sin().powi(2))
-  lifts = arrays.map(positions, it => it.length() / target.position.length() - 1.0)
+  positions = [-1, 0, 1].map(offset => orbit.position_at(second + offset))
+  drops = positions.map(it => 2.0 * (it.angle_to(target.position) / 2.0).sin().powi(2))
+  lifts = positions.map(it => it.length() / target.position.length() - 1.0)
   Measured {
     drop: drops[1],
     slope: (drops[2] - drops[0]) / 2.0,

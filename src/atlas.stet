@@ -61,8 +61,8 @@ pub fn Radius.new(angle: F64) -> Radius {
   Radius { cos: F32(angle.cos() - rounding), chord: 2.0 * (angle / 2.0).sin() + rounding }
 }
 
-// Fills `found` with the place of every site within the radius of a unit vector. It may add sites
-// that are a hair outside.
+// Fills `found` with the place of every site within the radius of a unit vector, in rising order.
+// It may add sites that are a hair outside.
 pub inline fn Atlas.list_near(self, center: Vector, radius: Radius, edit found: List<Size>) {
   found.clear()
   (x, y, z) = (F32(center.x), F32(center.y), F32(center.z))

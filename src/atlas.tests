@@ -1,7 +1,10 @@
 import random
 import ../tests/samples { any_site, between_or_end, target_of }
 
-test "the sites in a circle are listed once each, and no others" (seed: u64, count: u8) {
+test "the sites in a circle are listed once each and in order, and no others" (
+  seed: u64,
+  count: u8,
+) {
   var rng = random.new(seed), targets = List<Target>(), found = List<Size>()
   for _ in 0..count { targets.push(target_of(any_site(edit rng))) }
   center = target_of(any_site(edit rng)).position.direction()
@@ -9,7 +12,7 @@ test "the sites in a circle are listed once each, and no others" (seed: u64, cou
 
   atlas = Atlas(targets)
   atlas.list_near(center, Radius(angle), edit found)
-  expect found.all(place => place < targets.size)
+  expect found.is_sorted() and found.all(place => place < targets.size)
   expect atlas.origins.sorted() == List.filled_by(targets.size, i => Size(i))
   for place, target in atlas.targets {
     expect target == targets[atlas.origins[place]]

@@ -35,7 +35,7 @@ spec fn Plan.is_kept_for(
   self,
   origin: Int,
   windows: [Window],
-  swept: [List<List<Swept>>],
+  swept: [List<Swept>],
   request: Request,
 ) -> Bool {
   opaque
@@ -48,10 +48,9 @@ spec fn Plan.is_kept_for(
   }
 }
 
-spec fn has_swept(windows: [Window], origin: Int, swept: [List<List<Swept>>]) -> Bool {
-  every group in swept {
-    0 <= origin < group.size and every pass in group[origin] { has_run(windows, pass.run()) }
-  }
+spec fn has_swept(windows: [Window], origin: Int, swept: [List<Swept>]) -> Bool {
+  swept.is_empty()
+    or (0 <= origin < swept.size and every pass in swept[origin] { has_run(windows, pass.run()) })
 }
 
 spec fn has_solved(
@@ -91,7 +90,7 @@ spec fn have_all_found(
   batch: [Schedule],
   region: Region,
   squads: [List<Cruise>],
-  swept: [List<List<Swept>>],
+  swept: [List<Swept>],
   request: Request,
 ) -> Bool {
   batch.size == region.origins.size and every site, origin in region.origins {
@@ -103,4 +102,9 @@ spec fn have_all_found(
 
 spec fn Swept.run(self) -> Run {
   Run { satellite: @satellite, start: @start, end: @end, best: @best }
+}
+
+// Whether the pass is in its target's list.
+spec fn is_listed(pass: Pass, lists: [List<Swept>]) -> Bool {
+  pass.site < lists.size and any it in lists[pass.site] { it.run() == pass.run() }
 }

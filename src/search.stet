@@ -70,7 +70,7 @@ fn carry_out(plan: Plan, request: Request, span: Span) -> List<Schedule> {
 fn region_schedules(
   region: Region,
   plan: Plan,
-  swept: [List<List<Swept>>],
+  swept: [List<Swept>],
   request: Request,
   span: Span,
 ) -> List<Schedule> {
@@ -87,7 +87,7 @@ fn region_schedules(
 fn in_callers_order(
   take found: List<List<Schedule>>,
   plan: Plan,
-  swept: [List<List<Swept>>],
+  swept: [List<Swept>],
   request: Request,
   span: Span,
 ) -> List<Schedule> {
@@ -243,7 +243,7 @@ fn joined(
 }
 
 fn add_swept(
-  swept: [List<List<Swept>>],
+  swept: [List<Swept>],
   region: Region,
   sites: [Target],
   request: Request,
@@ -272,27 +272,18 @@ fn add_swept(
 }
 
 // Fills `passes` with those of the target at `origin`, which is its region's `site`.
-inline fn list_swept(
-  swept: [List<List<Swept>>],
-  origin: Size,
-  site: Size,
-  edit passes: List<Pass>,
-) {
-  claim every group in swept {
-    origin < group.size and every pass in group[origin] { has_pass(passes, site, pass.run()) }
-  }
+inline fn list_swept(swept: [List<Swept>], origin: Size, site: Size, edit passes: List<Pass>) {
+  claim origin < swept.size and every pass in swept[origin] { has_pass(passes, site, pass.run()) }
 
   passes.clear()
-  for group in swept {
-    for pass in group[origin] {
-      add_pass(edit passes, Pass {
-        site,
-        satellite: pass.satellite,
-        start: pass.start,
-        end: pass.end,
-        best: pass.best,
-      })
-    }
+  for pass in swept[origin] {
+    add_pass(edit passes, Pass {
+      site,
+      satellite: pass.satellite,
+      start: pass.start,
+      end: pass.end,
+      best: pass.best,
+    })
   }
 }
 
@@ -319,9 +310,14 @@ data Swept { satellite: Size, start: Int, end: Int, best: Int }
 
 const min_groups = 4
 
-// Returns a list of passes for each group of satellites and each target.
-fn sweep_all(satellites: [Size], request: Request) -> List<List<List<Swept>>> {
+// Returns a list of passes for each target, or no lists if there's nothing to sweep.
+fn sweep_all(satellites: [Size], request: Request) -> List<List<Swept>> {
   if satellites.is_empty() { return [] }
+  by_target(sweep_groups(satellites, request), request.targets.size)
+}
+
+// Returns a list of passes for each group of satellites. Their sites are the targets' positions.
+fn sweep_groups(satellites: [Size], request: Request) -> List<List<Pass>> {
   sites = Atlas(request.targets)
 
   // Grading takes far longer than Kepler's equation, so a small fleet leaves lanes empty, not
@@ -329,20 +325,39 @@ fn sweep_all(satellites: [Size], request: Request) -> List<List<List<Swept>>> {
   group_size = min(satellites.size.ceil_div(min_groups), lane_count)
   parallel.map(satellites.chunks(group_size).list(), group => {
     orbits = group.map(satellite => request.orbits[satellite])
-    var passes = List.filled(sites.targets.size, List<Swept>())
-    for lane, sightings in sweep(orbits, sites, request.limits, request.start, request.end) {
+    found = sweep(orbits, sites, request.limits, request.start, request.end)
+    var passes = List<Pass>()
+    passes.reserve_exact(found.sum(sightings => sightings.size))
+    for lane, sightings in found {
       for seen in sightings {
-        pass = Swept {
+        passes.push(Pass {
+          site: sites.origins[seen.place],
           satellite: group[lane],
           start: seen.start,
           end: seen.end,
           best: seen.best.second,
-        }
-
-        passes[sites.origins[seen.place]].push(pass)
+        })
       }
     }
 
     passes
   })
+}
+
+fn by_target(take groups: List<List<Pass>>, target_count: Size) -> List<List<Swept>> {
+  // Each pass ends up in its own target's list.
+  claim result.size == target_count
+  claim every passes in old groups {
+    every pass in passes { is_listed(pass, result) }
+  }
+
+  var lists = List.filled(target_count, List<Swept>())
+  for passes in take groups {
+    for pass in passes {
+      Pass { site, satellite, start, end, best } = pass
+      lists[site].push(Swept { satellite, start, end, best })
+    }
+  }
+
+  lists
 }

@@ -19,8 +19,9 @@ pub data Sighting { place: Size, start: Int, end: Int, best: Shot }
 type Watch {
   judge: Judge,
   sightings: List<Sighting> = [],
-  // The position of each place's latest sighting, or 0 if it has had none.
-  latest: List<Size>,
+  // The positions of sightings that lasted to the end of a cell, and so may go on in the next.
+  // They're in order of their ends and then of their places, which is how the sweep comes to them.
+  open: Deque<Size> = Deque(),
 }
 
 // The positions in the middles of the last few cells are kept in a ring of this size.
@@ -39,10 +40,7 @@ pub simd fn sweep(
 
   formation = Formation(orbits)
   reaches = orbits.map(orbit => Reach(orbit, limits, sites.lowest_km))
-  var watches = orbits.map(orbit => Watch {
-    judge: Judge(orbit, limits, start, end),
-    latest: List.filled(sites.targets.size, Size(0)),
-  })
+  var watches = orbits.map(orbit => Watch { judge: Judge(orbit, limits, start, end) })
 
   var ring = [Positions {}; ring_size], near = List<Size>(), path = Path {}, grades = Grades {}
   var nodes = [vector.zero; node_count], suns = Path {}
@@ -106,7 +104,7 @@ pub simd fn sweep_one(
     for lane in 0..lane_count { middles.push(positions.of(lane)) }
   }
 
-  var watch = Watch { judge: Judge(orbit, limits, start, end), latest: [0] }
+  var watch = Watch { judge: Judge(orbit, limits, start, end) }
   var nodes = [vector.zero; node_count], path = Path {}, grades = Grades {}
   var suns = Positions {}, suns_from = -lane_count
   site = target.position.direction()
@@ -155,20 +153,34 @@ inline fn Watch.record_runs(
     (from, to) = (masks.first_set_bit(starts), masks.first_set_bit(ends))
     (starts, ends) = (masks.clear_first_set_bit(starts), masks.clear_first_set_bit(ends))
     best = @judge.best_of(grades, target, first, from, to)
-    @record(Sighting { place, start: first + from, end: first + to, best }, target)
+    @record(Sighting { place, start: first + from, end: first + to, best }, target, first)
   }
 }
 
-// A run that starts where the site's latest sighting ended is the rest of that sighting.
-inline fn Watch.record(edit self, run: Sighting, target: Target) {
-  if edit @sightings.get(@latest[run.place]) is some(open)
-      and open.place == run.place
-      and open.end == run.start {
-    open.end = run.end
-    open.best = @judge.better(open.best, run.best, target)
-    return
+// A run that starts where one of the site's sightings ended is the rest of that sighting.
+inline fn Watch.record(edit self, run: Sighting, target: Target, first: Int) {
+  var at = @sightings.size
+  if run.start == first and @reopen(run.place, first) is some(earlier) {
+    at = earlier
+    edit seen = @sightings[at]
+    seen.end = run.end
+    seen.best = @judge.better(seen.best, run.best, target)
+  } else {
+    @sightings.push(run)
   }
 
-  @latest[run.place] = @sightings.size
-  @sightings.push(run)
+  if run.end == first + cell_seconds { @open.push_back(at) }
+}
+
+// Returns the position of the place's sighting that stops just before `end`. Those that were open
+// ahead of it have been passed over, so they're finished.
+inline fn Watch.reopen(edit self, place: Size, end: Int) -> Size? {
+  while @open.first() is some(at) {
+    key = (@sightings[at].end, @sightings[at].place)
+    if key > (end, place) { return none }
+    _ = @open.pop_front()
+    if key == (end, place) { return at }
+  }
+
+  none
 }

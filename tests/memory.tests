@@ -33,5 +33,6 @@ test "a search's memory is in proportion to its satellites, its sites and its wi
     windows = schedules(orbits, targets, limits, span).sum(schedule => schedule.windows.size)
   })
 
-  expect bytes <= 4000 * (orbits.size + 1) + 1000 * targets.size + 500 * windows
+  // An atlas takes 8 KB, even with no sites.
+  expect bytes <= 10_000 + 4000 * orbits.size + 1000 * targets.size + 500 * windows
 }

@@ -1,3 +1,6 @@
+import random
+import ../tests/samples { any_elements, between }
+
 const epoch = Moment.from_seconds(1_800_000_000)
 const landsat = Elements { epoch, semi_major_axis_km: 7077.7, inclination: 98.2 }
 
@@ -50,6 +53,31 @@ test "a geostationary satellite stays over one spot" {
   orbit = Orbit(Elements { epoch, semi_major_axis_km: 42_166.26, inclination: 0.0 })
   later = orbit.position_at(orbit.epoch + each(1..=8) * 30_000)
   expect later.minus(orbit.position_at(orbit.epoch)).length() < 1.0
+}
+
+fn Drift.less_whole_turns(self) -> Drift { Drift { ..self, start: within_half_a_turn(@start) } }
+
+// The twin flies the same orbit, so only rounding keeps the two apart.
+test "rounding moves a satellite by no more than its bound" (seed: u64) {
+  var rng = random.new(seed)
+  for _ in 0..20 {
+    now = Moment.from_seconds(earth.j2000 + (rng.between(-1 << 38, 1 << 38) >> rng.below(16)))
+    elements = any_elements(edit rng, now)
+
+    // A satellite that was near perigee still is, on either side of it.
+    anomaly = elements.mean_anomaly + between(edit rng, -0.05, 0.05)
+    orbit = Orbit(Elements { ..elements, mean_anomaly: anomaly })
+    twin = Orbit {
+      ..orbit,
+      anomaly: orbit.anomaly.less_whole_turns(),
+      perigee: orbit.perigee.less_whole_turns(),
+      node: orbit.node.less_whole_turns(),
+    }
+
+    second = now.seconds() + rng.below(600)
+    expect orbit.position_at(second).angle_to(twin.position_at(second))
+      <= orbit.rounding(second, second) + twin.rounding(second, second)
+  }
 }
 
 test "an epoch's fraction of a second counts" {

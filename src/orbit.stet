@@ -112,7 +112,10 @@ internal fn Orbit.fastest_turn(self) -> F64 {
 // center.
 internal fn Orbit.rounding(self, start: Int, end: Int) -> F64 {
   elapsed = max((start - @epoch).abs(), (end - @epoch).abs())
-  1e-15 * (@fastest_turn() * F64(elapsed) + @node.start.abs() + 20.0)
+
+  // The mean anomaly is rounded as if it had grown from zero, and a perigee magnifies that.
+  seconds = F64(elapsed) + @anomaly.start.abs() / @anomaly.rate
+  1e-15 * (@fastest_turn() * seconds + @node.start.abs() + 20.0)
 }
 
 // In km from the Earth's center.

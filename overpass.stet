@@ -52,6 +52,15 @@ pub fn schedules(
     every window in found.windows { schedule.has_true_view(window, orbits, targets[i]) }
   }
 
+  // A caller who looks for themselves sees the same, to the last bit.
+  claim every i, found in result {
+    every window in found.windows {
+      if look(orbits[window.satellite], targets[i], window.best) returns seen {
+        identical(seen, window.view)
+      }
+    }
+  }
+
   // Nobody is offered a best moment at which their site is hidden, too dark or too far to the side.
   claim every i, found in result {
     every window in found.windows {

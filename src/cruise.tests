@@ -92,6 +92,7 @@ test "a high orbit, a long one or a view of the horizon isn't" {
 }
 
 test "each of the conditions turns away an orbit that meets all the others" {
+  expect not cruises(7000.0, 0.051, 1.0)  // It's too oval.
   expect not cruises(9000.0, 0.0, 18.0)   // The Earth turns too fast under it.
   expect not cruises(7000.0, 0.0, 62.0)   // It reaches too far.
   expect not cruises(6680.0, 0.0, 70.0)   // Its line of sight comes out of the Earth too near.

@@ -1,10 +1,11 @@
-import overpass { Elements, Limits, Orbit, Schedule, Span, look, schedules }
+import overpass { Elements, Limits, Orbit, Schedule, Span, Target, look, schedules }
 import random
 import time
 import ./plain { Run, Site }
 import ./samples {
-  any_elements, any_site, between_or_end, low_elements, site_under, target_of, today,
+  any_elements, any_site, between, between_or_end, low_elements, site_under, target_of, today,
 }
+import ../src/earth
 import ../src/vector { Vector }
 
 data Job { fleet: List<Elements>, sites: List<Site>, limits: Limits, start: Moment, seconds: Int }
@@ -105,6 +106,30 @@ test "limits that cut through a pass get exactly the seconds that look allows" (
     expect Job { ..job, limits: Limits(window.view.tilt, window.view.sun) }.expect_exact_answers()
       > 0
     break
+  }
+}
+
+// Its reach is then smaller than the error of the solver's polynomials, which is worst on an oval
+// orbit and with a neighbor to lengthen the visit.
+test "a camera that hardly tilts gets the one second in which it's right over a site" (seed: u64) {
+  var rng = random.new(seed)
+  for _ in 0..10 {
+    elements = Elements {
+      ..low_elements(edit rng, today),
+      semi_major_axis_km: between(edit rng, 6850.0, 7200.0),
+      eccentricity: between(edit rng, 0.03, 0.05),
+    }
+
+    [x, y, z] = plain.satellite_at(elements, today)
+    north = (z / (1.0 - 1.0 / 298.257223563).powi(2)).atan2(x.hypot(y)).to_degrees()
+    east = (y.atan2(x) - earth.rotation_at(today.seconds())).to_degrees()
+    (orbit, site) = (Orbit(elements), Target(north, east))
+    neighbor = Target(north, east + between(edit rng, -8.0, 8.0))
+    limits = Limits(look(orbit, site, today).tilt, -90.0)
+    expect limits.max_tilt < 1e-6
+
+    found = schedules([orbit], [site, neighbor], limits, Span(today - 1m, today + 1m))
+    expect found[0].windows.map(window => (window.start, window.end)) == [(today, today + 1s)]
   }
 }
 
@@ -210,7 +235,7 @@ test "a satellite that only just clears the horizon, or only just fails to, is j
   var seen = 10.0, hidden = 40.0
   for _ in 0..60 {
     middle = (seen + hidden) / 2.0
-    is_up = look(Orbit(camera), overpass.Target(0.0, middle), noon).elevation > 0.0
+    is_up = look(Orbit(camera), Target(0.0, middle), noon).elevation > 0.0
     if is_up { seen = middle } else { hidden = middle }
   }
 

@@ -5,6 +5,7 @@
 - **What makes a moment the best?** We take the least camera tilt, and the earliest second on a tie. The shortest distance or the highest sun would be other fair readings.
 - **Does the wait before the first chance count?** We count it, and the one after the last chance, so that a site that's never seen doesn't report a wait of zero.
 - **How true to life must an orbit be?** The spec only names Kepler's equation. We add the steady drift that the Earth's bulge causes, since imaging orbits rely on it to follow the sun. Drag and maneuvers are left out.
+- **Should a span that runs backward by less than a second be refused?** If both its ends round up to the same second, we accept it as empty, as we would with them the right way round. Refusing it would tell a caller about swapped ends every time.
 
 ## Rules that must always hold
 1. My windows come in time order, and two from the same satellite never overlap.

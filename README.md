@@ -62,14 +62,14 @@ A window takes 64 bytes, so the answer is most of that memory. With only AVX2, t
 
 Kepler's equation is solved eight times at once, with a satellite in each SIMD lane, and there are two ways from there to the windows. Both give exactly what calling `look` for every second would.
 - **Low, nearly round orbits are solved for,** if the camera stays well inside the horizon (src/cruise.stet). Sites are grouped into regions, and each satellite jumps from one visit of a region to the next (scout). Polynomials follow it through the visit (track), and give the windows of 16 sites at a time (flyover). About three in a thousand are too close to call, and are graded like the others below.
-- **Any other orbit is swept,** which takes several times as long for each window, and far longer over a single site. It's placed every 32 seconds, bounds rule out the sites that are too far or too dark, and every second in between is graded (sweep). One that's too close to call is settled by `look`. That's slowest where the tilt doesn't change at all, as under a perfectly stationary satellite, since every second then ties for best.
+- **Any other orbit is swept,** which takes several times as long for each window, and far longer over a single site. It's placed every 32 seconds, bounds rule out the sites that are too far or too dark, and every second in between is graded (sweep). One that's too close to call is settled by `look`. That's slowest where the tilt doesn't change at all, since every second then ties for best. A perfectly stationary satellite takes 0.6 s for a day over 100 sites, and one that's inclined by 0.05° takes 0.01 s.
 
 ## What's proved, checked and tested
 **Proved,** for every call that returns:
 - There's a schedule for each target, in the same order. A window's `view` is what `look` gives for its satellite and that target at its best moment, to the last bit.
 - Windows are in order of their starts, and then of their satellites.
 - The longest wait is inside the span, none of the schedule's windows falls in it, and no other such stretch is longer. Of equal ones it's the first, and an empty one is at the span's start.
-- No pass is lost once it's found. Every target is in a region, every satellite goes to the solver or the sweep, and each pass that those report for a target is one of its windows, with the same start, end and best moment. Finding the passes is only tested, so a solver or a sweep that reported none would meet this.
+- Every target is put in a region, and every satellite is assigned to the solver or the sweep. Each pass that those hand back for a target is one of its windows, with the same start, end and best moment. All that happens in between is only tested, so a solver or a sweep that skipped a satellite, dropped a pass or handed back nothing would meet this.
 - A target or a pair of limits is refused exactly when a number is out of its range. So is an orbit, except that rounding may decide one that's within a millimeter of a limit on its height.
 - A span's ends are rounded up to whole seconds. It's refused exactly when its end is then the earlier one, or is past the last second that a `Moment` holds.
 
@@ -80,6 +80,7 @@ Kepler's equation is solved eight times at once, with a satellite in each SIMD l
 
 **Only tested:**
 - That every pass is found, that each starts and ends on the right second, and that its best moment has the least tilt. Random fleets are compared with a plain version that shares no code with the package and tries every second (tests/plain.tests). With limits that a second meets exactly, and for a few pairs of two full-size searches, they're compared with `look` at every second. Longer random searches are both solved and swept, and have to agree.
-- The bounds that let the search skip seconds and sites, which are derived by hand (cruise, scout, daylight, track, flyover, reach and refine). Tests measure them against the real orbit and sun, favoring satellites that only just cruise and limits that a second only just meets. Given grades that are within their bound, it's proved that the sweep picks exactly the right seconds from them.
+- The bounds that let the search skip seconds and sites, which are derived by hand (cruise, scout, daylight, track, flyover, reach and refine). Tests measure them against the real orbit and sun, favoring satellites that only just cruise and limits that a second only just meets. Given grades that are within their bound, it's proved that the sweep marks exactly the seconds that are chances. Joining those into passes, and picking the best, is only tested.
 - That `look`'s angles are right. They're compared with that plain version, with textbook examples, and with how Landsat, Molniya and geostationary orbits behave.
 - That a search returns, and doesn't panic.
+- That its memory is in proportion to its satellites, its sites and its windows, for short searches of a few cities (tests/memory.tests).

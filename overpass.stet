@@ -70,7 +70,8 @@ pub fn schedules(
     }
   }
 
-  // Every satellite and target is searched, and each pass that's found is offered as a window.
+  // The plan leaves out no satellite or target, and each pass that the solver or the sweep hands
+  // back is offered as a window.
   claim search.offers_all_found(result, findings.Request(orbits, targets, limits, period))
 
   search.search(orbits, targets, limits, period)

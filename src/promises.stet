@@ -2,7 +2,7 @@
 
 part of search
 
-// Whether the search looked at every satellite and target, and offers each pass that it found.
+// Whether the plan has every satellite and target, and each pass that's handed back is offered.
 pub spec fn offers_all_found(found: [Schedule], request: Request) -> Bool {
   Plan(request) returns _
     and Plan(request).covers(request)

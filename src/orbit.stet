@@ -136,7 +136,7 @@ pub spec fn is_position(position: Vector, orbit: Orbit, second: Int) -> Bool {
   orbit.position_at(second) returns _ and identical(position, orbit.position_at(second))
 }
 
-fn turned(x: F64, y: F64, angle: F64) -> (F64, F64) {
+internal fn turned(x: F64, y: F64, angle: F64) -> (F64, F64) {
   (sin, cos) = (angle.sin(), angle.cos())
   (x * cos - y * sin, x * sin + y * cos)
 }

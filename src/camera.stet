@@ -1,0 +1,58 @@
+// A satellite's camera, and the time that it needs between two shots.
+
+import ./earth
+import ./input { OutOfRange, check_range }
+import ./orbit { Orbit, turned }
+import ./target { Target }
+import ./vector { Angle, Vector }
+
+pub type Camera {
+  pub readonly orbit: Orbit,
+  pub readonly max_tilt: F64,   // In degrees.
+  pub readonly turn_rate: F64,  // In degrees a second.
+  pub readonly settling_seconds: Int where 1 <= it <= 3600,
+  pub readonly shots_per_day: Int where it >= 0,  // This is the most that it stores in a UTC day.
+}
+
+pub fn Camera.new(
+  orbit: Orbit,
+  max_tilt: F64,
+  turn_rate: F64,
+  settling_seconds: Int,
+  shots_per_day: Int,
+) -> Camera fails OutOfRange {
+  claim succeeds
+    == (0.0 <= max_tilt <= 90.0
+      and 0.01 <= turn_rate <= 90.0
+      and 1 <= settling_seconds <= 3600
+      and shots_per_day >= 0)
+
+  claim if succeeds {
+    identical(result, Camera { orbit, max_tilt, turn_rate, settling_seconds, shots_per_day })
+  }
+
+  check_range("max_tilt", max_tilt, 0.0, 90.0)
+  check_range("turn_rate", turn_rate, 0.01, 90.0)
+  check_range("settling_seconds", F64(settling_seconds), 1.0, 3600.0)
+  check_range("shots_per_day", F64(shots_per_day), 0.0, F64.infinity())
+  Camera { orbit, max_tilt, turn_rate, settling_seconds, shots_per_day }
+}
+
+// How far apart two shots have to be, with a turn of this many degrees between them.
+internal fn Camera.seconds_for(self, turn: F64) -> F64 {
+  F64(@settling_seconds) + turn / @turn_rate
+}
+
+// From a satellite to a site. Unlike every other vector here, its axes are fixed to the stars.
+pub type LineOfSight { km: Vector }
+
+pub fn LineOfSight.new(orbit: Orbit, site: Target, second: Int) -> LineOfSight {
+  line = site.position.minus(orbit.position_at(second))
+  (x, y) = turned(line.x, line.y, earth.rotation_at(second))
+  LineOfSight { km: Vector { x, y, z: line.z } }
+}
+
+// In degrees.
+pub fn LineOfSight.turn_to(self, other: LineOfSight) -> F64 {
+  Angle.between(@km, other.km).degrees()
+}

@@ -43,3 +43,8 @@ internal fn Span.between(start: Moment, end: Moment) -> Span {
 }
 
 pub fn Span.duration(self) -> Duration { @end - @start }
+
+internal const day_seconds = 86_400
+
+// The UTC day that a second is in. Both are counted from 1970.
+internal fn day_of(second: Int) -> Int { second.floor_div(day_seconds) }

@@ -1,21 +1,30 @@
-// Finds when a fleet of satellites can photograph sites on the ground.
+// Finds when a fleet of satellites can photograph sites on the ground, and plans their shots.
 
 pub module
 
+import ./src/camera
 import ./src/findings
 import ./src/input
 import ./src/orbit
+import ./src/order
+import ./src/planner
 import ./src/schedule
 import ./src/search
 import ./src/span
 import ./src/target
 import ./src/view
 
+pub type Booking = planner.Booking
+pub type Camera = camera.Camera
 pub type Elements = orbit.Elements
 pub type Limits = view.Limits
 pub type Orbit = orbit.Orbit
+pub type Order = order.Order
+pub type Outcome = planner.Outcome
 pub type OutOfRange = input.OutOfRange
+pub type Plan = planner.Plan
 pub type Schedule = schedule.Schedule
+pub type Shot = planner.Shot
 pub type Span = span.Span
 pub type Target = target.Target
 pub type View = view.View
@@ -76,6 +85,12 @@ pub fn schedules(
 
   search.search(orbits, targets, limits, period)
 }
+
+// Books the orders one at a time: by higher priority, then by the earlier end of their spans, and
+// then by their places in the list. Each takes the first of its windows that has a free second, and
+// in it the free second with the least tilt. A booked shot never moves, so another plan might serve
+// more orders.
+pub fn plan(cameras: [Camera], orders: [Order]) -> Plan { planner.plan_of(cameras, orders) }
 
 // How the satellite sees the target at the start of the second that `moment` is in.
 pub fn look(satellite: Orbit, site: Target, moment: Moment) -> View {

@@ -61,6 +61,11 @@ pub fn Limits.new(max_tilt: F64, min_sun: F64) -> Limits fails OutOfRange {
   Limits { max_tilt, min_sun }
 }
 
+// Takes a camera's limit, which is from 0 to 90 too.
+internal fn Limits.tilting_at_most(self, max_tilt: F64) -> Limits {
+  Limits { ..self, max_tilt: min(@max_tilt, max_tilt) }
+}
+
 // The tilt alone isn't enough, since a site on the far side of the Earth is straight down too.
 pub fn Limits.allow(self, view: View) -> Bool {
   view.elevation > 0.0 and view.tilt <= @max_tilt and view.sun >= @min_sun

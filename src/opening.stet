@@ -1,0 +1,34 @@
+// Finds the second that an order takes.
+
+import ./camera { LineOfSight }
+import ./diary { Diary, Entry }
+import ./order { Order }
+import ./schedule { Window }
+import ./search { search }
+import ./view { view_at }
+
+// A free one has its satellite and its second.
+pub type Opening = free(Size, Int) | no_chance | crowded_out
+
+pub fn first_opening(order: Order, diaries: [Diary]) -> Opening {
+  var windows = List<Window>()
+  for satellite, diary in diaries {
+    limits = order.limits.tilting_at_most(diary.camera.max_tilt)
+    found = search([diary.camera.orbit], [order.site], limits, order.span)
+    windows.append(found[0].windows.map(window => Window { ..window, satellite }))
+  }
+
+  for window in windows.sorted_by(window => window.start) {
+    diary = diaries[window.satellite]
+    var free = List<Int>()
+    for second in window.start.seconds()..window.end.seconds() {
+      sight = LineOfSight(diary.camera.orbit, order.site, second)
+      if diary.has_room_for(Entry { order: 0, second, sight }) { free.push(second) }
+    }
+
+    best = free.min_by(second => view_at(diary.camera.orbit, order.site, second).tilt) else continue
+    return :free(window.satellite, best)
+  }
+
+  if windows.is_empty() { :no_chance } else { :crowded_out }
+}

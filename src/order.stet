@@ -1,0 +1,19 @@
+// What a customer asks for, and whose turn comes first.
+
+import ./span { Span }
+import ./target { Target }
+import ./view { Limits }
+
+// A request for one shot.
+pub data Order { site: Target, limits: Limits, span: Span, priority: Int }
+
+// Returns the orders' positions, from the highest rank to the lowest.
+pub fn ranking(orders: [Order]) -> List<Size> {
+  var places = List.filled_by(orders.size, place => Size(place))
+  places.sort_with((a, b) => outranks(orders, a, b))
+  places
+}
+
+fn outranks(orders: [Order], a: Size, b: Size) -> Bool {
+  (orders[b].priority, orders[a].span.end, a) < (orders[a].priority, orders[b].span.end, b)
+}

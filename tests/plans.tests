@@ -1,0 +1,132 @@
+// Plans for a few sites, in January 2027.
+
+import overpass { Camera, Elements, Limits, Orbit, Order, Plan, Span, Target, plan }
+import time
+
+// Takes a day of the month and a time, as in "07T11:57:50".
+fn at(when: Str) -> Moment { time.parse("2027-01-{when}Z") else panic("not a time") }
+
+fn camera(max_tilt: F64 = 45.0, turn_rate: F64 = 2.0, shots_per_day: Int = 100) -> Camera {
+  orbit = Orbit(Elements {
+    epoch: at("07T00:00:00"),
+    semi_major_axis_km: 6995.0,
+    inclination: 97.86,
+    ascending_node: 84.0,
+  })
+
+  Camera(orbit, max_tilt, turn_rate, 5, shots_per_day)
+}
+
+fn order_for(latitude: F64, longitude: F64) -> Order {
+  Order {
+    site: Target(latitude, longitude),
+    limits: Limits(40.0, 15.0),
+    span: Span(at("07T00:00:00"), at("14T00:00:00")),
+    priority: 1,
+  }
+}
+
+fn lisbon() -> Order { order_for(38.722, -9.139) }
+
+fn sintra() -> Order { order_for(38.80, -9.38) }
+
+fn porto() -> Order { order_for(41.15, -8.61) }
+
+fn outcomes(found: Plan) -> List<Text> {
+  found.outcomes.map(outcome => match outcome {
+    :shot(shot) => "{short(shot.second)} tilt {shot.view.tilt.to_fixed(2)}"
+    :no_chance => "no chance"
+    :crowded_out => "crowded out"
+  })
+}
+
+fn short(moment: Moment) -> Text { "{moment}".trim_prefix("2027-01-").trim_suffix(".000Z") }
+
+// The order and the time of each of a camera's shots.
+fn shots(found: Plan, satellite: Int = 0) -> List<Text> {
+  found.bookings[satellite].map(booking => "{booking.order} at {short(booking.shot.second)}")
+}
+
+fn turns(found: Plan) -> List<Text> { found.bookings[0].map(booking => booking.turn.to_fixed(2)) }
+
+test "the smaller of the camera's and the order's tilt limits applies" {
+  expect outcomes(plan([camera()], [lisbon()])) == ["07T11:57:50 tilt 39.77"]
+  fussy = Order { ..lisbon(), limits: Limits(35.0, 15.0) }
+  expect outcomes(plan([camera()], [fussy])) == ["10T11:13:23 tilt 32.74"]
+  expect outcomes(plan([camera(max_tilt: 30.0)], [lisbon()])) == ["11T11:30:36 tilt 3.69"]
+}
+
+test "of two neighbors with the same best moment, the first in the list gets it" {
+  found = plan([camera()], [lisbon(), sintra()])
+  expect outcomes(found) == ["07T11:57:50 tilt 39.77", "07T11:57:43 tilt 38.75"]
+  expect shots(found) == ["1 at 07T11:57:43", "0 at 07T11:57:50"]
+  expect turns(found) == ["0.00", "3.71"]
+}
+
+test "a higher priority goes first, and then an earlier end" {
+  sooner = Span(at("07T00:00:00"), at("13T00:00:00"))
+  found = plan(
+    [camera()],
+    each(
+      [lisbon(), Order { ..sintra(), priority: 2 }],
+      [lisbon(), Order { ..sintra(), span: sooner }],
+      [Order { ..lisbon(), span: sooner }, Order { ..sintra(), priority: 2 }],
+      [
+        Order { ..lisbon(), priority: Int.min_value() },
+        Order { ..sintra(), priority: Int.max_value() },
+      ],
+    ),
+  )
+
+  expect outcomes(found) == ["07T11:57:43 tilt 39.87", "07T11:57:50 tilt 38.65"]
+  expect turns(found) == ["0.00", "3.95"]
+}
+
+test "a slower camera takes a later shot, or none" {
+  span = Span(at("11T00:00:00"), at("12T00:00:00"))
+  orders = [lisbon(), porto(), order_for(37.02, -7.93)].map(order => Order { ..order, span })
+  quick = plan([camera()], orders)
+  expect shots(quick) == ["1 at 11T11:29:56", "0 at 11T11:30:36", "2 at 11T11:30:59"]
+  expect turns(quick) == ["0.00", "3.14", "13.33"]
+
+  slow = plan([camera(turn_rate: 0.5)], orders)
+  expect shots(slow) == ["1 at 11T11:29:56", "0 at 11T11:30:36", "2 at 11T11:32:09"]
+  expect outcomes(slow)[2] == "11T11:32:09 tilt 37.76"
+  expect turns(slow) == ["0.00", "3.14", "43.94"]
+
+  slowest = plan([camera(turn_rate: 0.1)], orders)
+  expect shots(slowest) == ["1 at 11T11:29:56", "0 at 11T11:30:36"]
+  expect slowest.outcomes[2] == :crowded_out
+}
+
+test "a full store puts an order off to another day" {
+  found = plan([camera(shots_per_day: 1)], [lisbon(), sintra(), porto()])
+  expect shots(found) == ["0 at 07T11:57:50", "1 at 10T11:13:22", "2 at 11T11:29:56"]
+  expect outcomes(plan([camera(shots_per_day: 0)], [lisbon()])) == ["crowded out"]
+}
+
+test "an order with no shot is told why" {
+  hurried = Order { ..lisbon(), span: Span(at("11T11:30:00"), at("11T11:30:03")) }
+  orders = [hurried, hurried, order_for(78.22, 15.65)]
+  expect outcomes(plan([camera()], orders))
+    == ["11T11:30:02 tilt 20.64", "crowded out", "no chance"]
+  expect outcomes(plan([], orders)) == ["no chance", "no chance", "no chance"]
+}
+
+test "a second camera is only used when the first has no room" {
+  roomy = plan([camera(), camera()], [lisbon(), lisbon()])
+  expect shots(roomy, 0) == ["1 at 07T11:57:43", "0 at 07T11:57:50"]
+  expect roomy.bookings[1].is_empty()
+
+  small = camera(shots_per_day: 1)
+  tight = plan([small, small], [lisbon(), lisbon(), lisbon()])
+  expect shots(tight, 0) == ["0 at 07T11:57:50", "2 at 10T11:13:23"]
+  expect shots(tight, 1) == ["1 at 07T11:57:50"]
+}
+
+test "either list may be empty, and so may a span" {
+  expect plan([], []) == Plan { outcomes: [], bookings: [] }
+  expect plan([camera()], []) == Plan { outcomes: [], bookings: [[]] }
+  span = Span(at("11T11:30:36"), at("11T11:30:36"))
+  expect outcomes(plan([camera()], [Order { ..lisbon(), span }])) == ["no chance"]
+}

@@ -6,7 +6,7 @@ import overpass { Elements, View }
 
 pub data Site { latitude: F64, longitude: F64, height_km: F64 = 0.0 }
 
-type Point = [F64; 3]
+pub type Point = [F64; 3]
 
 const radius = 6378.137
 const polar_radius = radius * (1.0 - 1.0 / 298.257223563)
@@ -16,7 +16,7 @@ fn dot(a: Point, b: Point) -> F64 { a[0] * b[0] + a[1] * b[1] + a[2] * b[2] }
 fn length(a: Point) -> F64 { dot(a, a).sqrt() }
 
 // In degrees, from the two diagonals of the rhombus that the directions span.
-fn angle(a: Point, b: Point) -> F64 {
+pub fn angle(a: Point, b: Point) -> F64 {
   (p, q) = (length(a), length(b))
   apart = length([a[0] / p - b[0] / q, a[1] / p - b[1] / q, a[2] / p - b[2] / q])
   together = length([a[0] / p + b[0] / q, a[1] / p + b[1] / q, a[2] / p + b[2] / q])
@@ -66,19 +66,28 @@ fn sun_at(moment: Moment) -> Point {
   [longitude.cos(), obliquity.cos() * longitude.sin(), obliquity.sin() * longitude.sin()]
 }
 
-// Takes the satellite's position from `satellite_at`.
-pub fn view_from(satellite: Point, site: Site, moment: Moment) -> View {
+// The site's angle east of the equinox, in radians.
+fn east_of(site: Site, moment: Moment) -> F64 {
   sidereal = 280.46061837 + 360.98564736629 * days_since_2000(moment)
-  east = (sidereal + site.longitude).to_radians()
-  north = site.latitude.to_radians()
+  (sidereal + site.longitude).to_radians()
+}
+
+// From the site to the satellite.
+pub fn line_to(satellite: Point, site: Site, moment: Moment) -> Point {
+  (east, north) = (east_of(site, moment), site.latitude.to_radians())
   reduced = (polar_radius * north.sin()).atan2(radius * north.cos())
   from_axis = radius * reduced.cos() + site.height_km * north.cos()
-  sight = [
+  [
     satellite[0] - from_axis * east.cos(),
     satellite[1] - from_axis * east.sin(),
     satellite[2] - polar_radius * reduced.sin() - site.height_km * north.sin(),
   ]
+}
 
+// Takes the satellite's position from `satellite_at`.
+pub fn view_from(satellite: Point, site: Site, moment: Moment) -> View {
+  (east, north) = (east_of(site, moment), site.latitude.to_radians())
+  sight = line_to(satellite, site, moment)
   up = [north.cos() * east.cos(), north.cos() * east.sin(), north.sin()]
   View {
     tilt: angle(sight, satellite),

@@ -1,0 +1,78 @@
+// The plain version of a plan. It takes its windows from a search for each order and camera, and
+// tries each of their seconds against every shot so far. Its turns come from the plain geometry.
+
+import overpass { Camera, Elements, Limits, Order, Outcome, Plan, Shot, Window, look, schedules }
+import ./plain { Point, Site }
+
+// `fleet` has the elements of each camera's orbit, and `sites` has each order's coordinates.
+pub data Job {
+  cameras: List<Camera>,
+  fleet: List<Elements>,
+  orders: List<Order>,
+  sites: List<Site>,
+}
+
+data Taken { order: Int, shot: Shot, line: Point }
+
+fn Job.windows_of(self, order: Order) -> List<Window> {
+  var windows = List<Window>()
+  for satellite, camera in @cameras {
+    limits = Limits(min(camera.max_tilt, order.limits.max_tilt), order.limits.min_sun)
+    found = schedules([camera.orbit], [order.site], limits, order.span)
+    windows.append(found[0].windows.map(window => Window { ..window, satellite }))
+  }
+
+  windows.sorted_by(window => (window.start, window.satellite))
+}
+
+fn day_of(shot: Shot) -> Int { shot.second.seconds().floor_div(86_400) }
+
+fn is_free(wanted: Taken, camera: Camera, booked: [Taken]) -> Bool {
+  booked.count(it => day_of(it.shot) == day_of(wanted.shot)) < camera.shots_per_day
+    and booked.all(
+      it => (it.shot.second - wanted.shot.second).float_seconds().abs()
+        >= F64(camera.settling_seconds) + plain.angle(it.line, wanted.line) / camera.turn_rate
+    )
+}
+
+fn Job.best_in(self, window: Window, order: Int, taken: [Taken]) -> Taken? {
+  satellite = window.satellite
+  (camera, booked) = (@cameras[satellite], taken.filter(it => it.shot.satellite == satellite))
+  var free = List<Taken>()
+  for since_1970 in window.start.seconds()..window.end.seconds() {
+    second = Moment.from_seconds(since_1970)
+    shot = Shot { satellite, second, view: look(camera.orbit, @orders[order].site, second) }
+    line = plain.line_to(plain.satellite_at(@fleet[satellite], second), @sites[order], second)
+    wanted = Taken { order, shot, line }
+    if is_free(wanted, camera, booked) { free.push(wanted) }
+  }
+
+  free.min_by(it => it.shot.view.tilt)
+}
+
+pub fn Job.expect_plain_plan(self, found: Plan) {
+  var places = List.filled_by(@orders.size, i => i), taken = List<Taken>()
+  places.sort_by(i => (-i128(@orders[i].priority), @orders[i].span.end, i))
+  for place in places {
+    var outcome = Outcome.no_chance
+    for window in @windows_of(@orders[place]) {
+      outcome = :crowded_out
+      best = @best_in(window, place, taken) else continue
+      outcome = :shot(best.shot)
+      taken.push(best)
+      break
+    }
+
+    expect found.outcomes[place] == outcome
+  }
+
+  expect (found.outcomes.size, found.bookings.size) == (@orders.size, @cameras.size)
+  for satellite, bookings in found.bookings {
+    booked = taken.filter(it => it.shot.satellite == satellite).sorted_by(it => it.shot.second)
+    expect bookings.map(it => (Int(it.order), it.shot)) == booked.map(it => (it.order, it.shot))
+    for i, booking in bookings {
+      turn = if i == 0 { 0.0 } else { plain.angle(booked[i - 1].line, booked[i].line) }
+      expect booking.turn.is_near(turn, 1e-5)
+    }
+  }
+}

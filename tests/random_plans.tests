@@ -1,0 +1,96 @@
+import overpass { Camera, Elements, Limits, Orbit, Order, Span, plan }
+import random { Rng }
+import ./plain { Site }
+import ./plain_plan { Job }
+import ./samples {
+  any_elements, between, between_or_end, low_elements, site_under, target_of, today,
+}
+import ../src/earth
+import ../src/vector { Vector }
+
+fn any_camera(edit rng: Rng, elements: Elements) -> Camera {
+  Camera(
+    Orbit(elements),
+    max_tilt: between_or_end(edit rng, 0.0, 90.0),
+    turn_rate: 0.01 + 89.0 * between_or_end(edit rng, 0.0, 1.0).powi(6),
+    settling_seconds: if rng.chance(0.1) { rng.between(1, 3600) } else { rng.between(1, 20) },
+    shots_per_day: if rng.chance(0.4) { rng.below(4) } else { 100 },
+  )
+}
+
+// The orders are around two places on the fleet's tracks, so they compete. Some cameras share an
+// orbit, some orders share a site, and the job runs through a midnight.
+fn job_of(edit rng: Rng, seconds: Int, elements_near: fn(edit Rng, Moment) -> Elements) -> Job {
+  midnight = today + 16h + 24h * if rng.chance(0.2) { -rng.below(40_000) } else { rng.below(400) }
+  start = midnight - 1s * rng.below(seconds)
+  var job = Job { cameras: [], fleet: [], orders: [], sites: [] }
+  var elements = elements_near(edit rng, start)
+  for _ in 0..rng.between(1, 4) {
+    if rng.chance(0.5) { elements = elements_near(edit rng, start) }
+    job.fleet.push(elements)
+    job.cameras.push(any_camera(edit rng, elements))
+  }
+
+  for _ in 0..2 {
+    overhead = if rng.chance(0.4) { midnight } else { start + 1s * rng.below(seconds) }
+    [x, y, z] = plain.satellite_at(job.fleet[rng.below(job.fleet.size)], overhead)
+    turned = earth.rotation_at(overhead.seconds()).to_degrees()
+    var near = site_under(edit rng, Vector { x, y, z })
+    for _ in 0..rng.between(1, 12) {
+      if rng.chance(0.7) { near = site_under(edit rng, Vector { x, y, z }) }
+      site = Site { ..near, longitude: near.longitude - turned }
+      job.sites.push(site)
+      job.orders.push(any_order(edit rng, site, start, seconds))
+    }
+  }
+
+  job
+}
+
+fn any_order(edit rng: Rng, site: Site, start: Moment, seconds: Int) -> Order {
+  from = if rng.chance(0.3) { rng.below(seconds) } else { 0 }
+  to = if rng.chance(0.3) { rng.between(from, seconds) } else { seconds }
+  min_sun = if rng.chance(0.5) { -90.0 } else { between(edit rng, -60.0, 30.0) }
+  Order {
+    site: target_of(site),
+    limits: Limits(between_or_end(edit rng, 0.5, 90.0), min_sun),
+    span: Span(start + 1s * from, start + 1s * to),
+    priority: rng.between(-1, 1),
+  }
+}
+
+// Either some minutes for any fleet, or some days for a low one.
+fn any_job(seed: u64) -> Job {
+  var rng = random.new(seed)
+  if rng.chance(0.6) {
+    seconds = rng.between(1, 1500)
+    job_of(edit rng, seconds, any_elements)
+  } else {
+    seconds = rng.between(1, 250_000)
+    job_of(edit rng, seconds, low_elements)
+  }
+}
+
+test "random orders get the plain version's plan" (seed: u64) {
+  set_time_limit(120s)
+  job = any_job(seed)
+  job.expect_plain_plan(plan(job.cameras, job.orders))
+}
+
+test "the random jobs have every kind of outcome" {
+  outcomes = List
+    .filled_by(30, seed => any_job(u64(seed)))
+    .flat_map(job => plan(job.cameras, job.orders).outcomes)
+  expect outcomes.count(outcome => outcome is :shot(_)) > 100
+  expect outcomes.count(outcome => outcome is :crowded_out) > 20
+  expect outcomes.count(outcome => outcome is :no_chance) > 20
+}
+
+test "nobody's outcome depends on the orders that rank below theirs" (seed: u64, pick: u8) {
+  set_time_limit(120s)
+  Job { cameras, orders, .. } = any_job(seed)
+  rank = List.filled_by(orders.size, i => (-orders[i].priority, orders[i].span.end, i))
+  kept = rank.filter(it => it <= rank[pick % orders.size]).map(it => it.2)
+  with_all = plan(cameras, orders).outcomes
+  expect plan(cameras, kept.map(i => orders[i])).outcomes == kept.map(i => with_all[i])
+}

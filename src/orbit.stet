@@ -118,6 +118,12 @@ internal fn Orbit.rounding(self, start: Int, end: Int) -> F64 {
   1e-15 * (@fastest_turn() * seconds + @node.start.abs() + 20.0)
 }
 
+// The unit vector at right angles to the orbit's plane. It turns no faster than the node does.
+internal fn Orbit.pole_at(self, second: Int) -> Vector {
+  (x, y) = turned(0.0, -@sin_inclination, @node.after(F64(second - @epoch)))
+  Vector { x, y, z: @cos_inclination }
+}
+
 // In km from the Earth's center.
 internal fn Orbit.position_at(self, second: Int) -> Vector {
   elapsed = F64(second) - F64(@epoch)

@@ -26,14 +26,18 @@ pub type Reach {
 // No site may be closer to the Earth's center than `lowest_km`.
 pub fn Reach.new(orbit: Orbit, limits: Limits, lowest_km: F64) -> Reach {
   travel = orbit.fastest_turn() * F64(middle_second)
-  angle =
-    widest_sight(orbit.apogee_km() / lowest_km, limits.max_tilt.to_radians()) + travel + rounding
+  angle = reach_of(orbit, limits.max_tilt, lowest_km) + travel
   from_sun = (90.0 - limits.min_sun).to_radians() + sun_travel
   Reach {
     radius: Radius(angle),
     darkest_below: least_dot(from_sun + lean + angle),
     darkest_at_site: least_dot(from_sun),
   }
+}
+
+// The satellite can't photograph a site that's more than this many radians from the point below it.
+pub fn reach_of(orbit: Orbit, max_tilt: F64, lowest_km: F64) -> F64 {
+  widest_sight(orbit.apogee_km() / lowest_km, max_tilt.to_radians()) + rounding
 }
 
 // Whether all that's in reach is too dark, when the satellite is in the direction `below`.

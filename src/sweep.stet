@@ -128,7 +128,7 @@ pub simd fn sweep_one(
 }
 
 // The middles of eight cells in a row.
-inline fn middle_seconds(start: Int, cell: Int) -> Row {
+pub inline fn middle_seconds(start: Int, cell: Int) -> Row {
   row_of(lane => F64(start + (cell + lane) * cell_seconds + middle_second))
 }
 

@@ -38,3 +38,11 @@ pub fn Target.new(latitude: F64, longitude: F64, height_km: F64 = 0.0) -> Target
 
   Target { position, up }
 }
+
+// The site in the direction of a unit vector, on a round Earth.
+internal fn Target.toward(up: Vector) -> Target {
+  Target {
+    position: Vector { x: equator_km * up.x, y: equator_km * up.y, z: equator_km * up.z },
+    up,
+  }
+}

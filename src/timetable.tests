@@ -1,0 +1,50 @@
+import random
+import ./search { search }
+import ./span { Span }
+import ./view { Limits, view_at }
+import ../tests/samples { any_elements, between_or_end, site_under, sites_around, today }
+
+expect day_seconds % cell_seconds == 0
+
+test "each window is inside an approach that isn't ruled out" (seed: u64) {
+  set_time_limit(120s)
+  var rng = random.new(seed)
+  day = day_of(today.seconds())
+    + if rng.chance(0.2) { rng.between(-6_000_000, 6_000_000) } else { rng.below(400) }
+  second = day * day_seconds + rng.below(day_seconds)
+  orbit = Orbit(any_elements(edit rng, Moment.from_seconds(second)))
+  city = site_under(edit rng, orbit.position_at(second))
+  sites = sites_around(edit rng, city)
+
+  // Half the time, one second only just meets both limits.
+  view = view_at(orbit, sites[0], second)
+  limits = if rng.chance(0.5) {
+    Limits(view.tilt, view.sun)
+  } else {
+    Limits(between_or_end(edit rng, 0.0, 90.0), between_or_end(edit rng, -90.0, 30.0))
+  }
+
+  span = Span(
+    Moment.from_seconds(max(second - 3000, day * day_seconds)),
+    Moment.from_seconds(min(second + 3000, (day + 1) * day_seconds)),
+  )
+  cameras = [Camera(orbit, limits.max_tilt, 1.0, 1, 1)]
+  orders = sites.map(site => Order { site, limits, span, priority: 0 })
+  var timetable = Timetable(cameras, orders)
+  expect timetable.approaches(0, day) is none
+  timetable.add_day(day)
+  for place, schedule in search([orbit], sites, limits, span) {
+    approaches = timetable.approaches(place, day) else panic("the day wasn't added")
+    for i in 1..approaches.size { expect approaches[i - 1].end < approaches[i].start }
+    site = sites[place]
+    reach = reach_of(orbit, limits.max_tilt, site.position.length())
+    for window in schedule.windows {
+      expect approaches.any(
+        it => it.start <= window.start.seconds()
+          and window.end.seconds() <= it.end
+          and not it.is_dark_at(site, limits.min_sun.to_radians().sin())
+          and not it.is_wide_of(site, orbit, reach)
+      )
+    }
+  }
+}

@@ -3,7 +3,7 @@
 import ./earth
 import ./input { OutOfRange, check_range }
 import ./orbit { Orbit, turned }
-import ./target { Target }
+import ./target { Target, outermost_km }
 import ./vector { Angle, Vector }
 
 pub type Camera {
@@ -41,6 +41,14 @@ pub fn Camera.new(
 // How far apart two shots have to be, with a turn of this many degrees between them.
 internal fn Camera.seconds_for(self, turn: F64) -> F64 {
   F64(@settling_seconds) + turn / @turn_rate
+}
+
+// A bound on how fast its line of sight to any site turns, in degrees a second.
+internal fn Camera.fastest_swing(self) -> F64 {
+  // The satellite's motion looks larger from a site than from the Earth's center. `fastest_turn`
+  // already counts the Earth's turning, so adding it again leaves room for rounding.
+  magnified = @orbit.perigee_km() / (@orbit.perigee_km() - outermost_km)
+  ((@orbit.fastest_turn() + earth.turn_rate) * magnified).to_degrees()
 }
 
 // From a satellite to a site. Unlike every other vector here, its axes are fixed to the stars.

@@ -1,5 +1,6 @@
+import random
 import ./orbit { Elements }
-import ../tests/samples { today }
+import ../tests/samples { any_elements, site_under, target_of, today }
 
 fn stationary() -> Orbit {
   Orbit(Elements { epoch: today, semi_major_axis_km: 42_166.26, inclination: 0.0 })
@@ -32,4 +33,15 @@ test "a camera that hangs over one site still turns against the stars" {
   first = LineOfSight(orbit, site, today.seconds())
   expect first.turn_to(first) == 0.0
   expect first.turn_to(LineOfSight(orbit, site, today.seconds() + 3600)).is_near(15.041, 0.001)
+}
+
+test "a line of sight never swings faster than its bound, at any date" (seed: u64) {
+  var rng = random.new(seed)
+  second = today.seconds()
+    + if rng.chance(0.3) { rng.between(-1 << 38, 1 << 38) } else { rng.below(600) }
+  camera = Camera(Orbit(any_elements(edit rng, today)), 90.0, 1.0, 1, 1)
+  site = target_of(site_under(edit rng, camera.orbit.position_at(second)))
+  turn =
+    LineOfSight(camera.orbit, site, second).turn_to(LineOfSight(camera.orbit, site, second + 1))
+  expect turn < camera.fastest_swing()
 }

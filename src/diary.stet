@@ -1,7 +1,8 @@
 // The shots that are booked on one camera.
 
 import ./camera { Camera, LineOfSight }
-import ./span { day_of }
+import ./span { day_of, day_seconds }
+import ./target { Target }
 
 // `order` is a position in the list of orders.
 pub data Entry { order: Size, second: Int, sight: LineOfSight }
@@ -33,4 +34,61 @@ pub fn Diary.book(edit self, shot: Entry) {
 
 fn Diary.count_before(self, second: Int) -> Size {
   @entries.partition_point(entry => entry.second < second)
+}
+
+fn Diary.is_full_on(self, day: Int) -> Bool {
+  @count_before((day + 1) * day_seconds) - @count_before(day * day_seconds) >= @camera.shots_per_day
+}
+
+// Skips the seconds that aren't free for any site, because the store is full or a shot is within
+// the settling time. Returns the first that's left, from `start` up to `end`.
+pub fn Diary.first_idle(self, start: Int, end: Int) -> Int? {
+  settling = @camera.settling_seconds
+  var second = start
+  while second < end {
+    if @is_full_on(day_of(second)) {
+      second = (day_of(second) + 1) * day_seconds
+    } else if @entries[..@count_before(second + settling)].last() is some(entry)
+        and entry.second + settling > second {
+      second = entry.second + settling
+    } else {
+      return second
+    }
+  }
+
+  none
+}
+
+// Returns the start and the end of each run of free seconds, from `start` up to `end`.
+pub fn Diary.free_runs(self, site: Target, start: Int, end: Int) -> List<(Int, Int)> {
+  // The time to spare changes by less than this each second, so it takes a while to change sign.
+  pace = 1.0 + @camera.fastest_swing() / @camera.turn_rate
+  var runs = List<(Int, Int)>(), next = start
+  while @first_idle(next, end) is some(second) {
+    spare = @time_to_spare(site, second)
+    left = min(end, (day_of(second) + 1) * day_seconds) - second
+    next = second + (spare.abs() / pace).ceil().to_int_clamped(1, left)
+    if spare < 0.0 { continue }
+    if edit runs.last() is some(run) and run.1 == second {
+      run.1 = next
+    } else {
+      runs.push((second, next))
+    }
+  }
+
+  runs
+}
+
+// How many more seconds than it needs a shot would have, on its tighter side. Only its neighbors
+// matter, since a turn by way of one is never shorter than a direct turn.
+fn Diary.time_to_spare(self, site: Target, second: Int) -> F64 {
+  sight = LineOfSight(@camera.orbit, site, second)
+  at = @count_before(second)
+  var spare = F64.infinity()
+  for entry in @entries[max(at - 1, 0)..min(at + 1, @entries.size)] {
+    gap = F64((entry.second - second).abs())
+    spare = min(spare, gap - @camera.seconds_for(entry.sight.turn_to(sight)))
+  }
+
+  spare
 }

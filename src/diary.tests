@@ -1,5 +1,6 @@
+import random
 import ./orbit { Elements, Orbit }
-import ./target { Target }
+import ../tests/samples { any_elements, between_or_end, site_under, target_of }
 
 fn low_orbit() -> Orbit {
   Orbit(Elements { epoch: Moment.epoch(), semi_major_axis_km: 6995.0, inclination: 97.86 })
@@ -16,6 +17,8 @@ test "exactly the time to turn and settle is enough, before a shot or after it" 
   var diary = Diary(Camera(low_orbit(), 45.0, rate, 5, 100))
   diary.book(booked)
   expect diary.has_room_for(shot) == (rate == exact_rate)
+  runs = diary.free_runs(Target(5.0, -100.0), 0, 200)
+  expect runs.any(run => run.0 <= shot.second < run.1) == (rate == exact_rate)
 }
 
 test "the store is emptied at midnight, even before 1970" {
@@ -33,4 +36,26 @@ test "a camera needs its time across midnight too" {
   diary.book(shot_at(-1))
   expect not diary.has_room_for(shot_at(4))
   expect diary.has_room_for(shot_at(5))
+}
+
+test "the free runs have exactly the seconds that there's room for" (seed: u64) {
+  set_time_limit(120s)
+  var rng = random.new(seed)
+  orbit = Orbit(any_elements(edit rng, Moment.epoch()))
+  rate = 0.01 + 89.0 * between_or_end(edit rng, 0.0, 1.0).powi(6)
+  var diary = Diary(Camera(orbit, 90.0, rate, rng.between(1, 30), rng.below(10)))
+  for order in 0..12 {
+    site = target_of(site_under(edit rng, orbit.position_at(rng.between(-300, 300))))
+    shots = List.filled_by(600, i => Entry {
+      order,
+      second: i - 300,
+      sight: LineOfSight(orbit, site, i - 300),
+    })
+
+    free = shots.filter(shot => diary.has_room_for(shot))
+    runs = diary.free_runs(site, -300, 300)
+    expect runs.flat_map(run => List.filled_by(run.1 - run.0, i => run.0 + i))
+      == free.map(shot => shot.second)
+    if rng.choice(free) is some(shot) { diary.book(shot) }
+  }
 }

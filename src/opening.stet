@@ -1,7 +1,6 @@
 // Finds the second that an order takes.
 
-import ./camera { LineOfSight }
-import ./diary { Diary, Entry }
+import ./diary { Diary }
 import ./order { Order }
 import ./schedule { Window }
 import ./search { search }
@@ -21,9 +20,8 @@ pub fn first_opening(order: Order, diaries: [Diary]) -> Opening {
   for window in windows.sorted_by(window => window.start) {
     diary = diaries[window.satellite]
     var free = List<Int>()
-    for second in window.start.seconds()..window.end.seconds() {
-      sight = LineOfSight(diary.camera.orbit, order.site, second)
-      if diary.has_room_for(Entry { order: 0, second, sight }) { free.push(second) }
+    for (start, end) in diary.free_runs(order.site, window.start.seconds(), window.end.seconds()) {
+      for second in start..end { free.push(second) }
     }
 
     best = free.min_by(second => view_at(diary.camera.orbit, order.site, second).tilt) else continue

@@ -5,13 +5,13 @@
 import overpass { Elements, Limits, Orbit, Schedule, Span, Target, schedules }
 import random { Rng }
 
-const today = Moment.from_seconds(1_800_000_000)
+pub const today = Moment.from_seconds(1_800_000_000)
 const equator_km = 6378.137
 
-fn between(edit rng: Rng, low: F64, high: F64) -> F64 { low + (high - low) * rng.float() }
+pub fn between(edit rng: Rng, low: F64, high: F64) -> F64 { low + (high - low) * rng.float() }
 
 // Three in four keep pace with the sun, which takes a steeper orbit the higher they fly.
-fn fleet_of(edit rng: Rng, count: Size) -> List<Orbit> {
+pub fn fleet_of(edit rng: Rng, count: Size) -> List<Orbit> {
   var orbits = List<Orbit>()
   for i in 0..count {
     km = equator_km + between(edit rng, 450.0, 700.0)
@@ -30,7 +30,7 @@ fn fleet_of(edit rng: Rng, count: Size) -> List<Orbit> {
 }
 
 // Each site is within three degrees of one of 60 cities.
-fn sites_of(edit rng: Rng, count: Size) -> List<Target> {
+pub fn sites_of(edit rng: Rng, count: Size) -> List<Target> {
   var cities = List<(F64, F64)>(), sites = List<Target>()
   for _ in 0..60 {
     cities.push((between(edit rng, -40.0, 62.0), between(edit rng, -180.0, 180.0)))
@@ -54,7 +54,7 @@ fn plan(orbits: [Orbit], sites: [Target], days: Int) -> List<Schedule> {
   schedules(orbits, sites, Limits(30.0, 10.0), Span(today, today + 24h * days))
 }
 
-fn mixed(digest: u64, n: Int) -> u64 {
+pub fn mixed(digest: u64, n: Int) -> u64 {
   (digest ^ u64.wrap(n)).rotate_left(29) *% 0x9e3779b97f4a7c15
 }
 

@@ -2,8 +2,9 @@
 
 import ./camera { Camera, LineOfSight }
 import ./diary { Diary, Entry }
-import ./opening { first_opening }
+import ./opening { Hunt }
 import ./order { Order, ranking }
+import ./timetable { Timetable }
 import ./view { View, view_at }
 
 pub data Shot {
@@ -29,9 +30,11 @@ pub data Plan {
 pub fn plan_of(cameras: [Camera], orders: [Order]) -> Plan {
   var diaries = cameras.map(camera => Diary(camera))
   var outcomes = List.filled(orders.size, Outcome.no_chance)
+  var timetable = Timetable(cameras, orders)
   for place in ranking(orders) {
-    outcomes[place] = match first_opening(orders[place], diaries) {
-      :free(satellite, second) => :shot(book(edit diaries, orders, place, satellite, second))
+    var hunt = Hunt(place, orders[place])
+    outcomes[place] = match hunt.finish(edit timetable, diaries) {
+      :free(offer) => :shot(book(edit diaries, orders, place, offer.satellite, offer.second))
       :no_chance => :no_chance
       :crowded_out => :crowded_out
     }

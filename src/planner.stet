@@ -2,8 +2,9 @@
 
 import ./camera { Camera, LineOfSight }
 import ./diary { Diary, Entry }
-import ./opening { Hunt }
+import ./opening { Hunt, Offer }
 import ./order { Order, ranking }
+import ./prospect { Prospect }
 import ./timetable { Timetable }
 import ./view { View, view_at }
 
@@ -34,7 +35,11 @@ pub fn plan_of(cameras: [Camera], orders: [Order]) -> Plan {
   for place in ranking(orders) {
     var hunt = Hunt(place, orders[place])
     outcomes[place] = match hunt.finish(edit timetable, diaries) {
-      :free(offer) => :shot(book(edit diaries, orders, place, offer.satellite, offer.second))
+      :free(Offer { satellite, piece }) => {
+        prospect = Prospect(orders[place], cameras[satellite])
+        second = prospect.best_free_second(piece, diaries[satellite])
+        :shot(book(edit diaries, orders, place, satellite, second))
+      }
       :no_chance => :no_chance
       :crowded_out => :crowded_out
     }

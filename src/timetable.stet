@@ -16,7 +16,11 @@ import ./sweep { middle_seconds }
 import ./target { Target, innermost_km }
 import ./vector { Vector }
 
-// Some seconds of one day, in which a satellite may see a site of the region. It stops just before
+// A high satellite stays near for hours. So each day is cut into legs, and an order only pays for
+// the ones that it gets to.
+pub const leg_seconds = 75 * cell_seconds
+
+// Some seconds of one leg, in which a satellite may see a site of the region. It stops just before
 // `end`.
 pub type Approach {
   pub readonly satellite: Size,
@@ -64,7 +68,8 @@ pub fn Timetable.new(cameras: [Camera], orders: [Order]) -> Timetable {
 }
 
 // Every chance that the order in this position has that day is in one of these. They're in order of
-// their starts, and two of one satellite never touch. Returns none if the day hasn't been added.
+// their starts, and two of one satellite only touch where a leg ends. Returns none if the day
+// hasn't been added.
 pub fn Timetable.approaches(self, place: Size, day: Int) -> [Approach]? {
   lists = try @days.get(day)
   lists[@regions[place]]
@@ -110,7 +115,7 @@ simd fn runs_near(centers: Atlas, camera: Camera, midnight: Int) -> List<Run> {
       start = midnight + (first + lane) * cell_seconds
       centers.list_near(positions.of(lane).direction(), radius, edit near)
       for place in near {
-        if latest[place] is some(at) and runs[at].end == start {
+        if latest[place] is some(at) and runs[at].end == start and start % leg_seconds != 0 {
           runs[at].end += cell_seconds
         } else {
           latest[place] = runs.size

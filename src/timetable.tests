@@ -4,9 +4,9 @@ import ./span { Span }
 import ./view { Limits, view_at }
 import ../tests/samples { any_elements, between_or_end, site_under, sites_around, today }
 
-expect day_seconds % cell_seconds == 0
+expect day_seconds % leg_seconds == 0
 
-test "each window is inside an approach that isn't ruled out" (seed: u64) {
+test "each chance is inside an approach that isn't ruled out" (seed: u64) {
   set_time_limit(120s)
   var rng = random.new(seed)
   day = day_of(today.seconds())
@@ -35,16 +35,21 @@ test "each window is inside an approach that isn't ruled out" (seed: u64) {
   timetable.add_day(day)
   for place, schedule in search([orbit], sites, limits, span) {
     approaches = timetable.approaches(place, day) else panic("the day wasn't added")
-    for i in 1..approaches.size { expect approaches[i - 1].end < approaches[i].start }
+    for i in 1..approaches.size {
+      (end, start) = (approaches[i - 1].end, approaches[i].start)
+      expect end < start or (end == start and end % leg_seconds == 0)
+    }
+
     site = sites[place]
     reach = reach_of(orbit, limits.max_tilt, site.position.length())
+    min_sun = limits.min_sun.to_radians().sin()
+    kept = approaches.filter(
+      it => not it.is_dark_at(site, min_sun) and not it.is_wide_of(site, orbit, reach)
+    )
     for window in schedule.windows {
-      expect approaches.any(
-        it => it.start <= window.start.seconds()
-          and window.end.seconds() <= it.end
-          and not it.is_dark_at(site, limits.min_sun.to_radians().sin())
-          and not it.is_wide_of(site, orbit, reach)
-      )
+      for chance in window.start.seconds()..window.end.seconds() {
+        expect kept.any(it => it.start <= chance < it.end)
+      }
     }
   }
 }

@@ -1,6 +1,8 @@
 // Plans for a few sites, in January 2027.
 
-import overpass { Camera, Elements, Limits, Orbit, Order, Plan, Span, Target, plan }
+import overpass {
+  Camera, Elements, Limits, Orbit, Order, Plan, Shot, Span, Target, plan, schedules,
+}
 import time
 
 // Takes a day of the month and a time, as in "07T11:57:50".
@@ -129,4 +131,33 @@ test "either list may be empty, and so may a span" {
   expect plan([camera()], []) == Plan { outcomes: [], bookings: [[]] }
   span = Span(at("11T11:30:36"), at("11T11:30:36"))
   expect outcomes(plan([camera()], [Order { ..lisbon(), span }])) == ["no chance"]
+}
+
+// It always sees Lisbon.
+fn high_camera(shots_per_day: Int) -> Camera {
+  orbit = Orbit(Elements {
+    epoch: at("07T00:00:00"),
+    semi_major_axis_km: 42_166.0,
+    inclination: 5.0,
+    ascending_node: 100.0,
+  })
+
+  Camera(orbit, 45.0, 2.0, 5, shots_per_day)
+}
+
+test "a window that lasts for days comes first, even when only its later days are free" {
+  order = Order {
+    ..lisbon(),
+    limits: Limits(40.0, -90.0),
+    span: Span(at("07T00:00:00"), at("10T00:00:00")),
+  }
+
+  found = plan([camera(), high_camera(shots_per_day: 1)], List.filled(4, order))
+  expect found.bookings[1].map(
+    booking => (booking.shot.second - order.span.start).seconds() / 86_400
+  ) == [0, 1, 2]
+  expect found.bookings[0].map(booking => Int(booking.order)) == [3]
+
+  window = schedules([high_camera(1).orbit], [order.site], order.limits, order.span)[0].windows[0]
+  expect found.outcomes[0] == :shot(Shot { satellite: 1, second: window.best, view: window.view })
 }

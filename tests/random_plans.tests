@@ -77,6 +77,13 @@ test "random orders get the plain version's plan" (seed: u64) {
   job.expect_plain_plan(plan(job.cameras, job.orders))
 }
 
+test "windows that last for hours get the plain version's plan" {
+  set_time_limit(120s)
+  var rng = random.new(u64(each(0..16)))
+  job = job_of(edit rng, 9000, any_elements)
+  job.expect_plain_plan(plan(job.cameras, job.orders))
+}
+
 test "the random jobs have every kind of outcome" {
   outcomes = List
     .filled_by(30, seed => any_job(u64(seed)))

@@ -14,14 +14,21 @@ pub type Opening = free(Offer) | no_chance | crowded_out
 
 // One order's search for its opening.
 pub type Hunt {
-  pub readonly place: Size,
+  place: Size,
   order: Order,
   from: Int,  // No window that starts before this has a free second.
   best: Opening = :no_chance,
 }
 
-pub fn Hunt.new(place: Size, order: Order) -> Hunt {
-  Hunt { place, order, from: order.span.start.seconds() }
+// Passes over the windows that have no free second. A booking never frees one, so this can be done
+// before the order's turn.
+pub fn Hunt.begin(place: Size, order: Order, timetable: Timetable, diaries: [Diary]) -> Hunt {
+  var hunt = Hunt { place, order, from: order.span.start.seconds() }
+  _ = hunt.advance(timetable, diaries)
+  :free(offer) = hunt.best else return hunt
+
+  // This window may have filled by then.
+  Hunt { ..hunt, from: offer.piece.start, best: :crowded_out }
 }
 
 pub fn Hunt.finish(edit self, edit timetable: Timetable, diaries: [Diary]) -> Opening {

@@ -1,5 +1,6 @@
 // Books each order in turn, and writes the plan.
 
+import parallel
 import ./camera { Camera, LineOfSight }
 import ./diary { Diary, Entry }
 import ./opening { Hunt, Offer }
@@ -28,20 +29,25 @@ pub data Plan {
   bookings: List<List<Booking>>,  // There's a list for each camera, in time order.
 }
 
+// This many hunts begin together, on all cores. They're finished one at a time, in order of rank.
+const batch_size = 128
+
 pub fn plan_of(cameras: [Camera], orders: [Order]) -> Plan {
   var diaries = cameras.map(camera => Diary(camera))
   var outcomes = List.filled(orders.size, Outcome.no_chance)
   var timetable = Timetable(cameras, orders)
-  for place in ranking(orders) {
-    var hunt = Hunt(place, orders[place])
-    outcomes[place] = match hunt.finish(edit timetable, diaries) {
-      :free(Offer { satellite, piece }) => {
-        prospect = Prospect(orders[place], cameras[satellite])
-        second = prospect.best_free_second(piece, diaries[satellite])
-        :shot(book(edit diaries, orders, place, satellite, second))
+  for places in ranking(orders).chunks(batch_size) {
+    var hunts = parallel.map(places, place => Hunt.begin(place, orders[place], timetable, diaries))
+    for i, place in places {
+      outcomes[place] = match hunts[i].finish(edit timetable, diaries) {
+        :free(Offer { satellite, piece }) => {
+          prospect = Prospect(orders[place], cameras[satellite])
+          second = prospect.best_free_second(piece, diaries[satellite])
+          :shot(book(edit diaries, orders, place, satellite, second))
+        }
+        :no_chance => :no_chance
+        :crowded_out => :crowded_out
       }
-      :no_chance => :no_chance
-      :crowded_out => :crowded_out
     }
   }
 

@@ -20,7 +20,12 @@ fn any_camera(edit rng: Rng, elements: Elements) -> Camera {
 
 // The orders are around two places on the fleet's tracks, so they compete. Some cameras share an
 // orbit, some orders share a site, and the job runs through a midnight.
-fn job_of(edit rng: Rng, seconds: Int, elements_near: fn(edit Rng, Moment) -> Elements) -> Job {
+fn job_of(
+  edit rng: Rng,
+  seconds: Int,
+  elements_near: fn(edit Rng, Moment) -> Elements,
+  crowd: Int = 0,
+) -> Job {
   midnight = today + 16h + 24h * if rng.chance(0.2) { -rng.below(40_000) } else { rng.below(400) }
   start = midnight - 1s * rng.below(seconds)
   var job = Job { cameras: [], fleet: [], orders: [], sites: [] }
@@ -36,7 +41,7 @@ fn job_of(edit rng: Rng, seconds: Int, elements_near: fn(edit Rng, Moment) -> El
     [x, y, z] = plain.satellite_at(job.fleet[rng.below(job.fleet.size)], overhead)
     turned = earth.rotation_at(overhead.seconds()).to_degrees()
     var near = site_under(edit rng, Vector { x, y, z })
-    for _ in 0..rng.between(1, 12) {
+    for _ in 0..crowd + rng.between(1, 12) {
       if rng.chance(0.7) { near = site_under(edit rng, Vector { x, y, z }) }
       site = Site { ..near, longitude: near.longitude - turned }
       job.sites.push(site)
@@ -81,6 +86,13 @@ test "windows that last for hours get the plain version's plan" {
   set_time_limit(120s)
   var rng = random.new(u64(each(0..16)))
   job = job_of(edit rng, 9000, any_elements)
+  job.expect_plain_plan(plan(job.cameras, job.orders))
+}
+
+test "hundreds of orders, which take several batches, get the plain version's plan" {
+  set_time_limit(120s)
+  var rng = random.new(u64(each(0..4)))
+  job = job_of(edit rng, 100_000, low_elements, crowd: 150)
   job.expect_plain_plan(plan(job.cameras, job.orders))
 }
 

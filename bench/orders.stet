@@ -9,15 +9,15 @@ import ./planning { between, fleet_of, mixed, sites_of, today }
 
 // A camera has from half of these numbers up to all of them. An order allows from a tenth of the
 // tilt up. `high` is how many of the satellites are geosynchronous or on a Molniya orbit.
-table Job   | tilt: F64 | turn_rate: F64 | settling: Int | store: Int | high: Int {
-  usual     | 50.0      | 3.0            | 10            | 200        | 0
-  wide      | 90.0      | 3.0            | 10            | 200        | 0
-  narrow    | 1.0       | 3.0            | 10            | 200        | 0
-  full      | 50.0      | 3.0            | 10            | 3          | 0
-  slow      | 50.0      | 0.2            | 10            | 200        | 0
-  slowest   | 50.0      | 0.02           | 10            | 200        | 0
-  unsettled | 50.0      | 3.0            | 3600          | 200        | 0
-  mixed     | 50.0      | 3.0            | 10            | 200        | 8
+pub table Job | tilt: F64 | turn_rate: F64 | settling: Int | store: Int | high: Int {
+  usual       | 50.0      | 3.0            | 10            | 200        | 0
+  wide        | 90.0      | 3.0            | 10            | 200        | 0
+  narrow      | 1.0       | 3.0            | 10            | 200        | 0
+  full        | 50.0      | 3.0            | 10            | 3          | 0
+  slow        | 50.0      | 0.2            | 10            | 200        | 0
+  slowest     | 50.0      | 0.02           | 10            | 200        | 0
+  unsettled   | 50.0      | 3.0            | 3600          | 200        | 0
+  mixed       | 50.0      | 3.0            | 10            | 200        | 8
 }
 
 fn high_orbit(i: Int) -> Orbit {
@@ -32,7 +32,7 @@ fn high_orbit(i: Int) -> Orbit {
   })
 }
 
-fn run(job: Job) {
+pub fn morning_of(job: Job) -> (List<Camera>, List<Order>) {
   var rng = random.new(1), cameras = List<Camera>(), orders = List<Order>()
   for i, low_orbit in fleet_of(edit rng, 200) {
     cameras.push(
@@ -58,6 +58,11 @@ fn run(job: Job) {
     })
   }
 
+  (cameras, orders)
+}
+
+fn run(job: Job) {
+  (cameras, orders) = morning_of(job)
   began = Clock.monotonic()
   found = plan(cameras, orders)
   Log.line("{job.name} took {Clock.monotonic() - began}")

@@ -161,3 +161,26 @@ test "a window that lasts for days comes first, even when only its later days ar
   window = schedules([high_camera(1).orbit], [order.site], order.limits, order.span)[0].windows[0]
   expect found.outcomes[0] == :shot(Shot { satellite: 1, second: window.best, view: window.view })
 }
+
+test "an order with no real deadline is served as soon as it can be" {
+  order = Order { ..lisbon(), span: Span(at("07T00:00:00"), Moment.from_seconds(576_460_752_303)) }
+  expect outcomes(plan([camera()], [order])) == ["07T11:57:50 tilt 39.77"]
+  expect outcomes(plan([], [order])) == ["no chance"]
+}
+
+test "one plan can have orders at both ends of time" {
+  (first, last) = (Moment.from_seconds(-576_460_752_303), Moment.from_seconds(576_460_752_303))
+  orders = [Span(first, first + 72h), Span(last - 72h, last)].map(span => Order {
+    ..lisbon(),
+    limits: Limits(45.0, -90.0),
+    span,
+  })
+
+  for i, outcome in plan([camera()], orders).outcomes {
+    Order { site, limits, span, .. } = orders[i]
+    window = schedules([camera().orbit], [site], limits, span)[0].windows[0]
+    expect outcome == :shot(Shot { satellite: 0, second: window.best, view: window.view })
+  }
+
+  expect outcomes(plan([camera(shots_per_day: 0)], orders)) == ["crowded out", "crowded out"]
+}

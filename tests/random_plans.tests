@@ -1,4 +1,4 @@
-import overpass { Camera, Elements, Limits, Orbit, Order, Span, plan }
+import overpass { Camera, Elements, Limits, Orbit, Order, Span, look, plan }
 import random { Rng }
 import ./plain { Site }
 import ./plain_plan { Job }
@@ -93,6 +93,23 @@ test "hundreds of orders, which take several batches, get the plain version's pl
   set_time_limit(120s)
   var rng = random.new(u64(each(0..4)))
   job = job_of(edit rng, 100_000, low_elements, crowd: 150)
+  job.expect_plain_plan(plan(job.cameras, job.orders))
+}
+
+test "a perfectly stationary camera, whose seconds tie for tilt, gets the plain version's plan" {
+  elements = Elements { epoch: today, semi_major_axis_km: 42_166.2584706472, inclination: 0.0 }
+  below = Site { latitude: 40.0, longitude: -earth.rotation_at(today.seconds()).to_degrees() }
+  (orbit, site, span) = (Orbit(elements), target_of(below), Span(today - 30s, today + 30s))
+  tilts = List.filled_by(60, i => look(orbit, site, span.start + 1s * i).tilt)
+  expect tilts[..30].any(tilt => tilts[30..].has(tilt))
+
+  job = Job {
+    cameras: [Camera(orbit, 45.0, 90.0, 1, 100)],
+    fleet: [elements],
+    orders: List.filled(31, Order { site, limits: Limits(45.0, -90.0), span, priority: 0 }),
+    sites: List.filled(31, below),
+  }
+
   job.expect_plain_plan(plan(job.cameras, job.orders))
 }
 

@@ -1,0 +1,8 @@
+// Checks the plan of every morning in the benchmark, which takes about two minutes.
+
+import ../bench/orders { Job }
+import ../test/full_plan { is_right }
+
+fn main() -> u8 {
+  if Job.all.all(is_right) { 0 } else { 1 }
+}

@@ -1,0 +1,78 @@
+// Plans the benchmark's mornings, with 200 cameras and 20,000 orders each. Some of the orders are
+// then booked again the plain way, around the shots of those that rank above them.
+
+import overpass { Camera, Limits, Order, Outcome, Plan, Shot, Window, look, plan, schedules }
+import ../bench/orders as bench { Job, morning_of }
+import ../src/camera { LineOfSight }
+
+data Morning { cameras: List<Camera>, orders: List<Order>, found: Plan }
+
+fn Morning.rank(self, place: Int) -> (Int, Moment, Int) {
+  (-@orders[place].priority, @orders[place].span.end, place)
+}
+
+fn Morning.aim(self, place: Int, shot: Shot) -> Aim {
+  second = shot.second.seconds()
+  Aim { second, sight: LineOfSight(@cameras[shot.satellite].orbit, @orders[place].site, second) }
+}
+
+data Aim { second: Int, sight: LineOfSight }
+
+fn is_free(aim: Aim, camera: Camera, booked: [Aim]) -> Bool {
+  booked.count(it => it.second / 86_400 == aim.second / 86_400) < camera.shots_per_day
+    and booked.all(
+      it => F64((it.second - aim.second).abs())
+        >= F64(camera.settling_seconds) + it.sight.turn_to(aim.sight) / camera.turn_rate
+    )
+}
+
+fn Morning.best_in(self, window: Window, place: Int) -> Shot? {
+  Window { satellite, start, end, .. } = window
+  camera = @cameras[satellite]
+  booked = @found.bookings[satellite]
+    .filter(booking => @rank(booking.order) < @rank(place))
+    .map(booking => @aim(booking.order, booking.shot))
+  shots = List
+    .filled_by((end - start).seconds(), i => start + 1s * i)
+    .map(second => Shot {
+      satellite,
+      second,
+      view: look(camera.orbit, @orders[place].site, second),
+    })
+    .sorted_by(shot => shot.view.tilt)
+  shots.first_where(shot => is_free(@aim(place, shot), camera, booked))
+}
+
+fn Morning.plain_outcome(self, place: Int) -> Outcome {
+  Order { site, limits, span, .. } = @orders[place]
+  var windows = List<Window>()
+  for satellite, camera in @cameras {
+    both = Limits(min(limits.max_tilt, camera.max_tilt), limits.min_sun)
+    own = schedules([camera.orbit], [site], both, span)[0].windows
+    windows.append(own.map(window => Window { ..window, satellite }))
+  }
+
+  for window in windows.sorted_by(window => window.start) {
+    if @best_in(window, place) is some(best) { return :shot(best) }
+  }
+
+  if windows.is_empty() { :no_chance } else { :crowded_out }
+}
+
+pub fn is_right(job: Job) -> Bool {
+  (cameras, orders) = morning_of(job)
+  morning = Morning { found: plan(cameras, orders), cameras, orders }
+  for place in 0..morning.orders.size by 500 {
+    if morning.found.outcomes[place] != morning.plain_outcome(place) {
+      Log.line("order {place} has the wrong outcome in {job.name}")
+      return false
+    }
+  }
+
+  true
+}
+
+// slow/all_plans.stet tries the other jobs too.
+fn main() -> u8 {
+  if is_right(:usual) and is_right(:slow) { 0 } else { 1 }
+}

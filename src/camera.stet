@@ -43,6 +43,14 @@ internal fn Camera.seconds_for(self, turn: F64) -> F64 {
   F64(@settling_seconds) + turn / @turn_rate
 }
 
+// Whether this many seconds are enough to turn by this many degrees, and to settle.
+pub spec fn Camera.is_enough(self, seconds: Int, turn: F64) -> Bool {
+  opaque
+
+  Int.min_value() <= seconds <= Int.max_value()
+    and F64(seconds) >= F64(@settling_seconds) + turn / @turn_rate
+}
+
 // A bound on how fast its line of sight to any site turns, in degrees a second.
 internal fn Camera.fastest_swing(self) -> F64 {
   // The satellite's motion looks larger from a site than from the Earth's center. `fastest_turn`

@@ -7,8 +7,21 @@ import ./target { Target }
 // `order` is a position in the list of orders.
 pub data Entry { order: Size, second: Int, sight: LineOfSight }
 
-// The entries are in time order.
 pub type Diary { pub readonly camera: Camera, pub readonly entries: List<Entry> = [] }
+  // The entries are in time order, and the camera has time between any two of them.
+  claim every j in 0..@entries.size {
+    every i in 0..j {
+      @entries[i].second < @entries[j].second and has_time(@entries[i], @entries[j], @camera)
+    }
+  }
+
+  claim every day: Int {
+    @entries.count(entry => day_of(entry.second) == day) <= @camera.shots_per_day
+  }
+
+spec fn has_time(earlier: Entry, later: Entry, camera: Camera) -> Bool {
+  camera.is_enough(later.second - earlier.second, earlier.sight.turn_to(later.sight))
+}
 
 pub fn Diary.new(camera: Camera) -> Diary { Diary { camera } }
 
@@ -23,7 +36,10 @@ pub fn Diary.has_room_for(self, shot: Entry) -> Bool {
 }
 
 fn can_follow(earlier: Entry, later: Entry, camera: Camera) -> Bool {
-  F64(later.second - earlier.second) >= camera.seconds_for(earlier.sight.turn_to(later.sight))
+  claim result == (earlier.second < later.second and has_time(earlier, later, camera))
+
+  earlier.second < later.second
+    and F64(later.second - earlier.second) >= camera.seconds_for(earlier.sight.turn_to(later.sight))
 }
 
 // Panics if there's no room, since only a bug in the planner could cause that.

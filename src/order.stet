@@ -9,6 +9,17 @@ pub data Order { site: Target, limits: Limits, span: Span, priority: Int }
 
 // Returns the orders' positions, from the highest rank to the lowest.
 pub fn ranking(orders: [Order]) -> List<Size> {
+  claim is_permutation(result, List.filled_by(orders.size, place => Size(place)))
+  claim every j in 0..result.size {
+    every i in 0..j {
+      (first, next) = (orders[result[i]], orders[result[j]])
+      first.priority > next.priority
+        or (first.priority == next.priority
+          and (first.span.end < next.span.end
+            or (first.span.end == next.span.end and result[i] <= result[j])))
+    }
+  }
+
   var places = List.filled_by(orders.size, place => Size(place))
   places.sort_with((a, b) => outranks(orders, a, b))
   places

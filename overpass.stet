@@ -5,6 +5,7 @@ pub module
 import ./src/camera
 import ./src/findings
 import ./src/input
+import ./src/ledger
 import ./src/orbit
 import ./src/order
 import ./src/planner
@@ -14,17 +15,17 @@ import ./src/span
 import ./src/target
 import ./src/view
 
-pub type Booking = planner.Booking
+pub type Booking = ledger.Booking
 pub type Camera = camera.Camera
 pub type Elements = orbit.Elements
 pub type Limits = view.Limits
 pub type Orbit = orbit.Orbit
 pub type Order = order.Order
-pub type Outcome = planner.Outcome
+pub type Outcome = ledger.Outcome
 pub type OutOfRange = input.OutOfRange
-pub type Plan = planner.Plan
+pub type Plan = ledger.Plan
 pub type Schedule = schedule.Schedule
-pub type Shot = planner.Shot
+pub type Shot = ledger.Shot
 pub type Span = span.Span
 pub type Target = target.Target
 pub type View = view.View
@@ -79,7 +80,7 @@ pub fn schedules(
     }
   }
 
-  // The plan leaves out no satellite or target, and each pass that the solver or the sweep hands
+  // The search leaves out no satellite or target, and each pass that the solver or the sweep hands
   // back is offered as a window.
   claim search.offers_all_found(result, findings.Request(orbits, targets, limits, period))
 
@@ -90,7 +91,43 @@ pub fn schedules(
 // then by their places in the list. Each takes the first of its windows that has a free second, and
 // in it the free second with the least tilt. A booked shot never moves, so another plan might serve
 // more orders.
-pub fn plan(cameras: [Camera], orders: [Order]) -> Plan { planner.plan_of(cameras, orders) }
+pub fn plan(cameras: [Camera], orders: [Order]) -> Plan {
+  claim result.outcomes.size == orders.size and result.bookings.size == cameras.size
+
+  // A camera takes just the shots that customers were promised.
+  claim result.agrees()
+
+  // It has time to turn and settle between any two of them, and can store each day's.
+  claim every i, bookings in result.bookings {
+    ledger.leave_time(bookings, cameras[i], orders) and ledger.fit_in_store(bookings, cameras[i])
+  }
+
+  claim every i, bookings in result.bookings {
+    ledger.have_true_turns(bookings, cameras[i], orders)
+  }
+
+  // Nobody is promised a shot that's outside their span, hidden, too dark or too far to the side.
+  claim every i, outcome in result.outcomes {
+    if outcome is :shot(Shot { satellite, second, view: seen }) {
+      orders[i].span.start <= second < orders[i].span.end
+        and seen.elevation > 0.0
+        and seen.sun >= orders[i].limits.min_sun
+        and seen.tilt <= orders[i].limits.max_tilt
+        and seen.tilt <= cameras[satellite].max_tilt
+    }
+  }
+
+  // A caller who looks for themselves sees the same, to the last bit.
+  claim every i, outcome in result.outcomes {
+    if outcome is :shot(shot) {
+      if look(cameras[shot.satellite].orbit, orders[i].site, shot.second) returns seen {
+        identical(seen, shot.view)
+      }
+    }
+  }
+
+  planner.plan_of(cameras, orders)
+}
 
 // How the satellite sees the target at the start of the second that `moment` is in.
 pub fn look(satellite: Orbit, site: Target, moment: Moment) -> View {

@@ -68,6 +68,13 @@ pub fn LineOfSight.new(orbit: Orbit, site: Target, second: Int) -> LineOfSight {
   LineOfSight { km: Vector { x, y, z: line.z } }
 }
 
+// Whether this is the line of sight at that second, to the last bit.
+pub spec fn is_sight(sight: LineOfSight, orbit: Orbit, site: Target, second: Int) -> Bool {
+  opaque
+
+  LineOfSight(orbit, site, second) returns _ and identical(sight, LineOfSight(orbit, site, second))
+}
+
 // In degrees.
 pub fn LineOfSight.turn_to(self, other: LineOfSight) -> F64 {
   Angle.between(@km, other.km).degrees()

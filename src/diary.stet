@@ -44,6 +44,15 @@ fn can_follow(earlier: Entry, later: Entry, camera: Camera) -> Bool {
 
 // Panics if there's no room, since only a bug in the planner could cause that.
 pub fn Diary.book(edit self, shot: Entry) {
+  claim any entry in @entries { identical(entry, shot) }
+  claim every before in old @entries {
+    any entry in @entries { identical(entry, before) }
+  }
+
+  claim every entry in @entries {
+    identical(entry, shot) or any before in old @entries { identical(entry, before) }
+  }
+
   if not @has_room_for(shot) { panic("the planner proposed a second that isn't free") }
   @entries.insert(@count_before(shot.second), shot)
 }

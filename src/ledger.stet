@@ -1,0 +1,206 @@
+// What a plan says. The planner only proposes shots, and each is checked here before it's booked.
+
+import ./camera { Camera, LineOfSight, is_sight }
+import ./diary { Diary, Entry }
+import ./order { Order }
+import ./schedule { is_allowed }
+import ./span { day_of }
+import ./view { View, is_view, view_at }
+
+pub data Shot {
+  satellite: Size,  // This is a position in the list of cameras.
+  second: Moment,
+  view: View,
+}
+
+// An order has no chance if it has no windows, and is crowded out if none has a free second.
+pub type Outcome = shot(Shot) | no_chance | crowded_out
+
+pub data Booking {
+  order: Size,  // This is a position in the list of orders.
+  shot: Shot,
+  turn: F64,  // This is in degrees from the camera's shot before, or 0 for its first.
+}
+
+pub data Plan {
+  outcomes: List<Outcome>,        // There's one for each order.
+  bookings: List<List<Booking>>,  // There's a list for each camera, in time order.
+}
+
+// Whether the shot's view is true, and both the order and the camera allow it.
+pub spec fn Shot.serves(self, order: Order, camera: Camera) -> Bool {
+  order.span.start <= @second < order.span.end
+    and @second.micros() % 1_000_000 == 0
+    and is_view(@view, camera.orbit, order.site, @second.seconds())
+    and is_allowed(@view, order.limits)
+    and @view.tilt <= camera.max_tilt
+}
+
+// The turn between two of a camera's shots, or none if one has no line of sight.
+pub spec fn turn_between(a: Booking, b: Booking, camera: Camera, orders: [Order]) -> F64? {
+  if a.order < orders.size
+      and b.order < orders.size
+      and LineOfSight(camera.orbit, orders[a.order].site, a.shot.second.seconds()) returns _
+      and LineOfSight(camera.orbit, orders[b.order].site, b.shot.second.seconds()) returns _ {
+    LineOfSight(camera.orbit, orders[a.order].site, a.shot.second.seconds())
+      .turn_to(LineOfSight(camera.orbit, orders[b.order].site, b.shot.second.seconds()))
+  } else {
+    none
+  }
+}
+
+// Whether the shots are in time order, with time to turn and settle between any two.
+pub spec fn leave_time(bookings: [Booking], camera: Camera, orders: [Order]) -> Bool {
+  every j in 0..bookings.size {
+    every i in 0..j {
+      (a, b) = (bookings[i], bookings[j])
+      a.shot.second < b.shot.second
+        and turn_between(a, b, camera, orders) is some(turn)
+        and camera.is_enough(b.shot.second.seconds() - a.shot.second.seconds(), turn)
+    }
+  }
+}
+
+pub spec fn fit_in_store(bookings: [Booking], camera: Camera) -> Bool {
+  every day: Int {
+    bookings.count(it => it.shot.second.seconds().floor_div(86_400) == day) <= camera.shots_per_day
+  }
+}
+
+pub spec fn have_true_turns(bookings: [Booking], camera: Camera, orders: [Order]) -> Bool {
+  every i, booking in bookings {
+    if i == 0 {
+      booking.turn == 0.0
+    } else {
+      identical(some(booking.turn), turn_between(bookings[i - 1], booking, camera, orders))
+    }
+  }
+}
+
+// Whether the cameras' lists have each order's shot, and no others.
+pub spec fn Plan.agrees(self) -> Bool {
+  (every satellite, bookings in @bookings {
+    every booking in bookings {
+      booking.shot.satellite == satellite
+        and booking.order < @outcomes.size
+        and identical(@outcomes[booking.order], :shot(booking.shot))
+    }
+  })
+    and every place, outcome in @outcomes {
+      if outcome is :shot(shot) {
+        shot.satellite < @bookings.size
+          and any booking in @bookings[shot.satellite] { booking.order == place }
+      }
+    }
+}
+
+spec fn are_served(outcomes: [Outcome], cameras: [Camera], orders: [Order]) -> Bool {
+  outcomes.size == orders.size and every place, outcome in outcomes {
+    if outcome is :shot(shot) {
+      shot.satellite < cameras.size and shot.serves(orders[place], cameras[shot.satellite])
+    }
+  }
+}
+
+pub spec fn Plan.is_sound(self, cameras: [Camera], orders: [Order]) -> Bool {
+  are_served(@outcomes, cameras, orders)
+    and @agrees()
+    and @bookings.size == cameras.size
+    and every i, bookings in @bookings {
+      leave_time(bookings, cameras[i], orders)
+        and fit_in_store(bookings, cameras[i])
+        and have_true_turns(bookings, cameras[i], orders)
+    }
+}
+
+// A plan that's being made. An order has no chance until it's booked or crowded out.
+pub type Ledger {
+  pub readonly cameras: [Camera],
+  pub readonly orders: [Order],
+  pub readonly diaries: List<Diary>,
+  outcomes: List<Outcome>,
+}
+  claim are_served(@outcomes, @cameras, @orders)
+  claim @diaries.size == @cameras.size
+  claim every satellite, diary in @diaries { identical(diary.camera, @cameras[satellite]) }
+  claim every satellite, diary in @diaries {
+    every entry in diary.entries {
+      entry.order < @orders.size
+        and is_sight(entry.sight, diary.camera.orbit, @orders[entry.order].site, entry.second)
+        and @outcomes[entry.order] is :shot(shot)
+        and shot.satellite == satellite
+        and shot.second.seconds() == entry.second
+    }
+  }
+
+  claim every place, outcome in @outcomes {
+    if outcome is :shot(shot) {
+      shot.satellite < @diaries.size
+        and any entry in @diaries[shot.satellite].entries { entry.order == place }
+    }
+  }
+
+pub fn Ledger.new(cameras: [Camera], orders: [Order]) -> Ledger {
+  diaries = cameras.map(camera => Diary(camera))
+  Ledger { cameras, orders, diaries, outcomes: List.filled(orders.size, Outcome.no_chance) }
+}
+
+// Panics if the shot would break a rule, since only a bug in the planner could cause that.
+pub fn Ledger.book(edit self, place: Size, satellite: Size, second: Int) {
+  require @outcomes.get(place) is some(:no_chance)
+
+  Order { site, limits, span, .. } = @orders[place]
+  Camera { orbit, max_tilt, .. } = @cameras[satellite]
+  view = view_at(orbit, site, second)
+  is_in_span = span.start.micros() <= second * 1_000_000 < span.end.micros()
+  if not (is_in_span and limits.allow(view) and view.tilt <= max_tilt) {
+    panic("the planner proposed a shot that the order or the camera doesn't allow")
+  }
+
+  @diaries[satellite].book(Entry { order: place, second, sight: LineOfSight(orbit, site, second) })
+  @outcomes[place] = :shot(Shot { satellite, second: Moment.from_seconds(second), view })
+}
+
+pub fn Ledger.crowd_out(edit self, place: Size) {
+  require @outcomes.get(place) is some(:no_chance)
+
+  @outcomes[place] = :crowded_out
+}
+
+pub fn Ledger.plan(self) -> Plan {
+  claim result.is_sound(@cameras, @orders)
+
+  Plan { outcomes: @outcomes, bookings: List.filled_by(@diaries.size, i => @bookings_of(i)) }
+}
+
+fn Ledger.bookings_of(self, satellite: Size) -> List<Booking> {
+  require satellite < @diaries.size
+
+  spec camera = @cameras[satellite]
+  claim result.size == @diaries[satellite].entries.size
+  claim every i, booking in result {
+    booking.order == @diaries[satellite].entries[i].order
+      and booking.shot.satellite == satellite
+      and identical(@outcomes[booking.order], :shot(booking.shot))
+  }
+
+  claim leave_time(result, camera, @orders)
+  claim fit_in_store(result, camera)
+  claim have_true_turns(result, camera, @orders)
+
+  entries = @diaries[satellite].entries
+  var bookings = List<Booking>()
+  for i, entry in entries {
+    invariant have_true_turns(bookings, camera, @orders)
+    invariant every day: Int {
+      bookings.count(it => it.shot.second.seconds().floor_div(86_400) == day)
+        == entries[..i].count(it => day_of(it.second) == day)
+    }
+
+    :shot(shot) = @outcomes[entry.order] else panic("a booked order has no shot")
+    turn = if i == 0 { 0.0 } else { entries[i - 1].sight.turn_to(entry.sight) }
+    bookings.push(Booking { order: entry.order, shot, turn })
+  }
+
+  bookings
+}

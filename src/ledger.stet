@@ -191,7 +191,13 @@ fn Ledger.bookings_of(self, satellite: Size) -> List<Booking> {
   entries = @diaries[satellite].entries
   var bookings = List<Booking>()
   for i, entry in entries {
-    invariant have_true_turns(bookings, camera, @orders)
+    invariant every k, booking in bookings {
+      identical(
+        booking.turn,
+        if k == 0 { 0.0 } else { entries[k - 1].sight.turn_to(entries[k].sight) },
+      )
+    }
+
     invariant every day: Int {
       bookings.count(it => it.shot.second.seconds().floor_div(86_400) == day)
         == entries[..i].count(it => day_of(it.second) == day)

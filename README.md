@@ -1,5 +1,5 @@
 # overpass
-Finds when a fleet of satellites can photograph sites on the ground. Give it orbits, coordinates and limits on camera tilt and sun height. For each site it returns the windows to the whole second, the best moment in each, and the longest wait between them.
+Finds when a fleet of satellites can photograph sites on the ground. Give it orbits, coordinates and limits on camera tilt and sun height. For each site it returns the windows to the whole second, the best moment in each, and the longest wait between them. It also turns customers' orders into a [plan](#planning) that the fleet can fly.
 
 Add it to your project with `stet add PATH/TO/overpass space/overpass`, and then:
 
@@ -28,7 +28,7 @@ fn main() {
 }
 ```
 
-demo/main.stet does the same for three satellites and three sites. Build and run it with `stet build demo/main.stet -o tmp/demo && tmp/demo`.
+demo/main.stet does the same for three satellites and three sites, and then prints a plan. Build and run it with `stet build demo/main.stet -o tmp/demo && tmp/demo`.
 
 | Call | What it does |
 |-|-|
@@ -45,6 +45,70 @@ Angles are in degrees. The first four fail with `OutOfRange`, which names the fi
 - A `Window` is one satellite's run of chances. It includes `start` and stops just before `end`, and it's cut at the ends of the span. `best` is its second with the least tilt, and `view` is what `look` gives then.
 - A schedule's `windows` are in order of their starts. Those of different satellites may overlap.
 - `longest_wait` is the longest `Span` with no window from any satellite, counting the ones before the first window and after the last.
+
+## Planning
+A search offers one camera to everybody at once. `plan` gives each order a shot of its own, or says why it can't.
+
+```stet
+import time
+import space/overpass { Camera, Elements, Limits, Orbit, Order, Span, Target, plan }
+
+fn main() {
+  today = time.parse("2027-01-07T00:00:00Z") else panic("not a time")
+  orbit = Orbit(Elements {
+    epoch: today,
+    semi_major_axis_km: 6995.0,
+    inclination: 97.86,
+    ascending_node: 84.0,
+  })
+
+  camera = Camera(orbit, max_tilt: 45.0, turn_rate: 2.0, settling_seconds: 5, shots_per_day: 100)
+  lisbon = Order {
+    site: Target(latitude: 38.722, longitude: -9.139),
+    limits: Limits(max_tilt: 40.0, min_sun: 15.0),
+    span: Span(today, today + 7 * 24h),
+    priority: 1,
+  }
+
+  sintra = Order { ..lisbon, site: Target(38.80, -9.38) }
+  svalbard = Order { ..lisbon, site: Target(78.22, 15.65) }
+  found = plan([camera], [lisbon, sintra, svalbard])
+  for i, outcome in found.outcomes {
+    match outcome {
+      :shot(shot) => Console.print("order {i}: camera {shot.satellite} at {shot.second}")
+      :no_chance => Console.print("order {i}: no chance")
+      :crowded_out => Console.print("order {i}: crowded out")
+    }
+  }
+
+  for booking in found.bookings[0] {
+    Console.print("turn {booking.turn.to_fixed(2)} degrees to order {booking.order}")
+  }
+}
+```
+
+Lisbon and Sintra have the same best moment, so Sintra is shot seven seconds sooner:
+
+```text
+order 0: camera 0 at 2027-01-07T11:57:50.000Z
+order 1: camera 0 at 2027-01-07T11:57:43.000Z
+order 2: no chance
+turn 0.00 degrees to order 1
+turn 3.71 degrees to order 0
+```
+
+| Call | What it does |
+|-|-|
+| `Camera(orbit, max_tilt, turn_rate, settling_seconds, shots_per_day)` | A camera that tilts by 0 to 90 degrees, turns at 0.01 to 90 degrees a second, settles in 1 to 3,600 seconds and stores 0 or more shots in a UTC day. Anything else fails with `OutOfRange`. |
+| `Order { site, limits, span, priority }` | A request for one shot, by one camera at one whole second. The priority is any `Int`. |
+| `plan(cameras, orders)` | A `Plan`, with `outcomes` for the orders and `bookings` for the cameras, in the same order. Either list may be empty. |
+
+- An order's windows are those that `schedules` gives, with the smaller of its tilt limit and each camera's. They go by start, and then by satellite.
+- The *turn* between two shots is the angle between the camera's lines of sight, against the stars. They have to be at least `settling_seconds + turn / turn_rate` apart. A second is *free* if it's that far from every shot that the camera has booked, and that day's store isn't full.
+- Orders are ranked by higher priority, then by the earlier end of their spans, and then by their places in the list. Each in turn takes the first of its windows that has a free second, and in it the free second with the least tilt, or the earliest of those that tie. Two orders never share a shot.
+- **A booked shot never moves, so another plan might serve more orders.**
+- An `Outcome` is a `:shot` with its `satellite`, `second` and `view`, or `:no_chance` if the order has no windows, or `:crowded_out` if none of them has a free second.
+- A camera's bookings are in time order. Each has its `order`'s place in the list, its `shot`, and the `turn` from the one before, which is 0 for the first.
 
 ## How close to life it is
 Orbits are Kepler's ellipses with the steady drift from the Earth's bulge (J2), so a sun-synchronous one keeps pace with the sun. There's no drag or short wobble, so a real low satellite will be kilometers from its prediction, and more with each day. Use fresh elements. Those in a TLE are meant for another model (SGP4), and need converting. The sun is good to about 0.01° from 1950 to 2050. Clouds, hills and refraction are left out.
@@ -64,23 +128,43 @@ Kepler's equation is solved eight times at once, with a satellite in each SIMD l
 - **Low, nearly round orbits are solved for,** if the camera stays well inside the horizon (src/cruise.stet). Sites are grouped into regions, and each satellite jumps from one visit of a region to the next (scout). Polynomials follow it through the visit (track), and give the windows of 16 sites at a time (flyover). About three in a thousand are too close to call, and are graded like the others below.
 - **Any other orbit is swept,** which takes several times as long for each window, and far longer over a single site. It's placed every 32 seconds, bounds rule out the sites that are too far or too dark, and every second in between is graded (sweep). One that's too close to call is settled by `look`. That's slowest where the tilt doesn't change at all, since every second then ties for best. A perfectly stationary satellite takes 0.6 s for a day over 100 sites, and one that's inclined by 0.05° takes 0.01 s.
 
+bench/orders.stet times plans for 200 such satellites and 20,000 orders around 60 cities, each with its own limits and a span of up to 14 days:
+
+| Cameras | Shots | Crowded out | Time | On one core | Memory |
+|-|-:|-:|-:|-:|-:|
+| 25° to 50° of tilt, 1.5° to 3° a second, 100 to 200 shots a day | 17,275 | 28 | 0.4 s | 1.0 s | 50 MB |
+| 45° to 90° of tilt | 17,329 | 2 | 0.9 s | 1.8 s | 120 MB |
+| 1 to 3 shots a day | 5,876 | 11,427 | 0.5 s | 1.8 s | 50 MB |
+| 0.01° to 0.02° a second | 16,047 | 1,256 | 0.8 s | 2.4 s | 50 MB |
+| Eight are geosynchronous or on Molniya orbits | 17,315 | 32 | 3.4 s | 5.9 s | 60 MB |
+
+A plan doesn't list every window. It lists when each camera comes near each region, a day at a time (timetable). An order goes through those until it has a free second (opening), and only the ones that might serve it are swept (prospect). These take longer:
+- With 200 cameras that all tilt by 90° and turn at 0.01° a second, it's 5 s. With the second row's cameras and orders that allow no tilt at all, it's 7 s. With those cameras and sites all over the globe, it's 5 s and 2.5 GB.
+- A window that lasts for days is swept to its end. One geosynchronous camera in the fleet takes 19 s if every order lasts 14 days and accepts the night, and 0.7 s if they want daylight.
+- An order that gets no shot is followed to the end of its span, which takes about 2 s a year with 200 cameras.
+
 ## What's proved, checked and tested
 **Proved,** for every call that returns:
 - There's a schedule for each target, in the same order. A window's `view` is what `look` gives for its satellite and that target at its best moment, to the last bit.
 - Windows are in order of their starts, and then of their satellites.
 - The longest wait is inside the span, none of the schedule's windows falls in it, and no other such stretch is longer. Of equal ones it's the first, and an empty one is at the span's start.
 - Every target is put in a region, and every satellite is assigned to the solver or the sweep. Each pass that those hand back for a target is one of its windows, with the same start, end and best moment. All that happens in between is only tested, so a solver or a sweep that skipped a satellite, dropped a pass or handed back nothing would meet this.
-- A target or a pair of limits is refused exactly when a number is out of its range. So is an orbit, except that rounding may decide one that's within a millimeter of a limit on its height.
+- A target, a camera or a pair of limits is refused exactly when a number is out of its range. So is an orbit, except that rounding may decide one that's within a millimeter of a limit on its height.
 - A span's ends are rounded up to whole seconds. It's refused exactly when its end is then the earlier one, or is past the last second that a `Moment` holds.
+- A plan has an outcome for each order and a list for each camera. The lists are in time order, and have just the orders' shots, each once and on its own camera. A shot's `view` is what `look` gives, and a booking's `turn` is measured from the shot before.
 
-**Checked on every call.** It's proved that no schedule gets past these checks. If a bug in the search broke one, the call would panic.
+**Checked on every call.** It's proved that no schedule or plan gets past these checks. If a bug in the search or the planner broke one, the call would panic.
 - At a window's best moment, `look` has the satellite above the target's horizon, the sun high enough and the tilt within the limit.
 - Two windows of one satellite in one schedule never overlap or touch.
 - A window is inside the span, and its best moment is inside the window.
+- A camera has time to turn and settle between any two of its shots, and takes no more in a UTC day than it can store.
+- A shot is inside its order's span, with the satellite above the site's horizon, and within the order's limits and the camera's.
 
 **Only tested:**
 - That every pass is found, that each starts and ends on the right second, and that its best moment has the least tilt. Random fleets are compared with a plain version that shares no code with the package and tries every second (tests/plain.tests). With limits that a second meets exactly, and for a few pairs of two full-size searches, they're compared with `look` at every second. Longer random searches are both solved and swept, and have to agree.
 - The bounds that let the search skip seconds and sites, which are derived by hand (cruise, scout, daylight, track, flyover, reach and refine). Tests measure them against the real orbit and sun, favoring satellites that only just cruise and limits that a second only just meets. Given grades that are within their bound, it's proved that the sweep marks exactly the seconds that are chances. Joining those into passes, and picking the best, is only tested.
 - That `look`'s angles are right. They're compared with that plain version, with textbook examples, and with how Landsat, Molniya and geostationary orbits behave.
-- That a search returns, and doesn't panic.
+- That each order gets the shot that the rules of booking give it, or the right reason for none, and so that nobody loses by an order that ranks below theirs. The ranking itself is proved, but a plan with no shots would meet every claim. Random plans are compared with a plain version that tries every second of each window (tests/plain_plan.tests), and with themselves less their lower orders. Some orders of full-size plans are booked again the plain way (test/full_plan.stet, and slow/all_plans.stet for the whole benchmark).
+- That a turn's angle is right, which is compared with the plain geometry, and the bounds that let a plan skip passes and seconds (timetable and diary).
+- That a search or a plan returns, and doesn't panic.
 - That its memory is in proportion to its satellites, its sites and its windows, for short searches of a few cities (tests/memory.tests).

@@ -1,6 +1,7 @@
-// Tells three customers when their sites can be photographed in the next three days.
+// Tells three customers when their sites can be photographed in the next three days, and then
+// plans a morning's orders.
 
-import overpass { Elements, Limits, Orbit, Span, Target, schedules }
+import overpass { Camera, Elements, Limits, Orbit, Order, Span, Target, plan, schedules }
 import time
 
 const names = ["Heron", "Kestrel", "Osprey"]
@@ -19,6 +20,11 @@ fn fleet(epoch: Moment) -> List<Orbit> {
 
 fn main() {
   today = time.parse("2027-01-07T00:00:00Z") else panic("not a time")
+  show_windows(today)
+  show_plan(today)
+}
+
+fn show_windows(today: Moment) {
   sites = [
     ("Nairobi", Target(latitude: -1.286, longitude: 36.817, height_km: 1.7)),
     ("Lisbon", Target(latitude: 38.722, longitude: -9.139)),
@@ -38,6 +44,43 @@ fn main() {
         "{window.start} for {window.end - window.start}, best after {window.best - window.start}"
       angles = "tilt {window.view.tilt.to_fixed(1)}, sun {window.view.sun.to_fixed(1)}"
       Console.print("  {names[window.satellite].pad_end(7)} {when} ({angles})")
+    }
+  }
+}
+
+fn show_plan(today: Moment) {
+  cameras = fleet(today).map(
+    orbit => Camera(orbit, max_tilt: 45.0, turn_rate: 2.0, settling_seconds: 5, shots_per_day: 2)
+  )
+  wanted = [
+    ("Lisbon", Target(38.722, -9.139), 1),
+    ("Sintra", Target(38.80, -9.38), 2),
+    ("Porto", Target(41.15, -8.61), 1),
+    ("Cascais", Target(38.70, -9.42), 1),
+    ("Faro", Target(37.02, -7.93), 0),
+    ("Svalbard", Target(78.223, 15.627), 1),
+  ]
+
+  (limits, span) = (Limits(max_tilt: 40.0, min_sun: 15.0), Span(today, today + 24h))
+  found = plan(cameras, wanted.map(((_, site, priority)) => Order { site, limits, span, priority }))
+
+  Console.print("\nToday's orders:")
+  for i, outcome in found.outcomes {
+    answer = match outcome {
+      :shot(shot) => "{names[shot.satellite]} at {shot.second} (tilt {shot.view.tilt.to_fixed(1)})"
+      :no_chance => "no chance"
+      :crowded_out => "crowded out"
+    }
+
+    Console.print("  {wanted[i].0.pad_end(8)} {answer}")
+  }
+
+  for satellite, bookings in found.bookings {
+    Console.print("{names[satellite]}: {bookings.size.with_noun("shot", "shots")}")
+    for booking in bookings {
+      Console.print(
+        "  {booking.shot.second} {wanted[booking.order].0} (turn {booking.turn.to_fixed(1)})"
+      )
     }
   }
 }

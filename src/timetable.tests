@@ -53,3 +53,24 @@ test "each chance is inside an approach that isn't ruled out" (seed: u64) {
     }
   }
 }
+
+test "a region is listed even if only its rim is in reach, at the very end of a cell" (seed: u64) {
+  var rng = random.new(seed)
+  midnight = day_of(today.seconds()) * day_seconds
+  second = midnight + rng.between(1, day_cells) * cell_seconds - 1
+  camera =
+    Camera(Orbit(any_elements(edit rng, today)), between_or_end(edit rng, 0.0, 90.0), 1.0, 1, 1)
+
+  // The center is straight ahead of the satellite.
+  below = camera.orbit.position_at(second).direction()
+  next = camera.orbit.position_at(second + 1)
+  ahead = next.minus(scaled(below, next.dot(below))).direction()
+  angle = reach_of(camera.orbit, camera.max_tilt, innermost_km) + max_radius
+  center = scaled(below, angle.cos()).minus(scaled(ahead, -angle.sin()))
+  runs = runs_near(Atlas([Target.toward(center)]), camera, midnight)
+  expect runs.any(run => run.start <= second < run.end)
+}
+
+fn scaled(v: Vector, factor: F64) -> Vector {
+  Vector { x: v.x * factor, y: v.y * factor, z: v.z * factor }
+}

@@ -184,3 +184,12 @@ test "one plan can have orders at both ends of time" {
 
   expect outcomes(plan([camera(shots_per_day: 0)], orders)) == ["crowded out", "crowded out"]
 }
+
+test "a lone order gets a long window's best moment, wherever in it that is" {
+  start = at("07T00:00:00") + 3h * each(0..8)
+  Order { site, .. } = lisbon()
+  (limits, span) = (Limits(40.0, -90.0), Span(start, start + 30h))
+  window = schedules([high_camera(1).orbit], [site], limits, span)[0].windows[0]
+  expect plan([high_camera(1)], [Order { site, limits, span, priority: 1 }]).outcomes
+    == [:shot(Shot { satellite: 0, second: window.best, view: window.view })]
+}

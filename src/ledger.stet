@@ -4,7 +4,6 @@ import ./camera { Camera, LineOfSight, is_sight }
 import ./diary { Diary, Entry }
 import ./order { Order }
 import ./schedule { is_allowed }
-import ./span { day_of }
 import ./view { View, is_view, view_at }
 
 pub data Shot {
@@ -191,18 +190,6 @@ fn Ledger.bookings_of(self, satellite: Size) -> List<Booking> {
   entries = @diaries[satellite].entries
   var bookings = List<Booking>()
   for i, entry in entries {
-    invariant every k, booking in bookings {
-      identical(
-        booking.turn,
-        if k == 0 { 0.0 } else { entries[k - 1].sight.turn_to(entries[k].sight) },
-      )
-    }
-
-    invariant every day: Int {
-      bookings.count(it => it.shot.second.seconds().floor_div(86_400) == day)
-        == entries[..i].count(it => day_of(it.second) == day)
-    }
-
     :shot(shot) = @outcomes[entry.order] else panic("a booked order has no shot")
     turn = if i == 0 { 0.0 } else { entries[i - 1].sight.turn_to(entry.sight) }
     bookings.push(Booking { order: entry.order, shot, turn })

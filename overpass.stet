@@ -26,6 +26,7 @@ pub type OutOfRange = input.OutOfRange
 pub type Plan = ledger.Plan
 pub type Schedule = schedule.Schedule
 pub type Shot = ledger.Shot
+pub type Slot = order.Slot
 pub type Span = span.Span
 pub type Target = target.Target
 pub type View = view.View
@@ -91,6 +92,9 @@ pub fn schedules(
 // then by their places in the list. Each takes the first of its windows that has a free second, and
 // in it the free second with the least tilt. A booked shot never moves, so another plan might serve
 // more orders.
+//
+// An order that carries a shot takes that one instead, if it's still allowed and is free at the
+// order's turn.
 pub fn plan(cameras: [Camera], orders: [Order]) -> Plan {
   claim result.outcomes.size == orders.size and result.bookings.size == cameras.size
 

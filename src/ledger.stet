@@ -144,15 +144,34 @@ pub fn Ledger.new(cameras: [Camera], orders: [Order]) -> Ledger {
   Ledger { cameras, orders, diaries, outcomes: List.filled(orders.size, Outcome.no_chance) }
 }
 
+// Books the shot that the order carries. Returns false if it has none, or if that would break a
+// rule.
+pub fn Ledger.keep_told_shot(edit self, place: Size) -> Bool {
+  told = @orders[place].told else return false
+  camera = @cameras.get(told.satellite) else return false
+  (site, second) = (@orders[place].site, told.second.seconds())
+  entry = Entry { order: place, second, sight: LineOfSight(camera.orbit, site, second) }
+  can_keep = can_take(@orders[place], camera, second, view_at(camera.orbit, site, second))
+    and @diaries[told.satellite].has_room_for(entry)
+
+  if can_keep { @book(place, told.satellite, second) }
+  can_keep
+}
+
+// Whether both the order and the camera allow a shot at this second, with this view.
+fn can_take(order: Order, camera: Camera, second: Int, view: View) -> Bool {
+  order.span.start.micros() <= second * 1_000_000 < order.span.end.micros()
+    and order.limits.allow(view)
+    and view.tilt <= camera.max_tilt
+}
+
 // Panics if the shot would break a rule, since only a bug in the planner could cause that.
 pub fn Ledger.book(edit self, place: Size, satellite: Size, second: Int) {
   require @outcomes.get(place) is some(:no_chance)
 
-  Order { site, limits, span, .. } = @orders[place]
-  Camera { orbit, max_tilt, .. } = @cameras[satellite]
+  (orbit, site) = (@cameras[satellite].orbit, @orders[place].site)
   view = view_at(orbit, site, second)
-  is_in_span = span.start.micros() <= second * 1_000_000 < span.end.micros()
-  if not (is_in_span and limits.allow(view) and view.tilt <= max_tilt) {
+  if not can_take(@orders[place], @cameras[satellite], second, view) {
     panic("the planner proposed a shot that the order or the camera doesn't allow")
   }
 

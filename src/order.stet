@@ -5,7 +5,19 @@ import ./target { Target }
 import ./view { Limits }
 
 // A request for one shot.
-pub data Order { site: Target, limits: Limits, span: Span, priority: Int }
+pub data Order {
+  site: Target,
+  limits: Limits,
+  span: Span,
+  priority: Int,
+  told: Slot? = none,  // This is the shot that its customer was told about.
+}
+
+// Which camera takes a shot, and when.
+pub data Slot {
+  satellite: Int,  // This is a position in the list of cameras, which may no longer have it.
+  second: Moment,  // This is rounded down to a whole second.
+}
 
 // Returns the orders' positions, from the highest rank to the lowest.
 pub fn ranking(orders: [Order]) -> List<Size> {

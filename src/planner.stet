@@ -19,6 +19,8 @@ pub fn plan_of(cameras: [Camera], orders: [Order]) -> Plan {
     var hunts =
       parallel.map(places, place => Hunt.begin(place, orders[place], timetable, books.diaries))
     for i, place in places {
+      // A carried shot waits for its order's turn, or it could be in the way of a higher order.
+      if books.keep_told_shot(place) { continue }
       match hunts[i].finish(edit timetable, books.diaries) {
         :free(Offer { satellite, piece }) => {
           prospect = Prospect(orders[place], cameras[satellite])

@@ -1,19 +1,25 @@
 // Plans for a few sites, in January 2027.
 
 import overpass {
-  Camera, Elements, Limits, Orbit, Order, Plan, Shot, Span, Target, plan, schedules,
+  Camera, Elements, Limits, Orbit, Order, Plan, Shot, Slot, Span, Target, plan, schedules,
 }
 import time
 
 // Takes a day of the month and a time, as in "07T11:57:50".
 fn at(when: Str) -> Moment { time.parse("2027-01-{when}Z") else panic("not a time") }
 
-fn camera(max_tilt: F64 = 45.0, turn_rate: F64 = 2.0, shots_per_day: Int = 100) -> Camera {
+fn camera(
+  max_tilt: F64 = 45.0,
+  turn_rate: F64 = 2.0,
+  shots_per_day: Int = 100,
+  mean_anomaly: F64 = 0.0,
+) -> Camera {
   orbit = Orbit(Elements {
     epoch: at("07T00:00:00"),
     semi_major_axis_km: 6995.0,
     inclination: 97.86,
     ascending_node: 84.0,
+    mean_anomaly,
   })
 
   Camera(orbit, max_tilt, turn_rate, 5, shots_per_day)
@@ -192,4 +198,108 @@ test "a lone order gets a long window's best moment, wherever in it that is" {
   window = schedules([high_camera(1).orbit], [site], limits, span)[0].windows[0]
   expect plan([high_camera(1)], [Order { site, limits, span, priority: 1 }]).outcomes
     == [:shot(Shot { satellite: 0, second: window.best, view: window.view })]
+}
+
+fn carrying(order: Order, when: Str, satellite: Int = 0) -> Order {
+  Order { ..order, told: Slot { satellite, second: at(when) } }
+}
+
+test "an order keeps its shot, though an earlier window is free" {
+  found = plan([camera()], [carrying(lisbon(), each("11T11:30:36", "11T11:30:36.9"))])
+  expect outcomes(found) == ["11T11:30:36 tilt 3.69"]
+}
+
+test "two neighbors keep the shots that they had" {
+  found = plan([camera()], [carrying(lisbon(), "07T11:57:50"), carrying(sintra(), "07T11:57:43")])
+  expect outcomes(found) == ["07T11:57:50 tilt 39.77", "07T11:57:43 tilt 38.75"]
+  expect shots(found) == ["1 at 07T11:57:43", "0 at 07T11:57:50"]
+  expect turns(found) == ["0.00", "3.71"]
+}
+
+test "an order keeps its shot, though a cancellation frees a better second" {
+  found = plan([camera()], [carrying(sintra(), "07T11:57:43")])
+  expect outcomes(found) == ["07T11:57:43 tilt 38.75"]
+  expect turns(found) == ["0.00"]
+  expect shots(plan([camera()], [sintra()])) == ["0 at 07T11:57:50"]
+}
+
+test "a newcomer is booked around a kept shot" {
+  found = plan([camera()], [carrying(lisbon(), "07T11:57:46"), sintra()])
+  expect outcomes(found) == ["07T11:57:46 tilt 39.80", "07T11:57:53 tilt 38.68"]
+  expect turns(found) == ["0.00", "3.98"]
+}
+
+test "a kept shot's view comes from the fresh orbit" {
+  fresh = camera(mean_anomaly: 0.2)
+  order = Order { ..lisbon(), span: Span(at("11T00:00:00"), at("12T00:00:00")) }
+  expect outcomes(plan([fresh], [carrying(order, "11T11:30:36")])) == ["11T11:30:36 tilt 4.39"]
+  expect outcomes(plan([fresh], [order])) == ["11T11:30:33 tilt 3.80"]
+}
+
+test "a kept shot stays on its camera" {
+  found = plan([camera(), camera()], [carrying(lisbon(), "11T11:30:36", satellite: 1)])
+  expect shots(found, 0).is_empty()
+  expect shots(found, 1) == ["0 at 11T11:30:36"]
+}
+
+test "an order whose camera is gone is booked as though it carried nothing" {
+  order =
+    carrying(lisbon(), "11T11:30:36", satellite: each(1, -1, Int.max_value(), Int.min_value()))
+  found = plan([camera()], [order, sintra(), order_for(78.22, 15.65)])
+  expect outcomes(found) == ["07T11:57:50 tilt 39.77", "07T11:57:43 tilt 38.75", "no chance"]
+  expect outcomes(plan([], [order])) == ["no chance"]
+}
+
+// Plans with the last order's shot and without it, and expects no difference.
+fn expect_last_is_not_kept(cameras: [Camera], orders: [Order]) {
+  var bare = copy orders
+  bare[bare.size - 1].told = none
+  (found, expected) = (plan(cameras, orders), plan(cameras, bare))
+  expect (found.outcomes, found.bookings) == (expected.outcomes, expected.bookings)
+}
+
+test "a shot isn't kept if it's now too steep, too dark or hidden" {
+  steep = carrying(lisbon(), "07T11:57:50")
+  expect_last_is_not_kept([camera(max_tilt: 39.0)], [steep])
+  expect_last_is_not_kept([camera()], [Order { ..steep, limits: Limits(39.0, 15.0) }])
+  expect_last_is_not_kept([camera()], [Order { ..steep, limits: Limits(40.0, 30.0) }])
+
+  // Half a lap on, Lisbon is nearly straight down, through the Earth.
+  expect_last_is_not_kept([camera(mean_anomaly: 180.0)], [carrying(lisbon(), "11T11:30:36")])
+}
+
+test "a shot is only kept from its span's first second to its last" {
+  order = Order { ..lisbon(), span: Span(at("11T11:30:29.5"), at("11T11:30:50")) }
+  expect shots(plan([camera()], [carrying(order, "11T11:30:30")])) == ["0 at 11T11:30:30"]
+  expect shots(plan([camera()], [carrying(order, "11T11:30:49.9")])) == ["0 at 11T11:30:49"]
+  expect_last_is_not_kept([camera()], [carrying(order, each("11T11:30:29.9", "11T11:30:50"))])
+}
+
+test "a shot at either end of time is outside the span" {
+  second = Moment.checked_from_micros(each(-(1 << 59), 1 << 59)) else panic("not a moment")
+  expect_last_is_not_kept([camera()], [Order { ..lisbon(), told: Slot { satellite: 0, second } }])
+}
+
+test "a shot isn't kept if the camera has no time to turn to it, or no room to store it" {
+  first = carrying(lisbon(), "07T11:57:50")
+  second = carrying(sintra(), "07T11:57:43")
+  expect_last_is_not_kept([camera(turn_rate: 1.0)], [first, second])
+  expect_last_is_not_kept([camera(shots_per_day: 1)], [first, second])
+  expect_last_is_not_kept([camera(shots_per_day: 0)], [first])
+  expect_last_is_not_kept([camera()], [first, first])
+}
+
+test "a carried shot gives way to an order that ranks above it" {
+  urgent = Order { ..sintra(), priority: 2 }
+  found = plan([camera()], [carrying(lisbon(), "07T11:57:50"), urgent])
+  expect outcomes(found) == ["07T11:57:43 tilt 39.87", "07T11:57:50 tilt 38.65"]
+
+  // It doesn't hold a place in the store either.
+  small = plan([camera(shots_per_day: 1)], [carrying(lisbon(), "07T11:57:40"), urgent])
+  expect shots(small) == ["1 at 07T11:57:50", "0 at 10T11:13:23"]
+}
+
+test "a higher order only moves a carried shot that's in its way" {
+  found = plan([camera()], [carrying(lisbon(), "07T11:57:58"), Order { ..sintra(), priority: 2 }])
+  expect shots(found) == ["1 at 07T11:57:50", "0 at 07T11:57:58"]
 }

@@ -24,6 +24,8 @@ pub data Booking {
 pub data Plan {
   outcomes: List<Outcome>,        // There's one for each order.
   bookings: List<List<Booking>>,  // There's a list for each camera, in time order.
+  // The positions of the orders that carried a shot and didn't get it, lowest first.
+  changed: List<Size> = [],
 }
 
 // Whether the shot's view is true, and both the order and the camera allow it.
@@ -188,7 +190,22 @@ pub fn Ledger.crowd_out(edit self, place: Size) {
 pub fn Ledger.plan(self) -> Plan {
   claim result.is_sound(@cameras, @orders)
 
-  Plan { outcomes: @outcomes, bookings: List.filled_by(@diaries.size, i => @bookings_of(i)) }
+  bookings = List.filled_by(@diaries.size, i => @bookings_of(i))
+  Plan { outcomes: @outcomes, bookings, changed: changed_places(@orders, @outcomes) }
+}
+
+fn changed_places(orders: [Order], outcomes: [Outcome]) -> List<Size> {
+  var places = List<Size>()
+  for place, order in orders {
+    told = order.told else continue
+    is_kept = outcomes[place] is :shot(shot)
+      and shot.satellite == told.satellite
+      and shot.second.seconds() == told.second.seconds()
+
+    if not is_kept { places.push(place) }
+  }
+
+  places
 }
 
 fn Ledger.bookings_of(self, satellite: Size) -> List<Booking> {

@@ -207,6 +207,7 @@ fn carrying(order: Order, when: Str, satellite: Int = 0) -> Order {
 test "an order keeps its shot, though an earlier window is free" {
   found = plan([camera()], [carrying(lisbon(), each("11T11:30:36", "11T11:30:36.9"))])
   expect outcomes(found) == ["11T11:30:36 tilt 3.69"]
+  expect found.changed == []
 }
 
 test "two neighbors keep the shots that they had" {
@@ -214,12 +215,14 @@ test "two neighbors keep the shots that they had" {
   expect outcomes(found) == ["07T11:57:50 tilt 39.77", "07T11:57:43 tilt 38.75"]
   expect shots(found) == ["1 at 07T11:57:43", "0 at 07T11:57:50"]
   expect turns(found) == ["0.00", "3.71"]
+  expect found.changed == []
 }
 
 test "an order keeps its shot, though a cancellation frees a better second" {
   found = plan([camera()], [carrying(sintra(), "07T11:57:43")])
   expect outcomes(found) == ["07T11:57:43 tilt 38.75"]
   expect turns(found) == ["0.00"]
+  expect found.changed == []
   expect shots(plan([camera()], [sintra()])) == ["0 at 07T11:57:50"]
 }
 
@@ -227,12 +230,15 @@ test "a newcomer is booked around a kept shot" {
   found = plan([camera()], [carrying(lisbon(), "07T11:57:46"), sintra()])
   expect outcomes(found) == ["07T11:57:46 tilt 39.80", "07T11:57:53 tilt 38.68"]
   expect turns(found) == ["0.00", "3.98"]
+  expect found.changed == []
 }
 
 test "a kept shot's view comes from the fresh orbit" {
   fresh = camera(mean_anomaly: 0.2)
   order = Order { ..lisbon(), span: Span(at("11T00:00:00"), at("12T00:00:00")) }
-  expect outcomes(plan([fresh], [carrying(order, "11T11:30:36")])) == ["11T11:30:36 tilt 4.39"]
+  found = plan([fresh], [carrying(order, "11T11:30:36")])
+  expect outcomes(found) == ["11T11:30:36 tilt 4.39"]
+  expect found.changed == []
   expect outcomes(plan([fresh], [order])) == ["11T11:30:33 tilt 3.80"]
 }
 
@@ -240,6 +246,7 @@ test "a kept shot stays on its camera" {
   found = plan([camera(), camera()], [carrying(lisbon(), "11T11:30:36", satellite: 1)])
   expect shots(found, 0).is_empty()
   expect shots(found, 1) == ["0 at 11T11:30:36"]
+  expect found.changed == []
 }
 
 test "an order whose camera is gone is booked as though it carried nothing" {
@@ -247,15 +254,16 @@ test "an order whose camera is gone is booked as though it carried nothing" {
     carrying(lisbon(), "11T11:30:36", satellite: each(1, -1, Int.max_value(), Int.min_value()))
   found = plan([camera()], [order, sintra(), order_for(78.22, 15.65)])
   expect outcomes(found) == ["07T11:57:50 tilt 39.77", "07T11:57:43 tilt 38.75", "no chance"]
-  expect outcomes(plan([], [order])) == ["no chance"]
+  expect found.changed == [0]
+  expect plan([], [order]) == Plan { outcomes: [:no_chance], bookings: [], changed: [0] }
 }
 
-// Plans with the last order's shot and without it, and expects no difference.
+// Expects the last order to be booked as though it carried nothing, and to be the one that's
+// changed.
 fn expect_last_is_not_kept(cameras: [Camera], orders: [Order]) {
   var bare = copy orders
   bare[bare.size - 1].told = none
-  (found, expected) = (plan(cameras, orders), plan(cameras, bare))
-  expect (found.outcomes, found.bookings) == (expected.outcomes, expected.bookings)
+  expect plan(cameras, orders) == Plan { ..plan(cameras, bare), changed: [orders.size - 1] }
 }
 
 test "a shot isn't kept if it's now too steep, too dark or hidden" {
@@ -293,6 +301,7 @@ test "a carried shot gives way to an order that ranks above it" {
   urgent = Order { ..sintra(), priority: 2 }
   found = plan([camera()], [carrying(lisbon(), "07T11:57:50"), urgent])
   expect outcomes(found) == ["07T11:57:43 tilt 39.87", "07T11:57:50 tilt 38.65"]
+  expect found.changed == [0]
 
   // It doesn't hold a place in the store either.
   small = plan([camera(shots_per_day: 1)], [carrying(lisbon(), "07T11:57:40"), urgent])
@@ -302,4 +311,25 @@ test "a carried shot gives way to an order that ranks above it" {
 test "a higher order only moves a carried shot that's in its way" {
   found = plan([camera()], [carrying(lisbon(), "07T11:57:58"), Order { ..sintra(), priority: 2 }])
   expect shots(found) == ["1 at 07T11:57:50", "0 at 07T11:57:58"]
+  expect found.changed == []
+}
+
+test "the same second on another camera is a change" {
+  found = plan([camera()], [carrying(lisbon(), "07T11:57:50", satellite: 1)])
+  expect shots(found) == ["0 at 07T11:57:50"]
+  expect found.changed == [0]
+}
+
+test "the changed orders are listed by their places, whatever their ranks and outcomes" {
+  hurried = Order { ..lisbon(), span: Span(at("11T11:30:00"), at("11T11:30:03")) }
+  orders = [
+    carrying(hurried, "11T11:30:00"),
+    Order { ..carrying(hurried, "11T11:30:01"), priority: 3 },
+    porto(),
+    Order { ..carrying(sintra(), "07T00:00:00"), priority: 2 },
+  ]
+
+  found = plan([camera()], orders)
+  expect found.outcomes[0] == :crowded_out
+  expect found.changed == [0, 3]
 }

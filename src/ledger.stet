@@ -2,7 +2,7 @@
 
 import ./camera { Camera, LineOfSight, is_sight }
 import ./diary { Diary, Entry }
-import ./order { Order }
+import ./order { Order, Slot }
 import ./schedule { is_allowed }
 import ./view { View, is_view, view_at }
 
@@ -14,6 +14,12 @@ pub data Shot {
 
 // An order has no chance if it has no windows, and is crowded out if none has a free second.
 pub type Outcome = shot(Shot) | no_chance | crowded_out
+
+// What an order carries into the next plan, to keep this outcome's shot.
+pub fn Outcome.slot(self) -> Slot? {
+  :shot(shot) = self else return none
+  Slot { satellite: shot.satellite, second: shot.second }
+}
 
 pub data Booking {
   order: Size,  // This is a position in the list of orders.

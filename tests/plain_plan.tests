@@ -35,6 +35,16 @@ fn is_free(wanted: Taken, camera: Camera, booked: [Taken]) -> Bool {
     )
 }
 
+// The second that the order carries, as a window of its own, if it's in one of that camera's.
+fn told_window(order: Order, windows: [Window]) -> Window? {
+  told = try order.told
+  window = try windows.first_where(
+    it => it.satellite == told.satellite and it.start <= told.second < it.end
+  )
+  start = told.second.round_down(1s)
+  Window { ..window, start, end: start + 1s }
+}
+
 fn Job.best_in(self, window: Window, order: Int, taken: [Taken]) -> Taken? {
   satellite = window.satellite
   (camera, booked) = (@cameras[satellite], taken.filter(it => it.shot.satellite == satellite))
@@ -53,9 +63,17 @@ fn Job.best_in(self, window: Window, order: Int, taken: [Taken]) -> Taken? {
 pub fn Job.expect_plain_plan(self, found: Plan) {
   var places = List.filled_by(@orders.size, i => i), taken = List<Taken>()
   places.sort_by(i => (-i128(@orders[i].priority), @orders[i].span.end, i))
+  var changed = List<Int>()
   for place in places {
-    var outcome = Outcome.no_chance
-    for window in @windows_of(@orders[place]) {
+    var outcome = Outcome.no_chance, windows = @windows_of(@orders[place])
+    if told_window(@orders[place], windows) is some(told)
+        and @best_in(told, place, taken) is not none {
+      windows = [told]
+    } else if @orders[place].told is not none {
+      changed.push(place)
+    }
+
+    for window in windows {
       outcome = :crowded_out
       best = @best_in(window, place, taken) else continue
       outcome = :shot(best.shot)
@@ -66,6 +84,7 @@ pub fn Job.expect_plain_plan(self, found: Plan) {
     expect found.outcomes[place] == outcome
   }
 
+  expect found.changed.map(place => Int(place)) == changed.sorted()
   expect (found.outcomes.size, found.bookings.size) == (@orders.size, @cameras.size)
   for satellite, bookings in found.bookings {
     booked = taken.filter(it => it.shot.satellite == satellite).sorted_by(it => it.shot.second)

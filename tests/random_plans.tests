@@ -1,4 +1,4 @@
-import overpass { Camera, Elements, Limits, Orbit, Order, Span, look, plan }
+import overpass { Camera, Elements, Limits, Orbit, Order, Plan, Slot, Span, look, plan }
 import random { Rng }
 import ./plain { Site }
 import ./plain_plan { Job }
@@ -76,6 +76,46 @@ fn any_job(seed: u64) -> Job {
   }
 }
 
+// The job after its customers were told of their shots, and things have changed. Orbits have
+// drifted, a camera may be gone, and orders are cancelled, new, promoted or carry the wrong shot.
+fn later_job(edit rng: Rng, job: Job) -> Job {
+  var later = Job { cameras: [], fleet: [], orders: [], sites: [] }
+  for i in 0..job.cameras.size - if rng.chance(0.2) { 1 } else { 0 } {
+    drift = between_or_end(edit rng, 0.0, 1.0).powi(3)
+    elements = Elements { ..job.fleet[i], mean_anomaly: job.fleet[i].mean_anomaly + drift }
+    Camera { max_tilt, turn_rate, settling_seconds, shots_per_day, .. } = job.cameras[i]
+    later.fleet.push(elements)
+    later.cameras.push(
+      Camera(Orbit(elements), max_tilt, turn_rate, settling_seconds, shots_per_day)
+    )
+  }
+
+  for i, outcome in plan(job.cameras, job.orders).outcomes {
+    var order = Order { ..job.orders[i], told: outcome.slot() }
+    near = order.told?.second else order.span.end
+    match rng.below(10) {
+      0 => continue
+      1 => order.told = none
+      2 => order.priority += 1
+      3 | 4 => order.told = Slot {
+        satellite: rng.between(-1, job.cameras.size),
+        second: near + 1ms * rng.between(-20_000, 20_000),
+      }
+      else => {}
+    }
+
+    later.orders.push(order)
+    later.sites.push(job.sites[i])
+  }
+
+  later
+}
+
+fn any_later_job(seed: u64) -> Job {
+  var rng = random.new(~seed)
+  later_job(edit rng, any_job(seed))
+}
+
 test "random orders get the plain version's plan" (seed: u64) {
   set_time_limit(120s)
   job = any_job(seed)
@@ -124,9 +164,39 @@ test "the random jobs have every kind of outcome" {
 
 test "nobody's outcome depends on the orders that rank below theirs" (seed: u64, pick: u8) {
   set_time_limit(120s)
-  Job { cameras, orders, .. } = any_job(seed)
+  Job { cameras, orders, .. } = each(any_job(seed), any_later_job(seed))
+  if orders.is_empty() { return }
   rank = List.filled_by(orders.size, i => (-orders[i].priority, orders[i].span.end, i))
   kept = rank.filter(it => it <= rank[pick % orders.size]).map(it => it.2)
   with_all = plan(cameras, orders).outcomes
   expect plan(cameras, kept.map(i => orders[i])).outcomes == kept.map(i => with_all[i])
+}
+
+test "random orders that carry shots get the plain version's plan" (seed: u64) {
+  set_time_limit(120s)
+  job = any_later_job(seed)
+  job.expect_plain_plan(plan(job.cameras, job.orders))
+}
+
+test "hundreds of orders that carry shots get the plain version's plan" {
+  set_time_limit(120s)
+  var rng = random.new(u64(each(0..4)))
+  first = job_of(edit rng, 100_000, low_elements, crowd: 150)
+  job = later_job(edit rng, first)
+  job.expect_plain_plan(plan(job.cameras, job.orders))
+}
+
+test "the later jobs have both kept shots and changed ones" {
+  jobs = List.filled_by(30, seed => any_later_job(u64(seed)))
+  carried = jobs.sum(job => job.orders.count(order => order.told is not none))
+  changed = jobs.sum(job => plan(job.cameras, job.orders).changed.size)
+  expect changed > 40 and carried - changed > 40
+}
+
+test "planning again with each order's shot changes nothing" (seed: u64) {
+  set_time_limit(120s)
+  Job { cameras, orders, .. } = each(any_job(seed), any_later_job(seed))
+  first = plan(cameras, orders)
+  again = List.filled_by(orders.size, i => Order { ..orders[i], told: first.outcomes[i].slot() })
+  expect plan(cameras, again) == Plan { ..first, changed: [] }
 }

@@ -1,9 +1,9 @@
 // Times plans for 200 cameras and 20,000 orders around 60 cities: orders [JOB…].
 //
 // Every order has its own limits and span. Each job prints a digest of its plan, so that two builds
-// can be compared.
+// can be compared. It's then planned again, with each order carrying its shot.
 
-import overpass { Camera, Elements, Limits, Orbit, Order, Span, plan }
+import overpass { Camera, Elements, Limits, Orbit, Order, Plan, Span, plan }
 import random
 import ./planning { between, fleet_of, mixed, sites_of, today }
 
@@ -32,9 +32,9 @@ fn high_orbit(i: Int) -> Orbit {
   })
 }
 
-pub fn morning_of(job: Job) -> (List<Camera>, List<Order>) {
+pub fn morning_of(job: Job, drift: F64 = 0.0) -> (List<Camera>, List<Order>) {
   var rng = random.new(1), cameras = List<Camera>(), orders = List<Order>()
-  for i, low_orbit in fleet_of(edit rng, 200) {
+  for i, low_orbit in fleet_of(edit rng, 200, drift) {
     cameras.push(
       Camera(
         if i < job.high { high_orbit(i) } else { low_orbit },
@@ -61,6 +61,21 @@ pub fn morning_of(job: Job) -> (List<Camera>, List<Order>) {
   (cameras, orders)
 }
 
+// The job's cameras, with each low one about 5 km farther along its orbit.
+pub fn fresh_cameras(job: Job) -> List<Camera> { morning_of(job, drift: 0.04).0 }
+
+pub fn carrying_shots(orders: [Order], found: Plan) -> List<Order> {
+  List.filled_by(orders.size, i => Order { ..orders[i], told: found.outcomes[i].slot() })
+}
+
+fn run_again(why: Str, cameras: [Camera], orders: [Order]) {
+  began = Clock.monotonic()
+  found = plan(cameras, orders)
+  Log.line("  {why} took {Clock.monotonic() - began}")
+  carried = orders.count(order => order.told is not none)
+  Console.print("  {why}: {found.changed.size} of {carried} changed")
+}
+
 fn run(job: Job) {
   (cameras, orders) = morning_of(job)
   began = Clock.monotonic()
@@ -77,6 +92,11 @@ fn run(job: Job) {
   shots = found.outcomes.count(outcome => outcome is :shot(_))
   crowded = found.outcomes.count(outcome => outcome is :crowded_out)
   Console.print("{job.name}: {shots} shots, {crowded} crowded out, digest {digest}")
+
+  told = carrying_shots(orders, found)
+  run_again("the same again", cameras, told)
+  run_again("200 cancelled", cameras, told[200..])
+  run_again("fresh orbits", fresh_cameras(job), told)
 }
 
 fn main() {

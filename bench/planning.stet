@@ -10,8 +10,9 @@ const equator_km = 6378.137
 
 pub fn between(edit rng: Rng, low: F64, high: F64) -> F64 { low + (high - low) * rng.float() }
 
-// Three in four keep pace with the sun, which takes a steeper orbit the higher they fly.
-pub fn fleet_of(edit rng: Rng, count: Size) -> List<Orbit> {
+// Three in four keep pace with the sun, which takes a steeper orbit the higher they fly. `drift`
+// moves each along its orbit, in degrees.
+pub fn fleet_of(edit rng: Rng, count: Size, drift: F64 = 0.0) -> List<Orbit> {
   var orbits = List<Orbit>()
   for i in 0..count {
     km = equator_km + between(edit rng, 450.0, 700.0)
@@ -22,7 +23,7 @@ pub fn fleet_of(edit rng: Rng, count: Size) -> List<Orbit> {
       inclination: if i % 4 == 3 { 53.0 } else { (-(km / 12_352.0).pow(3.5)).acos().to_degrees() },
       ascending_node: between(edit rng, 0.0, 360.0),
       argument_of_perigee: between(edit rng, 0.0, 360.0),
-      mean_anomaly: between(edit rng, 0.0, 360.0),
+      mean_anomaly: between(edit rng, 0.0, 360.0) + drift,
     }))
   }
 

@@ -1,8 +1,9 @@
 // Plans the benchmark's mornings, with 200 cameras and 20,000 orders each. Some of the orders are
-// then booked again the plain way, around the shots of those that rank above them.
+// then booked again the plain way, around the shots of those that rank above them. So are some of
+// a second plan's, whose orbits have drifted and whose orders carry their shots.
 
-import overpass { Camera, Limits, Order, Outcome, Plan, Shot, Window, look, plan, schedules }
-import ../bench/orders as bench { Job, morning_of }
+import overpass { Camera, Limits, Order, Outcome, Plan, Shot, Slot, Window, look, plan, schedules }
+import ../bench/orders as bench { Job, carrying_shots, fresh_cameras, morning_of }
 import ../src/camera { LineOfSight }
 
 data Morning { cameras: List<Camera>, orders: List<Order>, found: Plan }
@@ -52,6 +53,13 @@ fn Morning.plain_outcome(self, place: Int) -> Outcome {
     windows.append(own.map(window => Window { ..window, satellite }))
   }
 
+  if @orders[place].told is some(Slot { satellite, second })
+      and windows.first_where(it => it.satellite == satellite and it.start <= second < it.end)
+        is some(window)
+      and @best_in(Window { ..window, start: second, end: second + 1s }, place) is some(kept) {
+    return :shot(kept)
+  }
+
   for window in windows.sorted_by(window => window.start) {
     if @best_in(window, place) is some(best) { return :shot(best) }
   }
@@ -59,17 +67,32 @@ fn Morning.plain_outcome(self, place: Int) -> Outcome {
   if windows.is_empty() { :no_chance } else { :crowded_out }
 }
 
-pub fn is_right(job: Job) -> Bool {
-  (cameras, orders) = morning_of(job)
-  morning = Morning { found: plan(cameras, orders), cameras, orders }
-  for place in 0..morning.orders.size by 500 {
-    if morning.found.outcomes[place] != morning.plain_outcome(place) {
-      Log.line("order {place} has the wrong outcome in {job.name}")
+// Tries every 500th order, and the first ten that changed.
+fn Morning.is_right(self, name: Str) -> Bool {
+  for place in List.filled_by(@orders.size / 500, i => Size(500 * i))
+      + @found.changed.first_items(10) {
+    if @found.outcomes[place] != @plain_outcome(place) {
+      Log.line("order {place} has the wrong outcome in {name}")
       return false
     }
   }
 
   true
+}
+
+pub fn is_right(job: Job) -> Bool {
+  (cameras, orders) = morning_of(job)
+  found = plan(cameras, orders)
+  (fresh, told) = (fresh_cameras(job), carrying_shots(orders, found))
+  if plan(cameras, told) != found {
+    Log.line("planning again changed {job.name}")
+    return false
+  }
+
+  Morning { cameras, orders, found }.is_right(job.name)
+    and Morning { cameras: fresh, orders: told, found: plan(fresh, told) }.is_right(
+      "{job.name}, with fresh orbits"
+    )
 }
 
 // slow/all_plans.stet tries the other jobs too.

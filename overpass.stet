@@ -101,6 +101,9 @@ pub fn plan(cameras: [Camera], orders: [Order]) -> Plan {
   // A camera takes just the shots that customers were promised.
   claim result.agrees()
 
+  // We write to each customer who was told of a shot and didn't get it, and to no others.
+  claim ledger.are_the_changed(result.changed, orders, result.outcomes)
+
   // It has time to turn and settle between any two of them, and can store each day's.
   claim every i, bookings in result.bookings {
     ledger.leave_time(bookings, cameras[i], orders) and ledger.fit_in_store(bookings, cameras[i])

@@ -101,6 +101,28 @@ pub spec fn Plan.agrees(self) -> Bool {
     }
 }
 
+// Whether the order carried a shot, and didn't get that camera in that second.
+spec fn is_changed(order: Order, outcome: Outcome) -> Bool {
+  order.told is some(told)
+    and not (outcome is :shot(shot)
+      and shot.satellite == told.satellite
+      and 0 <= told.second.micros() - shot.second.micros() < 1_000_000)
+}
+
+// Whether these are the positions of just the changed orders, each once and lowest first.
+pub spec fn are_the_changed(places: [Size], orders: [Order], outcomes: [Outcome]) -> Bool {
+  outcomes.size == orders.size
+    and (every j in 0..places.size {
+      every i in 0..j { places[i] < places[j] }
+    })
+    and (every place in places {
+      place < orders.size and is_changed(orders[place], outcomes[place])
+    })
+    and every place, order in orders {
+      if is_changed(order, outcomes[place]) { places.has(place) }
+    }
+}
+
 spec fn are_served(outcomes: [Outcome], cameras: [Camera], orders: [Order]) -> Bool {
   outcomes.size == orders.size and every place, outcome in outcomes {
     if outcome is :shot(shot) {
@@ -112,6 +134,7 @@ spec fn are_served(outcomes: [Outcome], cameras: [Camera], orders: [Order]) -> B
 pub spec fn Plan.is_sound(self, cameras: [Camera], orders: [Order]) -> Bool {
   are_served(@outcomes, cameras, orders)
     and @agrees()
+    and are_the_changed(@changed, orders, @outcomes)
     and @bookings.size == cameras.size
     and every i, bookings in @bookings {
       leave_time(bookings, cameras[i], orders)
@@ -197,14 +220,16 @@ pub fn Ledger.plan(self) -> Plan {
   claim result.is_sound(@cameras, @orders)
 
   bookings = List.filled_by(@diaries.size, i => @bookings_of(i))
-  Plan { outcomes: @outcomes, bookings, changed: changed_places(@orders, @outcomes) }
+  Plan { outcomes: @outcomes, bookings, changed: @changed_places() }
 }
 
-fn changed_places(orders: [Order], outcomes: [Outcome]) -> List<Size> {
+fn Ledger.changed_places(self) -> List<Size> {
+  claim are_the_changed(result, @orders, @outcomes)
+
   var places = List<Size>()
-  for place, order in orders {
+  for place, order in @orders {
     told = order.told else continue
-    is_kept = outcomes[place] is :shot(shot)
+    is_kept = @outcomes[place] is :shot(shot)
       and shot.satellite == told.satellite
       and shot.second.seconds() == told.second.seconds()
 

@@ -100,15 +100,40 @@ turn 3.71 degrees to order 0
 | Call | What it does |
 |-|-|
 | `Camera(orbit, max_tilt, turn_rate, settling_seconds, shots_per_day)` | A camera that tilts by 0 to 90 degrees, turns at 0.01 to 90 degrees a second, settles in 1 to 3,600 seconds and stores 0 or more shots in a UTC day. Anything else fails with `OutOfRange`. |
-| `Order { site, limits, span, priority }` | A request for one shot, by one camera at one whole second. The priority is any `Int`. |
-| `plan(cameras, orders)` | A `Plan`, with `outcomes` for the orders and `bookings` for the cameras, in the same order. Either list may be empty. |
+| `Order { site, limits, span, priority, told }` | A request for one shot, by one camera at one whole second. The priority is any `Int`. `told` is optional, and is for [planning again](#planning-again). |
+| `plan(cameras, orders)` | A `Plan`, with `outcomes` for the orders and `bookings` for the cameras, in the same order, and the `changed` orders. Either list may be empty. |
 
 - An order's windows are those that `schedules` gives, with the smaller of its tilt limit and each camera's. They go by start, and then by satellite.
 - The *turn* between two shots is the angle between the camera's lines of sight, against the stars. They have to be at least `settling_seconds + turn / turn_rate` apart. A second is *free* if it's that far from every shot that the camera has booked, and that day's store isn't full.
-- Orders are ranked by higher priority, then by the earlier end of their spans, and then by their places in the list. Each in turn takes the first of its windows that has a free second, and in it the free second with the least tilt, or the earliest of those that tie. Two orders never share a shot.
+- Orders are ranked by higher priority, then by the earlier end of their spans, and then by their places in the list. Each in turn takes the first of its windows that has a free second, and in it the free second with the least tilt, or the earliest of those that tie. An order that [carries a shot](#planning-again) tries that first. Two orders never share a shot.
 - **A booked shot never moves, so another plan might serve more orders.**
 - An `Outcome` is a `:shot` with its `satellite`, `second` and `view`, or `:no_chance` if the order has no windows, or `:crowded_out` if none of them has a free second.
 - A camera's bookings are in time order. Each has its `order`'s place in the list, its `shot`, and the `turn` from the one before, which is 0 for the first.
+
+### Planning again
+An order can carry the shot that its customer was told about, as `told: Slot { satellite, second }`. That's a camera's place in the list, counted from 0, and a moment, which is rounded down to a whole second. `outcome.slot()` gives an outcome's, or none if it has no shot. To carry on from the plan above, after Lisbon cancels:
+
+```stet
+  var orders: List<Order> = [lisbon, sintra, svalbard]
+  for i, outcome in found.outcomes { orders[i].told = outcome.slot() }
+  _ = orders.remove(0)
+
+  again = plan([camera], orders)
+  if again.outcomes[0] is :shot(shot) { Console.print("Sintra is at {shot.second}") }
+  Console.print("orders to write to: {again.changed}")
+```
+
+Sintra keeps its shot, though its best moment is now free:
+
+```text
+Sintra is at 2027-01-07T11:57:43.000Z
+orders to write to: []
+```
+
+- A kept shot is in its camera's list like any other. Its view and its turn come from the orbits that are given now.
+- **A shot isn't always kept.** The list has to have its camera, and it has to be inside the order's span, above the horizon and within both the order's limits and the camera's. It also has to be free at the order's turn, so an order that ranks higher can take its place, even one that carries nothing. Otherwise the order is booked as though it carried nothing.
+- `changed` has the places of the orders that carried a shot and didn't get that camera at that second, lowest first. An order that carried nothing is never in it, even if it now has a shot.
+- Cameras are only known by their places. If you take one out of the list, renumber the shots on those after it, and give those that were on it a place such as -1.
 
 ## How close to life it is
 Orbits are Kepler's ellipses with the steady drift from the Earth's bulge (J2), so a sun-synchronous one keeps pace with the sun. There's no drag or short wobble, so a real low satellite will be kilometers from its prediction, and more with each day. Use fresh elements. Those in a TLE are meant for another model (SGP4), and need converting. The sun is good to about 0.01° from 1950 to 2050. Clouds, hills and refraction are left out.
@@ -138,6 +163,8 @@ bench/orders.stet times plans for 200 such satellites and 20,000 orders around 6
 | 0.01° to 0.02° a second | 16,047 | 1,256 | 0.8 s | 2.4 s | 50 MB |
 | Eight are geosynchronous or on Molniya orbits | 17,315 | 32 | 3.4 s | 5.9 s | 60 MB |
 
+Planning those again, with each order carrying its shot, takes less time than the first plan did. In the first row, cancelling 200 orders changes 3 of the other 17,098 shots, and moving each satellite about 5 km along its orbit changes 534 of 17,275.
+
 A plan doesn't list every window. It lists when each camera comes near each region, a day at a time (timetable). An order goes through those until it has a free second (opening), and only the ones that might serve it are swept (prospect). These take longer:
 - With 200 cameras that all tilt by 90° and turn at 0.01° a second, it's 5 s. With the second row's cameras and orders that allow no tilt at all, it's 7 s. With those cameras and sites all over the globe, it's 5 s and 2.5 GB.
 - A window that lasts for days is swept to its end. One geosynchronous camera in the fleet takes 19 s if every order lasts 14 days and accepts the night, and 0.7 s if they want daylight.
@@ -152,6 +179,7 @@ A plan doesn't list every window. It lists when each camera comes near each regi
 - A target, a camera or a pair of limits is refused exactly when a number is out of its range. So is an orbit, except that rounding may decide one that's within a millimeter of a limit on its height.
 - A span's ends are rounded up to whole seconds. It's refused exactly when its end is then the earlier one, or is past the last second that a `Moment` holds.
 - A plan has an outcome for each order and a list for each camera. The lists are in time order, and have just the orders' shots, each once and on its own camera. A shot's `view` is what `look` gives, and a booking's `turn` is measured from the shot before.
+- A plan's `changed` has exactly the orders that carried a shot and didn't get that camera at that second, each once and lowest first.
 
 **Checked on every call.** It's proved that no schedule or plan gets past these checks. If a bug in the search or the planner broke one, the call would panic.
 - At a window's best moment, `look` has the satellite above the target's horizon, the sun high enough and the tilt within the limit.
@@ -165,6 +193,7 @@ A plan doesn't list every window. It lists when each camera comes near each regi
 - The bounds that let the search skip seconds and sites, which are derived by hand (cruise, scout, daylight, track, flyover, reach and refine). Tests measure them against the real orbit and sun, favoring satellites that only just cruise and limits that a second only just meets. Given grades that are within their bound, it's proved that the sweep marks exactly the seconds that are chances. Joining those into passes, and picking the best, is only tested.
 - That `look`'s angles are right. They're compared with that plain version, with textbook examples, and with how Landsat, Molniya and geostationary orbits behave.
 - That each order gets the shot that the rules of booking give it, or the right reason for none, and so that nobody loses by an order that ranks below theirs. The ranking itself is proved, but a plan with no shots would meet every claim. Random plans are compared with a plain version that tries every second of each window (tests/plain_plan.tests), and with themselves less their lower orders. Some orders of full-size plans are booked again the plain way (test/full_plan.stet, and slow/all_plans.stet for the whole benchmark).
+- That a carried shot is kept whenever it can be, and so that planning again with each order's own shot changes nothing. A plan that kept none, and listed them all as changed, would meet every claim. The same tests cover this, with orbits that have drifted and orders that are cancelled, new or promoted.
 - That a turn's angle is right, which is compared with the plain geometry, and the bounds that let a plan skip passes and seconds (timetable and diary).
 - That a search or a plan returns, and doesn't panic.
 - That its memory is in proportion to its satellites, its sites and its windows, for short searches of a few cities (tests/memory.tests).

@@ -175,7 +175,7 @@ A plan doesn't list every window. It lists when each camera comes near each regi
 - There's a schedule for each target, in the same order. A window's `view` is what `look` gives for its satellite and that target at its best moment, to the last bit.
 - Windows are in order of their starts, and then of their satellites.
 - The longest wait is inside the span, none of the schedule's windows falls in it, and no other such stretch is longer. Of equal ones it's the first, and an empty one is at the span's start.
-- Every target is put in a region, and every satellite is assigned to the solver or the sweep. Each pass that those hand back for a target is one of its windows, with the same start, end and best moment. All that happens in between is only tested, so a solver or a sweep that skipped a satellite, dropped a pass or handed back nothing would meet this.
+- No satellite or target is left out when a search shares out its work, and each pass that's found becomes a window with the same start, end and best moment. Finding the passes is only tested.
 - A target, a camera or a pair of limits is refused exactly when a number is out of its range. So is an orbit, except that rounding may decide one that's within a millimeter of a limit on its height.
 - A span's ends are rounded up to whole seconds. It's refused exactly when its end is then the earlier one, or is past the last second that a `Moment` holds.
 - A plan has an outcome for each order and a list for each camera. The lists are in time order, and have just the orders' shots, each once and on its own camera. A shot's `view` is what `look` gives, and a booking's `turn` is measured from the shot before.
@@ -185,15 +185,17 @@ A plan doesn't list every window. It lists when each camera comes near each regi
 - At a window's best moment, `look` has the satellite above the target's horizon, the sun high enough and the tilt within the limit.
 - Two windows of one satellite in one schedule never overlap or touch.
 - A window is inside the span, and its best moment is inside the window.
-- A camera has time to turn and settle between any two of its shots, and takes no more in a UTC day than it can store.
+- Within one plan, a camera has time to turn and settle between any two of its shots, and takes no more in a UTC day than it can store. Shots that it has already taken under an earlier plan aren't counted.
 - A shot is inside its order's span, with the satellite above the site's horizon, and within the order's limits and the camera's.
 
 **Only tested:**
 - That every pass is found, that each starts and ends on the right second, and that its best moment has the least tilt. Random fleets are compared with a plain version that shares no code with the package and tries every second (tests/plain.tests). With limits that a second meets exactly, and for a few pairs of two full-size searches, they're compared with `look` at every second. Longer random searches are both solved and swept, and have to agree.
-- The bounds that let the search skip seconds and sites, which are derived by hand (cruise, scout, daylight, track, flyover, reach and refine). Tests measure them against the real orbit and sun, favoring satellites that only just cruise and limits that a second only just meets. Given grades that are within their bound, it's proved that the sweep marks exactly the seconds that are chances. Joining those into passes, and picking the best, is only tested.
+- The bounds that let the search skip seconds and sites, which are worked out by hand. Tests measure them against the exact orbit and sun, favoring orbits at the edge of what can be solved for, and limits that a second only just meets.
 - That `look`'s angles are right. They're compared with that plain version, with textbook examples, and with how Landsat, Molniya and geostationary orbits behave.
-- That each order gets the shot that the rules of booking give it, or the right reason for none, and so that nobody loses by an order that ranks below theirs. The ranking itself is proved, but a plan with no shots would meet every claim. Random plans are compared with a plain version that tries every second of each window (tests/plain_plan.tests), and with themselves less their lower orders. Some orders of full-size plans are booked again the plain way (test/full_plan.stet, and slow/all_plans.stet for the whole benchmark).
-- That a carried shot is kept whenever it can be, and so that planning again with each order's own shot changes nothing. A plan that kept none, and listed them all as changed, would meet every claim. The same tests cover this, with orbits that have drifted and orders that are cancelled, new or promoted.
+- That each order gets the shot that the rules of booking give it, or the right reason for none, and so that nobody loses by an order that ranks below theirs. It's proved that orders are ranked correctly, but not that they're booked in that order, or booked at all. Random plans are compared with a plain version that tries every second of each window (tests/plain_plan.tests), and with themselves less their lower orders. Some orders of full-size plans are booked again the plain way (test/full_plan.stet, and slow/all_plans.stet for the whole benchmark).
+- That `outcome.slot()` gives the outcome's camera and second, that a carried shot is kept whenever it can be, and so that planning again with each order's own shot changes nothing. The same tests cover this, with orbits that have drifted and orders that are cancelled, new or promoted.
 - That a turn's angle is right, which is compared with the plain geometry, and the bounds that let a plan skip passes and seconds (timetable and diary).
 - That a search or a plan returns, and doesn't panic.
-- That its memory is in proportion to its satellites, its sites and its windows, for short searches of a few cities (tests/memory.tests).
+- That a search's memory is in proportion to its satellites, its sites and its windows, for short searches of a few cities (tests/memory.tests).
+
+A plan's memory is neither proved nor tested, and can be many gigabytes if its orders have long spans (see REVIEWS.md).

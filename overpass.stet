@@ -95,7 +95,7 @@ pub fn schedules(
 //
 // An order that carries a shot takes that one instead, if it's still allowed and is free at the
 // order's turn.
-pub fn plan(cameras: [Camera], orders: [Order]) -> Plan {
+pub fn plan(cameras: [Camera], orders: [Order], start: Moment? = none) -> Plan {
   claim result.outcomes.size == orders.size and result.bookings.size == cameras.size
 
   // A camera takes just the shots that customers were promised.

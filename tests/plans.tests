@@ -333,3 +333,30 @@ test "the changed orders are listed by their places, whatever their ranks and ou
   expect found.outcomes[0] == :crowded_out
   expect found.changed == [0, 3]
 }
+
+test "an order that loses its shot isn't moved into the past" {
+  urgent = Order { ..lisbon(), priority: 2, span: Span(at("09T00:00:00"), at("14T00:00:00")) }
+  orders = [carrying(sintra(), "10T11:13:22"), urgent]
+  found = plan([camera(shots_per_day: 1)], orders, start: at("09T00:00:00"))
+  expect outcomes(found) == ["11T11:30:35 tilt 5.72", "10T11:13:23 tilt 32.74"]
+  expect found.changed == [0]
+}
+
+test "a shot is kept at the plan's start, but not before it" {
+  orders = [carrying(lisbon(), "07T11:57:50")]
+  on_time = plan([camera()], orders, start: at("07T11:57:50"))
+  expect shots(on_time) == ["0 at 07T11:57:50"] and on_time.changed == []
+
+  late = plan([camera()], orders, start: at("07T11:57:50.1"))
+  expect shots(late) == ["0 at 07T11:57:51"] and late.changed == [0]
+
+  expect plan([camera()], orders, start: at("15T00:00:00"))
+    == Plan { outcomes: [:no_chance], bookings: [[]], changed: [0] }
+}
+
+test "a plan may start at either end of time" {
+  first = Moment.checked_from_micros(-(1 << 59)) else panic("not a moment")
+  last = Moment.checked_from_micros(1 << 59) else panic("not a moment")
+  expect plan([camera()], [lisbon()], start: first) == plan([camera()], [lisbon()])
+  expect outcomes(plan([camera()], [lisbon()], start: last)) == ["no chance"]
+}

@@ -124,6 +124,11 @@ pub fn plan(cameras: [Camera], orders: [Order], start: Moment? = none) -> Plan {
     }
   }
 
+  // Nobody is promised a shot in the past.
+  claim every outcome in result.outcomes {
+    if outcome is :shot(shot) and start is some(now) { now <= shot.second }
+  }
+
   // A caller who looks for themselves sees the same, to the last bit.
   claim every i, outcome in result.outcomes {
     if outcome is :shot(shot) {

@@ -1,7 +1,7 @@
 // The plain version of a plan. It takes its windows from a search for each order and camera, and
 // tries each of their seconds against every shot so far. Its turns come from the plain geometry.
 
-import overpass { Camera, Elements, Limits, Order, Outcome, Plan, Shot, Window, look, schedules }
+import overpass { Camera, Elements, Limits, Order, Outcome, Plan, Shot, Span, Window, look, plan, schedules }
 import ./plain { Point, Site }
 
 // `fleet` has the elements of each camera's orbit, and `sites` has each order's coordinates.
@@ -10,15 +10,22 @@ pub data Job {
   fleet: List<Elements>,
   orders: List<Order>,
   sites: List<Site>,
+  start: Moment? = none,
 }
+
+// The package's plan.
+pub fn Job.plan(self) -> Plan { plan(@cameras, @orders, @start) }
 
 data Taken { order: Int, shot: Shot, line: Point }
 
 fn Job.windows_of(self, order: Order) -> List<Window> {
+  from = max(order.span.start, @start else order.span.start)
+  if from >= order.span.end { return [] }
+
   var windows = List<Window>()
   for satellite, camera in @cameras {
     limits = Limits(min(camera.max_tilt, order.limits.max_tilt), order.limits.min_sun)
-    found = schedules([camera.orbit], [order.site], limits, order.span)
+    found = schedules([camera.orbit], [order.site], limits, Span(from, order.span.end))
     windows.append(found[0].windows.map(window => Window { ..window, satellite }))
   }
 
@@ -60,7 +67,8 @@ fn Job.best_in(self, window: Window, order: Int, taken: [Taken]) -> Taken? {
   free.min_by(it => it.shot.view.tilt)
 }
 
-pub fn Job.expect_plain_plan(self, found: Plan) {
+pub fn Job.expect_plain_plan(self) {
+  found = @plan()
   var places = List.filled_by(@orders.size, i => i), taken = List<Taken>()
   places.sort_by(i => (-i128(@orders[i].priority), @orders[i].span.end, i))
   var changed = List<Int>()

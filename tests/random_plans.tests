@@ -1,4 +1,4 @@
-import overpass { Camera, Elements, Limits, Orbit, Order, Plan, Slot, Span, look, plan }
+import overpass { Camera, Elements, Limits, Orbit, Order, Plan, Slot, Span, look }
 import random { Rng }
 import ./plain { Site }
 import ./plain_plan { Job }
@@ -90,7 +90,7 @@ fn later_job(edit rng: Rng, job: Job) -> Job {
     )
   }
 
-  for i, outcome in plan(job.cameras, job.orders).outcomes {
+  for i, outcome in job.plan().outcomes {
     var order = Order { ..job.orders[i], told: outcome.slot() }
     near = order.told?.second else order.span.end
     match rng.below(10) {
@@ -116,24 +116,33 @@ fn any_later_job(seed: u64) -> Job {
   later_job(edit rng, any_job(seed))
 }
 
+// A later job that starts part-way through, often within seconds of a told shot.
+fn any_midway_job(seed: u64) -> Job {
+  var rng = random.new(seed +% 1), job = any_later_job(seed)
+  order = rng.choice(job.orders) else return job
+  near = order.told?.second else (order.span.start + order.span.duration() / 2)
+  job.start = near + if rng.chance(0.5) { 500ms * rng.between(-4, 4) } else { -1s * rng.below(600) }
+  job
+}
+
 test "random orders get the plain version's plan" (seed: u64) {
   set_time_limit(120s)
   job = any_job(seed)
-  job.expect_plain_plan(plan(job.cameras, job.orders))
+  job.expect_plain_plan()
 }
 
 test "windows that last for hours get the plain version's plan" {
   set_time_limit(120s)
   var rng = random.new(u64(each(0..16)))
   job = job_of(edit rng, 9000, any_elements)
-  job.expect_plain_plan(plan(job.cameras, job.orders))
+  job.expect_plain_plan()
 }
 
 test "hundreds of orders, which take several batches, get the plain version's plan" {
   set_time_limit(120s)
   var rng = random.new(u64(each(0..4)))
   job = job_of(edit rng, 100_000, low_elements, crowd: 150)
-  job.expect_plain_plan(plan(job.cameras, job.orders))
+  job.expect_plain_plan()
 }
 
 test "a perfectly stationary camera, whose seconds tie for tilt, gets the plain version's plan" {
@@ -150,13 +159,11 @@ test "a perfectly stationary camera, whose seconds tie for tilt, gets the plain 
     sites: List.filled(31, below),
   }
 
-  job.expect_plain_plan(plan(job.cameras, job.orders))
+  job.expect_plain_plan()
 }
 
 test "the random jobs have every kind of outcome" {
-  outcomes = List
-    .filled_by(30, seed => any_job(u64(seed)))
-    .flat_map(job => plan(job.cameras, job.orders).outcomes)
+  outcomes = List.filled_by(30, seed => any_job(u64(seed))).flat_map(job => job.plan().outcomes)
   expect outcomes.count(outcome => outcome is :shot(_)) > 100
   expect outcomes.count(outcome => outcome is :crowded_out) > 20
   expect outcomes.count(outcome => outcome is :no_chance) > 20
@@ -164,18 +171,26 @@ test "the random jobs have every kind of outcome" {
 
 test "nobody's outcome depends on the orders that rank below theirs" (seed: u64, pick: u8) {
   set_time_limit(120s)
-  Job { cameras, orders, .. } = each(any_job(seed), any_later_job(seed))
+  job = each(any_job(seed), any_later_job(seed), any_midway_job(seed))
+  orders = job.orders
   if orders.is_empty() { return }
   rank = List.filled_by(orders.size, i => (-orders[i].priority, orders[i].span.end, i))
   kept = rank.filter(it => it <= rank[pick % orders.size]).map(it => it.2)
-  with_all = plan(cameras, orders).outcomes
-  expect plan(cameras, kept.map(i => orders[i])).outcomes == kept.map(i => with_all[i])
+  with_all = job.plan().outcomes
+  expect Job { ..job, orders: kept.map(i => orders[i]) }.plan().outcomes
+    == kept.map(i => with_all[i])
 }
 
 test "random orders that carry shots get the plain version's plan" (seed: u64) {
   set_time_limit(120s)
   job = any_later_job(seed)
-  job.expect_plain_plan(plan(job.cameras, job.orders))
+  job.expect_plain_plan()
+}
+
+test "random jobs that start part-way through get the plain version's plan" (seed: u64) {
+  set_time_limit(120s)
+  job = any_midway_job(seed)
+  job.expect_plain_plan()
 }
 
 test "hundreds of orders that carry shots get the plain version's plan" {
@@ -183,20 +198,20 @@ test "hundreds of orders that carry shots get the plain version's plan" {
   var rng = random.new(u64(each(0..4)))
   first = job_of(edit rng, 100_000, low_elements, crowd: 150)
   job = later_job(edit rng, first)
-  job.expect_plain_plan(plan(job.cameras, job.orders))
+  job.expect_plain_plan()
 }
 
 test "the later jobs have both kept shots and changed ones" {
   jobs = List.filled_by(30, seed => any_later_job(u64(seed)))
   carried = jobs.sum(job => job.orders.count(order => order.told is not none))
-  changed = jobs.sum(job => plan(job.cameras, job.orders).changed.size)
+  changed = jobs.sum(job => job.plan().changed.size)
   expect changed > 40 and carried - changed > 40
 }
 
 test "planning again with each order's shot changes nothing" (seed: u64) {
   set_time_limit(120s)
-  Job { cameras, orders, .. } = each(any_job(seed), any_later_job(seed))
-  first = plan(cameras, orders)
-  again = List.filled_by(orders.size, i => Order { ..orders[i], told: first.outcomes[i].slot() })
-  expect plan(cameras, again) == Plan { ..first, changed: [] }
+  var job = each(any_job(seed), any_later_job(seed), any_midway_job(seed))
+  first = job.plan()
+  for i, outcome in first.outcomes { job.orders[i].told = outcome.slot() }
+  expect job.plan() == Plan { ..first, changed: [] }
 }

@@ -18,6 +18,7 @@ The ticket says that an order gets the shot that it carries, and only excepts a 
 10. If I plan again with the same cameras and orders, each carrying the shot that it just got, every outcome is the same and no order is changed.
 11. The changed orders are exactly those that carried a shot and didn't get it.
 12. If no order carries a shot, the plan is the one that the rules of booking give, and no slower for the option.
+13. No shot is before the plan's start.
 
 ## Other rules
 - Windows that start on the same second are in the order of their satellites in the list.

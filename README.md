@@ -101,7 +101,7 @@ turn 3.71 degrees to order 0
 |-|-|
 | `Camera(orbit, max_tilt, turn_rate, settling_seconds, shots_per_day)` | A camera that tilts by 0 to 90 degrees, turns at 0.01 to 90 degrees a second, settles in 1 to 3,600 seconds and stores 0 or more shots in a UTC day. Anything else fails with `OutOfRange`. |
 | `Order { site, limits, span, priority, told }` | A request for one shot, by one camera at one whole second. The priority is any `Int`. `told` is optional, and is for [planning again](#planning-again). |
-| `plan(cameras, orders)` | A `Plan`, with `outcomes` for the orders and `bookings` for the cameras, in the same order, and the `changed` orders. Either list may be empty. |
+| `plan(cameras, orders, start)` | A `Plan`, with `outcomes` for the orders and `bookings` for the cameras, in the same order, and the `changed` orders. Either list may be empty. `start` is optional. It's rounded up to a whole second, and each order is treated as though its span began no earlier. |
 
 - An order's windows are those that `schedules` gives, with the smaller of its tilt limit and each camera's. They go by start, and then by satellite.
 - The *turn* between two shots is the angle between the camera's lines of sight, against the stars. They have to be at least `settling_seconds + turn / turn_rate` apart. A second is *free* if it's that far from every shot that the camera has booked, and that day's store isn't full.
@@ -186,7 +186,7 @@ A plan doesn't list every window. It lists when each camera comes near each regi
 - Two windows of one satellite in one schedule never overlap or touch.
 - A window is inside the span, and its best moment is inside the window.
 - Within one plan, a camera has time to turn and settle between any two of its shots, and takes no more in a UTC day than it can store. Shots that it has already taken under an earlier plan aren't counted.
-- A shot is inside its order's span, with the satellite above the site's horizon, and within the order's limits and the camera's.
+- A shot is inside its order's span and isn't before the plan's start, with the satellite above the site's horizon, and within the order's limits and the camera's.
 
 **Only tested:**
 - That every pass is found, that each starts and ends on the right second, and that its best moment has the least tilt. Random fleets are compared with a plain version that shares no code with the package and tries every second (tests/plain.tests). With limits that a second meets exactly, and for a few pairs of two full-size searches, they're compared with `look` at every second. Longer random searches are both solved and swept, and have to agree.

@@ -95,6 +95,8 @@ pub fn schedules(
 //
 // An order that carries a shot takes that one instead, if it's still allowed and is free at the
 // order's turn.
+//
+// If the plan has a `start`, each order is treated as though its span began no earlier.
 pub fn plan(cameras: [Camera], orders: [Order], start: Moment? = none) -> Plan {
   claim result.outcomes.size == orders.size and result.bookings.size == cameras.size
 
@@ -138,7 +140,7 @@ pub fn plan(cameras: [Camera], orders: [Order], start: Moment? = none) -> Plan {
     }
   }
 
-  planner.plan_of(cameras, orders)
+  planner.plan_of(cameras, orders, start)
 }
 
 // How the satellite sees the target at the start of the second that `moment` is in.

@@ -34,9 +34,10 @@ pub data Plan {
   changed: List<Size> = [],
 }
 
-// Whether the shot's view is true, and both the order and the camera allow it.
-pub spec fn Shot.serves(self, order: Order, camera: Camera) -> Bool {
+// Whether the shot's view is true, and the order, the camera and the plan's start all allow it.
+pub spec fn Shot.serves(self, order: Order, camera: Camera, start: Moment?) -> Bool {
   order.span.start <= @second < order.span.end
+    and (start else @second) <= @second
     and @second.micros() % 1_000_000 == 0
     and is_view(@view, camera.orbit, order.site, @second.seconds())
     and is_allowed(@view, order.limits)
@@ -123,16 +124,21 @@ pub spec fn are_the_changed(places: [Size], orders: [Order], outcomes: [Outcome]
     }
 }
 
-spec fn are_served(outcomes: [Outcome], cameras: [Camera], orders: [Order]) -> Bool {
+spec fn are_served(
+  outcomes: [Outcome],
+  cameras: [Camera],
+  orders: [Order],
+  start: Moment?,
+) -> Bool {
   outcomes.size == orders.size and every place, outcome in outcomes {
     if outcome is :shot(shot) {
-      shot.satellite < cameras.size and shot.serves(orders[place], cameras[shot.satellite])
+      shot.satellite < cameras.size and shot.serves(orders[place], cameras[shot.satellite], start)
     }
   }
 }
 
-pub spec fn Plan.is_sound(self, cameras: [Camera], orders: [Order]) -> Bool {
-  are_served(@outcomes, cameras, orders)
+pub spec fn Plan.is_sound(self, cameras: [Camera], orders: [Order], start: Moment?) -> Bool {
+  are_served(@outcomes, cameras, orders, start)
     and @agrees()
     and are_the_changed(@changed, orders, @outcomes)
     and @bookings.size == cameras.size
@@ -147,10 +153,11 @@ pub spec fn Plan.is_sound(self, cameras: [Camera], orders: [Order]) -> Bool {
 pub type Ledger {
   pub readonly cameras: [Camera],
   pub readonly orders: [Order],
+  pub readonly start: Moment?,
   pub readonly diaries: List<Diary>,
   outcomes: List<Outcome>,
 }
-  claim are_served(@outcomes, @cameras, @orders)
+  claim are_served(@outcomes, @cameras, @orders, @start)
   claim @diaries.size == @cameras.size
   claim every satellite, diary in @diaries { identical(diary.camera, @cameras[satellite]) }
   claim every satellite, diary in @diaries {
@@ -170,9 +177,9 @@ pub type Ledger {
     }
   }
 
-pub fn Ledger.new(cameras: [Camera], orders: [Order]) -> Ledger {
+pub fn Ledger.new(cameras: [Camera], orders: [Order], start: Moment?) -> Ledger {
   diaries = cameras.map(camera => Diary(camera))
-  Ledger { cameras, orders, diaries, outcomes: List.filled(orders.size, Outcome.no_chance) }
+  Ledger { cameras, orders, start, diaries, outcomes: List.filled(orders.size, Outcome.no_chance) }
 }
 
 // Books the shot that the order carries. Returns false if it has none, or if that would break a
@@ -182,16 +189,17 @@ pub fn Ledger.keep_told_shot(edit self, place: Size) -> Bool {
   camera = @cameras.get(told.satellite) else return false
   (site, second) = (@orders[place].site, told.second.seconds())
   entry = Entry { order: place, second, sight: LineOfSight(camera.orbit, site, second) }
-  can_keep = can_take(@orders[place], camera, second, view_at(camera.orbit, site, second))
+  can_keep = @allows(@orders[place], camera, second, view_at(camera.orbit, site, second))
     and @diaries[told.satellite].has_room_for(entry)
 
   if can_keep { @book(place, told.satellite, second) }
   can_keep
 }
 
-// Whether both the order and the camera allow a shot at this second, with this view.
-fn can_take(order: Order, camera: Camera, second: Int, view: View) -> Bool {
-  order.span.start.micros() <= second * 1_000_000 < order.span.end.micros()
+// Whether the order, the camera and the plan's start allow a shot at this second, with this view.
+fn Ledger.allows(self, order: Order, camera: Camera, second: Int, view: View) -> Bool {
+  earliest = max(order.span.start, @start else order.span.start)
+  earliest.micros() <= second * 1_000_000 < order.span.end.micros()
     and order.limits.allow(view)
     and view.tilt <= camera.max_tilt
 }
@@ -202,8 +210,8 @@ pub fn Ledger.book(edit self, place: Size, satellite: Size, second: Int) {
 
   (orbit, site) = (@cameras[satellite].orbit, @orders[place].site)
   view = view_at(orbit, site, second)
-  if not can_take(@orders[place], @cameras[satellite], second, view) {
-    panic("the planner proposed a shot that the order or the camera doesn't allow")
+  if not @allows(@orders[place], @cameras[satellite], second, view) {
+    panic("the planner proposed a shot that isn't allowed")
   }
 
   @diaries[satellite].book(Entry { order: place, second, sight: LineOfSight(orbit, site, second) })
@@ -217,7 +225,7 @@ pub fn Ledger.crowd_out(edit self, place: Size) {
 }
 
 pub fn Ledger.plan(self) -> Plan {
-  claim result.is_sound(@cameras, @orders)
+  claim result.is_sound(@cameras, @orders, @start)
 
   bookings = List.filled_by(@diaries.size, i => @bookings_of(i))
   Plan { outcomes: @outcomes, bookings, changed: @changed_places() }

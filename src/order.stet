@@ -19,6 +19,11 @@ pub data Slot {
   second: Moment,  // This is rounded down to a whole second.
 }
 
+// The order as a plan with this start treats it.
+internal fn Order.left_at(self, start: Moment?) -> Order {
+  Order { ..self, span: @span.left_at(start else @span.start) }
+}
+
 // Returns the orders' positions, from the highest rank to the lowest.
 pub fn ranking(orders: [Order]) -> List<Size> {
   claim is_permutation(result, List.filled_by(orders.size, place => Size(place)))

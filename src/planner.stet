@@ -11,19 +11,20 @@ import ./timetable { Timetable }
 // This many hunts begin together, on all cores. They're finished one at a time, in order of rank.
 const batch_size = 128
 
-pub fn plan_of(cameras: [Camera], orders: [Order]) -> Plan {
-  claim result.is_sound(cameras, orders)
+pub fn plan_of(cameras: [Camera], orders: [Order], start: Moment?) -> Plan {
+  claim result.is_sound(cameras, orders, start)
 
-  var books = Ledger(cameras, orders), timetable = Timetable(cameras, orders)
+  left = orders.map(order => order.left_at(start))
+  var books = Ledger(cameras, orders, start), timetable = Timetable(cameras, left)
   for places in ranking(orders).chunks(batch_size) {
     var hunts =
-      parallel.map(places, place => Hunt.begin(place, orders[place], timetable, books.diaries))
+      parallel.map(places, place => Hunt.begin(place, left[place], timetable, books.diaries))
     for i, place in places {
       // A carried shot waits for its order's turn, or it could be in the way of a higher order.
       if books.keep_told_shot(place) { continue }
       match hunts[i].finish(edit timetable, books.diaries) {
         :free(Offer { satellite, piece }) => {
-          prospect = Prospect(orders[place], cameras[satellite])
+          prospect = Prospect(left[place], cameras[satellite])
           books.book(place, satellite, prospect.best_free_second(piece, books.diaries[satellite]))
         }
         :crowded_out => books.crowd_out(place)

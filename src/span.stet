@@ -42,6 +42,11 @@ internal fn Span.between(start: Moment, end: Moment) -> Span {
   Span { start, end }
 }
 
+// The seconds that aren't before `moment`. Its end stays where it is, even if that leaves none.
+internal fn Span.left_at(self, moment: Moment) -> Span {
+  Span { start: max(@start, min(moment, @end).round_up(1s)), end: @end }
+}
+
 pub fn Span.duration(self) -> Duration { @end - @start }
 
 internal const day_seconds = 86_400

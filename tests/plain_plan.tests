@@ -1,7 +1,9 @@
 // The plain version of a plan. It takes its windows from a search for each order and camera, and
 // tries each of their seconds against every shot so far. Its turns come from the plain geometry.
 
-import overpass { Camera, Elements, Limits, Order, Outcome, Plan, Shot, Span, Window, look, plan, schedules }
+import overpass {
+  Camera, Elements, Limits, Order, Outcome, Plan, Shot, Span, Window, look, plan, schedules,
+}
 import ./plain { Point, Site }
 
 // `fleet` has the elements of each camera's orbit, and `sites` has each order's coordinates.

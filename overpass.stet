@@ -28,6 +28,7 @@ pub type Schedule = schedule.Schedule
 pub type Shot = ledger.Shot
 pub type Slot = order.Slot
 pub type Span = span.Span
+pub type Taken = camera.Taken
 pub type Target = target.Target
 pub type View = view.View
 pub type Window = schedule.Window
@@ -97,7 +98,7 @@ pub fn schedules(
 // order's turn.
 //
 // If the plan has a `start`, each order is treated as though its span began no earlier.
-pub fn plan(cameras: [Camera], orders: [Order], start: Moment? = none) -> Plan {
+pub fn plan(cameras: [Camera], orders: [Order], start: Moment? = none, taken: [Taken] = []) -> Plan {
   claim result.outcomes.size == orders.size and result.bookings.size == cameras.size
 
   // A camera takes just the shots that customers were promised.

@@ -59,6 +59,13 @@ internal fn Camera.fastest_swing(self) -> F64 {
   ((@orbit.fastest_turn() + earth.turn_rate) * magnified).to_degrees()
 }
 
+// A shot that a camera has taken, which a plan has to work around.
+pub data Taken {
+  satellite: Int,  // This is a position in the list of cameras, which may no longer have it.
+  site: Target,
+  second: Moment,  // This is rounded down to a whole second.
+}
+
 // From a satellite to a site. Unlike every other vector here, its axes are fixed to the stars.
 pub type LineOfSight { km: Vector }
 

@@ -1,7 +1,7 @@
 // Plans for a few sites, in January 2027.
 
 import overpass {
-  Camera, Elements, Limits, Orbit, Order, Plan, Shot, Slot, Span, Target, plan, schedules,
+  Camera, Elements, Limits, Orbit, Order, Plan, Shot, Slot, Span, Taken, Target, plan, schedules,
 }
 import time
 
@@ -359,4 +359,53 @@ test "a plan may start at either end of time" {
   last = Moment.checked_from_micros(1 << 59) else panic("not a moment")
   expect plan([camera()], [lisbon()], start: first) == plan([camera()], [lisbon()])
   expect outcomes(plan([camera()], [lisbon()], start: last)) == ["no chance"]
+}
+
+fn taken_at(when: Str, site: Target = lisbon().site, satellite: Int = 0) -> Taken {
+  Taken { satellite, site, second: at(when) }
+}
+
+fn illinois() -> Order { order_for(38.7, -88.0) }
+
+test "a store that's full of taken shots isn't booked again that day" {
+  (cameras, noon) = ([camera(shots_per_day: 1)], at("07T12:00:00"))
+  found = plan(cameras, [illinois()], noon, List.filled(each(1, 2), taken_at("07T11:57:50")))
+  expect outcomes(found) == ["08T17:06:48 tilt 32.29"]
+  expect shots(found) == ["0 at 08T17:06:48"]
+  expect turns(found) == ["0.00"]
+  expect shots(plan(cameras, [illinois()], noon)) == ["0 at 07T16:49:38"]
+}
+
+test "a taken shot that's given twice fills two places in the store" {
+  (cameras, shot) = ([camera(shots_per_day: 2)], taken_at("07T11:57:50"))
+  expect shots(plan(cameras, [illinois()], taken: [shot])) == ["0 at 07T16:49:38"]
+  expect shots(plan(cameras, [illinois()], taken: [shot, shot])) == ["0 at 08T17:06:48"]
+}
+
+test "a camera needs its time to turn from a taken shot" {
+  start = at("07T11:57:47")
+  found = plan([camera()], [sintra()], start, [taken_at("07T11:57:46.9")])
+  expect outcomes(found) == ["07T11:57:53 tilt 38.68"]
+  expect turns(found) == ["0.00"]
+  expect shots(plan([camera()], [sintra()], start)) == ["0 at 07T11:57:50"]
+}
+
+test "it needs that time from each taken shot, and not just the last" {
+  far = taken_at("07T11:57:30", illinois().site)
+  alone = plan([camera()], [sintra()], taken: [far])
+  expect alone != plan([camera()], [sintra()])
+  expect plan([camera()], [sintra()], taken: [taken_at("07T11:57:31"), far]) == alone
+}
+
+test "a carried shot isn't kept if a taken shot is in its way, even one after the start" {
+  orders = [carrying(sintra(), "07T11:57:50")]
+  expect plan([camera()], orders, at("07T00:00:00"), [taken_at("07T11:57:52")]).changed == [0]
+  expect plan([camera(shots_per_day: 1)], orders, taken: [taken_at("07T23:59:59.9")]).changed == [0]
+}
+
+test "a taken shot on a camera that's gone, or at either end of time, is in nobody's way" {
+  end = Moment.checked_from_micros(each(-(1 << 59), 1 << 59)) else panic("not a moment")
+  gone = taken_at("07T11:57:50", satellite: each(-1, 1, Int.max_value(), Int.min_value()))
+  taken = [gone, Taken { ..gone, satellite: 0, second: end }]
+  expect plan([camera(shots_per_day: 1)], [lisbon()], taken: taken) == plan([camera()], [lisbon()])
 }

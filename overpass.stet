@@ -112,6 +112,11 @@ pub fn plan(cameras: [Camera], orders: [Order], start: Moment? = none, taken: [T
     ledger.leave_time(bookings, cameras[i], orders) and ledger.fit_in_store(bookings, cameras[i])
   }
 
+  // That's still so if the shots that it has already taken are counted.
+  claim every i, bookings in result.bookings {
+    ledger.work_around(bookings, taken, i, cameras[i], orders)
+  }
+
   claim every i, bookings in result.bookings {
     ledger.have_true_turns(bookings, cameras[i], orders)
   }

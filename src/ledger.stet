@@ -1,6 +1,6 @@
 // What a plan says. The planner only proposes shots, and each is checked here before it's booked.
 
-import ./camera { Camera, LineOfSight, is_sight }
+import ./camera { Camera, LineOfSight, Taken, is_sight }
 import ./diary { Diary, Entry }
 import ./order { Order, Slot }
 import ./schedule { is_allowed }
@@ -73,6 +73,47 @@ pub spec fn fit_in_store(bookings: [Booking], camera: Camera) -> Bool {
   every day: Int {
     bookings.count(it => it.shot.second.seconds().floor_div(86_400) == day) <= camera.shots_per_day
   }
+}
+
+// Whether there's time to turn and settle between these two, whichever is the earlier.
+spec fn is_clear_of(booking: Booking, shot: Taken, camera: Camera, orders: [Order]) -> Bool {
+  (booked, taken) = (booking.shot.second.seconds(), shot.second.seconds())
+  booking.order < orders.size
+    and LineOfSight(camera.orbit, orders[booking.order].site, booked) returns _
+    and LineOfSight(camera.orbit, shot.site, taken) returns _
+    and {
+      to_booked = LineOfSight(camera.orbit, orders[booking.order].site, booked)
+      to_taken = LineOfSight(camera.orbit, shot.site, taken)
+      if taken <= booked {
+        camera.is_enough(booked - taken, to_taken.turn_to(to_booked))
+      } else {
+        camera.is_enough(taken - booked, to_booked.turn_to(to_taken))
+      }
+    }
+}
+
+spec fn count_taken(taken: [Taken], satellite: Int, day: Int) -> Int {
+  taken.count(it => it.satellite == satellite and it.second.seconds().floor_div(86_400) == day)
+}
+
+// Whether each booking is clear of every shot that its camera has taken, and no day that has a
+// booking has more of the two together than the camera stores.
+pub spec fn work_around(
+  bookings: [Booking],
+  taken: [Taken],
+  satellite: Int,
+  camera: Camera,
+  orders: [Order],
+) -> Bool {
+  (every booking in bookings {
+    every shot in taken {
+      if shot.satellite == satellite { is_clear_of(booking, shot, camera, orders) }
+    }
+  })
+    and every day: Int {
+      booked = bookings.count(it => it.shot.second.seconds().floor_div(86_400) == day)
+      booked == 0 or booked + count_taken(taken, satellite, day) <= camera.shots_per_day
+    }
 }
 
 pub spec fn have_true_turns(bookings: [Booking], camera: Camera, orders: [Order]) -> Bool {

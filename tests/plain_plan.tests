@@ -2,9 +2,10 @@
 // tries each of their seconds against every shot so far. Its turns come from the plain geometry.
 
 import overpass {
-  Camera, Elements, Limits, Order, Outcome, Plan, Shot, Span, Window, look, plan, schedules,
+  Camera, Elements, Limits, Order, Outcome, Plan, Shot, Span, Taken, Window, look, plan, schedules,
 }
 import ./plain { Point, Site }
+import ./samples { target_of }
 
 // `fleet` has the elements of each camera's orbit, and `sites` has each order's coordinates.
 pub data Job {
@@ -13,12 +14,32 @@ pub data Job {
   orders: List<Order>,
   sites: List<Site>,
   start: Moment? = none,
+  past: List<Past> = [],
 }
 
-// The package's plan.
-pub fn Job.plan(self) -> Plan { plan(@cameras, @orders, @start) }
+// A shot that a camera has taken.
+pub data Past { satellite: Int, site: Site, second: Moment }
 
-data Taken { order: Int, shot: Shot, line: Point }
+// The package's plan.
+pub fn Job.plan(self) -> Plan {
+  taken = @past.map(it => Taken { satellite: it.satellite, site: target_of(it.site), second: it.second })
+  plan(@cameras, @orders, @start, taken)
+}
+
+data Aim { second: Moment, line: Point }
+data Pick { order: Int, shot: Shot, aim: Aim }
+
+fn Job.aim(self, satellite: Int, site: Site, second: Moment) -> Aim {
+  Aim { second, line: plain.line_to(plain.satellite_at(@fleet[satellite], second), site, second) }
+}
+
+// The camera's taken shots, and those of the picks that are its own.
+fn Job.aims_of(self, satellite: Int, picks: [Pick]) -> List<Aim> {
+  @past
+    .filter(it => it.satellite == satellite)
+    .map(it => @aim(satellite, it.site, it.second.round_down(1s)))
+    + picks.filter(it => it.shot.satellite == satellite).map(it => it.aim)
+}
 
 fn Job.windows_of(self, order: Order) -> List<Window> {
   from = max(order.span.start, @start else order.span.start)
@@ -34,12 +55,12 @@ fn Job.windows_of(self, order: Order) -> List<Window> {
   windows.sorted_by(window => (window.start, window.satellite))
 }
 
-fn day_of(shot: Shot) -> Int { shot.second.seconds().floor_div(86_400) }
+fn day_of(aim: Aim) -> Int { aim.second.seconds().floor_div(86_400) }
 
-fn is_free(wanted: Taken, camera: Camera, booked: [Taken]) -> Bool {
-  booked.count(it => day_of(it.shot) == day_of(wanted.shot)) < camera.shots_per_day
+fn is_free(wanted: Aim, camera: Camera, booked: [Aim]) -> Bool {
+  booked.count(it => day_of(it) == day_of(wanted)) < camera.shots_per_day
     and booked.all(
-      it => (it.shot.second - wanted.shot.second).float_seconds().abs()
+      it => (it.second - wanted.second).float_seconds().abs()
         >= F64(camera.settling_seconds) + plain.angle(it.line, wanted.line) / camera.turn_rate
     )
 }
@@ -54,16 +75,15 @@ fn told_window(order: Order, windows: [Window]) -> Window? {
   Window { ..window, start, end: start + 1s }
 }
 
-fn Job.best_in(self, window: Window, order: Int, taken: [Taken]) -> Taken? {
+fn Job.best_in(self, window: Window, order: Int, picks: [Pick]) -> Pick? {
   satellite = window.satellite
-  (camera, booked) = (@cameras[satellite], taken.filter(it => it.shot.satellite == satellite))
-  var free = List<Taken>()
+  (camera, booked) = (@cameras[satellite], @aims_of(satellite, picks))
+  var free = List<Pick>()
   for since_1970 in window.start.seconds()..window.end.seconds() {
     second = Moment.from_seconds(since_1970)
     shot = Shot { satellite, second, view: look(camera.orbit, @orders[order].site, second) }
-    line = plain.line_to(plain.satellite_at(@fleet[satellite], second), @sites[order], second)
-    wanted = Taken { order, shot, line }
-    if is_free(wanted, camera, booked) { free.push(wanted) }
+    aim = @aim(satellite, @sites[order], second)
+    if is_free(aim, camera, booked) { free.push(Pick { order, shot, aim }) }
   }
 
   free.min_by(it => it.shot.view.tilt)
@@ -71,13 +91,13 @@ fn Job.best_in(self, window: Window, order: Int, taken: [Taken]) -> Taken? {
 
 pub fn Job.expect_plain_plan(self) {
   found = @plan()
-  var places = List.filled_by(@orders.size, i => i), taken = List<Taken>()
+  var places = List.filled_by(@orders.size, i => i), picks = List<Pick>()
   places.sort_by(i => (-i128(@orders[i].priority), @orders[i].span.end, i))
   var changed = List<Int>()
   for place in places {
     var outcome = Outcome.no_chance, windows = @windows_of(@orders[place])
     if told_window(@orders[place], windows) is some(told)
-        and @best_in(told, place, taken) is not none {
+        and @best_in(told, place, picks) is not none {
       windows = [told]
     } else if @orders[place].told is not none {
       changed.push(place)
@@ -85,9 +105,9 @@ pub fn Job.expect_plain_plan(self) {
 
     for window in windows {
       outcome = :crowded_out
-      best = @best_in(window, place, taken) else continue
+      best = @best_in(window, place, picks) else continue
       outcome = :shot(best.shot)
-      taken.push(best)
+      picks.push(best)
       break
     }
 
@@ -97,10 +117,10 @@ pub fn Job.expect_plain_plan(self) {
   expect found.changed.map(place => Int(place)) == changed.sorted()
   expect (found.outcomes.size, found.bookings.size) == (@orders.size, @cameras.size)
   for satellite, bookings in found.bookings {
-    booked = taken.filter(it => it.shot.satellite == satellite).sorted_by(it => it.shot.second)
+    booked = picks.filter(it => it.shot.satellite == satellite).sorted_by(it => it.shot.second)
     expect bookings.map(it => (Int(it.order), it.shot)) == booked.map(it => (it.order, it.shot))
     for i, booking in bookings {
-      turn = if i == 0 { 0.0 } else { plain.angle(booked[i - 1].line, booked[i].line) }
+      turn = if i == 0 { 0.0 } else { plain.angle(booked[i - 1].aim.line, booked[i].aim.line) }
       expect booking.turn.is_near(turn, 1e-5)
     }
   }

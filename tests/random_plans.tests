@@ -1,9 +1,9 @@
 import overpass { Camera, Elements, Limits, Orbit, Order, Plan, Slot, Span, look }
 import random { Rng }
 import ./plain { Site }
-import ./plain_plan { Job }
+import ./plain_plan { Job, Past }
 import ./samples {
-  any_elements, between, between_or_end, low_elements, site_under, target_of, today,
+  any_elements, any_site, between, between_or_end, low_elements, site_under, target_of, today,
 }
 import ../src/earth
 import ../src/vector { Vector }
@@ -116,12 +116,25 @@ fn any_later_job(seed: u64) -> Job {
   later_job(edit rng, any_job(seed))
 }
 
-// A later job that starts part-way through, often within seconds of a told shot.
+// A later job that starts part-way through, often within seconds of a told shot. Its cameras have
+// taken shots near the told ones, which may clash, be out of sight or be on a camera that's gone.
 fn any_midway_job(seed: u64) -> Job {
   var rng = random.new(seed +% 1), job = any_later_job(seed)
   order = rng.choice(job.orders) else return job
   near = order.told?.second else (order.span.start + order.span.duration() / 2)
   job.start = near + if rng.chance(0.5) { 500ms * rng.between(-4, 4) } else { -1s * rng.below(600) }
+  for _ in 0..rng.below(8) {
+    place = rng.below(job.orders.size)
+    told = job.orders[place].told else continue
+    for _ in 0..rng.between(1, 3) {
+      job.past.push(Past {
+        satellite: told.satellite,
+        site: if rng.chance(0.5) { job.sites[place] } else { any_site(edit rng) },
+        second: told.second + Duration.from_ms(rng.between(-1000, 1000) << rng.below(16)),
+      })
+    }
+  }
+
   job
 }
 
@@ -206,6 +219,11 @@ test "the later jobs have both kept shots and changed ones" {
   carried = jobs.sum(job => job.orders.count(order => order.told is not none))
   changed = jobs.sum(job => job.plan().changed.size)
   expect changed > 40 and carried - changed > 40
+}
+
+test "taken shots often change the plan of a job that starts part-way through" {
+  jobs = List.filled_by(40, seed => any_midway_job(u64(seed)))
+  expect jobs.count(job => job.plan() != Job { ..job, past: [] }.plan()) > 10
 }
 
 test "planning again with each order's shot changes nothing" (seed: u64) {

@@ -18,7 +18,7 @@ The ticket says that an order gets the shot that it carries, and only excepts a 
 10. If I plan again with the same cameras and orders, each carrying the shot that it just got, every outcome is the same and no order is changed.
 11. The changed orders are exactly those that carried a shot and didn't get it.
 12. If no order carries a shot, the plan is the one that the rules of booking give, and no slower for the option.
-13. No shot is before the plan's start.
+13. No shot is before the plan's start, and the camera has time to turn and room to store for each, counting the shots that it has taken.
 
 ## Other rules
 - Windows that start on the same second are in the order of their satellites in the list.
@@ -32,6 +32,7 @@ The ticket says that an order gets the shot that it carries, and only excepts a 
 - Orders are ranked by their spans' rounded ends, so two that end within the same second tie.
 - A shot at midnight counts toward the day that begins then. A window that runs through midnight is still one window, and a camera needs its time to turn across midnight too.
 - An order with an empty span has no chance. A camera that stores nothing still has windows, so an order that only it can see is crowded out.
-- A camera needs no time to turn to its first shot, and each plan starts with empty stores.
+- A camera needs no time to turn to its first shot, and its stores are empty but for the taken shots that the plan is given.
+- A taken shot that's given twice fills two places in the store. One on a camera that isn't in the list counts for nothing.
 - An order keeps the shot that it carries if, at its turn in the ranking, that second is inside its span, within its limits and the camera's, and free. Carrying a shot doesn't raise its rank.
 - A carried shot's moment is rounded down before it's compared with the span. A negative place in the list is a camera that's gone.

@@ -101,10 +101,11 @@ turn 3.71 degrees to order 0
 |-|-|
 | `Camera(orbit, max_tilt, turn_rate, settling_seconds, shots_per_day)` | A camera that tilts by 0 to 90 degrees, turns at 0.01 to 90 degrees a second, settles in 1 to 3,600 seconds and stores 0 or more shots in a UTC day. Anything else fails with `OutOfRange`. |
 | `Order { site, limits, span, priority, told }` | A request for one shot, by one camera at one whole second. The priority is any `Int`. `told` is optional, and is for [planning again](#planning-again). |
-| `plan(cameras, orders, start)` | A `Plan`, with `outcomes` for the orders and `bookings` for the cameras, in the same order, and the `changed` orders. Either list may be empty. `start` is optional. It's rounded up to a whole second, and each order is treated as though its span began no earlier. |
+| `Taken { satellite, site, second }` | A shot that the camera at that place in the list has already taken. Its moment is rounded down to a whole second. |
+| `plan(cameras, orders, start, taken)` | A `Plan`, with `outcomes` for the orders and `bookings` for the cameras, in the same order, and the `changed` orders. Either list may be empty. `start` and `taken` are optional, and are for [planning part-way through a day](#part-way-through-a-day). The start is rounded up to a whole second, and each order is treated as though its span began no earlier. |
 
 - An order's windows are those that `schedules` gives, with the smaller of its tilt limit and each camera's. They go by start, and then by satellite.
-- The *turn* between two shots is the angle between the camera's lines of sight, against the stars. They have to be at least `settling_seconds + turn / turn_rate` apart. A second is *free* if it's that far from every shot that the camera has booked, and that day's store isn't full.
+- The *turn* between two shots is the angle between the camera's lines of sight, against the stars. They have to be at least `settling_seconds + turn / turn_rate` apart. A second is *free* if it's that far from every shot that the camera has booked or taken, and that day's store isn't full.
 - Orders are ranked by higher priority, then by the earlier end of their spans, and then by their places in the list. Each in turn takes the first of its windows that has a free second, and in it the free second with the least tilt, or the earliest of those that tie. An order that [carries a shot](#planning-again) tries that first. Two orders never share a shot.
 - **A booked shot never moves, so another plan might serve more orders.**
 - An `Outcome` is a `:shot` with its `satellite`, `second` and `view`, or `:no_chance` if the order has no windows, or `:crowded_out` if none of them has a free second.
@@ -133,7 +134,39 @@ orders to write to: []
 - A kept shot is in its camera's list like any other. Its view and its turn come from the orbits that are given now.
 - **A shot isn't always kept.** The list has to have its camera, and it has to be inside the order's span, above the horizon and within both the order's limits and the camera's. It also has to be free at the order's turn, so an order that ranks higher can take its place, even one that carries nothing. Otherwise the order is booked as though it carried nothing.
 - `changed` has the places of the orders that carried a shot and didn't get that camera at that second, lowest first. An order that carried nothing is never in it, even if it now has a shot.
-- Cameras are only known by their places. If you take one out of the list, renumber the shots on those after it, and give those that were on it a place such as -1.
+- Cameras are only known by their places. If you take one out of the list, renumber the carried and taken shots on those after it, and give those that were on it a place such as -1.
+
+### Part-way through a day
+**A plan knows only the start and the taken shots that it's given.** It doesn't read the clock or remember an earlier plan, so without them it may book a shot in the past, or on a camera that's full. To carry on from the first plan at 11:57:45, when Sintra has been shot and a new order comes for it:
+
+```stet
+  now = time.parse("2027-01-07T11:57:45Z") else panic("not a time")
+  var taken = List<Taken>(), waiting = List<Order>()
+  for i, order in [lisbon, sintra, svalbard] {
+    if found.outcomes[i] is :shot(shot) and shot.second < now {
+      taken.push(Taken { satellite: shot.satellite, site: order.site, second: shot.second })
+    } else {
+      waiting.push(Order { ..order, told: found.outcomes[i].slot() })
+    }
+  }
+
+  waiting.push(sintra)
+  later = plan([camera], waiting, start: now, taken: taken)
+  for booking in later.bookings[0] { Console.print("order {booking.order} at {booking.shot.second}") }
+```
+
+Add `Taken` to the import. Lisbon keeps its shot, and the new order comes after it:
+
+```text
+order 0 at 2027-01-07T11:57:50.000Z
+order 2 at 2027-01-07T11:57:58.000Z
+```
+
+- A carried shot before the start isn't kept, and an order whose span is over has no chance. Orders are still ranked by their spans' own ends.
+- Leave out an order once its shot is taken, or it's booked again.
+- Give every plan all of that day's taken shots, including those of earlier plans. Just after midnight, the camera may still be turning from one of the day before.
+- A taken shot counts like a booked one, for turning and for its own day's store, with its line of sight from the orbit that's given now. It belongs to no order, and is left out of the cameras' lists and their turns.
+- Taken shots are never refused, even if they clash, overfill a store, come after the start or are out of the camera's sight.
 
 ## How close to life it is
 Orbits are Kepler's ellipses with the steady drift from the Earth's bulge (J2), so a sun-synchronous one keeps pace with the sun. There's no drag or short wobble, so a real low satellite will be kilometers from its prediction, and more with each day. Use fresh elements. Those in a TLE are meant for another model (SGP4), and need converting. The sun is good to about 0.01° from 1950 to 2050. Clouds, hills and refraction are left out.
@@ -185,7 +218,7 @@ A plan doesn't list every window. It lists when each camera comes near each regi
 - At a window's best moment, `look` has the satellite above the target's horizon, the sun high enough and the tilt within the limit.
 - Two windows of one satellite in one schedule never overlap or touch.
 - A window is inside the span, and its best moment is inside the window.
-- Within one plan, a camera has time to turn and settle between any two of its shots, and takes no more in a UTC day than it can store. Shots that it has already taken under an earlier plan aren't counted.
+- A camera has time to turn and settle between any two of its booked shots, and between each of those and each taken shot that the plan was given. On a UTC day when it has a booked shot, the two kinds together are no more than it can store.
 - A shot is inside its order's span and isn't before the plan's start, with the satellite above the site's horizon, and within the order's limits and the camera's.
 
 **Only tested:**

@@ -97,8 +97,14 @@ pub fn schedules(
 // An order that carries a shot takes that one instead, if it's still allowed and is free at the
 // order's turn.
 //
-// If the plan has a `start`, each order is treated as though its span began no earlier.
-pub fn plan(cameras: [Camera], orders: [Order], start: Moment? = none, taken: [Taken] = []) -> Plan {
+// If the plan has a `start`, each order is treated as though its span began no earlier. Each
+// `taken` shot needs its time and its room in the store, like a booked one, but isn't in the plan.
+pub fn plan(
+  cameras: [Camera],
+  orders: [Order],
+  start: Moment? = none,
+  taken: [Taken] = [],
+) -> Plan {
   claim result.outcomes.size == orders.size and result.bookings.size == cameras.size
 
   // A camera takes just the shots that customers were promised.
@@ -146,7 +152,7 @@ pub fn plan(cameras: [Camera], orders: [Order], start: Moment? = none, taken: [T
     }
   }
 
-  planner.plan_of(cameras, orders, start)
+  planner.plan_of(cameras, orders, start, taken)
 }
 
 // How the satellite sees the target at the start of the second that `moment` is in.

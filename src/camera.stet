@@ -39,9 +39,7 @@ pub fn Camera.new(
 }
 
 // How far apart two shots have to be, with a turn of this many degrees between them.
-internal fn Camera.seconds_for(self, turn: F64) -> F64 {
-  F64(@settling_seconds) + turn / @turn_rate
-}
+fn Camera.seconds_for(self, turn: F64) -> F64 { F64(@settling_seconds) + turn / @turn_rate }
 
 // Whether this many seconds are enough to turn by this many degrees, and to settle.
 pub spec fn Camera.is_enough(self, seconds: Int, turn: F64) -> Bool {
@@ -85,4 +83,30 @@ pub spec fn is_sight(sight: LineOfSight, orbit: Orbit, site: Target, second: Int
 // In degrees.
 pub fn LineOfSight.turn_to(self, other: LineOfSight) -> F64 {
   Angle.between(@km, other.km).degrees()
+}
+
+// When a camera takes a shot, and where it points.
+pub data Aim { second: Int, sight: LineOfSight }
+
+pub fn Aim.new(orbit: Orbit, site: Target, second: Int) -> Aim {
+  Aim { second, sight: LineOfSight(orbit, site, second) }
+}
+
+internal spec fn Camera.has_time(self, earlier: Aim, later: Aim) -> Bool {
+  earlier.second < later.second
+    and @is_enough(later.second - earlier.second, earlier.sight.turn_to(later.sight))
+}
+
+// Whether it has time to turn and settle between the two, whichever is the earlier.
+internal fn Camera.can_take_both(self, a: Aim, b: Aim) -> Bool {
+  claim result == (@has_time(a, b) or @has_time(b, a))
+
+  (earlier, later) = if a.second <= b.second { (a, b) } else { (b, a) }
+  earlier.second < later.second
+    and F64(later.second - earlier.second) >= @seconds_for(earlier.sight.turn_to(later.sight))
+}
+
+// How many more seconds than it needs there are between the two.
+internal fn Camera.time_to_spare(self, a: Aim, b: Aim) -> F64 {
+  F64((a.second - b.second).abs()) - @seconds_for(a.sight.turn_to(b.sight))
 }

@@ -1,45 +1,47 @@
-// The shots that are booked on one camera.
+// The shots that are booked on one camera, around those that it has taken.
 
-import ./camera { Camera, LineOfSight }
+import ./camera { Aim, Camera, Taken }
+import ./history { History }
 import ./span { day_of, day_seconds }
 import ./target { Target }
 
 // `order` is a position in the list of orders.
-pub data Entry { order: Size, second: Int, sight: LineOfSight }
+pub data Entry { order: Size, aim: Aim }
 
-pub type Diary { pub readonly camera: Camera, pub readonly entries: List<Entry> = [] }
+pub type Diary {
+  pub readonly camera: Camera,
+  pub readonly history: History,
+  pub readonly entries: List<Entry> = [],
+}
   // The entries are in time order, and the camera has time between any two of them.
   claim every j in 0..@entries.size {
-    every i in 0..j {
-      @entries[i].second < @entries[j].second and has_time(@entries[i], @entries[j], @camera)
+    every i in 0..j { @camera.has_time(@entries[i].aim, @entries[j].aim) }
+  }
+
+  claim every entry in @entries {
+    every aim in @history.aims {
+      @camera.has_time(aim, entry.aim) or @camera.has_time(entry.aim, aim)
     }
   }
 
   claim every day: Int {
-    @entries.count(entry => day_of(entry.second) == day) <= @camera.shots_per_day
+    booked = @entries.count(entry => day_of(entry.aim.second) == day)
+    booked == 0
+      or booked + @history.aims.count(aim => day_of(aim.second) == day) <= @camera.shots_per_day
   }
 
-spec fn has_time(earlier: Entry, later: Entry, camera: Camera) -> Bool {
-  camera.is_enough(later.second - earlier.second, earlier.sight.turn_to(later.sight))
+// Takes the shots that this camera has taken.
+pub fn Diary.new(camera: Camera, taken: [Taken] = []) -> Diary {
+  Diary { camera, history: History(camera, taken) }
 }
-
-pub fn Diary.new(camera: Camera) -> Diary { Diary { camera } }
 
 // This defines a free second.
-pub fn Diary.has_room_for(self, shot: Entry) -> Bool {
-  @entries.count(entry => day_of(entry.second) == day_of(shot.second)) < @camera.shots_per_day
-    and @entries.all(entry => if entry.second <= shot.second {
-      can_follow(entry, shot, @camera)
-    } else {
-      can_follow(shot, entry, @camera)
-    })
-}
-
-fn can_follow(earlier: Entry, later: Entry, camera: Camera) -> Bool {
-  claim result == (earlier.second < later.second and has_time(earlier, later, camera))
-
-  earlier.second < later.second
-    and F64(later.second - earlier.second) >= camera.seconds_for(earlier.sight.turn_to(later.sight))
+pub fn Diary.has_room_for(self, shot: Aim) -> Bool {
+  day = day_of(shot.second)
+  @entries.count(entry => day_of(entry.aim.second) == day) + @history.count_on(day)
+      < @camera.shots_per_day
+    and @entries.all(entry => @camera.can_take_both(entry.aim, shot))
+    and @history.leaves_time_for(shot, @camera)
 }
 
 // Panics if there's no room, since only a bug in the planner could cause that.
@@ -53,20 +55,21 @@ pub fn Diary.book(edit self, shot: Entry) {
     identical(entry, shot) or any before in old @entries { identical(entry, before) }
   }
 
-  if not @has_room_for(shot) { panic("the planner proposed a second that isn't free") }
-  @entries.insert(@count_before(shot.second), shot)
+  if not @has_room_for(shot.aim) { panic("the planner proposed a second that isn't free") }
+  @entries.insert(@count_before(shot.aim.second), shot)
 }
 
 fn Diary.count_before(self, second: Int) -> Size {
-  @entries.partition_point(entry => entry.second < second)
+  @entries.partition_point(entry => entry.aim.second < second)
 }
 
 fn Diary.is_full_on(self, day: Int) -> Bool {
-  @count_before((day + 1) * day_seconds) - @count_before(day * day_seconds) >= @camera.shots_per_day
+  booked = @count_before((day + 1) * day_seconds) - @count_before(day * day_seconds)
+  booked + @history.count_on(day) >= @camera.shots_per_day
 }
 
-// Skips the seconds that aren't free for any site, because the store is full or a shot is within
-// the settling time. Returns the first that's left, from `start` up to `end`.
+// Skips the seconds that aren't free for any site, because the store is full or a booked shot is
+// within the settling time. Returns the first that's left, from `start` up to `end`.
 pub fn Diary.first_idle(self, start: Int, end: Int) -> Int? {
   settling = @camera.settling_seconds
   var second = start
@@ -74,8 +77,8 @@ pub fn Diary.first_idle(self, start: Int, end: Int) -> Int? {
     if @is_full_on(day_of(second)) {
       second = (day_of(second) + 1) * day_seconds
     } else if @entries[..@count_before(second + settling)].last() is some(entry)
-        and entry.second + settling > second {
-      second = entry.second + settling
+        and entry.aim.second + settling > second {
+      second = entry.aim.second + settling
     } else {
       return second
     }
@@ -104,15 +107,14 @@ pub fn Diary.free_runs(self, site: Target, start: Int, end: Int) -> List<(Int, I
   runs
 }
 
-// How many more seconds than it needs a shot would have, on its tighter side. Only its neighbors
-// matter, since a turn by way of one is never shorter than a direct turn.
+// How many more seconds than it needs a shot would have, on its tighter side. Of the booked shots,
+// only its neighbors matter, since a turn by way of one is never shorter than a direct turn.
 fn Diary.time_to_spare(self, site: Target, second: Int) -> F64 {
-  sight = LineOfSight(@camera.orbit, site, second)
+  shot = Aim(@camera.orbit, site, second)
   at = @count_before(second)
-  var spare = F64.infinity()
+  var spare = @history.time_to_spare(shot, @camera)
   for entry in @entries[max(at - 1, 0)..min(at + 1, @entries.size)] {
-    gap = F64((entry.second - second).abs())
-    spare = min(spare, gap - @camera.seconds_for(entry.sight.turn_to(sight)))
+    spare = min(spare, @camera.time_to_spare(entry.aim, shot))
   }
 
   spare

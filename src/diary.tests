@@ -1,21 +1,21 @@
 import random
 import ./orbit { Elements, Orbit }
-import ../tests/samples { any_elements, between_or_end, site_under, target_of }
+import ../tests/samples { any_elements, any_site, between_or_end, site_under, target_of }
 
 fn low_orbit() -> Orbit {
   Orbit(Elements { epoch: Moment.epoch(), semi_major_axis_km: 6995.0, inclination: 97.86 })
 }
 
-fn shot_at(second: Int) -> Entry {
-  Entry { order: 0, second, sight: LineOfSight(low_orbit(), Target(5.0, -100.0), second) }
-}
+fn shot_at(second: Int) -> Aim { Aim(low_orbit(), Target(5.0, -100.0), second) }
+
+fn Diary.add(edit self, aim: Aim) { @book(Entry { order: 0, aim }) }
 
 test "exactly the time to turn and settle is enough, before a shot or after it" {
   (booked, shot) = (shot_at(100), shot_at(each(91, 109)))
   exact_rate = booked.sight.turn_to(shot.sight) / 4.0
   rate = each(exact_rate, exact_rate * (1.0 - 1e-14))
   var diary = Diary(Camera(low_orbit(), 45.0, rate, 5, 100))
-  diary.book(booked)
+  diary.add(booked)
   expect diary.has_room_for(shot) == (rate == exact_rate)
   runs = diary.free_runs(Target(5.0, -100.0), 0, 200)
   expect runs.any(run => run.0 <= shot.second < run.1) == (rate == exact_rate)
@@ -24,16 +24,16 @@ test "exactly the time to turn and settle is enough, before a shot or after it" 
 test "the store is emptied at midnight, even before 1970" {
   midnight = each(-86_400, 0, 86_400)
   var diary = Diary(Camera(low_orbit(), 45.0, 90.0, 1, 2))
-  diary.book(shot_at(midnight - 100))
-  diary.book(shot_at(midnight - 86_400))
-  expect diary.entries.map(entry => entry.second) == [midnight - 86_400, midnight - 100]
+  diary.add(shot_at(midnight - 100))
+  diary.add(shot_at(midnight - 86_400))
+  expect diary.entries.map(entry => entry.aim.second) == [midnight - 86_400, midnight - 100]
   expect not diary.has_room_for(shot_at(midnight - 1))
   expect diary.has_room_for(shot_at(midnight))
 }
 
 test "a camera needs its time across midnight too" {
   var diary = Diary(Camera(low_orbit(), 45.0, 90.0, 5, 1))
-  diary.book(shot_at(-1))
+  diary.add(shot_at(-1))
   expect not diary.has_room_for(shot_at(4))
   expect diary.has_room_for(shot_at(5))
 }
@@ -43,19 +43,21 @@ test "the free runs have exactly the seconds that there's room for" (seed: u64) 
   var rng = random.new(seed)
   orbit = Orbit(any_elements(edit rng, Moment.epoch()))
   rate = 0.01 + 89.0 * between_or_end(edit rng, 0.0, 1.0).powi(6)
-  var diary = Diary(Camera(orbit, 90.0, rate, rng.between(1, 30), rng.below(10)))
-  for order in 0..12 {
-    site = target_of(site_under(edit rng, orbit.position_at(rng.between(-300, 300))))
-    shots = List.filled_by(600, i => Entry {
-      order,
-      second: i - 300,
-      sight: LineOfSight(orbit, site, i - 300),
-    })
+  var taken = List<Taken>()
+  for _ in 0..each(0, 6) {
+    second = Moment.from_seconds(rng.between(-300, 300) << rng.below(4))
+    taken.push(Taken { satellite: 0, site: target_of(any_site(edit rng)), second })
+  }
 
+  store = rng.below(10 + taken.size)
+  var diary = Diary(Camera(orbit, 90.0, rate, rng.between(1, 30), store), taken)
+  for _ in 0..12 {
+    site = target_of(site_under(edit rng, orbit.position_at(rng.between(-300, 300))))
+    shots = List.filled_by(600, i => Aim(orbit, site, i - 300))
     free = shots.filter(shot => diary.has_room_for(shot))
     runs = diary.free_runs(site, -300, 300)
     expect runs.flat_map(run => List.filled_by(run.1 - run.0, i => run.0 + i))
       == free.map(shot => shot.second)
-    if rng.choice(free) is some(shot) { diary.book(shot) }
+    if rng.choice(free) is some(shot) { diary.add(shot) }
   }
 }

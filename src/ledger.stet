@@ -1,6 +1,6 @@
 // What a plan says. The planner only proposes shots, and each is checked here before it's booked.
 
-import ./camera { Camera, LineOfSight, Taken, is_sight }
+import ./camera { Aim, Camera, LineOfSight, Taken, is_sight }
 import ./diary { Diary, Entry }
 import ./order { Order, Slot }
 import ./schedule { is_allowed }
@@ -178,7 +178,13 @@ spec fn are_served(
   }
 }
 
-pub spec fn Plan.is_sound(self, cameras: [Camera], orders: [Order], start: Moment?) -> Bool {
+pub spec fn Plan.is_sound(
+  self,
+  cameras: [Camera],
+  orders: [Order],
+  start: Moment?,
+  taken: [Taken],
+) -> Bool {
   are_served(@outcomes, cameras, orders, start)
     and @agrees()
     and are_the_changed(@changed, orders, @outcomes)
@@ -186,6 +192,7 @@ pub spec fn Plan.is_sound(self, cameras: [Camera], orders: [Order], start: Momen
     and every i, bookings in @bookings {
       leave_time(bookings, cameras[i], orders)
         and fit_in_store(bookings, cameras[i])
+        and work_around(bookings, taken, i, cameras[i], orders)
         and have_true_turns(bookings, cameras[i], orders)
     }
 }
@@ -195,6 +202,7 @@ pub type Ledger {
   pub readonly cameras: [Camera],
   pub readonly orders: [Order],
   pub readonly start: Moment?,
+  pub readonly taken: [Taken],
   pub readonly diaries: List<Diary>,
   outcomes: List<Outcome>,
 }
@@ -204,10 +212,15 @@ pub type Ledger {
   claim every satellite, diary in @diaries {
     every entry in diary.entries {
       entry.order < @orders.size
-        and is_sight(entry.sight, diary.camera.orbit, @orders[entry.order].site, entry.second)
+        and is_sight(
+          entry.aim.sight,
+          diary.camera.orbit,
+          @orders[entry.order].site,
+          entry.aim.second,
+        )
         and @outcomes[entry.order] is :shot(shot)
         and shot.satellite == satellite
-        and shot.second.seconds() == entry.second
+        and shot.second.seconds() == entry.aim.second
     }
   }
 
@@ -218,9 +231,17 @@ pub type Ledger {
     }
   }
 
-pub fn Ledger.new(cameras: [Camera], orders: [Order], start: Moment?) -> Ledger {
-  diaries = cameras.map(camera => Diary(camera))
-  Ledger { cameras, orders, start, diaries, outcomes: List.filled(orders.size, Outcome.no_chance) }
+pub fn Ledger.new(cameras: [Camera], orders: [Order], start: Moment?, taken: [Taken]) -> Ledger {
+  by_camera = taken.group_by(shot => shot.satellite)
+  diaries = List.filled_by(cameras.size, i => Diary(cameras[i], by_camera.get(i) else []))
+  Ledger {
+    cameras,
+    orders,
+    start,
+    taken,
+    diaries,
+    outcomes: List.filled(orders.size, Outcome.no_chance),
+  }
 }
 
 // Books the shot that the order carries. Returns false if it has none, or if that would break a
@@ -229,9 +250,8 @@ pub fn Ledger.keep_told_shot(edit self, place: Size) -> Bool {
   told = @orders[place].told else return false
   camera = @cameras.get(told.satellite) else return false
   (site, second) = (@orders[place].site, told.second.seconds())
-  entry = Entry { order: place, second, sight: LineOfSight(camera.orbit, site, second) }
   can_keep = @allows(@orders[place], camera, second, view_at(camera.orbit, site, second))
-    and @diaries[told.satellite].has_room_for(entry)
+    and @diaries[told.satellite].has_room_for(Aim(camera.orbit, site, second))
 
   if can_keep { @book(place, told.satellite, second) }
   can_keep
@@ -255,7 +275,7 @@ pub fn Ledger.book(edit self, place: Size, satellite: Size, second: Int) {
     panic("the planner proposed a shot that isn't allowed")
   }
 
-  @diaries[satellite].book(Entry { order: place, second, sight: LineOfSight(orbit, site, second) })
+  @diaries[satellite].book(Entry { order: place, aim: Aim(orbit, site, second) })
   @outcomes[place] = :shot(Shot { satellite, second: Moment.from_seconds(second), view })
 }
 
@@ -266,7 +286,7 @@ pub fn Ledger.crowd_out(edit self, place: Size) {
 }
 
 pub fn Ledger.plan(self) -> Plan {
-  claim result.is_sound(@cameras, @orders, @start)
+  claim result.is_sound(@cameras, @orders, @start, @taken)
 
   bookings = List.filled_by(@diaries.size, i => @bookings_of(i))
   Plan { outcomes: @outcomes, bookings, changed: @changed_places() }
@@ -301,13 +321,14 @@ fn Ledger.bookings_of(self, satellite: Size) -> List<Booking> {
 
   claim leave_time(result, camera, @orders)
   claim fit_in_store(result, camera)
+  claim work_around(result, @taken, satellite, camera, @orders)
   claim have_true_turns(result, camera, @orders)
 
   entries = @diaries[satellite].entries
   var bookings = List<Booking>()
   for i, entry in entries {
     :shot(shot) = @outcomes[entry.order] else panic("a booked order has no shot")
-    turn = if i == 0 { 0.0 } else { entries[i - 1].sight.turn_to(entry.sight) }
+    turn = if i == 0 { 0.0 } else { entries[i - 1].aim.sight.turn_to(entry.aim.sight) }
     bookings.push(Booking { order: entry.order, shot, turn })
   }
 

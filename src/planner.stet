@@ -1,7 +1,7 @@
 // Books each order in turn.
 
 import parallel
-import ./camera { Camera }
+import ./camera { Camera, Taken }
 import ./ledger { Ledger, Plan }
 import ./opening { Hunt, Offer }
 import ./order { Order, ranking }
@@ -11,11 +11,11 @@ import ./timetable { Timetable }
 // This many hunts begin together, on all cores. They're finished one at a time, in order of rank.
 const batch_size = 128
 
-pub fn plan_of(cameras: [Camera], orders: [Order], start: Moment?) -> Plan {
-  claim result.is_sound(cameras, orders, start)
+pub fn plan_of(cameras: [Camera], orders: [Order], start: Moment?, taken: [Taken]) -> Plan {
+  claim result.is_sound(cameras, orders, start, taken)
 
   left = orders.map(order => order.left_at(start))
-  var books = Ledger(cameras, orders, start), timetable = Timetable(cameras, left)
+  var books = Ledger(cameras, orders, start, taken), timetable = Timetable(cameras, left)
   for places in ranking(orders).chunks(batch_size) {
     var hunts =
       parallel.map(places, place => Hunt.begin(place, left[place], timetable, books.diaries))

@@ -22,7 +22,8 @@ pub data Past { satellite: Int, site: Site, second: Moment }
 
 // The package's plan.
 pub fn Job.plan(self) -> Plan {
-  taken = @past.map(it => Taken { satellite: it.satellite, site: target_of(it.site), second: it.second })
+  taken =
+    @past.map(it => Taken { satellite: it.satellite, site: target_of(it.site), second: it.second })
   plan(@cameras, @orders, @start, taken)
 }
 
@@ -36,8 +37,8 @@ fn Job.aim(self, satellite: Int, site: Site, second: Moment) -> Aim {
 // The camera's taken shots, and those of the picks that are its own.
 fn Job.aims_of(self, satellite: Int, picks: [Pick]) -> List<Aim> {
   @past
-    .filter(it => it.satellite == satellite)
-    .map(it => @aim(satellite, it.site, it.second.round_down(1s)))
+      .filter(it => it.satellite == satellite)
+      .map(it => @aim(satellite, it.site, it.second.round_down(1s)))
     + picks.filter(it => it.shot.satellite == satellite).map(it => it.aim)
 }
 

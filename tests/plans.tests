@@ -403,6 +403,12 @@ test "a carried shot isn't kept if a taken shot is in its way, even one after th
   expect plan([camera(shots_per_day: 1)], orders, taken: [taken_at("07T23:59:59.9")]).changed == [0]
 }
 
+test "the README's plan from part-way through a day keeps one shot and adds another" {
+  orders = [carrying(lisbon(), "07T11:57:50"), order_for(78.22, 15.65), sintra()]
+  found = plan([camera()], orders, at("07T11:57:45"), [taken_at("07T11:57:43", sintra().site)])
+  expect shots(found) == ["0 at 07T11:57:50", "2 at 07T11:57:58"]
+}
+
 test "a taken shot on a camera that's gone, or at either end of time, is in nobody's way" {
   end = Moment.checked_from_micros(each(-(1 << 59), 1 << 59)) else panic("not a moment")
   gone = taken_at("07T11:57:50", satellite: each(-1, 1, Int.max_value(), Int.min_value()))

@@ -120,13 +120,12 @@ fn any_later_job(seed: u64) -> Job {
 // taken shots near the told ones, which may clash, be out of sight or be on a camera that's gone.
 fn any_midway_job(seed: u64) -> Job {
   var rng = random.new(seed +% 1), job = any_later_job(seed)
-  order = rng.choice(job.orders) else return job
-  near = order.told?.second else (order.span.start + order.span.duration() / 2)
+  Order { told: first, span, .. } = rng.choice(job.orders) else return job
+  near = first?.second else (span.start + span.duration() / 2)
   job.start = near + if rng.chance(0.5) { 500ms * rng.between(-4, 4) } else { -1s * rng.below(600) }
-  for _ in 0..rng.below(8) {
-    place = rng.below(job.orders.size)
-    told = job.orders[place].told else continue
-    for _ in 0..rng.between(1, 3) {
+  for place, order in job.orders {
+    told = order.told else continue
+    for _ in 0..rng.below(4) {
       job.past.push(Past {
         satellite: told.satellite,
         site: if rng.chance(0.5) { job.sites[place] } else { any_site(edit rng) },

@@ -308,6 +308,30 @@ test "a carried shot gives way to an order that ranks above it" {
   expect shots(small) == ["1 at 07T11:57:50", "0 at 10T11:13:23"]
 }
 
+test "a carried shot holds against a newcomer whose span ends sooner, unless that's more urgent" {
+  told = carrying(lisbon(), "11T11:30:36")
+  newcomer = Order { ..sintra(), span: Span(at("11T00:00:00"), at("12T00:00:00")) }
+  found = plan([camera()], [told, newcomer])
+  expect outcomes(found) == ["11T11:30:36 tilt 3.69", "11T11:30:28 tilt 7.27"]
+  expect found.changed == []
+
+  urgent = plan([camera()], [told, Order { ..newcomer, priority: 2 }])
+  expect shots(urgent) == ["0 at 07T11:57:50", "1 at 11T11:30:35"]
+  expect urgent.changed == [0]
+}
+
+test "an order that loses its shot doesn't take another's of the same priority" {
+  found = plan([camera()], [carrying(lisbon(), "07T00:00:00"), carrying(sintra(), "07T11:57:50")])
+  expect shots(found) == ["0 at 07T11:57:43", "1 at 07T11:57:50"]
+  expect found.changed == [0]
+}
+
+test "of two carried shots that clash, the one whose span ends sooner is kept" {
+  sooner = Order { ..sintra(), span: Span(at("07T00:00:00"), at("13T00:00:00")) }
+  orders = [lisbon(), sooner].map(order => carrying(order, "07T11:57:50"))
+  expect plan([camera()], orders).changed == [0]
+}
+
 test "a higher order only moves a carried shot that's in its way" {
   found = plan([camera()], [carrying(lisbon(), "07T11:57:58"), Order { ..sintra(), priority: 2 }])
   expect shots(found) == ["1 at 07T11:57:50", "0 at 07T11:57:58"]

@@ -193,6 +193,28 @@ test "nobody's outcome depends on the orders that rank below theirs" (seed: u64,
     == kept.map(i => with_all[i])
 }
 
+test "a told shot is only lost to a higher priority, or to an equal that keeps its own" (
+  seed: u64,
+) {
+  set_time_limit(120s)
+  job = each(any_later_job(seed), any_midway_job(seed))
+  changed = job.plan().changed
+  for loser in changed {
+    var orders = List<Order>(), place = 0
+    for i, order in job.orders {
+      priority = job.orders[loser].priority
+      is_keeping = order.told is not none and not changed.has(i)
+      if i == loser { place = orders.size }
+      if i == loser or order.priority > priority or (order.priority == priority and is_keeping) {
+        orders.push(order)
+      }
+    }
+
+    // It's lost even when all the others are gone.
+    expect Job { ..job, orders }.plan().changed.has(place)
+  }
+}
+
 test "random orders that carry shots get the plain version's plan" (seed: u64) {
   set_time_limit(120s)
   job = any_later_job(seed)

@@ -1,9 +1,7 @@
 # Notes
 
 ## Open questions
-The ticket says that an order gets the shot that it carries, and only excepts a camera that's gone. Sometimes that would break rule 7, 8 or 9. Those rules win, so the order is booked as though it carried nothing, and is listed as changed.
-- **Should a shot that we told a customer about hold against an order that ranks above theirs?** Today it doesn't, since rule 9 forbids it. So an urgent newcomer, or a higher order that has to move, can take its place. Saying yes means giving up rule 9.
-- **Should a shot that's now just outside a limit, or just too near another, move to the nearest second that works?** Today it can't stay (rules 7 and 8), and the order takes its first free window, which may be on another day or camera.
+None.
 
 ## Rules that must always hold
 1. My windows come in time order, and two from the same satellite never overlap.
@@ -14,11 +12,12 @@ The ticket says that an order gets the shot that it carries, and only excepts a 
 6. An impossible orbit, site, limit or camera is refused, and never turned into an answer.
 7. A camera always has time to turn and settle between any two of its shots, and never takes more in a day than it can store.
 8. My shot is inside my span, with my site above the horizon, and within my limits and the camera's.
-9. I'm never refused, delayed or given a steeper shot because of an order that ranks below mine.
+9. I'm never refused, delayed or given a steeper shot because of an order that ranks below mine. Among orders of one priority, one that keeps its told shot ranks above those that don't.
 10. If I plan again with the same cameras and orders, each carrying the shot that it just got, every outcome is the same and no order is changed.
 11. The changed orders are exactly those that carried a shot and didn't get it.
 12. If no order carries a shot, the plan is the one that the rules of booking give, and no slower for the option.
 13. No shot is before the plan's start, and the camera has time to turn and room to store for each, counting the shots that it has taken.
+14. I never lose a told shot to an order of lower priority, or to one of my own priority that isn't keeping its own.
 
 ## Other rules
 - Windows that start on the same second are in the order of their satellites in the list.
@@ -34,5 +33,4 @@ The ticket says that an order gets the shot that it carries, and only excepts a 
 - An order with an empty span has no chance. A camera that stores nothing still has windows, so an order that only it can see is crowded out.
 - A camera needs no time to turn to its first shot, and its stores are empty but for the taken shots that the plan is given.
 - A taken shot that's given twice fills two places in the store. One on a camera that isn't in the list counts for nothing.
-- An order keeps the shot that it carries if, at its turn in the ranking, that second is inside its span, within its limits and the camera's, and free. Carrying a shot doesn't raise its rank.
 - A carried shot's moment is rounded down before it's compared with the span. A negative place in the list is a camera that's gone.

@@ -106,7 +106,7 @@ turn 3.71 degrees to order 0
 
 - An order's windows are those that `schedules` gives, with the smaller of its tilt limit and each camera's. They go by start, and then by satellite.
 - The *turn* between two shots is the angle between the camera's lines of sight, against the stars. They have to be at least `settling_seconds + turn / turn_rate` apart. A second is *free* if it's that far from every shot that the camera has booked or taken, and that day's store isn't full.
-- Orders are ranked by higher priority, then by the earlier end of their spans, and then by their places in the list. Each in turn takes the first of its windows that has a free second, and in it the free second with the least tilt, or the earliest of those that tie. An order that [carries a shot](#planning-again) tries that first. Two orders never share a shot.
+- Orders are ranked by higher priority, then by the earlier end of their spans, and then by their places in the list. Each in turn takes the first of its windows that has a free second, and in it the free second with the least tilt, or the earliest of those that tie. A priority's [carried shots](#planning-again) are tried before any of its orders is booked that way. Two orders never share a shot.
 - **A booked shot never moves, so another plan might serve more orders.**
 - An `Outcome` is a `:shot` with its `satellite`, `second` and `view`, or `:no_chance` if the order has no windows, or `:crowded_out` if none of them has a free second.
 - A camera's bookings are in time order. Each has its `order`'s place in the list, its `shot`, and the `turn` from the one before, which is 0 for the first.
@@ -132,7 +132,8 @@ orders to write to: []
 ```
 
 - A kept shot is in its camera's list like any other. Its view and its turn come from the orbits that are given now.
-- **A shot isn't always kept.** The list has to have its camera, and it has to be inside the order's span, above the horizon and within both the order's limits and the camera's. It also has to be free at the order's turn, so an order that ranks higher can take its place, even one that carries nothing. Otherwise the order is booked as though it carried nothing.
+- **A shot isn't always kept.** The list has to have its camera, and it has to be inside the order's span, above the horizon and within both the order's limits and the camera's. It also has to be free. Otherwise the order is booked as though it carried nothing, and may get another day or camera.
+- **A told shot holds against its own priority, but never a higher one.** From the highest priority down, a plan first tries that priority's carried shots, by the earlier end of their spans and then by place, and then books its other orders. So among orders of one priority, one that keeps its shot ranks above those that don't.
 - `changed` has the places of the orders that carried a shot and didn't get that camera at that second, lowest first. An order that carried nothing is never in it, even if it now has a shot.
 - Cameras are only known by their places. If you take one out of the list, renumber the carried and taken shots on those after it, and give those that were on it a place such as -1.
 

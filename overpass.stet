@@ -94,8 +94,8 @@ pub fn schedules(
 // in it the free second with the least tilt. A booked shot never moves, so another plan might serve
 // more orders.
 //
-// An order that carries a shot takes that one instead, if it's still allowed and is free at the
-// order's turn.
+// Before any order of a priority is booked that way, the shots that its orders carry are tried, in
+// the same order. Each is kept if it's still allowed and free.
 //
 // If the plan has a `start`, each order is treated as though its span began no earlier. Each
 // `taken` shot needs its time and its room in the store, like a booked one, but isn't in the plan.

@@ -244,17 +244,17 @@ pub fn Ledger.new(cameras: [Camera], orders: [Order], start: Moment?, taken: [Ta
   }
 }
 
-// Books the shot that the order carries. Returns false if it has none, or if that would break a
-// rule.
-pub fn Ledger.keep_told_shot(edit self, place: Size) -> Bool {
-  told = @orders[place].told else return false
-  camera = @cameras.get(told.satellite) else return false
+pub fn Ledger.has_shot(self, place: Size) -> Bool { @outcomes[place] is :shot(_) }
+
+// Books the shot that the order carries, if it has one and that breaks no rule.
+pub fn Ledger.keep_told_shot(edit self, place: Size) {
+  told = @orders[place].told else return
+  camera = @cameras.get(told.satellite) else return
   (site, second) = (@orders[place].site, told.second.seconds())
   can_keep = @allows(@orders[place], camera, second, view_at(camera.orbit, site, second))
     and @diaries[told.satellite].has_room_for(Aim(camera.orbit, site, second))
 
   if can_keep { @book(place, told.satellite, second) }
-  can_keep
 }
 
 // Whether the order, the camera and the plan's start allow a shot at this second, with this view.

@@ -24,7 +24,8 @@ internal fn Order.left_at(self, start: Moment?) -> Order {
   Order { ..self, span: @span.left_at(start else @span.start) }
 }
 
-// Returns the orders' positions, from the highest rank to the lowest.
+// Returns the orders' positions, from the highest rank to the lowest. It's the planner that moves
+// those that keep their told shots to the front of their priority.
 pub fn ranking(orders: [Order]) -> List<Size> {
   claim is_permutation(result, List.filled_by(orders.size, place => Size(place)))
   claim every j in 0..result.size {

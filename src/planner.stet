@@ -8,7 +8,7 @@ import ./order { Order, ranking }
 import ./prospect { Prospect }
 import ./timetable { Timetable }
 
-// This many hunts begin together, on all cores. They're finished one at a time, in order of rank.
+// This many hunts begin together, on all cores. They're finished one at a time.
 const batch_size = 128
 
 pub fn plan_of(cameras: [Camera], orders: [Order], start: Moment?, taken: [Taken]) -> Plan {
@@ -16,12 +16,19 @@ pub fn plan_of(cameras: [Camera], orders: [Order], start: Moment?, taken: [Taken
 
   left = orders.map(order => order.left_at(start))
   var books = Ledger(cameras, orders, start, taken), timetable = Timetable(cameras, left)
-  for places in ranking(orders).chunks(batch_size) {
+  ranked = ranking(orders)
+  var untried = ranked[..]  // The shots that these orders carry haven't been tried.
+  for places in ranked.chunks(batch_size) {
     var hunts =
       parallel.map(places, place => Hunt.begin(place, left[place], timetable, books.diaries))
     for i, place in places {
-      // A carried shot waits for its order's turn, or it could be in the way of a higher order.
-      if books.keep_told_shot(place) { continue }
+      // A priority's carried shots go before its other orders, but after every higher priority.
+      while untried.first() is some(peer) and orders[peer].priority == orders[place].priority {
+        books.keep_told_shot(peer)
+        untried = untried[1..]
+      }
+
+      if books.has_shot(place) { continue }
       match hunts[i].finish(edit timetable, books.diaries) {
         :free(Offer { satellite, piece }) => {
           prospect = Prospect(left[place], cameras[satellite])

@@ -8,8 +8,12 @@ import ../src/camera { LineOfSight }
 
 data Morning { cameras: List<Camera>, orders: List<Order>, found: Plan }
 
-fn Morning.rank(self, place: Int) -> (Int, Moment, Int) {
-  (-@orders[place].priority, @orders[place].span.end, place)
+fn Morning.rank(self, place: Int, is_keeping: Bool) -> (Int, Bool, Moment, Int) {
+  (-@orders[place].priority, not is_keeping, @orders[place].span.end, place)
+}
+
+fn Morning.has_kept(self, place: Int) -> Bool {
+  @orders[place].told is some(told) and @found.outcomes[place].slot() == told
 }
 
 fn Morning.aim(self, place: Int, shot: Shot) -> Aim {
@@ -27,11 +31,11 @@ fn is_free(aim: Aim, camera: Camera, booked: [Aim]) -> Bool {
     )
 }
 
-fn Morning.best_in(self, window: Window, place: Int) -> Shot? {
+fn Morning.best_in(self, window: Window, place: Int, is_keeping: Bool) -> Shot? {
   Window { satellite, start, end, .. } = window
   camera = @cameras[satellite]
   booked = @found.bookings[satellite]
-    .filter(booking => @rank(booking.order) < @rank(place))
+    .filter(booking => @rank(booking.order, @has_kept(booking.order)) < @rank(place, is_keeping))
     .map(booking => @aim(booking.order, booking.shot))
   shots = List
     .filled_by((end - start).seconds(), i => start + 1s * i)
@@ -56,12 +60,13 @@ fn Morning.plain_outcome(self, place: Int) -> Outcome {
   if @orders[place].told is some(Slot { satellite, second })
       and windows.first_where(it => it.satellite == satellite and it.start <= second < it.end)
         is some(window)
-      and @best_in(Window { ..window, start: second, end: second + 1s }, place) is some(kept) {
+      and @best_in(Window { ..window, start: second, end: second + 1s }, place, is_keeping: true)
+        is some(kept) {
     return :shot(kept)
   }
 
   for window in windows.sorted_by(window => window.start) {
-    if @best_in(window, place) is some(best) { return :shot(best) }
+    if @best_in(window, place, is_keeping: false) is some(best) { return :shot(best) }
   }
 
   if windows.is_empty() { :no_chance } else { :crowded_out }

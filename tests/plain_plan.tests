@@ -92,27 +92,34 @@ fn Job.best_in(self, window: Window, order: Int, picks: [Pick]) -> Pick? {
 
 pub fn Job.expect_plain_plan(self) {
   found = @plan()
-  var places = List.filled_by(@orders.size, i => i), picks = List<Pick>()
+  var places = List.filled_by(@orders.size, i => i), picks = List<Pick>(), changed = List<Int>()
   places.sort_by(i => (-i128(@orders[i].priority), @orders[i].span.end, i))
-  var changed = List<Int>()
-  for place in places {
-    var outcome = Outcome.no_chance, windows = @windows_of(@orders[place])
-    if told_window(@orders[place], windows) is some(told)
-        and @best_in(told, place, picks) is not none {
-      windows = [told]
-    } else if @orders[place].told is not none {
-      changed.push(place)
+  windows = @orders.map(order => @windows_of(order))
+  for peers in places.chunks_by(i => @orders[i].priority) {
+    var others = List<Int>()
+    for place in peers {
+      if told_window(@orders[place], windows[place]) is some(told)
+          and @best_in(told, place, picks) is some(kept) {
+        picks.push(kept)
+        expect found.outcomes[place] == :shot(kept.shot)
+      } else {
+        others.push(place)
+        if @orders[place].told is not none { changed.push(place) }
+      }
     }
 
-    for window in windows {
-      outcome = :crowded_out
-      best = @best_in(window, place, picks) else continue
-      outcome = :shot(best.shot)
-      picks.push(best)
-      break
-    }
+    for place in others {
+      var outcome = Outcome.no_chance
+      for window in windows[place] {
+        outcome = :crowded_out
+        best = @best_in(window, place, picks) else continue
+        outcome = :shot(best.shot)
+        picks.push(best)
+        break
+      }
 
-    expect found.outcomes[place] == outcome
+      expect found.outcomes[place] == outcome
+    }
   }
 
   expect found.changed.map(place => Int(place)) == changed.sorted()

@@ -297,7 +297,7 @@ test "a shot isn't kept if the camera has no time to turn to it, or no room to s
   expect_last_is_not_kept([camera()], [first, first])
 }
 
-test "a carried shot gives way to an order that ranks above it" {
+test "a carried shot gives way to an order of higher priority" {
   urgent = Order { ..sintra(), priority: 2 }
   found = plan([camera()], [carrying(lisbon(), "07T11:57:50"), urgent])
   expect outcomes(found) == ["07T11:57:43 tilt 39.87", "07T11:57:50 tilt 38.65"]

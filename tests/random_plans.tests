@@ -186,9 +186,13 @@ test "nobody's outcome depends on the orders that rank below theirs" (seed: u64,
   job = each(any_job(seed), any_later_job(seed), any_midway_job(seed))
   orders = job.orders
   if orders.is_empty() { return }
-  rank = List.filled_by(orders.size, i => (-orders[i].priority, orders[i].span.end, i))
-  kept = rank.filter(it => it <= rank[pick % orders.size]).map(it => it.2)
-  with_all = job.plan().outcomes
+  Plan { outcomes: with_all, changed, .. } = job.plan()
+  rank = List.filled_by(orders.size, i => {
+    is_booked_afresh = orders[i].told is none or changed.has(i)
+    (-orders[i].priority, is_booked_afresh, orders[i].span.end, i)
+  })
+
+  kept = rank.filter(it => it <= rank[pick % orders.size]).map(it => it.3)
   expect Job { ..job, orders: kept.map(i => orders[i]) }.plan().outcomes
     == kept.map(i => with_all[i])
 }

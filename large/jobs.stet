@@ -1,4 +1,4 @@
-// What the scripts that make large plans have in common. Times are in 2027.
+// What the programs that make large plans have in common. Times are in 2027.
 
 import overpass { Camera, Elements, Limits, Orbit, Order, Outcome, Span, Target }
 
@@ -6,7 +6,11 @@ import overpass { Camera, Elements, Limits, Orbit, Order, Outcome, Span, Target 
 pub const today = Moment.from_seconds(1_799_280_000)
 
 // It's on the README's orbit, unless it's given another node.
-pub fn camera_at(mean_anomaly: F64, ascending_node: F64 = 84.0, shots_per_day: Int = 100) -> Camera {
+pub fn camera_at(
+  mean_anomaly: F64,
+  ascending_node: F64 = 84.0,
+  shots_per_day: Int = 100,
+) -> Camera {
   orbit = Orbit(Elements {
     epoch: today,
     semi_major_axis_km: 6995.0,

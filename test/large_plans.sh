@@ -1,0 +1,11 @@
+#!/bin/sh
+# Runs the programs in large/. They're built first, since a script in Stet isn't optimized.
+set -eu
+
+built=$(mktemp -d)
+trap 'rm -rf "$built"' EXIT
+
+for name in told_shots; do
+  stet build "large/$name.stet" -o "$built/$name" >/dev/null
+  "$built/$name"
+done

@@ -1,0 +1,29 @@
+// Plans 20,000 year-long orders that are soon shot, beside a few that have to wait.
+
+import overpass { Limits, Order, plan }
+import unix
+import ./jobs { camera_at, confirm, last_shot, order_for }
+
+fn confirm_memory(what: Str) {
+  :ok(_, _, peak) = Process.resource_usage() else panic("the memory can't be measured")
+  confirm(peak < 500_000_000, "{what} took {peak / 1_000_000} MB")
+}
+
+fn main() {
+  cameras = List.filled_by(200, i => camera_at(137.0 * F64(i), ascending_node: 1.8 * F64(i)))
+  grid = List.filled_by(20_000, i => order_for(F64(i / 200 - 50), 1.8 * F64(i % 200), days: 365))
+  alone = plan(cameras, grid).outcomes
+  confirm(last_shot(alone) == "01-08T20:48:46", "the grid ends at {last_shot(alone)}")
+
+  for priority in [1, 2] {
+    svalbard = Order { ..order_for(78.22, 15.65, days: 365), priority }
+    spring = plan(cameras, grid + [svalbard]).outcomes
+    confirm(spring[..grid.size] == alone, "waiting for spring changed the grid")
+    confirm(last_shot(spring[grid.size..]) == "03-29T10:27:04", "Svalbard has the wrong shot")
+    confirm_memory("waiting for spring")
+
+    dark = plan(cameras, grid + [Order { ..svalbard, limits: Limits(40.0, 40.0) }]).outcomes
+    confirm(dark == alone + [:no_chance], "an order with no chance changed the grid, or got a shot")
+    confirm_memory("an order with no chance")
+  }
+}

@@ -17,12 +17,12 @@ fn main() {
 
   for priority in [1, 2] {
     svalbard = Order { ..order_for(78.22, 15.65, days: 365), priority }
-    spring = plan(cameras, grid + [svalbard]).outcomes
+    spring = plan(cameras, copy grid + [svalbard]).outcomes
     confirm(spring[..grid.size] == alone, "waiting for spring changed the grid")
     confirm(last_shot(spring[grid.size..]) == "03-29T10:27:04", "Svalbard has the wrong shot")
     confirm_memory("waiting for spring")
 
-    dark = plan(cameras, grid + [Order { ..svalbard, limits: Limits(40.0, 40.0) }]).outcomes
+    dark = plan(cameras, copy grid + [Order { ..svalbard, limits: Limits(40.0, 40.0) }]).outcomes
     confirm(dark == alone + [:no_chance], "an order with no chance changed the grid, or got a shot")
     confirm_memory("an order with no chance")
   }

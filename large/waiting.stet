@@ -1,4 +1,4 @@
-// Plans 20,000 year-long orders that are soon shot, beside a few that have to wait.
+// Plans 20,000 year-long orders that are soon shot, beside others that have to wait.
 
 import overpass { Limits, Order, plan }
 import unix
@@ -26,4 +26,12 @@ fn main() {
     confirm(dark == alone + [:no_chance], "an order with no chance changed the grid, or got a shot")
     confirm_memory("an order with no chance")
   }
+
+  arctic = List.filled_by(1000, i => Order {
+    ..order_for(70.0 + 0.015 * F64(i), 137.5 * F64(i), days: 365),
+    priority: i % 3,
+  })
+
+  confirm(plan(cameras, grid + arctic).outcomes[..20_000] == alone, "the Arctic changed the grid")
+  confirm_memory("the whole Arctic waiting for spring")
 }

@@ -1,5 +1,7 @@
 // Finds the first of an order's windows that has a free second.
 
+import parallel
+import sorted { SortedMap }
 import ./diary { Diary }
 import ./order { Order }
 import ./prospect { Prospect }
@@ -20,10 +22,39 @@ pub type Hunt {
   best: Opening = :no_chance,
 }
 
-// Passes over the windows that have no free second. A booking never frees one, so this can be done
-// before the order's turn.
-pub fn Hunt.begin(place: Size, order: Order, timetable: Timetable, diaries: [Diary]) -> Hunt {
-  var hunt = Hunt { place, order, from: order.span.start.seconds() }
+// Returns a hunt for each order, which has got as far as its first window with a free second. They
+// go through the days together, so a day that orders only wait through is listed once, and dropped.
+pub fn begin_hunts(orders: [Order], edit timetable: Timetable, diaries: [Diary]) -> List<Hunt> {
+  var hunts = List<Hunt>(), waiting = SortedMap<Int, List<Size>>()
+  for place, order in orders {
+    hunts.push(Hunt { place, order, from: order.span.start.seconds() })
+    if hunts[place].next_day(diaries) is some(day) { waiting.get_or_insert(day, []).push(place) }
+  }
+
+  while waiting.pop_first() is some(entry) {
+    (day, places) = (entry.key, entry.value)
+    timetable.add(day, places)
+    var arrived = List<Size>()
+    for hunt in parallel.map(places, place => hunts[place].skip_ahead(timetable, diaries)) {
+      hunts[hunt.place] = hunt
+      next = hunt.next_day(diaries) else continue
+      if next == day {
+        arrived.push(hunt.place)
+      } else {
+        waiting.get_or_insert(next, []).push(hunt.place)
+      }
+    }
+
+    timetable.keep_only(day, arrived)
+  }
+
+  hunts
+}
+
+// Passes over the windows that have no free second, as far as the timetable goes. A booking never
+// frees one, so this can be done before the order's turn.
+pub fn Hunt.skip_ahead(take self, timetable: Timetable, diaries: [Diary]) -> Hunt {
+  var hunt = self
   _ = hunt.advance(timetable, diaries)
   :free(offer) = hunt.best else return hunt
 
@@ -32,14 +63,18 @@ pub fn Hunt.begin(place: Size, order: Order, timetable: Timetable, diaries: [Dia
 }
 
 pub fn Hunt.finish(edit self, edit timetable: Timetable, diaries: [Diary]) -> Opening {
-  while @advance(timetable, diaries) is some(day) { timetable.add_day(day) }
+  while @advance(timetable, diaries) is some(day) { timetable.add_for_crowded(day, @place) }
   @best
+}
+
+// Returns none if it has nothing left to try.
+fn Hunt.next_day(self, diaries: [Diary]) -> Int? {
+  if @from < @order.span.end.seconds() and not diaries.is_empty() { day_of(@from) } else { none }
 }
 
 // Goes as far as the timetable does. Returns the day that it needs next, or none if it's done.
 fn Hunt.advance(edit self, timetable: Timetable, diaries: [Diary]) -> Int? {
-  while @from < @order.span.end.seconds() and not diaries.is_empty() {
-    day = day_of(@from)
+  while @next_day(diaries) is some(day) {
     approaches = timetable.approaches(@place, day) else return day
     @try_day(approaches, diaries)
     if @best is :free(_) { break }

@@ -3,12 +3,12 @@
 import parallel
 import ./camera { Camera, Taken }
 import ./ledger { Ledger, Plan }
-import ./opening { Hunt, Offer }
+import ./opening { Offer, begin_hunts }
 import ./order { Order, ranking }
 import ./prospect { Prospect }
 import ./timetable { Timetable }
 
-// This many hunts begin together, on all cores. They're finished one at a time.
+// This many hunts skip ahead together, on all cores. They're finished one at a time.
 const batch_size = 128
 
 pub fn plan_of(cameras: [Camera], orders: [Order], start: Moment?, taken: [Taken]) -> Plan {
@@ -16,11 +16,11 @@ pub fn plan_of(cameras: [Camera], orders: [Order], start: Moment?, taken: [Taken
 
   left = orders.map(order => order.left_at(start))
   var books = Ledger(cameras, orders, start, taken), timetable = Timetable(cameras, left)
+  begun = begin_hunts(left, edit timetable, books.diaries)
   ranked = ranking(orders)
   var untried = ranked[..]  // The shots that these orders carry haven't been tried.
   for places in ranked.chunks(batch_size) {
-    var hunts =
-      parallel.map(places, place => Hunt.begin(place, left[place], timetable, books.diaries))
+    var hunts = parallel.map(places, place => begun[place].skip_ahead(timetable, books.diaries))
     for i, place in places {
       // A priority's carried shots go before its other orders, but after every higher priority.
       while untried.first() is some(peer) and orders[peer].priority == orders[place].priority {

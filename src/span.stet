@@ -47,6 +47,11 @@ internal fn Span.left_at(self, moment: Moment) -> Span {
   Span { start: max(@start, min(moment, @end).round_up(1s)), end: @end }
 }
 
+// Whether any of its seconds is in this UTC day.
+internal fn Span.touches(self, day: Int) -> Bool {
+  max(@start.seconds(), day * day_seconds) < min(@end.seconds(), (day + 1) * day_seconds)
+}
+
 pub fn Span.duration(self) -> Duration { @end - @start }
 
 internal const day_seconds = 86_400

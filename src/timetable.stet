@@ -1,5 +1,6 @@
 // Lists when each camera comes near each region, so that the orders there share that work whatever
-// their limits and spans. Most orders are served early, so a day is only listed once it's needed.
+// their limits and spans. Most orders are served early and a few wait for months, so a day is only
+// listed for the regions that need it.
 
 import parallel
 import ./atlas { Atlas, Radius }
@@ -10,7 +11,7 @@ import ./orbit { Orbit }
 import ./order { Order }
 import ./path { cell_seconds, middle_second }
 import ./reach { reach_of, rounding }
-import ./region { max_radius, regions_of }
+import ./region { Region, max_radius, regions_of }
 import ./span { day_of, day_seconds }
 import ./sweep { middle_seconds }
 import ./target { Target, innermost_km }
@@ -51,51 +52,78 @@ pub inline fn Approach.is_wide_of(self, site: Target, orbit: Orbit, reach: F64) 
 pub type Timetable {
   cameras: [Camera],
   orders: [Order],
-  centers: Atlas,                        // These are the middles of the regions.
-  regions: List<Size>,                   // This has each order's region.
-  days: Map<Int, List<List<Approach>>>,  // A day has a list for each region.
+  regions: List<Region>,
+  homes: List<Size>,                          // This has each order's region.
+  days: Map<Int, Map<Size, List<Approach>>>,  // A day has lists for some of the regions.
 }
 
 pub fn Timetable.new(cameras: [Camera], orders: [Order]) -> Timetable {
-  found = regions_of(orders.map(order => order.site), max(orders.size, 1))
-  var regions = List.filled(orders.size, Size(0))
-  for i, region in found {
-    for place in region.origins { regions[place] = i }
+  regions = regions_of(orders.map(order => order.site), max(orders.size, 1))
+  var homes = List.filled(orders.size, Size(0))
+  for i, region in regions {
+    for place in region.origins { homes[place] = i }
   }
 
-  centers = Atlas(found.map(region => Target.toward(region.center)))
-  Timetable { cameras, orders, centers, regions, days: Map() }
+  Timetable { cameras, orders, regions, homes, days: Map() }
 }
 
 // Every chance that the order in this position has that day is in one of these. They're in order of
 // their starts, and two of one satellite only touch where a leg ends. Returns none if the day
-// hasn't been added.
+// isn't listed for the order.
 pub fn Timetable.approaches(self, place: Size, day: Int) -> [Approach]? {
   lists = try @days.get(day)
-  lists[@regions[place]]
+  try lists.get(@homes[place])
 }
 
-pub fn Timetable.add_day(edit self, day: Int) {
-  var is_wanted = List.filled(@centers.targets.size, false)
-  for place, order in @orders {
-    if day_of(order.span.start.seconds()) <= day <= day_of(order.span.end.seconds() - 1) {
-      is_wanted[@regions[place]] = true
-    }
-  }
-
+// Lists the day for the orders in these positions.
+pub fn Timetable.add(edit self, day: Int, places: [Size]) {
+  regions = @homes_of(places).keys().filter(region => not (@days.get(day)?.has(region) else false))
+  centers = Atlas(regions.map(region => Target.toward(@regions[region].center)))
   found = parallel.filled_by(@cameras.size, satellite => {
     camera = @cameras[satellite]
-    runs_near(@centers, camera, day * day_seconds)
-      .filter(run => is_wanted[run.region])
+    runs_near(centers, camera, day * day_seconds)
       .map(run => (run.region, Approach(satellite, camera.orbit, run.start, run.end)))
   })
 
-  var lists = List.filled(is_wanted.size, List<Approach>())
+  var lists = List.filled(regions.size, List<Approach>())
   for approaches in found {
-    for (region, approach) in approaches { lists[region].push(approach) }
+    for (at, approach) in approaches { lists[at].push(approach) }
   }
 
-  @days[day] = parallel.map(lists, list => list.sorted_by(approach => approach.start))
+  edit listed = @days.get_or_insert(day, Map())
+  for at, list in take parallel.map(lists, list => list.sorted_by(approach => approach.start)) {
+    listed[regions[at]] = list
+  }
+}
+
+// A day is listed for every region once one in this many has needed it. Each listing flies the
+// whole fleet, so a lower number costs time where all are crowded, and a higher one memory where
+// few are.
+const crowded_share = 128
+
+// Lists the day for an order that was crowded into it, and perhaps for all that might follow.
+pub fn Timetable.add_for_crowded(edit self, day: Int, place: Size) {
+  listed = @days.get(day)?.size else 0
+  if listed * crowded_share < @regions.size { return @add(day, [place]) }
+
+  @add(
+    day,
+    @regions.filter_map(region => region.origins.first_where(it => @orders[it].span.touches(day))),
+  )
+}
+
+// Drops the day's lists, but for those of the orders in these positions.
+pub fn Timetable.keep_only(edit self, day: Int, places: [Size]) {
+  kept = @homes_of(places)
+  if kept.is_empty() {
+    _ = @days.swap_remove(day)
+  } else if edit @days.get(day) is some(lists) {
+    lists.retain((region, _) => kept.has(region))
+  }
+}
+
+fn Timetable.homes_of(self, places: [Size]) -> Set<Size> {
+  Set.of(places.map(place => @homes[place]))
 }
 
 data Run { region: Size, start: Int, end: Int }

@@ -1,4 +1,5 @@
 import random
+import ./orbit { Elements }
 import ./search { search }
 import ./span { Span }
 import ./view { Limits, view_at }
@@ -32,7 +33,7 @@ test "each chance is inside an approach that isn't ruled out" (seed: u64) {
   orders = sites.map(site => Order { site, limits, span, priority: 0 })
   var timetable = Timetable(cameras, orders)
   expect timetable.approaches(0, day) is none
-  timetable.add_day(day)
+  timetable.add(day, List.filled_by(orders.size, place => Size(place)))
   for place, schedule in search([orbit], sites, limits, span) {
     approaches = timetable.approaches(place, day) else panic("the day wasn't added")
     for i in 1..approaches.size {
@@ -52,6 +53,21 @@ test "each chance is inside an approach that isn't ruled out" (seed: u64) {
       }
     }
   }
+}
+
+test "a day is only listed for the regions that need it, and those are the ones that it keeps" {
+  orbit = Orbit(Elements { epoch: today, semi_major_axis_km: 6995.0, inclination: 97.86 })
+  (limits, span) = (Limits(40.0, 15.0), Span(today, today + 24h))
+  orders =
+    [0.0, 90.0, 180.0].map(east => Order { site: Target(0.0, east), limits, span, priority: 0 })
+  (cameras, day) = ([Camera(orbit, 45.0, 1.0, 1, 1)], day_of(today.seconds()))
+  var timetable = Timetable(cameras, orders)
+  timetable.add(day, [0, 1])
+  expect [0, 1, 2].filter(place => timetable.approaches(place, day) is not none) == [0, 1]
+  timetable.keep_only(day, [1])
+  expect [0, 1, 2].filter(place => timetable.approaches(place, day) is not none) == [1]
+  timetable.keep_only(day, [])
+  expect timetable.days.is_empty()
 }
 
 test "a region is listed even if only its rim is in reach, at the very end of a cell" (seed: u64) {

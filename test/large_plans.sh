@@ -5,7 +5,7 @@ set -eu
 built=$(mktemp -d)
 trap 'rm -rf "$built"' EXIT
 
-for name in told_shots waiting; do
+for name in busy_camera told_shots waiting; do
   stet build "large/$name.stet" -o "$built/$name" >/dev/null
   "$built/$name"
 done

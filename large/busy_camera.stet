@@ -1,6 +1,7 @@
 // Times plans that put many shots on one camera.
 
 import overpass { Camera, Order, Plan, Taken, plan }
+import random
 import unix
 import ../bench/orders { carrying_shots }
 import ../bench/planning { mixed }
@@ -41,4 +42,46 @@ fn plan_a_year() {
   confirm(took_again < 30s, "planning again took {took_again}")
 }
 
-fn main() { plan_a_year() }
+// The ways in which a camera comes to have many shots.
+type Load = full_days | many_days | told_in_any_order | taken | beside_a_dead_camera
+
+fn time_for(load: Load, count: Int) -> Duration {
+  camera = camera_at(0.0, shots_per_day: if load is :many_days { 20 } else { 500 })
+  var orders = spiral(count, days: 2_900_000), rng = random.new(1)
+  if load is :beside_a_dead_camera {
+    return timed_plan([camera, camera_at(180.0, shots_per_day: 0)], orders).1
+  }
+
+  (first, took) = timed_plan([camera], orders)
+  match load {
+    :told_in_any_order => {
+      orders = carrying_shots(orders, first)
+      rng.shuffle(edit orders)
+      timed_plan([camera], orders).1
+    }
+    :taken => {
+      taken = first.bookings[0].map(it => Taken {
+        satellite: 0,
+        site: orders[it.order].site,
+        second: it.shot.second,
+      })
+
+      timed_plan([camera], orders, taken).1
+    }
+    else => took
+  }
+}
+
+// Each order of a large plan may take twice as long as one of a small plan.
+fn grow(load: Load) {
+  base = time_for(load, 10_000) / 10_000
+  for count in [40_000, 160_000] {
+    took = time_for(load, count) / count
+    confirm(took < 2 * base, "{load}: an order takes {base} among 10000, and {took} among {count}")
+  }
+}
+
+fn main() {
+  for load in Load.all { grow(load) }
+  plan_a_year()
+}

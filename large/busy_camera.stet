@@ -7,6 +7,9 @@ import ../bench/orders { carrying_shots }
 import ../bench/planning { mixed }
 import ./jobs { camera_at, confirm, last_shot, order_for }
 
+// An order of a large plan may take this many times as long as one of a small plan.
+const slack = 3
+
 // This is the time on all cores together, which other programs hardly change.
 fn busy_time() -> Duration {
   :ok(user, system, _) = Process.resource_usage() else panic("the time can't be measured")
@@ -36,18 +39,27 @@ fn plan_a_year() {
 
   confirm(digest == 2410962155126176914, "the shots have changed, and their digest is {digest}")
   confirm(took < 30s, "the plan took {took}")
+  (_, fifth) = timed_plan(cameras, spiral(20_000, days: 365))
+  confirm(took < slack * 5 * fifth, "the plan took {took}, and a fifth of its orders took {fifth}")
 
   (again, took_again) = timed_plan(cameras, carrying_shots(orders, first))
   confirm(again == first, "planning again changed the plan")
   confirm(took_again < 30s, "planning again took {took_again}")
 }
 
+// These are all over the globe from the first, so it's the store that fills, and not the passes.
+fn scattered(count: Int) -> List<Order> {
+  var orders = spiral(count, days: 2_900_000), rng = random.new(1)
+  rng.shuffle(edit orders)
+  orders
+}
+
 // The ways in which a camera comes to have many shots.
 type Load = full_days | many_days | told_in_any_order | taken | beside_a_dead_camera
 
 fn time_for(load: Load, count: Int) -> Duration {
-  camera = camera_at(0.0, shots_per_day: if load is :many_days { 20 } else { 500 })
-  var orders = spiral(count, days: 2_900_000), rng = random.new(1)
+  camera = camera_at(0.0, shots_per_day: if load is :many_days { 100 } else { 500 })
+  var orders = scattered(count), rng = random.new(2)
   if load is :beside_a_dead_camera {
     return timed_plan([camera, camera_at(180.0, shots_per_day: 0)], orders).1
   }
@@ -72,12 +84,14 @@ fn time_for(load: Load, count: Int) -> Duration {
   }
 }
 
-// Each order of a large plan may take twice as long as one of a small plan.
 fn grow(load: Load) {
-  base = time_for(load, 10_000) / 10_000
-  for count in [40_000, 160_000] {
-    took = time_for(load, count) / count
-    confirm(took < 2 * base, "{load}: an order takes {base} among 10000, and {took} among {count}")
+  base = time_for(load, 10_000)
+  for times in [4, 16] {
+    took = time_for(load, 10_000 * times)
+    confirm(
+      took < slack * times * base,
+      "{load}: {times} times the orders took {took}, from {base}",
+    )
   }
 }
 

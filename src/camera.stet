@@ -41,6 +41,11 @@ pub fn Camera.new(
 // How far apart two shots have to be, with a turn of this many degrees between them.
 fn Camera.seconds_for(self, turn: F64) -> F64 { F64(@settling_seconds) + turn / @turn_rate }
 
+// Two shots that are this many seconds apart have time for any turn, with a degree to spare.
+internal fn Camera.longest_gap(self) -> Int {
+  @seconds_for(181.0).ceil().to_int() else panic("the camera can't turn")
+}
+
 // Whether this many seconds are enough to turn by this many degrees, and to settle.
 pub spec fn Camera.is_enough(self, seconds: Int, turn: F64) -> Bool {
   opaque

@@ -1,4 +1,5 @@
-// The shots that are booked on one camera, around those that it has taken.
+// The shots that are booked on one camera, around those that it has taken. Each day has a page, so
+// that a booking costs no more when there are many others.
 
 import ./camera { Aim, Camera, Taken }
 import ./history { History }
@@ -11,77 +12,86 @@ pub data Entry { order: Size, aim: Aim }
 pub type Diary {
   pub readonly camera: Camera,
   pub readonly history: History,
-  pub readonly entries: List<Entry> = [],
+  pages: Map<Int, List<Entry>> = Map(),
+  full_days: List<Int>,  // These are the days whose shots fill the store, earliest first.
 }
-  // The entries are in time order, and the camera has time between any two of them.
-  claim every j in 0..@entries.size {
-    every i in 0..j { @camera.has_time(@entries[i].aim, @entries[j].aim) }
-  }
-
-  claim every entry in @entries {
-    every aim in @history.aims {
-      @camera.has_time(aim, entry.aim) or @camera.has_time(entry.aim, aim)
-    }
-  }
-
-  claim every day: Int {
-    booked = @entries.count(entry => day_of(entry.aim.second) == day)
-    booked == 0
-      or booked + @history.aims.count(aim => day_of(aim.second) == day) <= @camera.shots_per_day
-  }
 
 // Takes the shots that this camera has taken.
 pub fn Diary.new(camera: Camera, taken: [Taken] = []) -> Diary {
-  Diary { camera, history: History(camera, taken) }
+  history = History(camera, taken)
+  var full_days = history.aims.map(aim => day_of(aim.second))
+  full_days.dedup()
+  full_days.retain(day => history.count_on(day) >= camera.shots_per_day)
+  Diary { camera, history, full_days }
+}
+
+// The day's entries, in time order.
+pub fn Diary.on(self, day: Int) -> [Entry] { @pages.get(day) else [] }
+
+// All the entries, in time order.
+pub fn Diary.entries(self) -> List<Entry> {
+  var entries = List<Entry>()
+  for day in @pages.keys().sorted() { entries.extend(@on(day)) }
+  entries
+}
+
+fn count_before(page: [Entry], second: Int) -> Size {
+  page.partition_point(entry => entry.aim.second < second)
+}
+
+fn Diary.is_full_on(self, day: Int) -> Bool {
+  @on(day).size + @history.count_on(day) >= @camera.shots_per_day
 }
 
 // This defines a free second.
 pub fn Diary.has_room_for(self, shot: Aim) -> Bool {
   day = day_of(shot.second)
-  @entries.count(entry => day_of(entry.aim.second) == day) + @history.count_on(day)
-      < @camera.shots_per_day
-    and @entries.all(entry => @camera.can_take_both(entry.aim, shot))
+  not @is_full_on(day)
+    and [day - 1, day, day + 1].all(near => leaves_time_for(@on(near), shot, @camera))
     and @history.leaves_time_for(shot, @camera)
+}
+
+fn leaves_time_for(page: [Entry], shot: Aim, camera: Camera) -> Bool {
+  longest = camera.longest_gap()
+  page[count_before(page, shot.second - longest)..count_before(page, shot.second + longest)].all(
+    entry => camera.can_take_both(entry.aim, shot)
+  )
 }
 
 // Panics if there's no room, since only a bug in the planner could cause that.
 pub fn Diary.book(edit self, shot: Entry) {
-  claim any entry in @entries { identical(entry, shot) }
-  claim every before in old @entries {
-    any entry in @entries { identical(entry, before) }
-  }
-
-  claim every entry in @entries {
-    identical(entry, shot) or any before in old @entries { identical(entry, before) }
-  }
-
   if not @has_room_for(shot.aim) { panic("the planner proposed a second that isn't free") }
-  @entries.insert(@count_before(shot.aim.second), shot)
+  day = day_of(shot.aim.second)
+  edit page = @pages.get_or_insert(day, [])
+  page.insert(count_before(page, shot.aim.second), shot)
+  if @is_full_on(day) {
+    @full_days.insert(@full_days.partition_point(it => it < day), day)
+  }
 }
 
-fn Diary.count_before(self, second: Int) -> Size {
-  @entries.partition_point(entry => entry.aim.second < second)
+// The first day from this one on whose store isn't full.
+pub fn Diary.first_day_with_room(self, day: Int) -> Int? {
+  if @camera.shots_per_day == 0 { return none }
+  full = @full_days[@full_days.partition_point(it => it < day)..]
+  day + full.size.partition_point(i => full[i] == day + i)
 }
 
-fn Diary.is_full_on(self, day: Int) -> Bool {
-  booked = @count_before((day + 1) * day_seconds) - @count_before(day * day_seconds)
-  booked + @history.count_on(day) >= @camera.shots_per_day
-}
-
-// Skips the seconds that aren't free for any site, because the store is full or a booked shot is
-// within the settling time. Returns the first that's left, from `start` up to `end`.
+// Skips the seconds that aren't free for any site, because the store is full or one of that day's
+// entries is within the settling time. Returns the first that's left, from `start` up to `end`.
 pub fn Diary.first_idle(self, start: Int, end: Int) -> Int? {
   settling = @camera.settling_seconds
   var second = start
   while second < end {
-    if @is_full_on(day_of(second)) {
-      second = (day_of(second) + 1) * day_seconds
-    } else if @entries[..@count_before(second + settling)].last() is some(entry)
-        and entry.aim.second + settling > second {
+    day = try @first_day_with_room(day_of(second))
+    second = max(second, day * day_seconds)
+    if second >= end { break }
+    page = @on(day)
+    for entry in page[count_before(page, second - settling)..] {
+      if second >= end or second + settling <= entry.aim.second { break }
       second = entry.aim.second + settling
-    } else {
-      return second
     }
+
+    if second < min(end, (day + 1) * day_seconds) { return second }
   }
 
   none
@@ -111,10 +121,15 @@ pub fn Diary.free_runs(self, site: Target, start: Int, end: Int) -> List<(Int, I
 // only its neighbors matter, since a turn by way of one is never shorter than a direct turn.
 fn Diary.time_to_spare(self, site: Target, second: Int) -> F64 {
   shot = Aim(@camera.orbit, site, second)
-  at = @count_before(second)
+  day = day_of(second)
+  page = @on(day)
+  at = count_before(page, second)
   var spare = @history.time_to_spare(shot, @camera)
-  for entry in @entries[max(at - 1, 0)..min(at + 1, @entries.size)] {
-    spare = min(spare, @camera.time_to_spare(entry.aim, shot))
+  for neighbor in [
+    page.get(at - 1) else @on(day - 1).last(),
+    page.get(at) else @on(day + 1).first(),
+  ] {
+    if neighbor is some(entry) { spare = min(spare, @camera.time_to_spare(entry.aim, shot)) }
   }
 
   spare

@@ -26,7 +26,7 @@ test "the store is emptied at midnight, even before 1970" {
   var diary = Diary(Camera(low_orbit(), 45.0, 90.0, 1, 2))
   diary.add(shot_at(midnight - 100))
   diary.add(shot_at(midnight - 86_400))
-  expect diary.entries.map(entry => entry.aim.second) == [midnight - 86_400, midnight - 100]
+  expect diary.entries().map(entry => entry.aim.second) == [midnight - 86_400, midnight - 100]
   expect not diary.has_room_for(shot_at(midnight - 1))
   expect diary.has_room_for(shot_at(midnight))
 }
@@ -60,4 +60,41 @@ test "the free runs have exactly the seconds that there's room for" (seed: u64) 
       == free.map(shot => shot.second)
     if rng.choice(free) is some(shot) { diary.add(shot) }
   }
+}
+
+test "the first day with room is the first that's not full, of taken shots or booked ones" (
+  taken_days: List<u8>,
+  booked_days: List<u8>,
+) {
+  moment = Moment.epoch() - 24h * 5
+  taken = taken_days.map(day => Taken {
+    satellite: 0,
+    site: Target(5.0, -100.0),
+    second: moment + 24h * (day % 10),
+  })
+
+  var diary = Diary(Camera(low_orbit(), 45.0, 90.0, 1, each(1, 2)), taken)
+  for i, day in booked_days {
+    shot = shot_at(moment.seconds() + Int(day % 10) * day_seconds + 10 * (i + 1))
+    if diary.has_room_for(shot) { diary.add(shot) }
+  }
+
+  days = List.filled_by(13, i => i - 7)
+  for day in days {
+    first = days.first_where(it => it >= day and not diary.is_full_on(it))
+    expect diary.first_day_with_room(day) == first
+  }
+}
+
+test "the slowest camera needs hours to turn, on either side of midnight" {
+  (first, then) = each((-9000, 6000), (6000, -9000))
+  camera = Camera(low_orbit(), 45.0, 0.01, 3600, 100)
+  expect not camera.can_take_both(shot_at(first), shot_at(then))
+
+  var booked = Diary(camera)
+  booked.add(shot_at(first))
+  taken = Taken { satellite: 0, site: Target(5.0, -100.0), second: Moment.from_seconds(first) }
+  diary = each(booked, Diary(camera, [taken]))
+  expect not diary.has_room_for(shot_at(then))
+  expect diary.free_runs(taken.site, then, then + 1).is_empty()
 }

@@ -25,13 +25,25 @@ pub fn History.count_on(self, day: Int) -> Int {
 }
 
 pub fn History.leaves_time_for(self, shot: Aim, camera: Camera) -> Bool {
-  @aims.all(aim => camera.can_take_both(aim, shot))
+  longest = camera.longest_gap()
+  @aims[@count_before(shot.second - longest)..@count_before(shot.second + longest)].all(
+    aim => camera.can_take_both(aim, shot)
+  )
 }
 
 // How many more seconds than it needs a shot would have, beside the one that leaves it the fewest.
-// That needn't be a neighbor.
+// That needn't be a neighbor, so this looks each way until the rest are too far off to matter.
 pub fn History.time_to_spare(self, shot: Aim, camera: Camera) -> F64 {
+  at = @count_before(shot.second)
   var spare = F64.infinity()
-  for aim in @aims { spare = min(spare, camera.time_to_spare(aim, shot)) }
+  for step in [-1, 1] {
+    var i = if step < 0 { at - 1 } else { at }
+    while @aims.get(i) is some(aim)
+        and F64((aim.second - shot.second).abs() - camera.longest_gap()) < spare {
+      spare = min(spare, camera.time_to_spare(aim, shot))
+      i += step
+    }
+  }
+
   spare
 }

@@ -210,7 +210,7 @@ pub type Ledger {
   claim @diaries.size == @cameras.size
   claim every satellite, diary in @diaries { identical(diary.camera, @cameras[satellite]) }
   claim every satellite, diary in @diaries {
-    every entry in diary.entries {
+    every entry in diary.entries() {
       entry.order < @orders.size
         and is_sight(
           entry.aim.sight,
@@ -227,7 +227,7 @@ pub type Ledger {
   claim every place, outcome in @outcomes {
     if outcome is :shot(shot) {
       shot.satellite < @diaries.size
-        and any entry in @diaries[shot.satellite].entries { entry.order == place }
+        and any entry in @diaries[shot.satellite].entries() { entry.order == place }
     }
   }
 
@@ -312,9 +312,9 @@ fn Ledger.bookings_of(self, satellite: Size) -> List<Booking> {
   require satellite < @diaries.size
 
   spec camera = @cameras[satellite]
-  claim result.size == @diaries[satellite].entries.size
+  claim result.size == @diaries[satellite].entries().size
   claim every i, booking in result {
-    booking.order == @diaries[satellite].entries[i].order
+    booking.order == @diaries[satellite].entries()[i].order
       and booking.shot.satellite == satellite
       and identical(@outcomes[booking.order], :shot(booking.shot))
   }
@@ -324,7 +324,7 @@ fn Ledger.bookings_of(self, satellite: Size) -> List<Booking> {
   claim work_around(result, @taken, satellite, camera, @orders)
   claim have_true_turns(result, camera, @orders)
 
-  entries = @diaries[satellite].entries
+  entries = @diaries[satellite].entries()
   var bookings = List<Booking>()
   for i, entry in entries {
     :shot(shot) = @outcomes[entry.order] else panic("a booked order has no shot")

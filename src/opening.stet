@@ -78,10 +78,27 @@ fn Hunt.advance(edit self, timetable: Timetable, diaries: [Diary]) -> Int? {
     approaches = timetable.approaches(@place, day) else return day
     @try_day(approaches, diaries)
     if @best is :free(_) { break }
-    @from = (day + 1) * day_seconds
+    @from = @first_day_to_try(day + 1, diaries) * day_seconds
   }
 
   none
+}
+
+// Skipping takes a look from each camera, which costs about as much as trying this many full days.
+const least_skip = 8
+
+// Once the order is known to have a window, it can skip the days on which every store is full.
+fn Hunt.first_day_to_try(self, day: Int, diaries: [Diary]) -> Int {
+  if @best is :no_chance { return day }
+  var first = day_of(@order.span.end.seconds()) + 1
+  for diary in diaries {
+    first = min(first, diary.first_day_with_room(day) else first)
+    if first < day + least_skip { return day }
+  }
+
+  // A window that opens on a full day may last until there's room.
+  is_open = diaries.any(diary => Prospect(@order, diary.camera).is_chance(first * day_seconds))
+  if is_open { day } else { first }
 }
 
 fn Hunt.try_day(edit self, approaches: [Approach], diaries: [Diary]) {

@@ -20,7 +20,12 @@ pub fn plan_of(cameras: [Camera], orders: [Order], start: Moment?, taken: [Taken
   ranked = ranking(orders)
   var untried = ranked[..]  // The shots that these orders carry haven't been tried.
   for places in ranked.chunks(batch_size) {
-    var hunts = parallel.map(places, place => begun[place].skip_ahead(timetable, books.diaries))
+    var hunts = parallel.map(places, place => if books.has_shot(place) {
+      begun[place]
+    } else {
+      begun[place].skip_ahead(timetable, books.diaries)
+    })
+
     for i, place in places {
       // A priority's carried shots go before its other orders, but after every higher priority.
       while untried.first() is some(peer) and orders[peer].priority == orders[place].priority {

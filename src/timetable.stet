@@ -85,15 +85,19 @@ pub fn Timetable.add(edit self, day: Int, places: [Size]) {
       .map(run => (run.region, Approach(satellite, camera.orbit, run.start, run.end)))
   })
 
-  var lists = List.filled(regions.size, List<Approach>())
+  var counts = List.filled(regions.size, 0), lists = List.filled(regions.size, List<Approach>())
+  for approaches in found {
+    for (at, _) in approaches { counts[at] += 1 }
+  }
+
+  for at, count in counts { lists[at].reserve(count) }
   for approaches in found {
     for (at, approach) in approaches { lists[at].push(approach) }
   }
 
+  lists.parallel_each((_, edit list) => list.sort_by_int(approach => approach.start))
   edit listed = @days.get_or_insert(day, Map())
-  for at, list in take parallel.map(lists, list => list.sorted_by(approach => approach.start)) {
-    listed[regions[at]] = list
-  }
+  for at, list in take lists { listed[regions[at]] = list }
 }
 
 // A day is listed for every region once one in this many has needed it. Each listing flies the

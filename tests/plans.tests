@@ -172,6 +172,7 @@ test "an order with no real deadline is served as soon as it can be" {
   order = Order { ..lisbon(), span: Span(at("07T00:00:00"), Moment.from_seconds(576_460_752_303)) }
   expect outcomes(plan([camera()], [order])) == ["07T11:57:50 tilt 39.77"]
   expect outcomes(plan([], [order])) == ["no chance"]
+  expect outcomes(plan([camera(shots_per_day: 0)], [order])) == ["crowded out"]
 }
 
 test "one plan can have orders at both ends of time" {
@@ -438,4 +439,16 @@ test "a taken shot on a camera that's gone, or at either end of time, is in nobo
   gone = taken_at("07T11:57:50", satellite: each(-1, 1, Int.max_value(), Int.min_value()))
   taken = [gone, Taken { ..gone, satellite: 0, second: end }]
   expect plan([camera(shots_per_day: 1)], [lisbon()], taken: taken) == plan([camera()], [lisbon()])
+}
+
+test "a window that opens while the store is full for weeks is used once there's room" {
+  taken = List.filled_by(20, i => Taken {
+    ..taken_at("07T12:00:00"),
+    second: at("07T12:00:00") + 24h * i,
+  })
+
+  order = Order { ..lisbon(), span: Span(at("07T00:00:00"), at("28T00:00:00")) }
+
+  found = plan([high_camera(1)], [Order { ..order, limits: Limits(40.0, -90.0) }], taken: taken)
+  expect shots(found)[0].starts_with("0 at 27T")
 }

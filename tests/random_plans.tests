@@ -231,6 +231,27 @@ test "random jobs that start part-way through get the plain version's plan" (see
   job.expect_plain_plan()
 }
 
+test "orders that wait for days while the stores are full get the plain version's plan" (
+  seed: u64,
+) {
+  set_time_limit(120s)
+  var rng = random.new(seed), job = job_of(edit rng, 600, low_elements)
+  job.orders.truncate(4)
+  for edit order in job.orders {
+    order.span = Span(order.span.start - 24h * 12, order.span.end)
+  }
+
+  for satellite, edit camera in job.cameras {
+    camera = Camera(camera.orbit, camera.max_tilt, camera.turn_rate, camera.settling_seconds, 1)
+    for day in 0..rng.between(11, 13) {
+      second = job.orders[0].span.start + 24h * day - 6h
+      job.past.push(Past { satellite, site: job.sites[0], second })
+    }
+  }
+
+  job.expect_plain_plan()
+}
+
 test "hundreds of orders that carry shots get the plain version's plan" {
   set_time_limit(120s)
   var rng = random.new(u64(each(0..4)))

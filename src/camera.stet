@@ -3,13 +3,14 @@
 import ./earth
 import ./input { OutOfRange, check_range }
 import ./orbit { Orbit, turned }
+import ./span { day_seconds }
 import ./target { Target, outermost_km }
 import ./vector { Angle, Vector }
 
 pub type Camera {
   pub readonly orbit: Orbit,
-  pub readonly max_tilt: F64,   // In degrees.
-  pub readonly turn_rate: F64,  // In degrees a second.
+  pub readonly max_tilt: F64,                            // In degrees.
+  pub readonly turn_rate: F64 where 0.01 <= it <= 90.0,  // In degrees a second.
   pub readonly settling_seconds: Int where 1 <= it <= 3600,
   pub readonly shots_per_day: Int where it >= 0,  // This is the most that it stores in a UTC day.
 }
@@ -41,8 +42,15 @@ pub fn Camera.new(
 // How far apart two shots have to be, with a turn of this many degrees between them.
 fn Camera.seconds_for(self, turn: F64) -> F64 { F64(@settling_seconds) + turn / @turn_rate }
 
-// Two shots that are this many seconds apart have time for any turn, with a degree to spare.
+// Two shots that are this many seconds apart have time for any turn.
 internal fn Camera.longest_gap(self) -> Int {
+  claim 0 < result < day_seconds
+  claim every a: Aim {
+    every b: Aim {
+      if b.second - a.second >= result { @has_time(a, b) }
+    }
+  }
+
   @seconds_for(181.0).ceil().to_int() else panic("the camera can't turn")
 }
 
@@ -85,26 +93,36 @@ pub spec fn is_sight(sight: LineOfSight, orbit: Orbit, site: Target, second: Int
   LineOfSight(orbit, site, second) returns _ and identical(sight, LineOfSight(orbit, site, second))
 }
 
-// In degrees.
-pub fn LineOfSight.turn_to(self, other: LineOfSight) -> F64 {
+// In degrees. It's never more than half a circle, give or take rounding.
+type Turn = F64 where 0.0 <= it <= 180.5
+
+pub fn LineOfSight.turn_to(self, other: LineOfSight) -> Turn {
   Angle.between(@km, other.km).degrees()
 }
 
-// When a camera takes a shot, and where it points.
-pub data Aim { second: Int, sight: LineOfSight }
+// When a camera takes a shot, and where it points. Every Moment has such a second.
+pub data Aim { second: Int where -(1 << 40) < it < 1 << 40, sight: LineOfSight }
 
 pub fn Aim.new(orbit: Orbit, site: Target, second: Int) -> Aim {
   Aim { second, sight: LineOfSight(orbit, site, second) }
 }
 
 internal spec fn Camera.has_time(self, earlier: Aim, later: Aim) -> Bool {
+  opaque
+
   earlier.second < later.second
-    and @is_enough(later.second - earlier.second, earlier.sight.turn_to(later.sight))
+    and if earlier.sight.turn_to(later.sight) returns turn {
+      @is_enough(later.second - earlier.second, turn)
+    }
+}
+
+internal spec fn Camera.has_time_for_both(self, a: Aim, b: Aim) -> Bool {
+  @has_time(a, b) or @has_time(b, a)
 }
 
 // Whether it has time to turn and settle between the two, whichever is the earlier.
 internal fn Camera.can_take_both(self, a: Aim, b: Aim) -> Bool {
-  claim result == (@has_time(a, b) or @has_time(b, a))
+  claim result == @has_time_for_both(a, b)
 
   (earlier, later) = if a.second <= b.second { (a, b) } else { (b, a) }
   earlier.second < later.second

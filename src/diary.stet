@@ -15,9 +15,41 @@ pub type Diary {
   pages: Map<Int, List<Entry>> = Map(),
   full_days: List<Int>,  // These are the days whose shots fill the store, earliest first.
 }
+  claim every day, page in @pages { is_page(page, day) }
+  claim every day, page in @pages { page.size + @history.size_on(day) <= @camera.shots_per_day }
+
+  // The camera has time between any two entries, and between each of them and each taken shot.
+  claim every a: Entry {
+    every b: Entry {
+      if @has(a) and @has(b) and a.aim.second < b.aim.second { @camera.has_time(a.aim, b.aim) }
+    }
+  }
+
+  claim every entry: Entry {
+    if @has(entry) { @history.is_clear_of(entry.aim, @camera) }
+  }
+
+// Whether the entries are all on this day, and in time order.
+spec fn is_page(entries: [Entry], day: Int) -> Bool {
+  (every entry in entries { entry.aim.second.floor_div(86_400) == day }) and are_in_order(entries)
+}
+
+pub spec fn are_in_order(entries: [Entry]) -> Bool {
+  every j in 0..entries.size {
+    every i in 0..j { entries[i].aim.second < entries[j].aim.second }
+  }
+}
+
+pub spec fn Diary.has(self, entry: Entry) -> Bool {
+  @pages.get(entry.aim.second.floor_div(86_400)) is some(page)
+    and any it in page { identical(it, entry) }
+}
 
 // Takes the shots that this camera has taken.
 pub fn Diary.new(camera: Camera, taken: [Taken] = []) -> Diary {
+  claim identical(result.camera, camera) and result.history.has_all(taken, camera)
+  claim every entry: Entry { not result.has(entry) }
+
   history = History(camera, taken)
   var full_days = history.aims.map(aim => day_of(aim.second))
   full_days.dedup()
@@ -26,12 +58,45 @@ pub fn Diary.new(camera: Camera, taken: [Taken] = []) -> Diary {
 }
 
 // The day's entries, in time order.
-pub fn Diary.on(self, day: Int) -> [Entry] { @pages.get(day) else [] }
+fn Diary.on(self, day: Int) -> [Entry] { @pages.get(day) else [] }
 
 // All the entries, in time order.
 pub fn Diary.entries(self) -> List<Entry> {
+  claim are_in_order(result)
+  claim every entry in result { @has(entry) }
+  claim every entry: Entry {
+    if @has(entry) {
+      any it in result { identical(it, entry) }
+    }
+  }
+
+  claim every day: Int {
+    booked = result.count(entry => entry.aim.second.floor_div(86_400) == day)
+    booked == 0 or booked + @history.size_on(day) <= @camera.shots_per_day
+  }
+
   var entries = List<Entry>()
-  for day in @pages.keys().sorted() { entries.extend(@on(day)) }
+  days = @pages.keys().sorted()
+  for at, day in days {
+    invariant are_in_order(entries)
+    invariant every entry in entries {
+      @has(entry) and days[..at].has(entry.aim.second.floor_div(86_400))
+    }
+
+    invariant every entry: Entry {
+      if @has(entry) and days[..at].has(entry.aim.second.floor_div(86_400)) {
+        any it in entries { identical(it, entry) }
+      }
+    }
+
+    invariant every other: Int {
+      entries.count(entry => entry.aim.second.floor_div(86_400) == other)
+        == if days[..at].has(other) { @on(other).size } else { 0 }
+    }
+
+    entries.extend(@on(day))
+  }
+
   entries
 }
 
@@ -45,6 +110,18 @@ fn Diary.is_full_on(self, day: Int) -> Bool {
 
 // This defines a free second.
 pub fn Diary.has_room_for(self, shot: Aim) -> Bool {
+  spec today = shot.second.floor_div(86_400)
+  claim if result {
+    @on(today).size + @history.size_on(today) < @camera.shots_per_day
+  }
+
+  claim if result { @history.is_clear_of(shot, @camera) }
+  claim if result {
+    every entry: Entry {
+      if @has(entry) { @camera.has_time_for_both(entry.aim, shot) }
+    }
+  }
+
   day = day_of(shot.second)
   not @is_full_on(day)
     and [day - 1, day, day + 1].all(near => leaves_time_for(@on(near), shot, @camera))
@@ -52,6 +129,10 @@ pub fn Diary.has_room_for(self, shot: Aim) -> Bool {
 }
 
 fn leaves_time_for(page: [Entry], shot: Aim, camera: Camera) -> Bool {
+  claim if result and are_in_order(page) {
+    every entry in page { camera.has_time_for_both(entry.aim, shot) }
+  }
+
   longest = camera.longest_gap()
   page[count_before(page, shot.second - longest)..count_before(page, shot.second + longest)].all(
     entry => camera.can_take_both(entry.aim, shot)
@@ -60,6 +141,10 @@ fn leaves_time_for(page: [Entry], shot: Aim, camera: Camera) -> Bool {
 
 // Panics if there's no room, since only a bug in the planner could cause that.
 pub fn Diary.book(edit self, shot: Entry) {
+  claim every entry: Entry {
+    @has(entry) == ((old self).has(entry) or identical(entry, shot))
+  }
+
   if not @has_room_for(shot.aim) { panic("the planner proposed a second that isn't free") }
   day = day_of(shot.aim.second)
   edit page = @pages.get_or_insert(day, [])

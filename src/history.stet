@@ -1,14 +1,37 @@
 // The shots that one camera took before the plan. Unlike booked shots, they may clash.
 
-import ./camera { Aim, Camera, Taken }
-import ./span { day_of, day_seconds }
+import ./camera { Aim, Camera, Taken, is_sight }
+import ./span { day_seconds }
 
 pub type History { pub readonly aims: List<Aim> }
   claim every j in 0..@aims.size {
     every i in 0..j { @aims[i].second <= @aims[j].second }
   }
 
+pub spec fn History.size_on(self, day: Int) -> Int {
+  @aims.count(aim => aim.second.floor_div(86_400) == day)
+}
+
+// Whether it has each of these shots, and as many as they do on each day.
+pub spec fn History.has_all(self, shots: [Taken], camera: Camera) -> Bool {
+  (every shot in shots {
+    any aim in @aims {
+      aim.second == shot.second.seconds()
+        and is_sight(aim.sight, camera.orbit, shot.site, aim.second)
+    }
+  })
+    and every day: Int {
+      @size_on(day) == shots.count(shot => shot.second.seconds().floor_div(86_400) == day)
+    }
+}
+
+pub spec fn History.is_clear_of(self, shot: Aim, camera: Camera) -> Bool {
+  every aim in @aims { camera.has_time_for_both(aim, shot) }
+}
+
 pub fn History.new(camera: Camera, shots: [Taken]) -> History {
+  claim result.has_all(shots, camera)
+
   var aims = shots.map(shot => Aim(camera.orbit, shot.site, shot.second.seconds()))
   aims.sort_by(aim => aim.second)
   History { aims }
@@ -19,12 +42,14 @@ fn History.count_before(self, second: Int) -> Size {
 }
 
 pub fn History.count_on(self, day: Int) -> Int {
-  claim result == @aims.count(aim => day_of(aim.second) == day)
+  claim result == @size_on(day)
 
   @count_before((day + 1) * day_seconds) - @count_before(day * day_seconds)
 }
 
 pub fn History.leaves_time_for(self, shot: Aim, camera: Camera) -> Bool {
+  claim result == @is_clear_of(shot, camera)
+
   longest = camera.longest_gap()
   @aims[@count_before(shot.second - longest)..@count_before(shot.second + longest)].all(
     aim => camera.can_take_both(aim, shot)

@@ -4,6 +4,7 @@ import ./camera { Aim, Camera, LineOfSight, Taken, is_sight }
 import ./diary { Diary, Entry }
 import ./order { Order, Slot }
 import ./schedule { is_allowed }
+import ./target { Target }
 import ./view { View, is_view, view_at }
 
 pub data Shot {
@@ -44,27 +45,27 @@ pub spec fn Shot.serves(self, order: Order, camera: Camera, start: Moment?) -> B
     and @view.tilt <= camera.max_tilt
 }
 
-// The turn between two of a camera's shots, or none if one has no line of sight.
-pub spec fn turn_between(a: Booking, b: Booking, camera: Camera, orders: [Order]) -> F64? {
-  if a.order < orders.size
-      and b.order < orders.size
-      and LineOfSight(camera.orbit, orders[a.order].site, a.shot.second.seconds()) returns _
-      and LineOfSight(camera.orbit, orders[b.order].site, b.shot.second.seconds()) returns _ {
-    LineOfSight(camera.orbit, orders[a.order].site, a.shot.second.seconds())
-      .turn_to(LineOfSight(camera.orbit, orders[b.order].site, b.shot.second.seconds()))
+// When and where the camera points for a shot of this site, or none if it has no line of sight.
+spec fn aim_at(site: Target, second: Moment, camera: Camera) -> Aim? {
+  if LineOfSight(camera.orbit, site, second.seconds()) returns _ {
+    Aim { second: second.seconds(), sight: LineOfSight(camera.orbit, site, second.seconds()) }
   } else {
     none
   }
+}
+
+spec fn Booking.aim(self, camera: Camera, orders: [Order]) -> Aim? {
+  if @order < orders.size { aim_at(orders[@order].site, @shot.second, camera) } else { none }
 }
 
 // Whether the shots are in time order, with time to turn and settle between any two.
 pub spec fn leave_time(bookings: [Booking], camera: Camera, orders: [Order]) -> Bool {
   every j in 0..bookings.size {
     every i in 0..j {
-      (a, b) = (bookings[i], bookings[j])
-      a.shot.second < b.shot.second
-        and turn_between(a, b, camera, orders) is some(turn)
-        and camera.is_enough(b.shot.second.seconds() - a.shot.second.seconds(), turn)
+      bookings[i].shot.second < bookings[j].shot.second
+        and bookings[i].aim(camera, orders) is some(a)
+        and bookings[j].aim(camera, orders) is some(b)
+        and camera.has_time(a, b)
     }
   }
 }
@@ -73,23 +74,6 @@ pub spec fn fit_in_store(bookings: [Booking], camera: Camera) -> Bool {
   every day: Int {
     bookings.count(it => it.shot.second.seconds().floor_div(86_400) == day) <= camera.shots_per_day
   }
-}
-
-// Whether there's time to turn and settle between these two, whichever is the earlier.
-spec fn is_clear_of(booking: Booking, shot: Taken, camera: Camera, orders: [Order]) -> Bool {
-  (booked, taken) = (booking.shot.second.seconds(), shot.second.seconds())
-  booking.order < orders.size
-    and LineOfSight(camera.orbit, orders[booking.order].site, booked) returns _
-    and LineOfSight(camera.orbit, shot.site, taken) returns _
-    and {
-      to_booked = LineOfSight(camera.orbit, orders[booking.order].site, booked)
-      to_taken = LineOfSight(camera.orbit, shot.site, taken)
-      if taken <= booked {
-        camera.is_enough(booked - taken, to_taken.turn_to(to_booked))
-      } else {
-        camera.is_enough(taken - booked, to_booked.turn_to(to_taken))
-      }
-    }
 }
 
 spec fn count_taken(taken: [Taken], satellite: Int, day: Int) -> Int {
@@ -107,7 +91,11 @@ pub spec fn work_around(
 ) -> Bool {
   (every booking in bookings {
     every shot in taken {
-      if shot.satellite == satellite { is_clear_of(booking, shot, camera, orders) }
+      if shot.satellite == satellite {
+        booking.aim(camera, orders) is some(booked)
+          and aim_at(shot.site, shot.second, camera) is some(aim)
+          and camera.has_time_for_both(aim, booked)
+      }
     }
   })
     and every day: Int {
@@ -121,7 +109,10 @@ pub spec fn have_true_turns(bookings: [Booking], camera: Camera, orders: [Order]
     if i == 0 {
       booking.turn == 0.0
     } else {
-      identical(some(booking.turn), turn_between(bookings[i - 1], booking, camera, orders))
+      bookings[i - 1].aim(camera, orders) is some(a)
+        and booking.aim(camera, orders) is some(b)
+        and a.sight.turn_to(b.sight) returns _
+        and identical(booking.turn, F64(a.sight.turn_to(b.sight)))
     }
   }
 }
@@ -210,24 +201,30 @@ pub type Ledger {
   claim @diaries.size == @cameras.size
   claim every satellite, diary in @diaries { identical(diary.camera, @cameras[satellite]) }
   claim every satellite, diary in @diaries {
-    every entry in diary.entries() {
-      entry.order < @orders.size
-        and is_sight(
-          entry.aim.sight,
-          diary.camera.orbit,
-          @orders[entry.order].site,
-          entry.aim.second,
-        )
-        and @outcomes[entry.order] is :shot(shot)
-        and shot.satellite == satellite
-        and shot.second.seconds() == entry.aim.second
+    diary.history.has_all(@taken.filter(shot => shot.satellite == satellite), diary.camera)
+  }
+
+  claim every satellite, diary in @diaries {
+    every entry: Entry {
+      if diary.has(entry) {
+        entry.order < @orders.size
+          and is_sight(
+            entry.aim.sight,
+            diary.camera.orbit,
+            @orders[entry.order].site,
+            entry.aim.second,
+          )
+          and @outcomes[entry.order] is :shot(shot)
+          and shot.satellite == satellite
+          and shot.second.seconds() == entry.aim.second
+      }
     }
   }
 
   claim every place, outcome in @outcomes {
     if outcome is :shot(shot) {
       shot.satellite < @diaries.size
-        and any entry in @diaries[shot.satellite].entries() { entry.order == place }
+        and any entry: Entry { @diaries[shot.satellite].has(entry) and entry.order == place }
     }
   }
 
@@ -312,9 +309,14 @@ fn Ledger.bookings_of(self, satellite: Size) -> List<Booking> {
   require satellite < @diaries.size
 
   spec camera = @cameras[satellite]
-  claim result.size == @diaries[satellite].entries().size
-  claim every i, booking in result {
-    booking.order == @diaries[satellite].entries()[i].order
+  claim every entry: Entry {
+    if @diaries[satellite].has(entry) {
+      any booking in result { booking.order == entry.order }
+    }
+  }
+
+  claim every booking in result {
+    booking.order < @orders.size
       and booking.shot.satellite == satellite
       and identical(@outcomes[booking.order], :shot(booking.shot))
   }
@@ -327,10 +329,38 @@ fn Ledger.bookings_of(self, satellite: Size) -> List<Booking> {
   entries = @diaries[satellite].entries()
   var bookings = List<Booking>()
   for i, entry in entries {
+    invariant bookings.size == i
+    invariant every k, booking in bookings {
+      booking.order == entries[k].order
+        and identical(@outcomes[booking.order], :shot(booking.shot))
+        and booking.shot.second.seconds() == entries[k].aim.second
+        and identical(booking.aim(camera, @orders), some(entries[k].aim))
+    }
+
+    invariant every day: Int {
+      bookings.count(it => it.shot.second.seconds().floor_div(86_400) == day)
+        == entries[..i].count(it => it.aim.second.floor_div(86_400) == day)
+    }
+
+    invariant have_true_turns(bookings, camera, @orders)
+
     :shot(shot) = @outcomes[entry.order] else panic("a booked order has no shot")
     turn = if i == 0 { 0.0 } else { entries[i - 1].aim.sight.turn_to(entry.aim.sight) }
     bookings.push(Booking { order: entry.order, shot, turn })
   }
+
+  spec history = @diaries[satellite].history
+  prove every booking in bookings {
+    booking.aim(camera, @orders) is some(aim) and history.is_clear_of(aim, camera)
+  }
+
+  prove every shot in @taken {
+    if shot.satellite == satellite {
+      any aim in history.aims { identical(aim_at(shot.site, shot.second, camera), some(aim)) }
+    }
+  }
+
+  prove every day: Int { count_taken(@taken, satellite, day) == history.size_on(day) }
 
   bookings
 }

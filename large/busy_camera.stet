@@ -5,7 +5,7 @@ import random
 import unix
 import ../bench/orders { carrying_shots }
 import ../bench/planning { mixed }
-import ./jobs { camera_at, confirm, last_shot, order_for }
+import ./jobs { camera_at, confirm, last_shot, order_for, today }
 
 // An order of a large plan may take this many times as long as one of a small plan.
 const slack = 3
@@ -55,7 +55,7 @@ fn scattered(count: Int) -> List<Order> {
 }
 
 // The ways in which a camera comes to have many shots.
-type Load = full_days | many_days | told_in_any_order | taken | beside_a_dead_camera
+type Load = full_days | many_days | told_in_any_order | taken | taken_at_once | beside_a_dead_camera
 
 fn time_for(load: Load, count: Int) -> Duration {
   camera = camera_at(0.0, shots_per_day: if load is :many_days { 100 } else { 500 })
@@ -78,6 +78,10 @@ fn time_for(load: Load, count: Int) -> Duration {
         second: it.shot.second,
       })
 
+      timed_plan([camera], orders, taken).1
+    }
+    :taken_at_once => {
+      taken = orders.map(order => Taken { satellite: 0, site: order.site, second: today - 1h })
       timed_plan([camera], orders, taken).1
     }
     else => took

@@ -202,8 +202,9 @@ pub fn Diary.free_runs(self, site: Target, start: Int, end: Int) -> List<(Int, I
   runs
 }
 
-// How many more seconds than it needs a shot would have, on its tighter side. Of the booked shots,
-// only its neighbors matter, since a turn by way of one is never shorter than a direct turn.
+// How many more seconds than it needs a shot would have, on its tighter side. If that's positive,
+// it may be understated. Of the booked shots, only its neighbors matter, since a turn by way of one
+// is never shorter than a direct turn.
 fn Diary.time_to_spare(self, site: Target, second: Int) -> F64 {
   shot = Aim(@camera.orbit, site, second)
   day = day_of(second)

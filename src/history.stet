@@ -57,18 +57,18 @@ pub fn History.leaves_time_for(self, shot: Aim, camera: Camera) -> Bool {
 }
 
 // How many more seconds than it needs a shot would have, beside the one that leaves it the fewest.
-// That needn't be a neighbor, so this looks each way until the rest are too far off to matter.
+// That needn't be a neighbor. Those that are far enough off for any turn count as needing the
+// longest.
 pub fn History.time_to_spare(self, shot: Aim, camera: Camera) -> F64 {
-  at = @count_before(shot.second)
+  if @aims.is_empty() { return F64.infinity() }
+  longest = camera.longest_gap()
+  (from, to) = (@count_before(shot.second - longest), @count_before(shot.second + longest))
   var spare = F64.infinity()
-  for step in [-1, 1] {
-    var i = if step < 0 { at - 1 } else { at }
-    while @aims.get(i) is some(aim)
-        and F64((aim.second - shot.second).abs() - camera.longest_gap()) < spare {
-      spare = min(spare, camera.time_to_spare(aim, shot))
-      i += step
-    }
+  if from > 0 { spare = F64(shot.second - longest - @aims[from - 1].second) }
+  if to < @aims.size {
+    spare = min(spare, F64(@aims[to].second - longest - shot.second))
   }
 
+  for aim in @aims[from..to] { spare = min(spare, camera.time_to_spare(aim, shot)) }
   spare
 }

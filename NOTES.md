@@ -10,12 +10,12 @@ None.
 4. The best moment is inside its window, and no second of that window has less tilt.
 5. The longest wait has no chance in it, and I never wait longer than that.
 6. An impossible orbit, site, limit or camera is refused, and never turned into an answer.
-7. A camera always has time to turn and settle between any two of its shots, and never takes more in a day than it can store.
+7. A camera always has time to turn and settle between any two of its booked shots, and is never booked for more in a day than it can store.
 8. My shot is inside my span, with my site above the horizon, and within my limits and the camera's.
 9. I'm never refused, delayed or given a steeper shot because of an order that ranks below mine. Among orders of one priority, one that keeps its told shot ranks above those that don't.
-10. If I plan again with the same cameras and orders, each carrying the shot that it just got, every outcome is the same and no order is changed.
+10. If I plan again with the same cameras, orders, start and taken shots, each carrying the shot that it just got, every outcome is the same and no order is changed.
 11. The changed orders are exactly those that carried a shot and didn't get it.
-12. If no order carries a shot, the plan is the one that the rules of booking give, and no slower for the option.
+12. With no start, and no taken or carried shots, the plan is the one that the rules of booking give, and no slower for those options.
 13. No shot is before the plan's start, and the camera has time to turn and room to store for each, counting the shots that it has taken.
 14. I never lose a told shot to an order of lower priority, or to one of my own priority that isn't keeping its own.
 

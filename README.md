@@ -197,12 +197,14 @@ bench/orders.stet times plans for 200 such satellites and 20,000 orders around 6
 | 0.01° to 0.02° a second | 16,047 | 1,256 | 0.8 s | 2.4 s | 50 MB |
 | Eight are geosynchronous or on Molniya orbits | 17,315 | 32 | 3.4 s | 5.9 s | 60 MB |
 
-Planning those again, with each order carrying its shot, takes less time than the first plan did. In the first row, cancelling 200 orders changes 3 of the other 17,098 shots, and moving each satellite about 5 km along its orbit changes 534 of 17,275.
+Planning those again, with each order carrying its shot, takes less time than the first plan did. In the first row, cancelling 200 orders changes none of the other 17,098 shots, and moving each satellite about 5 km along its orbit changes 301 of 17,275. Where 20,000 orders fill the passes over Iberia, that changes 725, and one urgent order changes 3 (large/told_shots.stet).
 
-A plan doesn't list every window. It lists when each camera comes near each region, a day at a time (timetable). An order goes through those until it has a free second (opening), and only the ones that might serve it are swept (prospect). These take longer:
-- With 200 cameras that all tilt by 90° and turn at 0.01° a second, it's 5 s. With the second row's cameras and orders that allow no tilt at all, it's 7 s. With those cameras and sites all over the globe, it's 5 s and 2.5 GB.
+A plan doesn't list every window. It lists when each camera comes near each region, a day at a time, for the regions that need that day (timetable). An order goes through those until it has a free second (opening), and only the ones that might serve it are swept (prospect). One camera takes 2 s for 100,000 shots, and 0.2 s to plan them again (large/busy_camera.stet). 20,000 year-long orders and one with no chance take 1 s and 150 MB (large/waiting.stet). These take longer:
+- With 200 cameras that all tilt by 90° and turn at 0.01° a second, it's 5 s. With the second row's cameras and orders that allow no tilt at all, it's 7 s. With that row's cameras and sites all over the globe, it's 2 s and 600 MB.
 - A window that lasts for days is swept to its end. One geosynchronous camera in the fleet takes 19 s if every order lasts 14 days and accepts the night, and 0.7 s if they want daylight.
 - An order that gets no shot is followed to the end of its span, which takes about 2 s a year with 200 cameras.
+- An order skips a long run of days on which every store is full, but looks at each full pass on any other day. So where orders fill a region's passes for months, the time grows faster than they do: 400,000 on one camera, sorted by latitude, take 12 s.
+- Once a day is needed in many regions, an order that's crowded into it has it listed for all of them, and it's kept. That's 40 MB a day with 200 cameras and sites all over the globe, so a backlog of three weeks takes 1 GB.
 
 ## What's proved, checked and tested
 **Proved,** for every call that returns:
@@ -219,17 +221,16 @@ A plan doesn't list every window. It lists when each camera comes near each regi
 - At a window's best moment, `look` has the satellite above the target's horizon, the sun high enough and the tilt within the limit.
 - Two windows of one satellite in one schedule never overlap or touch.
 - A window is inside the span, and its best moment is inside the window.
-- A camera has time to turn and settle between any two of its booked shots, and between each of those and each taken shot that the plan was given. On a UTC day when it has a booked shot, the two kinds together are no more than it can store.
+- A camera has time to turn and settle between any two of its booked shots, and between each of those and each taken shot that the plan was given. On a UTC day when it has a booked shot, the two kinds together are no more than it can store. Shots that are far enough apart to turn by 181° aren't measured. That no turn is more than half a circle is only checked for those that are.
 - A shot is inside its order's span and isn't before the plan's start, with the satellite above the site's horizon, and within the order's limits and the camera's.
 
 **Only tested:**
 - That every pass is found, that each starts and ends on the right second, and that its best moment has the least tilt. Random fleets are compared with a plain version that shares no code with the package and tries every second (tests/plain.tests). With limits that a second meets exactly, and for a few pairs of two full-size searches, they're compared with `look` at every second. Longer random searches are both solved and swept, and have to agree.
 - The bounds that let the search skip seconds and sites, which are worked out by hand. Tests measure them against the exact orbit and sun, favoring orbits at the edge of what can be solved for, and limits that a second only just meets.
 - That `look`'s angles are right. They're compared with that plain version, with textbook examples, and with how Landsat, Molniya and geostationary orbits behave.
-- That each order gets the shot that the rules of booking give it, or the right reason for none, and so that nobody loses by an order that ranks below theirs. It's proved that orders are ranked correctly, but not that they're booked in that order, or booked at all. Random plans are compared with a plain version that tries every second of each window (tests/plain_plan.tests), and with themselves less their lower orders. Some orders of full-size plans are booked again the plain way (test/full_plan.stet, and slow/all_plans.stet for the whole benchmark).
-- That `outcome.slot()` gives the outcome's camera and second, that a carried shot is kept whenever it can be, and so that planning again with each order's own shot changes nothing. The same tests cover this, with orbits that have drifted and orders that are cancelled, new or promoted.
+- That each order gets the shot that the rules of booking give it, or the right reason for none, and so that nobody loses by an order that ranks below theirs. It's proved that orders are sorted by priority, end and place, but not that carried shots go first, or that orders are booked in that order, or booked at all. Random plans are compared with a plain version that tries every second of each window (tests/plain_plan.tests), and with themselves less their lower orders. Some orders of full-size plans are booked again the plain way (test/full_plan.stet, and slow/all_plans.stet for the whole benchmark).
+- That `outcome.slot()` gives the outcome's camera and second, that a carried shot is kept whenever it can be and is never lost to a lower priority or to an equal that isn't keeping its own, and so that planning again with each order's own shot changes nothing. The same tests cover this, with orbits that have drifted, orders that are cancelled, new or promoted, starts and taken shots.
 - That a turn's angle is right, which is compared with the plain geometry, and the bounds that let a plan skip passes and seconds (timetable and diary).
 - That a search or a plan returns, and doesn't panic.
 - That a search's memory is in proportion to its satellites, its sites and its windows, for short searches of a few cities (tests/memory.tests).
-
-A plan's memory is neither proved nor tested, and can be many gigabytes if its orders have long spans (see REVIEWS.md).
+- That orders which wait in one place take about as much memory beside others as alone (the same file, and large/waiting.stet), and that a plan's time is about in proportion to one camera's shots, where it's the store that fills (large/busy_camera.stet). test/large_plans.sh runs the programs in large/.

@@ -452,3 +452,62 @@ test "a window that opens while the store is full for weeks is used once there's
   found = plan([high_camera(1)], [Order { ..order, limits: Limits(40.0, -90.0) }], taken: taken)
   expect shots(found)[0].starts_with("0 at 27T")
 }
+
+test "spans that end within one second tie, so the first in the list goes first" {
+  first = Order { ..lisbon(), span: Span(at("07T00:00:00"), at("13T00:00:00.9")) }
+  tied = Order { ..sintra(), span: Span(at("07T00:00:00"), at("13T00:00:00.1")) }
+  expect shots(plan([camera()], [first, tied])) == ["1 at 07T11:57:43", "0 at 07T11:57:50"]
+
+  sooner = Order { ..sintra(), span: Span(at("07T00:00:00"), at("13T00:00:00")) }
+  expect shots(plan([camera()], [first, sooner])) == ["0 at 07T11:57:43", "1 at 07T11:57:50"]
+}
+
+test "a higher order that loses its shot may take a lower one's" {
+  urgent = Order { ..carrying(lisbon(), "07T03:00:00"), priority: 2 }
+  found = plan([camera()], [carrying(sintra(), "07T11:57:50"), urgent])
+  expect shots(found) == ["0 at 07T11:57:43", "1 at 07T11:57:50"]
+  expect found.changed == [0, 1]
+}
+
+test "a taken shot fills only its own camera, even if it's out of sight" {
+  taken = [taken_at("07T03:00:00", Target(78.22, 15.65))]
+  found = plan(List.filled(2, camera(shots_per_day: 1)), [lisbon(), sintra()], taken: taken)
+  expect shots(found, 0) == ["1 at 10T11:13:22"]
+  expect shots(found, 1) == ["0 at 07T11:57:50"]
+}
+
+test "the start decides whether an order is crowded out or has no chance" {
+  (cameras, taken) = ([camera(shots_per_day: 1)], [taken_at("07T03:00:00", Target(78.22, 15.65))])
+  orders = [Order { ..lisbon(), span: Span(at("07T00:00:00"), at("08T00:00:00")) }]
+  expect plan(cameras, orders, at("07T11:00:00"), taken).outcomes == [:crowded_out]
+  expect plan(cameras, orders, at("07T12:00:00"), taken).outcomes == [:no_chance]
+}
+
+test "yesterday's shot needs its time to turn from, but no room in today's store" {
+  (cameras, orders) = ([camera(shots_per_day: 1)], [order_for(13.0, 159.0)])
+  (start, site) = (at("10T00:00:00"), Target(14.0, 162.0))
+  expect shots(plan(cameras, orders, start)) == ["0 at 10T00:00:05"]
+
+  turning = plan(cameras, orders, start, [taken_at("09T23:59:58", site)])
+  expect outcomes(turning) == ["10T00:00:16 tilt 8.10"]
+  expect turns(turning) == ["0.00"]
+
+  full = plan(cameras, orders, start, [taken_at("10T00:00:00", site)])
+  expect shots(full) == ["0 at 11T00:17:15"]
+}
+
+test "the README's search gives Lisbon four windows" {
+  Order { site, limits, span, .. } = lisbon()
+  found = schedules([camera().orbit], [site], limits, span)[0]
+  expect found.windows.map(
+    it => "{short(it.start)} {short(it.end)} {short(it.best)} {it.view.tilt.to_fixed(2)}"
+  )
+    == [
+      "07T11:57:40 07T11:58:01 07T11:57:50 39.77",
+      "10T11:12:32 10T11:14:15 10T11:13:23 32.74",
+      "11T11:29:18 11T11:31:55 11T11:30:36 3.69",
+      "12T11:46:44 12T11:48:49 12T11:47:46 27.24",
+    ]
+
+  expect found.longest_wait == Span(at("07T11:58:01"), at("10T11:12:32"))
+}

@@ -12,7 +12,7 @@ import ./order { Order }
 import ./path { cell_seconds, middle_second }
 import ./reach { reach_of, rounding }
 import ./region { Region, max_radius, regions_of }
-import ./span { day_of, day_seconds }
+import ./span { Span, day_of, day_seconds }
 import ./sweep { middle_seconds }
 import ./target { Target, innermost_km }
 import ./vector { Vector }
@@ -51,20 +51,22 @@ pub inline fn Approach.is_wide_of(self, site: Target, orbit: Orbit, reach: F64) 
 
 pub type Timetable {
   cameras: [Camera],
-  orders: [Order],
+  spans: List<Span>,  // This has each order's span.
   regions: List<Region>,
   homes: List<Size>,                          // This has each order's region.
   days: Map<Int, Map<Size, List<Approach>>>,  // A day has lists for some of the regions.
 }
 
 pub fn Timetable.new(cameras: [Camera], orders: [Order]) -> Timetable {
+  from cameras
+
   regions = regions_of(orders.map(order => order.site), max(orders.size, 1))
   var homes = List.filled(orders.size, Size(0))
   for i, region in regions {
     for place in region.origins { homes[place] = i }
   }
 
-  Timetable { cameras, orders, regions, homes, days: Map() }
+  Timetable { cameras, spans: orders.map(order => order.span), regions, homes, days: Map() }
 }
 
 // Every chance that the order in this position has that day is in one of these. They're in order of
@@ -112,7 +114,7 @@ pub fn Timetable.add_for_crowded(edit self, day: Int, place: Size) {
 
   @add(
     day,
-    @regions.filter_map(region => region.origins.first_where(it => @orders[it].span.touches(day))),
+    @regions.filter_map(region => region.origins.first_where(it => @spans[it].touches(day))),
   )
 }
 

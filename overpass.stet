@@ -4,6 +4,7 @@ pub module
 
 import ./src/camera
 import ./src/findings
+import ./src/history
 import ./src/input
 import ./src/ledger
 import ./src/orbit
@@ -28,7 +29,7 @@ pub type Schedule = schedule.Schedule
 pub type Shot = ledger.Shot
 pub type Slot = order.Slot
 pub type Span = span.Span
-pub type Taken = camera.Taken
+pub type Taken = history.Taken
 pub type Target = target.Target
 pub type View = view.View
 pub type Window = schedule.Window

@@ -1,5 +1,7 @@
 import random
+import ./aim { LineOfSight }
 import ./orbit { Elements }
+import ./target { Target }
 import ../tests/samples { any_elements, site_under, target_of, today }
 
 fn stationary() -> Orbit {

@@ -1,8 +1,9 @@
 // The shots that are booked on one camera, around those that it has taken. Each day has a page, so
 // that a booking costs no more when there are many others.
 
-import ./camera { Aim, Camera, Taken }
-import ./history { History }
+import ./aim { Aim }
+import ./camera { Camera }
+import ./history { History, Taken }
 import ./span { day_of, day_seconds }
 import ./target { Target }
 

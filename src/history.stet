@@ -1,7 +1,16 @@
 // The shots that one camera took before the plan. Unlike booked shots, they may clash.
 
-import ./camera { Aim, Camera, Taken, is_sight }
+import ./aim { Aim, is_sight }
+import ./camera { Camera }
 import ./span { day_seconds }
+import ./target { Target }
+
+// A shot that a camera has taken, which a plan has to work around.
+pub data Taken {
+  satellite: Int,  // This is a position in the list of cameras, which may no longer have it.
+  site: Target,
+  second: Moment,  // This is rounded down to a whole second.
+}
 
 pub type History { pub readonly aims: List<Aim> }
   claim every j in 0..@aims.size {

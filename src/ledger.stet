@@ -1,7 +1,9 @@
 // What a plan says. The planner only proposes shots, and each is checked here before it's booked.
 
-import ./camera { Aim, Camera, LineOfSight, Taken, is_sight }
+import ./aim { Aim, LineOfSight, is_sight }
+import ./camera { Camera }
 import ./diary { Diary, Entry }
+import ./history { Taken }
 import ./order { Order, Slot }
 import ./schedule { is_allowed }
 import ./target { Target }

@@ -1,6 +1,7 @@
 // The rules of booking: whose turn it is, and what they get.
 
-import ./camera { Camera, Taken }
+import ./camera { Camera }
+import ./history { Taken }
 import ./hunts { Hunts }
 import ./ledger { Ledger, Plan }
 import ./order { Order, ranking }

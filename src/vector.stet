@@ -1,5 +1,6 @@
-// Points and directions in space. All of this package's axes turn with the Earth: x points to
-// latitude 0 on the prime meridian, and z to the north pole.
+// Points and directions in space. The axes turn with the Earth: x points to latitude 0 on the prime
+// meridian, and z to the north pole. The exception is a `LineOfSight`, whose axes are fixed to the
+// stars.
 
 pub data Vector { x: F64, y: F64, z: F64 }
 

@@ -4,7 +4,7 @@
 
 import overpass { Camera, Limits, Order, Outcome, Plan, Shot, Slot, Window, look, plan, schedules }
 import ../bench/orders as bench { Job, carrying_shots, fresh_cameras, morning_of }
-import ../src/camera { LineOfSight }
+import ../src/aim { LineOfSight }
 
 data Morning { cameras: List<Camera>, orders: List<Order>, found: Plan }
 

@@ -1,0 +1,36 @@
+// Where a camera points for a shot, and how far it turns to the next.
+
+import ./earth
+import ./orbit { Orbit, turned }
+import ./target { Target }
+import ./vector { Angle, Vector }
+
+// From a satellite to a site. Unlike every other vector here, its axes are fixed to the stars.
+pub type LineOfSight { km: Vector }
+
+pub fn LineOfSight.new(orbit: Orbit, site: Target, second: Int) -> LineOfSight {
+  line = site.position.minus(orbit.position_at(second))
+  (x, y) = turned(line.x, line.y, earth.rotation_at(second))
+  LineOfSight { km: Vector { x, y, z: line.z } }
+}
+
+// Whether this is the line of sight at that second, to the last bit.
+pub spec fn is_sight(sight: LineOfSight, orbit: Orbit, site: Target, second: Int) -> Bool {
+  opaque
+
+  LineOfSight(orbit, site, second) returns _ and identical(sight, LineOfSight(orbit, site, second))
+}
+
+// In degrees. It's never more than half a circle, give or take rounding.
+type Turn = F64 where 0.0 <= it <= 180.5
+
+pub fn LineOfSight.turn_to(self, other: LineOfSight) -> Turn {
+  Angle.between(@km, other.km).degrees()
+}
+
+// When a camera takes a shot, and where it points. Every Moment has such a second.
+pub data Aim { second: Int where -(1 << 40) < it < 1 << 40, sight: LineOfSight }
+
+pub fn Aim.new(orbit: Orbit, site: Target, second: Int) -> Aim {
+  Aim { second, sight: LineOfSight(orbit, site, second) }
+}

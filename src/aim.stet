@@ -21,12 +21,21 @@ pub spec fn is_sight(sight: LineOfSight, orbit: Orbit, site: Target, second: Int
   LineOfSight(orbit, site, second) returns _ and identical(sight, LineOfSight(orbit, site, second))
 }
 
-// In degrees. It's never more than half a circle, give or take rounding.
-type Turn = F64 where 0.0 <= it <= 180.5
+// In degrees.
+pub fn LineOfSight.angle_to(self, other: LineOfSight) -> F64 {
+  claim never panics
+  claim terminates
 
-pub fn LineOfSight.turn_to(self, other: LineOfSight) -> Turn {
   Angle.between(@km, other.km).degrees()
 }
+
+// Half a circle, and half a degree for rounding. The prover can't follow atan2, so it can't show
+// that no angle is wider. Instead that's a guard on each turn that's measured.
+pub const widest_turn = 180.5
+
+type Turn = F64 where 0.0 <= it <= widest_turn
+
+pub fn LineOfSight.turn_to(self, other: LineOfSight) -> Turn { @angle_to(other) }
 
 // When a camera takes a shot, and where it points. Every Moment has such a second.
 pub data Aim { second: Int where -(1 << 40) < it < 1 << 40, sight: LineOfSight }

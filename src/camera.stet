@@ -2,7 +2,7 @@
 
 part turning
 
-import ./aim { Aim }
+import ./aim { Aim, widest_turn }
 import ./earth
 import ./input { OutOfRange, check_range }
 import ./orbit { Orbit }

@@ -3,6 +3,7 @@
 import ./earth
 import ./orbit { Orbit, turned }
 import ./target { Target }
+import ./timeline { Aimed }
 import ./vector { Angle, Vector }
 
 // From a satellite to a site. Unlike every other vector here, its axes are fixed to the stars.
@@ -42,4 +43,8 @@ pub data Aim { second: Int where -(1 << 40) < it < 1 << 40, sight: LineOfSight }
 
 pub fn Aim.new(orbit: Orbit, site: Target, second: Int) -> Aim {
   Aim { second, sight: LineOfSight(orbit, site, second) }
+}
+
+pub Aim is Aimed {
+  fn to_aim(self) -> Aim { self }
 }

@@ -6,9 +6,14 @@ import ./camera { Camera }
 import ./history { History, Taken }
 import ./span { day_of, day_seconds }
 import ./target { Target }
+import ./timeline { Aimed, count_before, leaves_time_for }
 
 // `order` is a position in the list of orders.
 pub data Entry { order: Size, aim: Aim }
+
+pub Entry is Aimed {
+  fn to_aim(self) -> Aim { @aim }
+}
 
 pub type Diary {
   pub readonly camera: Camera,
@@ -101,10 +106,6 @@ pub fn Diary.entries(self) -> List<Entry> {
   entries
 }
 
-fn count_before(page: [Entry], second: Int) -> Size {
-  page.partition_point(entry => entry.aim.second < second)
-}
-
 fn Diary.is_full_on(self, day: Int) -> Bool {
   @on(day).size + @history.count_on(day) >= @camera.shots_per_day
 }
@@ -126,18 +127,7 @@ pub fn Diary.has_room_for(self, shot: Aim) -> Bool {
   day = day_of(shot.second)
   not @is_full_on(day)
     and [day - 1, day, day + 1].all(near => leaves_time_for(@on(near), shot, @camera))
-    and @history.leaves_time_for(shot, @camera)
-}
-
-fn leaves_time_for(page: [Entry], shot: Aim, camera: Camera) -> Bool {
-  claim if result and are_in_order(page) {
-    every entry in page { camera.has_time_for_both(entry.aim, shot) }
-  }
-
-  longest = camera.longest_gap()
-  page[count_before(page, shot.second - longest)..count_before(page, shot.second + longest)].all(
-    entry => camera.can_take_both(entry.aim, shot)
-  )
+    and leaves_time_for(@history.aims, shot, @camera)
 }
 
 // Panics if there's no room, since only a bug in the planner could cause that.
@@ -189,7 +179,8 @@ pub fn Diary.free_runs(self, site: Target, start: Int, end: Int) -> List<(Int, I
   pace = 1.0 + @camera.fastest_swing() / @camera.turn_rate
   var runs = List<(Int, Int)>(), next = start
   while @first_idle(next, end) is some(second) {
-    spare = @time_to_spare(site, second)
+    shot = Aim(@camera.orbit, site, second)
+    spare = min(@history.spare_beside_all(shot, @camera), @spare_beside_neighbors(shot))
     left = min(end, (day_of(second) + 1) * day_seconds) - second
     next = second + (spare.abs() / pace).ceil().to_int_clamped(1, left)
     if spare < 0.0 { continue }
@@ -203,15 +194,14 @@ pub fn Diary.free_runs(self, site: Target, start: Int, end: Int) -> List<(Int, I
   runs
 }
 
-// How many more seconds than it needs a shot would have, on its tighter side. If that's positive,
-// it may be understated. Of the booked shots, only its neighbors matter, since a turn by way of one
-// is never shorter than a direct turn.
-fn Diary.time_to_spare(self, site: Target, second: Int) -> F64 {
-  shot = Aim(@camera.orbit, site, second)
-  day = day_of(second)
+// How many more seconds than it needs a shot would have, beside the tighter of its booked
+// neighbors. The other entries don't matter, since each has time to turn to the next, and a turn by
+// way of one is never shorter than a direct turn.
+fn Diary.spare_beside_neighbors(self, shot: Aim) -> F64 {
+  day = day_of(shot.second)
   page = @on(day)
-  at = count_before(page, second)
-  var spare = @history.time_to_spare(shot, @camera)
+  at = count_before(page, shot.second)
+  var spare = F64.infinity()
   for neighbor in [
     page.get(at - 1) else @on(day - 1).last(),
     page.get(at) else @on(day + 1).first(),

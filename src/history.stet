@@ -4,6 +4,7 @@ import ./aim { Aim, is_sight }
 import ./camera { Camera }
 import ./span { day_seconds }
 import ./target { Target }
+import ./timeline { count_before, is_timeline, range_near }
 
 // A shot that a camera has taken, which a plan has to work around.
 pub data Taken {
@@ -13,9 +14,7 @@ pub data Taken {
 }
 
 pub type History { pub readonly aims: List<Aim> }
-  claim every j in 0..@aims.size {
-    every i in 0..j { @aims[i].second <= @aims[j].second }
-  }
+  claim is_timeline(@aims)
 
 pub spec fn History.size_on(self, day: Int) -> Int {
   @aims.count(aim => aim.second.floor_div(86_400) == day)
@@ -46,32 +45,19 @@ pub fn History.new(camera: Camera, shots: [Taken]) -> History {
   History { aims }
 }
 
-fn History.count_before(self, second: Int) -> Size {
-  @aims.partition_point(aim => aim.second < second)
-}
-
 pub fn History.count_on(self, day: Int) -> Int {
   claim result == @size_on(day)
 
-  @count_before((day + 1) * day_seconds) - @count_before(day * day_seconds)
-}
-
-pub fn History.leaves_time_for(self, shot: Aim, camera: Camera) -> Bool {
-  claim result == @is_clear_of(shot, camera)
-
-  longest = camera.longest_gap()
-  @aims[@count_before(shot.second - longest)..@count_before(shot.second + longest)].all(
-    aim => camera.can_take_both(aim, shot)
-  )
+  count_before(@aims, (day + 1) * day_seconds) - count_before(@aims, day * day_seconds)
 }
 
 // How many more seconds than it needs a shot would have, beside the one that leaves it the fewest.
-// That needn't be a neighbor. Those that are far enough off for any turn count as needing the
-// longest.
-pub fn History.time_to_spare(self, shot: Aim, camera: Camera) -> F64 {
+// That needn't be a neighbor, since taken shots may clash. Those that are far enough off for any
+// turn count as needing the longest, so a positive answer may be too low.
+pub fn History.spare_beside_all(self, shot: Aim, camera: Camera) -> F64 {
   if @aims.is_empty() { return F64.infinity() }
   longest = camera.longest_gap()
-  (from, to) = (@count_before(shot.second - longest), @count_before(shot.second + longest))
+  (from, to) = range_near(@aims, shot.second, camera)
   var spare = F64.infinity()
   if from > 0 { spare = F64(shot.second - longest - @aims[from - 1].second) }
   if to < @aims.size {

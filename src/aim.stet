@@ -2,6 +2,7 @@
 
 import ./earth
 import ./orbit { Orbit, turned }
+import ./span { utc_day }
 import ./target { Target }
 import ./timeline { Aimed }
 import ./vector { Angle, Vector }
@@ -44,6 +45,8 @@ pub data Aim { second: Int where -(1 << 40) < it < 1 << 40, sight: LineOfSight }
 pub fn Aim.new(orbit: Orbit, site: Target, second: Int) -> Aim {
   Aim { second, sight: LineOfSight(orbit, site, second) }
 }
+
+pub spec fn Aim.day(self) -> Int { utc_day(@second) }
 
 pub Aim is Aimed {
   fn to_aim(self) -> Aim { self }

@@ -3,7 +3,7 @@
 
 import ./aim { Aim }
 import ./camera { Camera }
-import ./history { History, Taken }
+import ./history { History, Taken, are_rising }
 import ./span { day_of, day_seconds }
 import ./target { Target }
 import ./timeline { Aimed, count_before, leaves_time_for }
@@ -19,10 +19,19 @@ pub type Diary {
   pub readonly camera: Camera,
   pub readonly history: History,
   pages: Map<Int, List<Entry>> = Map(),
-  full_days: List<Int>,  // These are the days whose shots fill the store, earliest first.
+  full_days: List<Int>,  // This is an index, for skipping a run of them at once.
 }
   claim every day, page in @pages { is_page(page, day) }
   claim every day, page in @pages { page.size + @history.size_on(day) <= @camera.shots_per_day }
+
+  // It lists just the days whose booked and taken shots fill the store, each once and earliest
+  // first. If the camera stores nothing, every day is full, so the list isn't used.
+  claim are_rising(@full_days)
+  claim every day: Int {
+    if @camera.shots_per_day > 0 {
+      @full_days.has(day) == (@size_on(day) >= @camera.shots_per_day)
+    }
+  }
 
   // The camera has time between any two entries, and between each of them and each taken shot.
   claim every a: Entry {
@@ -35,9 +44,14 @@ pub type Diary {
     if @has(entry) { @history.is_clear_of(entry.aim, @camera) }
   }
 
+// How many shots it has on this day, booked or taken.
+spec fn Diary.size_on(self, day: Int) -> Int {
+  (if @pages.get(day) is some(page) { page.size } else { 0 }) + @history.size_on(day)
+}
+
 // Whether the entries are all on this day, and in time order.
 spec fn is_page(entries: [Entry], day: Int) -> Bool {
-  (every entry in entries { entry.aim.second.floor_div(86_400) == day }) and are_in_order(entries)
+  (every entry in entries { entry.aim.day() == day }) and are_in_order(entries)
 }
 
 pub spec fn are_in_order(entries: [Entry]) -> Bool {
@@ -47,8 +61,7 @@ pub spec fn are_in_order(entries: [Entry]) -> Bool {
 }
 
 pub spec fn Diary.has(self, entry: Entry) -> Bool {
-  @pages.get(entry.aim.second.floor_div(86_400)) is some(page)
-    and any it in page { identical(it, entry) }
+  @pages.get(entry.aim.day()) is some(page) and any it in page { identical(it, entry) }
 }
 
 // Takes the shots that this camera has taken.
@@ -57,10 +70,7 @@ pub fn Diary.new(camera: Camera, taken: [Taken] = []) -> Diary {
   claim every entry: Entry { not result.has(entry) }
 
   history = History(camera, taken)
-  var full_days = history.aims.map(aim => day_of(aim.second))
-  full_days.dedup()
-  full_days.retain(day => history.count_on(day) >= camera.shots_per_day)
-  Diary { camera, history, full_days }
+  Diary { camera, history, full_days: history.days_with(camera.shots_per_day) }
 }
 
 // The day's entries, in time order.
@@ -77,7 +87,7 @@ pub fn Diary.entries(self) -> List<Entry> {
   }
 
   claim every day: Int {
-    booked = result.count(entry => entry.aim.second.floor_div(86_400) == day)
+    booked = result.count(entry => entry.aim.day() == day)
     booked == 0 or booked + @history.size_on(day) <= @camera.shots_per_day
   }
 
@@ -85,18 +95,16 @@ pub fn Diary.entries(self) -> List<Entry> {
   days = @pages.keys().sorted()
   for at, day in days {
     invariant are_in_order(entries)
-    invariant every entry in entries {
-      @has(entry) and days[..at].has(entry.aim.second.floor_div(86_400))
-    }
+    invariant every entry in entries { @has(entry) and days[..at].has(entry.aim.day()) }
 
     invariant every entry: Entry {
-      if @has(entry) and days[..at].has(entry.aim.second.floor_div(86_400)) {
+      if @has(entry) and days[..at].has(entry.aim.day()) {
         any it in entries { identical(it, entry) }
       }
     }
 
     invariant every other: Int {
-      entries.count(entry => entry.aim.second.floor_div(86_400) == other)
+      entries.count(entry => entry.aim.day() == other)
         == if days[..at].has(other) { @on(other).size } else { 0 }
     }
 
@@ -106,17 +114,17 @@ pub fn Diary.entries(self) -> List<Entry> {
   entries
 }
 
-fn Diary.is_full_on(self, day: Int) -> Bool {
-  @on(day).size + @history.count_on(day) >= @camera.shots_per_day
+fn Diary.count_on(self, day: Int) -> Int {
+  claim result == @size_on(day)
+
+  @on(day).size + @history.count_on(day)
 }
+
+fn Diary.is_full_on(self, day: Int) -> Bool { @count_on(day) >= @camera.shots_per_day }
 
 // This defines a free second.
 pub fn Diary.has_room_for(self, shot: Aim) -> Bool {
-  spec today = shot.second.floor_div(86_400)
-  claim if result {
-    @on(today).size + @history.size_on(today) < @camera.shots_per_day
-  }
-
+  claim if result { @size_on(shot.day()) < @camera.shots_per_day }
   claim if result { @history.is_clear_of(shot, @camera) }
   claim if result {
     every entry: Entry {
@@ -138,11 +146,12 @@ pub fn Diary.book(edit self, shot: Entry) {
 
   if not @has_room_for(shot.aim) { panic("the planner proposed a second that isn't free") }
   day = day_of(shot.aim.second)
-  edit page = @pages.get_or_insert(day, [])
-  page.insert(count_before(page, shot.aim.second), shot)
-  if @is_full_on(day) {
+  if @count_on(day) + 1 == @camera.shots_per_day {
     @full_days.insert(@full_days.partition_point(it => it < day), day)
   }
+
+  edit page = @pages.get_or_insert(day, [])
+  page.insert(count_before(page, shot.aim.second), shot)
 }
 
 // The first day from this one on whose store isn't full.

@@ -2,7 +2,7 @@
 
 import ./aim { Aim, is_sight }
 import ./camera { Camera }
-import ./span { day_seconds }
+import ./span { day_of, day_seconds, utc_day }
 import ./target { Target }
 import ./timeline { count_before, is_timeline, range_near }
 
@@ -13,12 +13,12 @@ pub data Taken {
   second: Moment,  // This is rounded down to a whole second.
 }
 
+internal spec fn Taken.day(self) -> Int { utc_day(@second.seconds()) }
+
 pub type History { pub readonly aims: List<Aim> }
   claim is_timeline(@aims)
 
-pub spec fn History.size_on(self, day: Int) -> Int {
-  @aims.count(aim => aim.second.floor_div(86_400) == day)
-}
+pub spec fn History.size_on(self, day: Int) -> Int { @aims.count(aim => aim.day() == day) }
 
 // Whether it has each of these shots, and as many as they do on each day.
 pub spec fn History.has_all(self, shots: [Taken], camera: Camera) -> Bool {
@@ -27,14 +27,17 @@ pub spec fn History.has_all(self, shots: [Taken], camera: Camera) -> Bool {
       aim.second == shot.second.seconds()
         and is_sight(aim.sight, camera.orbit, shot.site, aim.second)
     }
-  })
-    and every day: Int {
-      @size_on(day) == shots.count(shot => shot.second.seconds().floor_div(86_400) == day)
-    }
+  }) and every day: Int { @size_on(day) == shots.count(shot => shot.day() == day) }
 }
 
 pub spec fn History.is_clear_of(self, shot: Aim, camera: Camera) -> Bool {
   every aim in @aims { camera.has_time_for_both(aim, shot) }
+}
+
+pub spec fn are_rising(days: [Int]) -> Bool {
+  every j in 0..days.size {
+    every i in 0..j { days[i] < days[j] }
+  }
 }
 
 pub fn History.new(camera: Camera, shots: [Taken]) -> History {
@@ -49,6 +52,26 @@ pub fn History.count_on(self, day: Int) -> Int {
   claim result == @size_on(day)
 
   count_before(@aims, (day + 1) * day_seconds) - count_before(@aims, day * day_seconds)
+}
+
+// The days that have some shots, and at least this many.
+pub fn History.days_with(self, least: Int) -> List<Int> {
+  claim are_rising(result)
+  claim every day: Int { result.has(day) == (@size_on(day) >= max(least, 1)) }
+
+  var days = List<Int>()
+  for at, aim in @aims {
+    invariant are_rising(days)
+    invariant every day: Int {
+      days.has(day) == (@size_on(day) >= least and any done in @aims[..at] { done.day() == day })
+    }
+
+    day = day_of(aim.second)
+    is_first = at == 0 or day_of(@aims[at - 1].second) != day
+    if is_first and @count_on(day) >= least { days.push(day) }
+  }
+
+  days
 }
 
 // How many more seconds than it needs a shot would have, beside the one that leaves it the fewest.

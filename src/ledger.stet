@@ -6,6 +6,7 @@ import ./diary { Diary, Entry }
 import ./history { Taken }
 import ./order { Order, Slot }
 import ./schedule { is_allowed }
+import ./span { utc_day }
 import ./target { Target }
 import ./view { View, is_view, view_at }
 
@@ -36,6 +37,8 @@ pub data Plan {
   // The positions of the orders that carried a shot and didn't get it, lowest first.
   changed: List<Size> = [],
 }
+
+spec fn Shot.day(self) -> Int { utc_day(@second.seconds()) }
 
 // Whether the shot's view is true, and the order, the camera and the plan's start all allow it.
 pub spec fn Shot.serves(self, order: Order, camera: Camera, start: Moment?) -> Bool {
@@ -74,12 +77,12 @@ pub spec fn leave_time(bookings: [Booking], camera: Camera, orders: [Order]) -> 
 
 pub spec fn fit_in_store(bookings: [Booking], camera: Camera) -> Bool {
   every day: Int {
-    bookings.count(it => it.shot.second.seconds().floor_div(86_400) == day) <= camera.shots_per_day
+    bookings.count(it => it.shot.day() == day) <= camera.shots_per_day
   }
 }
 
 spec fn count_taken(taken: [Taken], satellite: Int, day: Int) -> Int {
-  taken.count(it => it.satellite == satellite and it.second.seconds().floor_div(86_400) == day)
+  taken.count(it => it.satellite == satellite and it.day() == day)
 }
 
 // Whether each booking is clear of every shot that its camera has taken, and no day that has a
@@ -101,7 +104,7 @@ pub spec fn work_around(
     }
   })
     and every day: Int {
-      booked = bookings.count(it => it.shot.second.seconds().floor_div(86_400) == day)
+      booked = bookings.count(it => it.shot.day() == day)
       booked == 0 or booked + count_taken(taken, satellite, day) <= camera.shots_per_day
     }
 }
@@ -340,8 +343,7 @@ fn Ledger.bookings_of(self, satellite: Size) -> List<Booking> {
     }
 
     invariant every day: Int {
-      bookings.count(it => it.shot.second.seconds().floor_div(86_400) == day)
-        == entries[..i].count(it => it.aim.second.floor_div(86_400) == day)
+      bookings.count(it => it.shot.day() == day) == entries[..i].count(it => it.aim.day() == day)
     }
 
     invariant have_true_turns(bookings, camera, @orders)

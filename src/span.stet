@@ -58,3 +58,6 @@ internal const day_seconds = 86_400
 
 // The UTC day that a second is in. Both are counted from 1970.
 internal fn day_of(second: Int) -> Int { second.floor_div(day_seconds) }
+
+// The same for claims, which don't rely on the code's constant.
+internal spec fn utc_day(second: Int) -> Int { second.floor_div(86_400) }

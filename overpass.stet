@@ -6,9 +6,9 @@ import ./src/camera
 import ./src/findings
 import ./src/history
 import ./src/input
-import ./src/ledger
 import ./src/orbit
 import ./src/order
+import ./src/plan as plans
 import ./src/planner
 import ./src/schedule
 import ./src/search
@@ -16,17 +16,17 @@ import ./src/span
 import ./src/target
 import ./src/view
 
-pub type Booking = ledger.Booking
+pub type Booking = plans.Booking
 pub type Camera = camera.Camera
 pub type Elements = orbit.Elements
 pub type Limits = view.Limits
 pub type Orbit = orbit.Orbit
 pub type Order = order.Order
-pub type Outcome = ledger.Outcome
+pub type Outcome = plans.Outcome
 pub type OutOfRange = input.OutOfRange
-pub type Plan = ledger.Plan
+pub type Plan = plans.Plan
 pub type Schedule = schedule.Schedule
-pub type Shot = ledger.Shot
+pub type Shot = plans.Shot
 pub type Slot = order.Slot
 pub type Span = span.Span
 pub type Taken = history.Taken
@@ -112,21 +112,19 @@ pub fn plan(
   claim result.agrees()
 
   // We write to each customer who was told of a shot and didn't get it, and to no others.
-  claim ledger.are_the_changed(result.changed, orders, result.outcomes)
+  claim plans.are_the_changed(result.changed, orders, result.outcomes)
 
   // It has time to turn and settle between any two of them, and can store each day's.
   claim every i, bookings in result.bookings {
-    ledger.leave_time(bookings, cameras[i], orders) and ledger.fit_in_store(bookings, cameras[i])
+    plans.leave_time(bookings, cameras[i], orders) and plans.fit_in_store(bookings, cameras[i])
   }
 
   // That's still so if the shots that it has already taken are counted.
   claim every i, bookings in result.bookings {
-    ledger.work_around(bookings, taken, i, cameras[i], orders)
+    plans.work_around(bookings, taken, i, cameras[i], orders)
   }
 
-  claim every i, bookings in result.bookings {
-    ledger.have_true_turns(bookings, cameras[i], orders)
-  }
+  claim every i, bookings in result.bookings { plans.have_true_turns(bookings, cameras[i], orders) }
 
   // Nobody is promised a shot that's outside their span, hidden, too dark or too far to the side.
   claim every i, outcome in result.outcomes {

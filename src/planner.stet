@@ -3,8 +3,9 @@
 import ./camera { Camera }
 import ./history { Taken }
 import ./hunts { Hunts }
-import ./ledger { Ledger, Plan }
+import ./ledger { Ledger }
 import ./order { Order, ranking }
+import ./plan { Plan }
 
 pub fn plan_of(cameras: [Camera], orders: [Order], start: Moment?, taken: [Taken]) -> Plan {
   claim result.is_sound(cameras, orders, start, taken)

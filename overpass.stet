@@ -114,15 +114,14 @@ pub fn plan(
   // We write to each customer who was told of a shot and didn't get it, and to no others.
   claim plans.are_the_changed(result.changed, orders, result.outcomes)
 
-  // It has time to turn and settle between any two of them, and can store each day's.
+  // A camera has time to turn and settle between any two of its shots, if either is booked.
   claim every i, bookings in result.bookings {
-    plans.leave_time(bookings, cameras[i], orders) and plans.fit_in_store(bookings, cameras[i])
+    plans.leave_time(bookings, cameras[i], orders)
+      and plans.are_clear_of(bookings, taken, i, cameras[i], orders)
   }
 
-  // That's still so if the shots that it has already taken are counted.
-  claim every i, bookings in result.bookings {
-    plans.work_around(bookings, taken, i, cameras[i], orders)
-  }
+  // It can store each day's, counting those that it has already taken.
+  claim every i, bookings in result.bookings { plans.fit_in_store(bookings, taken, i, cameras[i]) }
 
   claim every i, bookings in result.bookings { plans.have_true_turns(bookings, cameras[i], orders) }
 

@@ -64,6 +64,21 @@ pub spec fn Diary.has(self, entry: Entry) -> Bool {
   @pages.get(entry.aim.day()) is some(page) and any it in page { identical(it, entry) }
 }
 
+// Whether these are just its entries, in time order, and so fit in the store.
+pub spec fn Diary.is_listed_by(self, entries: [Entry]) -> Bool {
+  are_in_order(entries)
+    and (every entry in entries { @has(entry) })
+    and (every entry: Entry {
+      if @has(entry) {
+        any it in entries { identical(it, entry) }
+      }
+    })
+    and every day: Int {
+      booked = entries.count(entry => entry.aim.day() == day)
+      booked == 0 or booked + @history.size_on(day) <= @camera.shots_per_day
+    }
+}
+
 // Takes the shots that this camera has taken.
 pub fn Diary.new(camera: Camera, taken: [Taken] = []) -> Diary {
   claim identical(result.camera, camera) and result.history.has_all(taken, camera)
@@ -78,18 +93,7 @@ fn Diary.on(self, day: Int) -> [Entry] { @pages.get(day) else [] }
 
 // All the entries, in time order.
 pub fn Diary.entries(self) -> List<Entry> {
-  claim are_in_order(result)
-  claim every entry in result { @has(entry) }
-  claim every entry: Entry {
-    if @has(entry) {
-      any it in result { identical(it, entry) }
-    }
-  }
-
-  claim every day: Int {
-    booked = result.count(entry => entry.aim.day() == day)
-    booked == 0 or booked + @history.size_on(day) <= @camera.shots_per_day
-  }
+  claim @is_listed_by(result)
 
   var entries = List<Entry>()
   days = @pages.keys().sorted()

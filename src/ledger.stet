@@ -1,14 +1,16 @@
 // A plan that's being made. The planner only proposes shots, and each is checked here before it's
 // booked.
 
+part terms/ledger
+
 import ./aim { Aim, is_sight }
 import ./camera { Camera }
 import ./diary { Diary, Entry }
 import ./history { Taken }
 import ./order { Order }
 import ./plan {
-  Booking, Outcome, Plan, Shot, aim_at, are_served, are_the_changed, count_taken, fit_in_store,
-  have_true_turns, leave_time, work_around,
+  Booking, Outcome, Plan, Shot, aim_at, are_clear_of, fit_in_store, have_true_turns, leave_time,
+  are_served, are_the_changed, can_be_flown, count_taken,
 }
 import ./view { View, view_at }
 
@@ -132,58 +134,21 @@ fn Ledger.changed_places(self) -> List<Size> {
 fn Ledger.bookings_of(self, satellite: Size) -> List<Booking> {
   require satellite < @diaries.size
 
-  spec camera = @cameras[satellite]
-  claim every entry: Entry {
-    if @diaries[satellite].has(entry) {
-      any booking in result { booking.order == entry.order }
-    }
-  }
-
-  claim every booking in result {
-    booking.order < @orders.size
-      and booking.shot.satellite == satellite
-      and identical(@outcomes[booking.order], :shot(booking.shot))
-  }
-
-  claim leave_time(result, camera, @orders)
-  claim fit_in_store(result, camera)
-  claim work_around(result, @taken, satellite, camera, @orders)
-  claim have_true_turns(result, camera, @orders)
+  claim @has_shots_of(satellite, result)
+  claim can_be_flown(result, @taken, satellite, @cameras[satellite], @orders)
 
   entries = @diaries[satellite].entries()
-  var bookings = List<Booking>()
-  for i, entry in entries {
-    invariant bookings.size == i
-    invariant every k, booking in bookings {
-      booking.order == entries[k].order
-        and identical(@outcomes[booking.order], :shot(booking.shot))
-        and booking.shot.second.seconds() == entries[k].aim.second
-        and identical(booking.aim(camera, @orders), some(entries[k].aim))
-    }
-
-    invariant every day: Int {
-      bookings.count(it => it.shot.day() == day) == entries[..i].count(it => it.aim.day() == day)
-    }
-
-    invariant have_true_turns(bookings, camera, @orders)
-
-    :shot(shot) = @outcomes[entry.order] else panic("a booked order has no shot")
-    turn = if i == 0 { 0.0 } else { entries[i - 1].aim.sight.turn_to(entry.aim.sight) }
-    bookings.push(Booking { order: entry.order, shot, turn })
-  }
-
-  spec history = @diaries[satellite].history
-  prove every booking in bookings {
-    booking.aim(camera, @orders) is some(aim) and history.is_clear_of(aim, camera)
-  }
-
-  prove every shot in @taken {
-    if shot.satellite == satellite {
-      any aim in history.aims { identical(aim_at(shot.site, shot.second, camera), some(aim)) }
-    }
-  }
-
-  prove every day: Int { count_taken(@taken, satellite, day) == history.size_on(day) }
-
+  bookings = List.filled_by(entries.size, i => @booking_for(entries, i))
+  proof keeps_diary_rules(self, satellite, entries, bookings)
   bookings
+}
+
+// Takes one camera's entries, in time order.
+fn Ledger.booking_for(self, entries: [Entry], i: Size) -> Booking {
+  claim @is_booking_for(result, entries, i)
+
+  entry = entries[i]
+  :shot(shot) = @outcomes[entry.order] else panic("a booked order has no shot")
+  turn = if i == 0 { 0.0 } else { entries[i - 1].aim.sight.turn_to(entry.aim.sight) }
+  Booking { order: entry.order, shot, turn }
 }

@@ -39,26 +39,15 @@ pub spec fn leave_time(bookings: [Booking], camera: Camera, orders: [Order]) -> 
   }
 }
 
-pub spec fn fit_in_store(bookings: [Booking], camera: Camera) -> Bool {
-  every day: Int {
-    bookings.count(it => it.shot.day() == day) <= camera.shots_per_day
-  }
-}
-
-internal spec fn count_taken(taken: [Taken], satellite: Int, day: Int) -> Int {
-  taken.count(it => it.satellite == satellite and it.day() == day)
-}
-
-// Whether each booking is clear of every shot that its camera has taken, and no day that has a
-// booking has more of the two together than the camera stores.
-pub spec fn work_around(
+// Whether the camera has that time between each booking and each shot that it has taken.
+pub spec fn are_clear_of(
   bookings: [Booking],
   taken: [Taken],
   satellite: Int,
   camera: Camera,
   orders: [Order],
 ) -> Bool {
-  (every booking in bookings {
+  every booking in bookings {
     every shot in taken {
       if shot.satellite == satellite {
         booking.aim(camera, orders) is some(booked)
@@ -66,11 +55,24 @@ pub spec fn work_around(
           and camera.has_time_for_both(aim, booked)
       }
     }
-  })
-    and every day: Int {
-      booked = bookings.count(it => it.shot.day() == day)
-      booked == 0 or booked + count_taken(taken, satellite, day) <= camera.shots_per_day
-    }
+  }
+}
+
+internal spec fn count_taken(taken: [Taken], satellite: Int, day: Int) -> Int {
+  taken.count(it => it.satellite == satellite and it.day() == day)
+}
+
+// Whether no day that has a booking has more booked and taken shots than the camera stores.
+pub spec fn fit_in_store(
+  bookings: [Booking],
+  taken: [Taken],
+  satellite: Int,
+  camera: Camera,
+) -> Bool {
+  every day: Int {
+    booked = bookings.count(it => it.shot.day() == day)
+    booked == 0 or booked + count_taken(taken, satellite, day) <= camera.shots_per_day
+  }
 }
 
 pub spec fn have_true_turns(bookings: [Booking], camera: Camera, orders: [Order]) -> Bool {
@@ -84,6 +86,20 @@ pub spec fn have_true_turns(bookings: [Booking], camera: Camera, orders: [Order]
         and identical(booking.turn, F64(a.sight.turn_to(b.sight)))
     }
   }
+}
+
+// All that's claimed of one camera's list.
+internal spec fn can_be_flown(
+  bookings: [Booking],
+  taken: [Taken],
+  satellite: Int,
+  camera: Camera,
+  orders: [Order],
+) -> Bool {
+  leave_time(bookings, camera, orders)
+    and are_clear_of(bookings, taken, satellite, camera, orders)
+    and fit_in_store(bookings, taken, satellite, camera)
+    and have_true_turns(bookings, camera, orders)
 }
 
 // Whether the cameras' lists have each order's shot, and no others.
@@ -149,10 +165,5 @@ pub spec fn Plan.is_sound(
     and @agrees()
     and are_the_changed(@changed, orders, @outcomes)
     and @bookings.size == cameras.size
-    and every i, bookings in @bookings {
-      leave_time(bookings, cameras[i], orders)
-        and fit_in_store(bookings, cameras[i])
-        and work_around(bookings, taken, i, cameras[i], orders)
-        and have_true_turns(bookings, cameras[i], orders)
-    }
+    and every i, bookings in @bookings { can_be_flown(bookings, taken, i, cameras[i], orders) }
 }

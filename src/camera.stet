@@ -1,6 +1,6 @@
 // A satellite's camera.
 
-part turning
+part turning, terms/camera
 
 import ./aim { Aim, widest_turn }
 import ./earth

@@ -3,7 +3,7 @@
 // Much of a view's work is placing the satellite and the sun. Here that's done once for each second
 // of a visit, and shared by all the sites that are best seen in that second.
 
-part proofs/crowd
+part terms/crowd
 
 import masks
 import math
@@ -11,14 +11,14 @@ import cpu/simd512
 import ./almanac { Almanac, are_suns }
 import ./cruise { Cruise }
 import ./findings { Findings, Haul, hauls_have }
-import ./kept { Run, add_window, have_all_runs, is_at, is_offered }
 import ./lanes { Formation, Lane, Positions, lane_count, row_of }
 import ./orbit { Orbit, is_position }
 import ./region { Region }
-import ./schedule { Window, have_true_views }
+import ./schedule { Window, add_window, have_true_views }
 import ./scout { max_half }
 import ./sights { Sights, take_arc_tangents }
 import ./target { Target }
+import ./terms/runs { Run, have_all_runs, is_at, is_offered }
 import ./vector { Vector }
 import ./view { View, is_view, sight_of }
 

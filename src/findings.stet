@@ -5,7 +5,6 @@ import masks
 import ./cruise { Cruise }
 import ./daylight { Daylight, Lit }
 import ./flyover { Flyover, Solved, steepness_of, tile_size, tiles_of }
-import ./kept { Run }
 import ./lanes { lane_count }
 import ./orbit { Orbit }
 import ./region { Region }
@@ -13,6 +12,7 @@ import ./scout { Visit, visits_to }
 import ./span { Span }
 import ./sweep { sweep_one }
 import ./target { Target }
+import ./terms/runs { Run }
 import ./track { tracks_of }
 import ./view { Limits }
 import ./viewer { Pass, add_pass, has_pass }

@@ -3,7 +3,7 @@
 // Most satellites cruise, and their windows are solved for one region at a time. The rest are swept
 // over all the sites first, in groups of up to eight.
 
-part promises
+part terms/search
 
 import parallel
 import ./almanac { Almanac }
@@ -11,7 +11,7 @@ import ./atlas { Atlas }
 import ./crowd
 import ./cruise { Cruise }
 import ./findings { Findings, Request }
-import ./kept { Run, has_all_runs, has_run, have_all_runs }
+import ./terms/runs { Run, has_all_runs, has_run, have_all_runs }
 import ./lanes { lane_count }
 import ./orbit { Orbit }
 import ./region { Region, is_in_a_region, regions_of }

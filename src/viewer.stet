@@ -2,10 +2,10 @@
 // pass of its own, so this suits any mix of satellites and sites. Dense sites go to crowd.stet.
 
 import ./earth
-import ./kept { Run, add_window, has_run, have_all_runs }
+import ./terms/runs { Run, has_run, have_all_runs }
 import ./lanes { Formation, Positions, lane_count, row_of, suns_at }
 import ./orbit { Orbit, is_position }
-import ./schedule { Window, have_true_views }
+import ./schedule { Window, add_window, have_true_views }
 import ./sights { Sights, take_arc_tangents }
 import ./target { Target }
 import ./view { View, is_view }

@@ -1,6 +1,6 @@
 // The terms in which each step of a search claims that it loses no pass.
 
-import ./schedule { Window }
+import ../schedule { Window }
 
 // One satellite's run of chances, in seconds since 1970. It stops just before `end`.
 pub spec data Run { satellite: Int, start: Int, end: Int, best: Int }
@@ -38,13 +38,4 @@ pub spec fn has_all_runs(windows: [Window], before: [Window]) -> Bool {
 pub spec fn have_all_runs(lists: [List<Window>], before: [List<Window>]) -> Bool {
   lists.size == before.size
     and every site in 0..lists.size { has_all_runs(lists[site], before[site]) }
-}
-
-pub inline fn add_window(edit lists: [List<Window>], site: Int, window: Window) {
-  claim 0 <= site < lists.size and have_all_runs(lists, old lists)
-  claim every run: Run {
-    if run.is_offered_by(window) { has_run(lists[site], run) }
-  }
-
-  lists[site].push(window)
 }

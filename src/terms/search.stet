@@ -1,4 +1,4 @@
-// The terms of the search's claims.
+// The terms of the claim on `schedules` that it leaves nothing out, and of the search's own.
 
 part of search
 

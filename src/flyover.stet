@@ -15,19 +15,19 @@ import ./view { Limits }
 
 pub const tile_size = 16
 
-type Row = [F32; tile_size]
+type TileRow = [F32; tile_size]
 
 // Up to 16 of a region's sites.
 pub data Tile {
   in_use: u64,  // This has a bit for each lane that holds a site.
   // A site's direction from the Earth's center, less that of the region's center.
-  x: Row = [0.0; tile_size],
-  y: Row = [0.0; tile_size],
-  z: Row = [0.0; tile_size],
-  drop: Row = [0.0; tile_size],  // This is from the region's center.
+  x: TileRow = [0.0; tile_size],
+  y: TileRow = [0.0; tile_size],
+  z: TileRow = [0.0; tile_size],
+  drop: TileRow = [0.0; tile_size],  // This is from the region's center.
   // This is its distance from the Earth's center, less the equator's.
-  rise_km: Row = [0.0; tile_size],
-  per_km: Row = [0.0; tile_size],  // This is one over that distance.
+  rise_km: TileRow = [0.0; tile_size],
+  per_km: TileRow = [0.0; tile_size],  // This is one over that distance.
 }
 
 pub fn tiles_of(region: Region, targets: [Target]) -> List<Tile> {
@@ -151,7 +151,7 @@ pub simd fn Flyover.solve(self, tile: Tile, wanted: u64, edit solved: Solved) {
 }
 
 // Returns the terms of each site's drop.
-inline fn Flyover.drops_of(self, tile: Tile) -> [Row; term_count] {
+inline fn Flyover.drops_of(self, tile: Tile) -> [TileRow; term_count] {
   var drops = [[F32(0); tile_size]; term_count]
   for power in 0..term_count {
     for k in 0..tile_size {
@@ -170,7 +170,13 @@ inline fn Flyover.drops_of(self, tile: Tile) -> [Row; term_count] {
 // The parabola is nearly always enough, but the ends of a long window may be seconds from it.
 const max_guesses = 3
 
-inline fn Flyover.better_guess(self, drops: [Row; term_count], tile: Tile, k: Int, x: F32) -> F32 {
+inline fn Flyover.better_guess(
+  self,
+  drops: [TileRow; term_count],
+  tile: Tile,
+  k: Int,
+  x: F32,
+) -> F32 {
   (before, after) = (@excess_at(drops, tile, k, x - 0.5), @excess_at(drops, tile, k, x + 0.5))
   @inside(x - 0.5 * (before + after) / (after - before)).round_half_even()
 }
@@ -182,7 +188,7 @@ inline fn Flyover.inside(self, x: F32) -> F32 { lesser(greater(x, 1.0 - @half), 
 // pull).
 data Sample { drop: F32, slope: F32, bend: F32, lift: F32, climb: F32, clearance: F32, turn: F32 }
 
-inline fn Flyover.sample(self, drops: [Row; term_count], tile: Tile, k: Int, x: F32) -> Sample {
+inline fn Flyover.sample(self, drops: [TileRow; term_count], tile: Tile, k: Int, x: F32) -> Sample {
   terms = column(drops, k)
   (drop, slope) = (value_of(terms, x), slope_of(terms, x))
   lift = @lift_at(tile, k, x)
@@ -201,7 +207,7 @@ inline fn Flyover.excess(self, drop: F32, lift: F32) -> F32 {
   drop.mul_add(2.0 - drop, -@steepness * (lift + drop) * (lift + drop))
 }
 
-inline fn Flyover.excess_at(self, drops: [Row; term_count], tile: Tile, k: Int, x: F32) -> F32 {
+inline fn Flyover.excess_at(self, drops: [TileRow; term_count], tile: Tile, k: Int, x: F32) -> F32 {
   @excess(value_of(column(drops, k), x), @lift_at(tile, k, x))
 }
 
@@ -209,7 +215,7 @@ inline fn Flyover.excess_at(self, drops: [Row; term_count], tile: Tile, k: Int, 
 // `outward` is -1 at the window's start, and 1 at its end.
 inline fn Flyover.end_near(
   self,
-  drops: [Row; term_count],
+  drops: [TileRow; term_count],
   tile: Tile,
   k: Int,
   guess: F32,
@@ -224,7 +230,7 @@ inline fn Flyover.end_near(
   )
 }
 
-inline fn column(rows: [Row; term_count], k: Int) -> Polynomial {
+inline fn column(rows: [TileRow; term_count], k: Int) -> Polynomial {
   [rows[0][k], rows[1][k], rows[2][k], rows[3][k], rows[4][k], rows[5][k]]
 }
 

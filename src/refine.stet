@@ -17,15 +17,15 @@ import ./view { Limits, view_at }
 // than 5e-6.
 const sun_doubt = 1e-5
 
-// A second's aim is the squared cosine of its tilt, so higher is better.
-pub data Shot { second: Int, aim: F64 }
+// A second's directness is the squared cosine of its tilt, so higher is better.
+pub data Candidate { second: Int, directness: F64 }
 
 // Judges one satellite's seconds.
 pub type Judge {
   orbit: Orbit,
   limits: Limits,
   doubt: F64,
-  min_aim: F64,
+  min_directness: F64,
   min_sun: F64,  // This is a sine.
   // These bring the other two estimates to the scale at which `doubt` covers their errors.
   height_scale: F64,
@@ -39,7 +39,7 @@ pub fn Judge.new(orbit: Orbit, limits: Limits, start: Int, end: Int) -> Judge {
     orbit,
     limits,
     doubt,
-    min_aim: limits.max_tilt.to_radians().cos().powi(2),
+    min_directness: limits.max_tilt.to_radians().cos().powi(2),
     min_sun: limits.min_sun.to_radians().sin(),
     height_scale: 1.0 / orbit.apogee_km(),
     sun_scale: doubt / sun_doubt,
@@ -59,7 +59,7 @@ fn doubt_for(orbit: Orbit, rounding: F64) -> F64 {
 }
 
 // A second's slack is how far it's inside the nearest limit, and is negative if it's outside one.
-pub data Grades { aim: Seconds = [0.0; cell_seconds], slack: Seconds = [0.0; cell_seconds] }
+pub data Grades { directness: Seconds = [0.0; cell_seconds], slack: Seconds = [0.0; cell_seconds] }
 
 // Takes the sun's direction in the middle of the cell.
 pub inline fn Judge.grade(self, path: Path, target: Target, sun: Vector, edit grades: Grades) {
@@ -71,10 +71,11 @@ pub inline fn Judge.grade(self, path: Path, target: Target, sun: Vector, edit gr
     position = path.at(k)
     sight = position.minus(site)
     downward = fused_dot(sight, position)
-    aim = downward * downward / (fused_dot(sight, sight) * fused_dot(position, position))
+    directness = downward * downward / (fused_dot(sight, sight) * fused_dot(position, position))
     height = (fused_dot(position, up) - horizon) * @height_scale
-    grades.aim[k] = aim
-    grades.slack[k] = lesser(lesser(aim - @min_aim, height), brightening.mul_add(offsets[k], light))
+    grades.directness[k] = directness
+    grades.slack[k] =
+      lesser(lesser(directness - @min_directness, height), brightening.mul_add(offsets[k], light))
   }
 }
 
@@ -135,24 +136,28 @@ pub inline fn Judge.best_of(
   first: Int,
   from: Int,
   to: Int,
-) -> Shot {
+) -> Candidate {
   require 0 <= from < to <= cell_seconds
 
   (low, high) = (F64(from - middle_second), F64(to - middle_second))
-  var aims = [0.0; cell_seconds]
+  var in_range = [0.0; cell_seconds]
   for k in 0..cell_seconds {
-    aims[k] = if (low <= offsets[k]) & (offsets[k] < high) { grades.aim[k] } else { -1.0 }
+    in_range[k] = if (low <= offsets[k]) & (offsets[k] < high) {
+      grades.directness[k]
+    } else {
+      -1.0
+    }
   }
 
-  near_top = highest(aims) - 2.0 * @doubt
-  var rivals = u64(masks.bitmask_x32(k => aims[k] >= near_top))
+  near_top = highest(in_range) - 2.0 * @doubt
+  var rivals = u64(masks.bitmask_x32(k => in_range[k] >= near_top))
   leader = masks.first_set_bit(rivals)
-  var best = Shot { second: first + leader, aim: aims[leader] }
+  var best = Candidate { second: first + leader, directness: in_range[leader] }
   loop {
     rivals = masks.clear_first_set_bit(rivals)
     if rivals == 0 { return best }
     k = masks.first_set_bit(rivals)
-    best = @better(best, Shot { second: first + k, aim: aims[k] }, target)
+    best = @better(best, Candidate { second: first + k, directness: in_range[k] }, target)
   }
 }
 
@@ -167,9 +172,14 @@ inline fn highest(values: Seconds) -> F64 {
 }
 
 // The earlier one wins a tie.
-pub inline fn Judge.better(self, earlier: Shot, later: Shot, target: Target) -> Shot {
-  later_wins = if (later.aim - earlier.aim).abs() > 2.0 * @doubt {
-    later.aim > earlier.aim
+pub inline fn Judge.better(
+  self,
+  earlier: Candidate,
+  later: Candidate,
+  target: Target,
+) -> Candidate {
+  later_wins = if (later.directness - earlier.directness).abs() > 2.0 * @doubt {
+    later.directness > earlier.directness
   } else {
     view_at(@orbit, target, later.second).tilt < view_at(@orbit, target, earlier.second).tilt
   }

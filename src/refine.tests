@@ -30,17 +30,17 @@ fn Scene.views(self) -> List<view.View> {
 fn Scene.expect_close_aims(self) {
   (judge, grades) = @judged(Limits(30.0, 0.0))
   for k, seen in @views() {
-    expect grades.aim[k].is_near(seen.tilt.to_radians().cos().powi(2), judge.doubt / 10.0)
+    expect grades.directness[k].is_near(seen.tilt.to_radians().cos().powi(2), judge.doubt / 10.0)
   }
 }
 
-test "an aim is off by less than a tenth of the doubt" (seed: u64) {
+test "a directness is off by less than a tenth of the doubt" (seed: u64) {
   any_scene(seed).expect_close_aims()
 }
 
 // The mean anomaly is nearly a whole turn, and the perigee magnifies its last bit 600 times. In
 // 1999 the node's angle is small, so its share of the doubt doesn't hide that.
-test "an aim is off by less than a tenth of the doubt just before a thin ellipse's perigee" {
+test "a directness is off by less than a tenth of the doubt just before a thin ellipse's perigee" {
   orbit = Orbit(Elements {
     epoch: Moment.from_seconds(922_500_000),
     semi_major_axis_km: 756_000.0,

@@ -82,8 +82,8 @@ simd fn scout(
 
   (sin_north, cos_north) = (region.center.z, region.center.x.hypot(region.center.y))
   east = region.center.y.atan2(region.center.x)
-  sin_tilt = row_of(k => fleet[k].sin_inclination)
-  cos_tilt = row_of(k => fleet[k].cos_inclination)
+  sin_inclination = row_of(k => fleet[k].sin_inclination)
+  cos_inclination = row_of(k => fleet[k].cos_inclination)
 
   // Both are measured from the node: the region's longitude, and a steady satellite's progress.
   spin = Turning {
@@ -104,9 +104,9 @@ simd fn scout(
   var rising = [0.0; lane_count], falling = [0.0; lane_count], width = [0.0; lane_count]
   var pace = [0.0; lane_count], wobble = [0.0; lane_count], clock = [0.0; lane_count]
   for k in 0..lane_count {
-    swing = greater(sin_tilt[k] * cos_north, 1e-9)
-    low = (cos_tilt[k] * sin_north - range[k].sin()) / swing
-    high = (cos_tilt[k] * sin_north + range[k].sin()) / swing
+    swing = greater(sin_inclination[k] * cos_north, 1e-9)
+    low = (cos_inclination[k] * sin_north - range[k].sin()) / swing
+    high = (cos_inclination[k] * sin_north + range[k].sin()) / swing
     rising[k] = greater(lesser(low, 1.0), -1.0).asin()
     falling[k] = pi - greater(lesser(high, 1.0), -1.0).asin()
     width[k] = pi - falling[k] - rising[k]
@@ -114,9 +114,9 @@ simd fn scout(
 
     // The satellite gains on the region at this pace, give or take the wobble. That holds in a
     // crossing, and for as long after one as an approach and a visit can take.
-    pace[k] = lap.rate[k] - spin.rate[k] * cos_tilt[k]
+    pace[k] = lap.rate[k] - spin.rate[k] * cos_inclination[k]
     off_plane = range[k] + 2.0 * (approach + 2.0 * lead_range[k]) * spin.rate[k] / lap.rate[k]
-    wobble[k] = spin.rate[k] * sin_tilt[k] * off_plane.sin() / off_plane.cos()
+    wobble[k] = spin.rate[k] * sin_inclination[k] * off_plane.sin() / off_plane.cos()
   }
 
   per_spin = row_of(k => 1.0 / spin.rate[k])
@@ -146,7 +146,7 @@ simd fn scout(
     spun = sines_of(row_of(k => spin.after(k, clock[k])))
     var middles = [0.0; lane_count], halves = [0.0; lane_count], arriving: u64 = 0
     for k in 0..lane_count {
-      level = (cos_tilt[k] * cos_north * spun.sin[k] + sin_tilt[k] * sin_north).atan2(
+      level = (cos_inclination[k] * cos_north * spun.sin[k] + sin_inclination[k] * sin_north).atan2(
         cos_north * spun.cos[k]
       )
       to_go = within_a_turn(level - lap.after(k, clock[k]) + lead_range[k]) - 2.0 * lead_range[k]

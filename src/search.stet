@@ -11,7 +11,6 @@ import ./atlas { Atlas }
 import ./crowd
 import ./cruise { Cruise }
 import ./findings { Findings, Request }
-import ./terms/runs { Run, has_all_runs, has_run, have_all_runs }
 import ./lanes { lane_count }
 import ./orbit { Orbit }
 import ./region { Region, is_in_a_region, regions_of }
@@ -19,22 +18,28 @@ import ./schedule { Schedule, Scheduler, Window, has_true_view, have_true_views,
 import ./span { Span }
 import ./sweep { sweep }
 import ./target { Target }
+import ./terms/runs { Run, has_all_runs, has_run, have_all_runs }
 import ./view { Limits }
 import ./viewer { Pass, add_pass, has_pass }
 
 pub fn search(orbits: [Orbit], targets: [Target], limits: Limits, span: Span) -> List<Schedule> {
   request = Request(orbits, targets, limits, span)
-  carry_out(Plan(request), request, span)
+  carry_out(Division(request), request, span)
 }
 
 // How the work is divided. Each satellite is either in a squad, or among those that are swept.
-type Plan { regions: List<Region>, squads: List<List<Cruise>>, swept: List<Size>, almanac: Almanac }
+type Division {
+  regions: List<Region>,
+  squads: List<List<Cruise>>,
+  swept: List<Size>,
+  almanac: Almanac,
+}
 
 // A larger region shares more work, but its lists no longer fit in the cache, and a few sites would
 // leave cores with nothing to do.
 fn region_size_for(site_count: Size) -> Size { (site_count / 16).clamp(128, 1024) }
 
-fn Plan.new(request: Request) -> Plan {
+fn Division.new(request: Request) -> Division {
   claim result.covers(request)
 
   var cruises = List<Cruise>(), swept = List<Size>()
@@ -53,32 +58,35 @@ fn Plan.new(request: Request) -> Plan {
   regions.sort_by_int(region => -region.origins.size)
   squads = squads_of(cruises, regions.size, request)
   almanac = almanac_for(regions, cruises, request)
-  Plan { regions, squads, swept, almanac }
+  Division { regions, squads, swept, almanac }
 }
 
-fn carry_out(plan: Plan, request: Request, span: Span) -> List<Schedule> {
+fn carry_out(division: Division, request: Request, span: Span) -> List<Schedule> {
   claim result.size == request.targets.size
   claim every i, found in result { is_right(found, request.targets[i], request, span) }
-  claim plan.is_kept_by(result, request)
+  claim division.is_kept_by(result, request)
 
-  swept = sweep_all(plan.swept, request)
-  found = parallel.map(plan.regions, region => region_schedules(region, plan, swept, request, span))
-  in_callers_order(found, plan, swept, request, span)
+  swept = sweep_all(division.swept, request)
+  found = parallel.map(
+    division.regions,
+    region => region_schedules(region, division, swept, request, span),
+  )
+  in_callers_order(found, division, swept, request, span)
 }
 
 // Returns a schedule for each of the region's sites.
 fn region_schedules(
   region: Region,
-  plan: Plan,
+  division: Division,
   swept: [List<Swept>],
   request: Request,
   span: Span,
 ) -> List<Schedule> {
   claim are_right(result, region, request, span)
-  claim have_all_found(result, region, plan.squads, swept, request)
+  claim have_all_found(result, region, division.squads, swept, request)
 
   sites = region.origins.map(origin => request.targets[origin])
-  var lists = fleet_windows(plan.squads, region, sites, plan.almanac, request)
+  var lists = fleet_windows(division.squads, region, sites, division.almanac, request)
   add_swept(swept, region, sites, request, edit lists)
   schedules_of(lists, request, span)
 }
@@ -86,23 +94,23 @@ fn region_schedules(
 // Takes a list of schedules for each region.
 fn in_callers_order(
   take found: List<List<Schedule>>,
-  plan: Plan,
+  division: Division,
   swept: [List<Swept>],
   request: Request,
   span: Span,
 ) -> List<Schedule> {
-  spec regions = plan.regions
+  spec regions = division.regions
   proved require found.size == regions.size
   proved require every i, batch in found {
     are_right(batch, regions[i], request, span)
-      and have_all_found(batch, regions[i], plan.squads, swept, request)
+      and have_all_found(batch, regions[i], division.squads, swept, request)
   }
 
   claim result.size == request.targets.size
   claim every i, schedule in result { is_right(schedule, request.targets[i], request, span) }
   claim every origin, schedule in result {
     if is_in_a_region(origin, regions) {
-      plan.is_kept_for(origin, schedule.windows, swept, request)
+      division.is_kept_for(origin, schedule.windows, swept, request)
     }
   }
 
@@ -111,7 +119,7 @@ fn in_callers_order(
     invariant every done in 0..i {
       every origin in regions[done].origins {
         origin < schedules.size
-          and plan.is_kept_for(origin, schedules[origin].windows, swept, request)
+          and division.is_kept_for(origin, schedules[origin].windows, swept, request)
       }
     }
 
@@ -119,18 +127,18 @@ fn in_callers_order(
       invariant every done in 0..i {
         every origin in regions[done].origins {
           origin < schedules.size
-            and plan.is_kept_for(origin, schedules[origin].windows, swept, request)
+            and division.is_kept_for(origin, schedules[origin].windows, swept, request)
         }
       }
 
       invariant every done in 0..k {
         origin = regions[i].origins[done]
         origin < schedules.size
-          and plan.is_kept_for(origin, schedules[origin].windows, swept, request)
+          and division.is_kept_for(origin, schedules[origin].windows, swept, request)
       }
 
-      prove plan.is_kept_for(regions[i].origins[k], schedule.windows, swept, request)
-      schedules[plan.regions[i].origins[k]] = schedule
+      prove division.is_kept_for(regions[i].origins[k], schedule.windows, swept, request)
+      schedules[division.regions[i].origins[k]] = schedule
     }
   }
 
@@ -305,7 +313,9 @@ fn schedules_of(take lists: List<List<Window>>, request: Request, span: Span) ->
   schedules
 }
 
-// A pass that the sweep found, in seconds since 1970.
+// A pass that the sweep found, in seconds since 1970. Unlike a `Pass` it has no site, since it's
+// kept in its target's own list. A search holds all of these until it ends, so that saves a fifth
+// of their memory.
 data Swept { satellite: Size, start: Int, end: Int, best: Int }
 
 const min_groups = 4

@@ -9,7 +9,7 @@ import ../tests/samples {
 // The sweep grades every second, so it doesn't rely on anything that the solver does.
 fn sweep_for(request: Request, span: Span) -> List<Schedule> {
   swept = List.filled_by(request.orbits.size, i => Size(i))
-  carry_out(Plan { ..Plan(request), squads: [[]], swept }, request, span)
+  carry_out(Division { ..Division(request), squads: [[]], swept }, request, span)
 }
 
 test "solving for the windows gives what sweeping for them does" (seed: u64) {
@@ -66,8 +66,8 @@ test "a crowd is solved for in the first and the last seconds of time" {
   targets = List.filled_by(100, i => Target(north + 0.02 * F64(i - 50), east))
   (limits, span) = (Limits(30.0, -90.0), Span(start, start + 60s))
   request = Request([orbit], targets, limits, span)
-  plan = Plan(request)
-  expect plan.swept.is_empty() and plan.regions.all(crowd.is_dense)
+  division = Division(request)
+  expect division.swept.is_empty() and division.regions.all(crowd.is_dense)
 
   found = search([orbit], targets, limits, span)
   expect found.all(schedule => schedule.windows.size == 1)

@@ -6,14 +6,14 @@ import ./lanes { Formation, Positions, Row, lane_count, row_of, suns_at }
 import ./orbit { Orbit }
 import ./path { Path, cell_seconds, margin_cells, middle_second, node_count }
 import ./reach { Reach }
-import ./refine { Grades, Judge, Shot }
+import ./refine { Grades, Judge, Candidate }
 import ./target { Target }
 import ./vector { Vector }
 import ./view { Limits }
 
 // One satellite's run of chances, over the site at `place` in the atlas. It stops just before
 // `end`.
-pub data Sighting { place: Size, start: Int, end: Int, best: Shot }
+pub data Sighting { place: Size, start: Int, end: Int, best: Candidate }
 
 // What's kept for each satellite.
 type Watch {

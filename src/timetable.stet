@@ -83,8 +83,8 @@ pub fn Timetable.add(edit self, day: Int, places: [Size]) {
   centers = Atlas(regions.map(region => Target.toward(@regions[region].center)))
   found = parallel.filled_by(@cameras.size, satellite => {
     camera = @cameras[satellite]
-    runs_near(centers, camera, day * day_seconds)
-      .map(run => (run.region, Approach(satellite, camera.orbit, run.start, run.end)))
+    stretches_near(centers, camera, day * day_seconds)
+      .map(it => (it.region, Approach(satellite, camera.orbit, it.start, it.end)))
   })
 
   var counts = List.filled(regions.size, 0), lists = List.filled(regions.size, List<Approach>())
@@ -132,16 +132,17 @@ fn Timetable.homes_of(self, places: [Size]) -> Set<Size> {
   Set.of(places.map(place => @homes[place]))
 }
 
-data Run { region: Size, start: Int, end: Int }
+// Some cells in a row, which stop just before `end`.
+data Stretch { region: Size, start: Int, end: Int }
 
 const day_cells = day_seconds / cell_seconds
 
-// Returns the runs of cells in which the camera may reach each region, in the day after `midnight`.
-simd fn runs_near(centers: Atlas, camera: Camera, midnight: Int) -> List<Run> {
+// Returns the stretches in which the camera may reach each region, in the day after `midnight`.
+simd fn stretches_near(centers: Atlas, camera: Camera, midnight: Int) -> List<Stretch> {
   travel = camera.orbit.fastest_turn() * F64(middle_second)
   radius = Radius(reach_of(camera.orbit, camera.max_tilt, innermost_km) + travel + max_radius)
   formation = Formation([camera.orbit])
-  var runs = List<Run>(), near = List<Size>()
+  var stretches = List<Stretch>(), near = List<Size>()
   var latest = List<Size?>.filled(centers.targets.size, none)
   for first in 0..day_cells by lane_count {
     positions = formation.positions_after(middle_seconds(midnight, first), [0.0; lane_count])
@@ -149,15 +150,19 @@ simd fn runs_near(centers: Atlas, camera: Camera, midnight: Int) -> List<Run> {
       start = midnight + (first + lane) * cell_seconds
       centers.list_near(positions.of(lane).direction(), radius, edit near)
       for place in near {
-        if latest[place] is some(at) and runs[at].end == start and start % leg_seconds != 0 {
-          runs[at].end += cell_seconds
+        if latest[place] is some(at) and stretches[at].end == start and start % leg_seconds != 0 {
+          stretches[at].end += cell_seconds
         } else {
-          latest[place] = runs.size
-          runs.push(Run { region: centers.origins[place], start, end: start + cell_seconds })
+          latest[place] = stretches.size
+          stretches.push(Stretch {
+            region: centers.origins[place],
+            start,
+            end: start + cell_seconds,
+          })
         }
       }
     }
   }
 
-  runs
+  stretches
 }

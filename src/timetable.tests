@@ -83,8 +83,8 @@ test "a region is listed even if only its rim is in reach, at the very end of a 
   ahead = next.minus(scaled(below, next.dot(below))).direction()
   angle = reach_of(camera.orbit, camera.max_tilt, innermost_km) + max_radius
   center = scaled(below, angle.cos()).minus(scaled(ahead, -angle.sin()))
-  runs = runs_near(Atlas([Target.toward(center)]), camera, midnight)
-  expect runs.any(run => run.start <= second < run.end)
+  stretches = stretches_near(Atlas([Target.toward(center)]), camera, midnight)
+  expect stretches.any(it => it.start <= second < it.end)
 }
 
 fn scaled(v: Vector, factor: F64) -> Vector {

@@ -2,12 +2,12 @@
 // pass of its own, so this suits any mix of satellites and sites. Dense sites go to crowd.stet.
 
 import ./earth
-import ./terms/runs { Run, has_run, have_all_runs }
 import ./lanes { Formation, Positions, lane_count, row_of, suns_at }
 import ./orbit { Orbit, is_position }
 import ./schedule { Window, add_window, have_true_views }
 import ./sights { Sights, take_arc_tangents }
 import ./target { Target }
+import ./terms/runs { Run, has_run, have_all_runs }
 import ./view { View, is_view }
 
 // One satellite's run of chances, in seconds since 1970. It stops just before `end`.

@@ -2,15 +2,15 @@
 
 part of search
 
-// Whether the plan has every satellite and target, and each pass that's handed back is offered.
+// Whether the division has every satellite and target, and each pass that's handed back is offered.
 pub spec fn offers_all_found(found: [Schedule], request: Request) -> Bool {
-  Plan(request) returns _
-    and Plan(request).covers(request)
-    and Plan(request).is_kept_by(found, request)
+  Division(request) returns _
+    and Division(request).covers(request)
+    and Division(request).is_kept_by(found, request)
 }
 
 // Whether it leaves out no target and no satellite.
-spec fn Plan.covers(self, request: Request) -> Bool {
+spec fn Division.covers(self, request: Request) -> Bool {
   (every origin in 0..request.targets.size { is_in_a_region(origin, @regions) })
     and every satellite in 0..request.orbits.size {
       @swept.has(satellite) or any squad in @squads { flies_in(satellite, squad) }
@@ -21,8 +21,8 @@ spec fn flies_in(satellite: Int, cruises: [Cruise]) -> Bool {
   any cruise in cruises { cruise.satellite == satellite }
 }
 
-// Whether each schedule has all that this plan finds for its target.
-spec fn Plan.is_kept_by(self, found: [Schedule], request: Request) -> Bool {
+// Whether each schedule has all that this division finds for its target.
+spec fn Division.is_kept_by(self, found: [Schedule], request: Request) -> Bool {
   sweep_all(@swept, request) returns _ and every origin, schedule in found {
     if is_in_a_region(origin, @regions) {
       @is_kept_for(origin, schedule.windows, sweep_all(@swept, request), request)
@@ -31,7 +31,7 @@ spec fn Plan.is_kept_by(self, found: [Schedule], request: Request) -> Bool {
 }
 
 // Whether a target's windows have each pass that the sweep found for it, and the solver too.
-spec fn Plan.is_kept_for(
+spec fn Division.is_kept_for(
   self,
   origin: Int,
   windows: [Window],

@@ -85,7 +85,7 @@ pub fn schedules(
 
   // The search leaves out no satellite or target, and each pass that the solver or the sweep hands
   // back is offered as a window.
-  claim search.offers_all_found(result, findings.Request(orbits, targets, limits, period))
+  claim search.offers_all_found(result, findings.Request { orbits, targets, limits, span: period })
 
   search.search(orbits, targets, limits, period)
 }

@@ -2,6 +2,7 @@ import random
 import ./cruise { any_cruise }
 import ./findings { Request }
 import ./region { regions_of }
+import ./span { Span }
 import ./viewer
 import ../tests/samples { between, between_or_end, site_under, today }
 
@@ -17,7 +18,8 @@ test "a crowd gets the same windows as when each has a lane of its own" (seed: u
   }
 
   region = regions_of(targets, 256)[0]
-  request = Request { orbits: [orbit], targets, limits, start, end: start + rng.below(86_400) }
+  span = Span(Moment.from_seconds(start), Moment.from_seconds(start + rng.below(86_400)))
+  request = Request { orbits: [orbit], targets, limits, span }
   findings = Findings([cruise], region, request)
   sites = region.origins.map(origin => targets[origin])
   var found = List.filled(sites.size, List<Window>())

@@ -17,12 +17,13 @@ import ./track { tracks_of }
 import ./view { Limits }
 import ./viewer { Pass, add_pass, has_pass }
 
-// What's being searched, in the seconds from `start` up to `end`.
-pub data Request { orbits: [Orbit], targets: [Target], limits: Limits, start: Int, end: Int }
+// What's being searched.
+pub data Request { orbits: [Orbit], targets: [Target], limits: Limits, span: Span }
 
-pub fn Request.new(orbits: [Orbit], targets: [Target], limits: Limits, span: Span) -> Request {
-  Request { orbits, targets, limits, start: span.start.seconds(), end: span.end.seconds() }
-}
+// The span's ends, in seconds since 1970.
+pub inline fn Request.start(self) -> Int { @span.start.seconds() }
+
+pub inline fn Request.end(self) -> Int { @span.end.seconds() }
 
 // The windows that a visit gives a party of eight sites, in seconds from the visit's middle. A lane
 // with no window repeats the best second of one that has.
@@ -89,7 +90,8 @@ pub spec fn hauls_have(hauls: [Haul], site: Int, run: Run, satellite: Size, midd
 }
 
 pub fn Findings.new(cruises: [Cruise], region: Region, request: Request) -> Findings {
-  Request { orbits, targets, limits, start, end } = request
+  Request { orbits, targets, limits, .. } = request
+  (start, end) = (request.start(), request.end())
   visits = visits_to(region, cruises, orbits, limits, start, end)
   (tiles, steepness) = (tiles_of(region, targets), steepness_of(limits))
   var hauls = List<Haul>(), haul_starts: List<Size> = [0], solved = Solved {}
@@ -231,12 +233,13 @@ fn trim(
   origins: [Size],
   request: Request,
 ) {
+  (span_first, span_last) = (request.start() - visit.middle, request.end() - 1 - visit.middle)
   var left = lanes
   while left != 0 {
     k = masks.first_set_bit(left)
     left = masks.clear_first_set_bit(left)
-    first = max(Int(solved.first[k]), request.start - visit.middle)
-    last = min(Int(solved.last[k]), request.end - 1 - visit.middle)
+    first = max(Int(solved.first[k]), span_first)
+    last = min(Int(solved.last[k]), span_last)
     lit: Lit = if first > last {
       :dark
     } else if daylight is some(sun) {
@@ -265,8 +268,8 @@ fn settle(
   origins: [Size],
   request: Request,
 ) {
-  start = max(visit.middle - visit.half, request.start)
-  end = min(visit.middle + visit.half + 1, request.end)
+  start = max(visit.middle - visit.half, request.start())
+  end = min(visit.middle + visit.half + 1, request.end())
   if start >= end { return }
   var left = unsure
   while left != 0 {

@@ -23,8 +23,8 @@ import ./view { Limits }
 import ./viewer { Pass, add_pass, has_pass }
 
 pub fn search(orbits: [Orbit], targets: [Target], limits: Limits, span: Span) -> List<Schedule> {
-  request = Request(orbits, targets, limits, span)
-  carry_out(Division(request), request, span)
+  request = Request { orbits, targets, limits, span }
+  carry_out(Division(request), request)
 }
 
 // How the work is divided. Each satellite is either in a squad, or among those that are swept.
@@ -46,7 +46,7 @@ fn Division.new(request: Request) -> Division {
   for satellite, orbit in request.orbits {
     invariant every done in 0..satellite { swept.has(done) or flies_in(done, cruises) }
 
-    if Cruise.of(satellite, orbit, request.limits, request.start, request.end) is some(cruise) {
+    if Cruise.of(satellite, orbit, request.limits, request.start(), request.end()) is some(cruise) {
       cruises.push(cruise)
     } else {
       swept.push(satellite)
@@ -61,17 +61,15 @@ fn Division.new(request: Request) -> Division {
   Division { regions, squads, swept, almanac }
 }
 
-fn carry_out(division: Division, request: Request, span: Span) -> List<Schedule> {
+fn carry_out(division: Division, request: Request) -> List<Schedule> {
   claim result.size == request.targets.size
-  claim every i, found in result { is_right(found, request.targets[i], request, span) }
+  claim every i, found in result { is_right(found, request.targets[i], request) }
   claim division.is_kept_by(result, request)
 
   swept = sweep_all(division.swept, request)
-  found = parallel.map(
-    division.regions,
-    region => region_schedules(region, division, swept, request, span),
-  )
-  in_callers_order(found, division, swept, request, span)
+  found =
+    parallel.map(division.regions, region => region_schedules(region, division, swept, request))
+  in_callers_order(found, division, swept, request)
 }
 
 // Returns a schedule for each of the region's sites.
@@ -80,15 +78,14 @@ fn region_schedules(
   division: Division,
   swept: [List<Swept>],
   request: Request,
-  span: Span,
 ) -> List<Schedule> {
-  claim are_right(result, region, request, span)
+  claim are_right(result, region, request)
   claim have_all_found(result, region, division.squads, swept, request)
 
   sites = region.origins.map(origin => request.targets[origin])
   var lists = fleet_windows(division.squads, region, sites, division.almanac, request)
   add_swept(swept, region, sites, request, edit lists)
-  schedules_of(lists, request, span)
+  schedules_of(lists, request)
 }
 
 // Takes a list of schedules for each region.
@@ -97,24 +94,24 @@ fn in_callers_order(
   division: Division,
   swept: [List<Swept>],
   request: Request,
-  span: Span,
 ) -> List<Schedule> {
   spec regions = division.regions
   proved require found.size == regions.size
   proved require every i, batch in found {
-    are_right(batch, regions[i], request, span)
+    are_right(batch, regions[i], request)
       and have_all_found(batch, regions[i], division.squads, swept, request)
   }
 
   claim result.size == request.targets.size
-  claim every i, schedule in result { is_right(schedule, request.targets[i], request, span) }
+  claim every i, schedule in result { is_right(schedule, request.targets[i], request) }
   claim every origin, schedule in result {
     if is_in_a_region(origin, regions) {
       division.is_kept_for(origin, schedule.windows, swept, request)
     }
   }
 
-  var schedules = List.filled(request.targets.size, Schedule { windows: [], longest_wait: span })
+  var schedules =
+    List.filled(request.targets.size, Schedule { windows: [], longest_wait: request.span })
   for i, batch in take found {
     invariant every done in 0..i {
       every origin in regions[done].origins {
@@ -154,7 +151,7 @@ fn almanac_for(regions: [Region], cruises: [Cruise], request: Request) -> Almana
   lit_share = (1.0 - request.limits.min_sun.to_radians().sin()) / 2.0
   demand = regions.sum(region => crowd.time_over(region, total_reach, cruises.size))
   if demand * lit_share < 3.0 { return Almanac.blank() }
-  Almanac(request.start, min(request.end, request.start + max_almanac_seconds))
+  Almanac(request.start(), min(request.end(), request.start() + max_almanac_seconds))
 }
 
 const max_squads = 16
@@ -166,7 +163,7 @@ fn squads_of(cruises: [Cruise], region_count: Size, request: Request) -> List<Li
     any squad in result { flies_in(cruise.satellite, squad) }
   }
 
-  satellite_days = F64(cruises.size) * F64(request.end - request.start) / 86_400.0
+  satellite_days = F64(cruises.size) * F64(request.end() - request.start()) / 86_400.0
   if region_count > 2 or satellite_days < 400.0 { return [cruises] }
   size = cruises.size.ceil_div(max_squads).round_up(lane_count)
   var squads = List<List<Cruise>>()
@@ -295,15 +292,17 @@ inline fn list_swept(swept: [List<Swept>], origin: Size, site: Size, edit passes
   }
 }
 
-fn schedules_of(take lists: List<List<Window>>, request: Request, span: Span) -> List<Schedule> {
+fn schedules_of(take lists: List<List<Window>>, request: Request) -> List<Schedule> {
   claim result.size == (old lists).size
   claim every site, found in result {
-    is_sound(found, request.limits, span) and is_permutation(found.windows, (old lists)[site])
+    is_sound(found, request.limits, request.span)
+      and is_permutation(found.windows, (old lists)[site])
   }
 
   claim every site, found in result { has_all_runs(found.windows, (old lists)[site]) }
 
-  var scheduler = Scheduler(request.orbits.size, request.limits, span), schedules = List<Schedule>()
+  var scheduler = Scheduler(request.orbits.size, request.limits, request.span)
+  var schedules = List<Schedule>()
   schedules.reserve_exact(lists.size)
   for site in 0..lists.size {
     windows = lists[site].take()
@@ -335,7 +334,7 @@ fn sweep_groups(satellites: [Size], request: Request) -> List<List<Pass>> {
   group_size = min(satellites.size.ceil_div(min_groups), lane_count)
   parallel.map(satellites.chunks(group_size).list(), group => {
     orbits = group.map(satellite => request.orbits[satellite])
-    found = sweep(orbits, sites, request.limits, request.start, request.end)
+    found = sweep(orbits, sites, request.limits, request.start(), request.end())
     var passes = List<Pass>()
     passes.reserve_exact(found.sum(sightings => sightings.size))
     for lane, sightings in found {

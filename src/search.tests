@@ -7,9 +7,9 @@ import ../tests/samples {
 }
 
 // The sweep grades every second, so it doesn't rely on anything that the solver does.
-fn sweep_for(request: Request, span: Span) -> List<Schedule> {
+fn sweep_for(request: Request) -> List<Schedule> {
   swept = List.filled_by(request.orbits.size, i => Size(i))
-  carry_out(Division { ..Division(request), squads: [[]], swept }, request, span)
+  carry_out(Division { ..Division(request), squads: [[]], swept }, request)
 }
 
 test "solving for the windows gives what sweeping for them does" (seed: u64) {
@@ -36,8 +36,8 @@ test "solving for the windows gives what sweeping for them does" (seed: u64) {
   }
 
   limits = Limits(tilt, min_sun)
-  request = Request { orbits, targets, limits, start: start.seconds(), end: span.end.seconds() }
-  expect search(orbits, targets, limits, span) == sweep_for(request, span)
+  request = Request { orbits, targets, limits, span }
+  expect search(orbits, targets, limits, span) == sweep_for(request)
 }
 
 test "a satellite that only just cruises gives a city at dawn or dusk what sweeping does" (
@@ -54,7 +54,7 @@ test "a satellite that only just cruises gives a city at dawn or dusk what sweep
   limits = Limits(camera.max_tilt, view_at(orbit, targets[0], second).sun)
   span = Span(start, start + 1s * rng.between(1, 8000))
   expect search([orbit], targets, limits, span)
-    == sweep_for(Request([orbit], targets, limits, span), span)
+    == sweep_for(Request { orbits: [orbit], targets, limits, span })
 }
 
 test "a crowd is solved for in the first and the last seconds of time" {
@@ -65,13 +65,13 @@ test "a crowd is solved for in the first and the last seconds of time" {
   north = below.direction().z.asin().to_degrees()
   targets = List.filled_by(100, i => Target(north + 0.02 * F64(i - 50), east))
   (limits, span) = (Limits(30.0, -90.0), Span(start, start + 60s))
-  request = Request([orbit], targets, limits, span)
+  request = Request { orbits: [orbit], targets, limits, span }
   division = Division(request)
   expect division.swept.is_empty() and division.regions.all(crowd.is_dense)
 
   found = search([orbit], targets, limits, span)
   expect found.all(schedule => schedule.windows.size == 1)
-  expect found == sweep_for(request, span)
+  expect found == sweep_for(request)
 }
 
 test "a fleet that's divided into squads gives what sweeping does" {
@@ -80,20 +80,21 @@ test "a fleet that's divided into squads gives what sweeping does" {
   for _ in 0..300 { orbits.push(Orbit(low_elements(edit rng, today))) }
   (targets, limits, span) =
     ([Target(48.0, 2.0), Target(49.0, 3.0)], Limits(30.0, 0.0), Span(today, today + 48h))
-  request = Request { orbits, targets, limits, start: today.seconds(), end: span.end.seconds() }
-  cruises = orbits.filter_map(orbit => Cruise.of(0, orbit, limits, request.start, request.end))
+  request = Request { orbits, targets, limits, span }
+  cruises = orbits.filter_map(orbit => Cruise.of(0, orbit, limits, request.start(), request.end()))
   expect squads_of(cruises, 1, request).size > 1
 
   found = search(orbits, targets, limits, span)
   expect found[0].windows.size > 100
-  expect found == sweep_for(request, span)
+  expect found == sweep_for(request)
 }
 
 test "an almanac is only made for a busy search by day" {
   var rng = random.new(1)
   (cruise, orbit, _) = any_cruise(edit rng, 0)
   targets = List.filled_by(100, i => Target(0.02 * F64(i), 0.0))
-  request = Request { orbits: [orbit], targets, limits: Limits(30.0, 10.0), start: 0, end: 100 }
+  span = Span(Moment.epoch(), Moment.epoch() + 100s)
+  request = Request { orbits: [orbit], targets, limits: Limits(30.0, 10.0), span }
   (regions, fleet) = (regions_of(targets, 100), List.filled(100_000, cruise))
   expect almanac_for(regions, fleet, request) == Almanac(0, 100)
   expect almanac_for(regions, [cruise], request) == Almanac.blank()

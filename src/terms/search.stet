@@ -73,15 +73,15 @@ spec fn is_solved(site: Int, run: Run, squad: [Cruise], region: Region, request:
 }
 
 // Whether a schedule keeps the rules, and has only true views of this site.
-spec fn is_right(found: Schedule, site: Target, request: Request, span: Span) -> Bool {
-  is_sound(found, request.limits, span)
+spec fn is_right(found: Schedule, site: Target, request: Request) -> Bool {
+  is_sound(found, request.limits, request.span)
     and every window in found.windows { has_true_view(window, request.orbits, site) }
 }
 
 // The same, for each of a region's sites.
-spec fn are_right(batch: [Schedule], region: Region, request: Request, span: Span) -> Bool {
+spec fn are_right(batch: [Schedule], region: Region, request: Request) -> Bool {
   batch.size == region.origins.size and every k, origin in region.origins {
-    origin < request.targets.size and is_right(batch[k], request.targets[origin], request, span)
+    origin < request.targets.size and is_right(batch[k], request.targets[origin], request)
   }
 }
 

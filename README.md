@@ -173,7 +173,7 @@ order 2 at 2027-01-07T11:57:58.000Z
 Orbits are Kepler's ellipses with the steady drift from the Earth's bulge (J2), so a sun-synchronous one keeps pace with the sun. There's no drag or short wobble, so a real low satellite will be kilometers from its prediction, and more with each day. Use fresh elements. Those in a TLE are meant for another model (SGP4), and need converting. The sun is good to about 0.01° from 1950 to 2050. Clouds, hills and refraction are left out.
 
 ## Speed
-bench/planning.stet times a day's planning, with satellites 450 to 700 km up, 30° of tilt and sites around 60 cities. It gave these on four Xeon cores with AVX-512:
+bench/searches.stet times a day's searches, with satellites 450 to 700 km up, 30° of tilt and sites around 60 cities. It gave these on four Xeon cores with AVX-512:
 
 | Satellites | Sites | Days | Windows | Time | On one core | Memory |
 |-:|-:|-:|-:|-:|-:|-:|

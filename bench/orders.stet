@@ -5,7 +5,7 @@
 
 import overpass { Camera, Elements, Limits, Orbit, Order, Plan, Span, plan }
 import random
-import ./planning { between, fleet_of, mixed, sites_of, today }
+import ./searches { between, fleet_of, mixed, sites_of, today }
 
 // A camera has from half of these numbers up to all of them. An order allows from a tenth of the
 // tilt up. `high` is how many of the satellites are geosynchronous or on a Molniya orbit.

@@ -1,4 +1,4 @@
-// Times an imagery company's day of planning: planning [fleet | survey | quotes].
+// Times an imagery company's searches for one day: searches [fleet | survey | quotes].
 //
 // Each job prints a digest of all that it found, so that two builds can be compared.
 
@@ -51,7 +51,7 @@ pub fn sites_of(edit rng: Rng, count: Size) -> List<Target> {
   sites
 }
 
-fn plan(orbits: [Orbit], sites: [Target], days: Int) -> List<Schedule> {
+fn search(orbits: [Orbit], sites: [Target], days: Int) -> List<Schedule> {
   schedules(orbits, sites, Limits(30.0, 10.0), Span(today, today + 24h * days))
 }
 
@@ -91,19 +91,19 @@ fn main() {
 
   if jobs.is_empty() or jobs.any(job => job == "fleet") {
     began = Clock.monotonic()
-    found = plan(orbits, sites[..20_000], 14)
+    found = search(orbits, sites[..20_000], 14)
     report("fleet", found, Clock.monotonic() - began)
   }
 
   if jobs.is_empty() or jobs.any(job => job == "survey") {
     began = Clock.monotonic()
-    found = plan(orbits[..6], sites, 30)
+    found = search(orbits[..6], sites, 30)
     report("survey", found, Clock.monotonic() - began)
   }
 
   if jobs.is_empty() or jobs.any(job => job == "quotes") {
     began = Clock.monotonic()
-    found = sites[..50].flat_map(site => plan(orbits, [site], 14))
+    found = sites[..50].flat_map(site => search(orbits, [site], 14))
     report("quotes", found, Clock.monotonic() - began)
   }
 }

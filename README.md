@@ -197,9 +197,9 @@ bench/orders.stet times plans for 200 such satellites and 20,000 orders around 6
 | 0.01° to 0.02° a second | 16,047 | 1,256 | 0.8 s | 2.4 s | 50 MB |
 | Eight are geosynchronous or on Molniya orbits | 17,315 | 32 | 3.4 s | 5.9 s | 60 MB |
 
-Planning those again, with each order carrying its shot, takes less time than the first plan did. In the first row, cancelling 200 orders changes none of the other 17,098 shots, and moving each satellite about 5 km along its orbit changes 301 of 17,275. Where 20,000 orders fill the passes over Iberia, that changes 725, and one urgent order changes 3 (large/told_shots.stet).
+Planning those again, with each order carrying its shot, takes less time than the first plan did. In the first row, cancelling 200 orders changes none of the other 17,098 shots, and moving each satellite about 5 km along its orbit changes 301 of 17,275. Where 20,000 orders fill the passes over Iberia, that changes 725, and one urgent order changes 3 (test/large/told_shots.stet).
 
-A plan doesn't list every window. It lists when each camera comes near each region, a day at a time, for the regions that need that day (timetable). An order goes through those until it has a free second (opening), and only the ones that might serve it are swept (prospect). One camera takes 2 s for 100,000 shots, and 0.2 s to plan them again (large/busy_camera.stet). 20,000 year-long orders and one with no chance take 1 s and 150 MB (large/waiting.stet). These take longer:
+A plan doesn't list every window. It lists when each camera comes near each region, a day at a time, for the regions that need that day (timetable). An order goes through those until it has a free second (opening), and only the ones that might serve it are swept (prospect). One camera takes 2 s for 100,000 shots, and 0.2 s to plan them again (test/large/busy_camera.stet). 20,000 year-long orders and one with no chance take 1 s and 150 MB (test/large/waiting.stet). These take longer:
 - With 200 cameras that all tilt by 90° and turn at 0.01° a second, it's 5 s. With the second row's cameras and orders that allow no tilt at all, it's 7 s. With that row's cameras and sites all over the globe, it's 2 s and 600 MB.
 - A window that lasts for days is swept to its end. One geosynchronous camera in the fleet takes 19 s if every order lasts 14 days and accepts the night, and 0.7 s if they want daylight.
 - An order that gets no shot is followed to the end of its span, which takes about 2 s a year with 200 cameras.
@@ -225,12 +225,12 @@ A plan doesn't list every window. It lists when each camera comes near each regi
 - A shot is inside its order's span and isn't before the plan's start, with the satellite above the site's horizon, and within the order's limits and the camera's.
 
 **Only tested:**
-- That every pass is found, that each starts and ends on the right second, and that its best moment has the least tilt. Random fleets are compared with a plain version that shares no code with the package and tries every second (tests/plain.tests). With limits that a second meets exactly, and for a few pairs of two full-size searches, they're compared with `look` at every second. Longer random searches are both solved and swept, and have to agree.
+- That every pass is found, that each starts and ends on the right second, and that its best moment has the least tilt. Random fleets are compared with a plain version that shares no code with the package and tries every second (test/helpers/plain.tests). With limits that a second meets exactly, and for a few pairs of two full-size searches, they're compared with `look` at every second. Longer random searches are both solved and swept, and have to agree.
 - The bounds that let the search skip seconds and sites, which are worked out by hand. Tests measure them against the exact orbit and sun, favoring orbits at the edge of what can be solved for, and limits that a second only just meets.
 - That `look`'s angles are right. They're compared with that plain version, with textbook examples, and with how Landsat, Molniya and geostationary orbits behave.
-- That each order gets the shot that the rules of booking give it, or the right reason for none, and so that nobody loses by an order that ranks below theirs. It's proved that orders are sorted by priority, end and place, but not that carried shots go first, or that orders are booked in that order, or booked at all. Random plans are compared with a plain version that tries every second of each window (tests/plain_plan.tests), and with themselves less their lower orders. Some orders of full-size plans are booked again the plain way (test/full_plan.stet, and slow/all_plans.stet for the whole benchmark).
+- That each order gets the shot that the rules of booking give it, or the right reason for none, and so that nobody loses by an order that ranks below theirs. It's proved that orders are sorted by priority, end and place, but not that carried shots go first, or that orders are booked in that order, or booked at all. Random plans are compared with a plain version that tries every second of each window (test/helpers/plain_plan.tests), and with themselves less their lower orders. Some orders of full-size plans are booked again the plain way (test/full_plan.stet, and slow/all_plans.stet for the whole benchmark).
 - That `outcome.slot()` gives the outcome's camera and second, that a carried shot is kept whenever it can be and is never lost to a lower priority or to an equal that isn't keeping its own, and so that planning again with each order's own shot changes nothing. The same tests cover this, with orbits that have drifted, orders that are cancelled, new or promoted, starts and taken shots.
 - That a turn's angle is right, which is compared with the plain geometry, and the bounds that let a plan skip passes and seconds (timetable and diary).
 - That a search or a plan returns, and doesn't panic.
-- That a search's memory is in proportion to its satellites, its sites and its windows, for short searches of a few cities (tests/memory.tests).
-- That orders which wait in one place take about as much memory beside others as alone (the same file, and large/waiting.stet), and that a plan's time is about in proportion to one camera's shots, where it's the store that fills (large/busy_camera.stet). test/large_plans.sh runs the programs in large/.
+- That a search's memory is in proportion to its satellites, its sites and its windows, for short searches of a few cities (test/memory.tests).
+- That orders which wait in one place take about as much memory beside others as alone (the same file, and test/large/waiting.stet), and that a plan's time is about in proportion to one camera's shots, where it's the store that fills (test/large/busy_camera.stet). test/large_plans.sh runs the programs in test/large/.

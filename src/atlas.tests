@@ -1,5 +1,5 @@
 import random
-import ../tests/samples { any_site, between_or_end, target_of }
+import ../test/helpers/samples { any_site, between_or_end, target_of }
 
 test "the sites in a circle are listed once each and in order, and no others" (
   seed: u64,

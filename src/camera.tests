@@ -2,7 +2,7 @@ import random
 import ./aim { LineOfSight }
 import ./orbit { Elements }
 import ./target { Target }
-import ../tests/samples { any_elements, site_under, target_of, today }
+import ../test/helpers/samples { any_elements, site_under, target_of, today }
 
 fn stationary() -> Orbit {
   Orbit(Elements { epoch: today, semi_major_axis_km: 42_166.26, inclination: 0.0 })

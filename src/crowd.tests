@@ -4,7 +4,7 @@ import ./findings { Request }
 import ./region { regions_of }
 import ./span { Span }
 import ./viewer
-import ../tests/samples { between, between_or_end, site_under, today }
+import ../test/helpers/samples { between, between_or_end, site_under, today }
 
 test "a crowd gets the same windows as when each has a lane of its own" (seed: u64, count: u8) {
   var rng = random.new(seed), targets = List<Target>()

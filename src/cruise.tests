@@ -3,7 +3,9 @@ import ./orbit { Elements, circle_of }
 import ./region { regions_of }
 import ./target { Target }
 import ./view { view_at }
-import ../tests/samples { between, between_or_end, low_elements, site_under, target_of, today }
+import ../test/helpers/samples {
+  between, between_or_end, low_elements, site_under, target_of, today,
+}
 
 // A satellite that cruises through the day from `start`, and the limits that it does so under. A
 // share of them only just cruise, since that's where a bound has the least room.

@@ -2,7 +2,7 @@ import random
 import ./flyover { tiles_of }
 import ./region { Region, region_over_first }
 import ./target { Target }
-import ../tests/samples { any_site, between, sites_around, target_of, today }
+import ../test/helpers/samples { any_site, between, sites_around, target_of, today }
 
 fn sun_height(target: Target, second: Int) -> F64 {
   90.0 - sun_at(second).angle_to(target.up).to_degrees()

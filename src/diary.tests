@@ -1,6 +1,6 @@
 import random
 import ./orbit { Elements, Orbit }
-import ../tests/samples { any_elements, any_site, between_or_end, site_under, target_of }
+import ../test/helpers/samples { any_elements, any_site, between_or_end, site_under, target_of }
 
 fn low_orbit() -> Orbit {
   Orbit(Elements { epoch: Moment.epoch(), semi_major_axis_km: 6995.0, inclination: 97.86 })

@@ -1,5 +1,5 @@
 import random
-import ../tests/samples { any_elements, today }
+import ../test/helpers/samples { any_elements, today }
 
 test "the polynomials follow the sine and the cosine" {
   for step in -500..=500 {

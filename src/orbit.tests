@@ -1,5 +1,5 @@
 import random
-import ../tests/samples { any_elements, between }
+import ../test/helpers/samples { any_elements, between }
 
 const epoch = Moment.from_seconds(1_800_000_000)
 const landsat = Elements { epoch, semi_major_axis_km: 7077.7, inclination: 98.2 }

@@ -1,7 +1,7 @@
 import random
 import ./lanes { Formation }
 import ./orbit { Elements, Orbit }
-import ../tests/samples { any_elements, today }
+import ../test/helpers/samples { any_elements, today }
 
 // The path of the cell that starts at `first`.
 pub fn path_of(orbit: Orbit, first: Int) -> Path {

@@ -2,7 +2,7 @@ import random
 import ./atlas { Atlas }
 import ./path { cell_seconds }
 import ./view { view_at }
-import ../tests/samples { any_elements, site_under, target_of, today }
+import ../test/helpers/samples { any_elements, site_under, target_of, today }
 
 // Whether the site is kept for the cell whose middle is at `middle`.
 fn is_kept(orbit: Orbit, target: Target, limits: Limits, middle: Int) -> Bool {

@@ -1,7 +1,7 @@
 import random
 import ./orbit { Elements }
 import ./path { path_of }
-import ../tests/samples { any_elements, site_under, target_of, today }
+import ../test/helpers/samples { any_elements, site_under, target_of, today }
 
 // One satellite and one site, through one cell.
 data Scene { orbit: Orbit, target: Target, first: Int }

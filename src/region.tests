@@ -1,5 +1,5 @@
 import random
-import ../tests/samples { any_site, site_under, target_of }
+import ../test/helpers/samples { any_site, site_under, target_of }
 
 // One region of all the sites, whose center is right over the first. `regions_of` picks a center
 // that happens to leave room for the sites' lean, but nothing promises that.

@@ -5,7 +5,7 @@ import ./orbit { Elements, within_half_a_turn }
 import ./region { region_over_first, regions_of }
 import ./target { Target }
 import ./vector { Vector }
-import ../tests/samples { between, between_or_end, site_under, target_of, today }
+import ../test/helpers/samples { between, between_or_end, site_under, target_of, today }
 
 test "a satellite is only in range of a region during a visit" (seed: u64) {
   set_time_limit(120s)

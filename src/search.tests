@@ -2,7 +2,7 @@ import random
 import ./cruise { any_cruise }
 import ./orbit { Elements }
 import ./view { view_at }
-import ../tests/samples {
+import ../test/helpers/samples {
   between, between_or_end, low_elements, site_under, sites_around, target_of, today,
 }
 

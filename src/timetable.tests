@@ -3,7 +3,7 @@ import ./orbit { Elements }
 import ./search { search }
 import ./span { Span }
 import ./view { Limits, view_at }
-import ../tests/samples { any_elements, between_or_end, site_under, sites_around, today }
+import ../test/helpers/samples { any_elements, between_or_end, site_under, sites_around, today }
 
 expect day_seconds % leg_seconds == 0
 

@@ -4,7 +4,7 @@ import ./region { regions_of }
 import ./scout { visits_to }
 import ./target { Target }
 import ./view { Limits }
-import ../tests/samples { site_under, sites_around, today }
+import ../test/helpers/samples { site_under, sites_around, today }
 
 // One satellite's visit to one region.
 pub data Outing {

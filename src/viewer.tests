@@ -1,6 +1,6 @@
 import random
 import ./view { view_at }
-import ../tests/samples { any_elements, any_site, target_of, today }
+import ../test/helpers/samples { any_elements, any_site, target_of, today }
 
 // Some of the seconds are thousands of years from the epoch.
 test "a view has the same bits as view_at's, whatever is in the other lanes" (

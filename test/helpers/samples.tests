@@ -3,7 +3,7 @@
 import overpass { Elements, Target }
 import random { Rng }
 import ./plain { Site }
-import ../src/vector { Vector }
+import ../../src/vector { Vector }
 
 // This is in January 2027.
 pub const today = Moment.from_seconds(1_800_000_000)

@@ -225,7 +225,7 @@ A plan doesn't list every window. It lists when each camera comes near each regi
 - A shot is inside its order's span and isn't before the plan's start, with the satellite above the site's horizon, and within the order's limits and the camera's.
 
 **Only tested:**
-- That every pass is found, that each starts and ends on the right second, and that its best moment has the least tilt. Random fleets are compared with a plain version that shares no code with the package and tries every second (test/helpers/plain.tests). With limits that a second meets exactly, and for a few pairs of two full-size searches, they're compared with `look` at every second. Longer random searches are both solved and swept, and have to agree.
+- That every pass is found, that each starts and ends on the right second, and that its best moment has the least tilt. Random fleets are compared with a plain version that shares no code with the package and tries every second (test/helpers/plain.stet). With limits that a second meets exactly, and for a few pairs of two full-size searches, they're compared with `look` at every second. Longer random searches are both solved and swept, and have to agree.
 - The bounds that let the search skip seconds and sites, which are worked out by hand. Tests measure them against the exact orbit and sun, favoring orbits at the edge of what can be solved for, and limits that a second only just meets.
 - That `look`'s angles are right. They're compared with that plain version, with textbook examples, and with how Landsat, Molniya and geostationary orbits behave.
 - That each order gets the shot that the rules of booking give it, or the right reason for none, and so that nobody loses by an order that ranks below theirs. It's proved that orders are sorted by priority, end and place, but not that carried shots go first, or that orders are booked in that order, or booked at all. Random plans are compared with a plain version that tries every second of each window (test/helpers/plain_plan.tests), and with themselves less their lower orders. Some orders of full-size plans are booked again the plain way (test/full_plan.stet, and slow/all_plans.stet for the whole benchmark).

@@ -3,7 +3,7 @@
 // a second plan's, whose orbits have drifted and whose orders carry their shots.
 
 import overpass { Camera, Limits, Order, Outcome, Plan, Shot, Slot, Window, look, plan, schedules }
-import ../bench/orders as bench { Job, carrying_shots, fresh_cameras, morning_of }
+import ./helpers/workloads { Job, carrying_shots, fresh_cameras, morning_of }
 import ../src/aim { LineOfSight }
 
 data Morning { cameras: List<Camera>, orders: List<Order>, found: Plan }

@@ -3,8 +3,7 @@
 import overpass { Camera, Order, Plan, Taken, plan }
 import random
 import unix
-import ../../bench/orders { carrying_shots }
-import ../../bench/searches { mixed }
+import ../helpers/workloads { carrying_shots, mixed }
 import ./jobs { camera_at, confirm, last_shot, order_for, today }
 
 // An order of a large plan may take this many times as long as one of a small plan.

@@ -2,7 +2,7 @@
 // moves.
 
 import overpass { Camera, Order, plan }
-import ../../bench/orders { carrying_shots }
+import ../helpers/workloads { carrying_shots }
 import ./jobs { camera_at, confirm, last_shot, order_for }
 
 fn train(drift: F64) -> List<Camera> { List.filled_by(200, i => camera_at(1.8 * F64(i) + drift)) }

@@ -8,9 +8,9 @@ import time
 import space/overpass { Elements, Limits, Orbit, Span, Target, schedules }
 
 fn main() {
-  today = time.parse("2027-01-07T00:00:00Z") else panic("not a time")
+  midnight = time.parse("2027-01-07T00:00:00Z") else panic("not a time")
   camera = Orbit(Elements {
-    epoch: today,
+    epoch: midnight,
     semi_major_axis_km: 6995.0,
     inclination: 97.86,
     ascending_node: 84.0,
@@ -18,7 +18,7 @@ fn main() {
 
   lisbon = Target(latitude: 38.722, longitude: -9.139)
   limits = Limits(max_tilt: 40.0, min_sun: 15.0)
-  for schedule in schedules([camera], [lisbon], limits, Span(today, today + 7 * 24h)) {
+  for schedule in schedules([camera], [lisbon], limits, Span(midnight, midnight + 7 * 24h)) {
     for window in schedule.windows {
       Console.print("{window.start} to {window.end}, best at {window.best}")
     }
@@ -54,9 +54,9 @@ import time
 import space/overpass { Camera, Elements, Limits, Orbit, Order, Span, Target, plan }
 
 fn main() {
-  today = time.parse("2027-01-07T00:00:00Z") else panic("not a time")
+  midnight = time.parse("2027-01-07T00:00:00Z") else panic("not a time")
   orbit = Orbit(Elements {
-    epoch: today,
+    epoch: midnight,
     semi_major_axis_km: 6995.0,
     inclination: 97.86,
     ascending_node: 84.0,
@@ -66,7 +66,7 @@ fn main() {
   lisbon = Order {
     site: Target(latitude: 38.722, longitude: -9.139),
     limits: Limits(max_tilt: 40.0, min_sun: 15.0),
-    span: Span(today, today + 7 * 24h),
+    span: Span(midnight, midnight + 7 * 24h),
     priority: 1,
   }
 

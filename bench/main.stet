@@ -2,8 +2,9 @@
 
 import overpass { Elements, Limits, Orbit, Span, Target, schedules }
 import random
+import ../test/helpers/samples { today }
 
-const start = Moment.from_seconds(1_800_000_000)
+const start = today
 
 // They're about 500 km up, in ten planes that keep pace with the sun.
 fn fleet_of(count: Size) -> List<Orbit> {

@@ -19,12 +19,12 @@ fn fleet(epoch: Moment) -> List<Orbit> {
 }
 
 fn main() {
-  today = time.parse("2027-01-07T00:00:00Z") else panic("not a time")
-  show_windows(today)
-  show_plan(today)
+  midnight = time.parse("2027-01-07T00:00:00Z") else panic("not a time")
+  show_windows(midnight)
+  show_plan(midnight)
 }
 
-fn show_windows(today: Moment) {
+fn show_windows(midnight: Moment) {
   sites = [
     ("Nairobi", Target(latitude: -1.286, longitude: 36.817, height_km: 1.7)),
     ("Lisbon", Target(latitude: 38.722, longitude: -9.139)),
@@ -32,7 +32,8 @@ fn show_windows(today: Moment) {
   ]
 
   limits = Limits(max_tilt: 40.0, min_sun: 15.0)
-  found = schedules(fleet(today), sites.map(site => site.1), limits, Span(today, today + 72h))
+  found =
+    schedules(fleet(midnight), sites.map(site => site.1), limits, Span(midnight, midnight + 72h))
 
   for i, schedule in found {
     hours = schedule.longest_wait.duration().float_seconds() / 3600.0
@@ -48,8 +49,8 @@ fn show_windows(today: Moment) {
   }
 }
 
-fn show_plan(today: Moment) {
-  cameras = fleet(today).map(
+fn show_plan(midnight: Moment) {
+  cameras = fleet(midnight).map(
     orbit => Camera(orbit, max_tilt: 45.0, turn_rate: 2.0, settling_seconds: 5, shots_per_day: 2)
   )
   wanted = [
@@ -61,7 +62,7 @@ fn show_plan(today: Moment) {
     ("Svalbard", Target(78.223, 15.627), 1),
   ]
 
-  (limits, span) = (Limits(max_tilt: 40.0, min_sun: 15.0), Span(today, today + 24h))
+  (limits, span) = (Limits(max_tilt: 40.0, min_sun: 15.0), Span(midnight, midnight + 24h))
   found = plan(cameras, wanted.map(((_, site, priority)) => Order { site, limits, span, priority }))
 
   Console.print("\nToday's orders:")

@@ -2,8 +2,9 @@
 // are in cities. It tries every second of that week for a few of the pairs.
 
 import overpass { Elements, Limits, Orbit, Span, Target, look, schedules }
+import ./helpers/samples { today }
 
-const start = Moment.from_seconds(1_800_000_000)
+const start = today
 const seconds = 7 * 86_400
 
 // Most fly low, and every fiftieth is on a Molniya orbit.

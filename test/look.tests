@@ -1,7 +1,7 @@
 import overpass { Elements, Orbit, Target, look }
 import random
-import ../test/helpers/plain
-import ../test/helpers/samples { any_elements, any_site, target_of, today }
+import ./helpers/plain
+import ./helpers/samples { any_elements, any_site, target_of, today }
 
 test "a view has the plain version's angles" (seed: u64) {
   var rng = random.new(seed)

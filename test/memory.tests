@@ -1,9 +1,7 @@
 import overpass { Camera, Elements, Limits, Orbit, Order, Span, Target, plan, schedules }
 import random { Rng }
 import sim
-import ../test/helpers/samples {
-  any_elements, any_site, between, between_or_end, sites_around, today,
-}
+import ./helpers/samples { any_elements, any_site, between, between_or_end, sites_around, today }
 
 test "a high fleet that finds nothing takes no memory for each pair of a satellite and a site" {
   orbit = Orbit(Elements { epoch: today, semi_major_axis_km: 9900.0, inclination: 0.0 })

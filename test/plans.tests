@@ -4,39 +4,10 @@ import overpass {
   Camera, Elements, Limits, Orbit, Order, Plan, Shot, Slot, Span, Taken, Target, plan, schedules,
 }
 import time
+import ./helpers/readme { camera, lisbon, order_for, sintra, svalbard }
 
 // Takes a day of the month and a time, as in "07T11:57:50".
 fn at(when: Str) -> Moment { time.parse("2027-01-{when}Z") else panic("not a time") }
-
-fn camera(
-  max_tilt: F64 = 45.0,
-  turn_rate: F64 = 2.0,
-  shots_per_day: Int = 100,
-  mean_anomaly: F64 = 0.0,
-) -> Camera {
-  orbit = Orbit(Elements {
-    epoch: at("07T00:00:00"),
-    semi_major_axis_km: 6995.0,
-    inclination: 97.86,
-    ascending_node: 84.0,
-    mean_anomaly,
-  })
-
-  Camera(orbit, max_tilt, turn_rate, 5, shots_per_day)
-}
-
-fn order_for(latitude: F64, longitude: F64) -> Order {
-  Order {
-    site: Target(latitude, longitude),
-    limits: Limits(40.0, 15.0),
-    span: Span(at("07T00:00:00"), at("14T00:00:00")),
-    priority: 1,
-  }
-}
-
-fn lisbon() -> Order { order_for(38.722, -9.139) }
-
-fn sintra() -> Order { order_for(38.80, -9.38) }
 
 fn porto() -> Order { order_for(41.15, -8.61) }
 
@@ -115,7 +86,7 @@ test "a full store puts an order off to another day" {
 
 test "an order with no shot is told why" {
   hurried = Order { ..lisbon(), span: Span(at("11T11:30:00"), at("11T11:30:03")) }
-  orders = [hurried, hurried, order_for(78.22, 15.65)]
+  orders = [hurried, hurried, svalbard()]
   expect outcomes(plan([camera()], orders))
     == ["11T11:30:02 tilt 20.64", "crowded out", "no chance"]
   expect outcomes(plan([], orders)) == ["no chance", "no chance", "no chance"]
@@ -253,7 +224,7 @@ test "a kept shot stays on its camera" {
 test "an order whose camera is gone is booked as though it carried nothing" {
   order =
     carrying(lisbon(), "11T11:30:36", satellite: each(1, -1, Int.max_value(), Int.min_value()))
-  found = plan([camera()], [order, sintra(), order_for(78.22, 15.65)])
+  found = plan([camera()], [order, sintra(), svalbard()])
   expect outcomes(found) == ["07T11:57:50 tilt 39.77", "07T11:57:43 tilt 38.75", "no chance"]
   expect found.changed == [0]
   expect plan([], [order]) == Plan { outcomes: [:no_chance], bookings: [], changed: [0] }
@@ -429,7 +400,7 @@ test "a carried shot isn't kept if a taken shot is in its way, even one after th
 }
 
 test "the README's plan from part-way through a day keeps one shot and adds another" {
-  orders = [carrying(lisbon(), "07T11:57:50"), order_for(78.22, 15.65), sintra()]
+  orders = [carrying(lisbon(), "07T11:57:50"), svalbard(), sintra()]
   found = plan([camera()], orders, at("07T11:57:45"), [taken_at("07T11:57:43", sintra().site)])
   expect shots(found) == ["0 at 07T11:57:50", "2 at 07T11:57:58"]
 }
@@ -470,14 +441,14 @@ test "a higher order that loses its shot may take a lower one's" {
 }
 
 test "a taken shot fills only its own camera, even if it's out of sight" {
-  taken = [taken_at("07T03:00:00", Target(78.22, 15.65))]
+  taken = [taken_at("07T03:00:00", svalbard().site)]
   found = plan(List.filled(2, camera(shots_per_day: 1)), [lisbon(), sintra()], taken: taken)
   expect shots(found, 0) == ["1 at 10T11:13:22"]
   expect shots(found, 1) == ["0 at 07T11:57:50"]
 }
 
 test "the start decides whether an order is crowded out or has no chance" {
-  (cameras, taken) = ([camera(shots_per_day: 1)], [taken_at("07T03:00:00", Target(78.22, 15.65))])
+  (cameras, taken) = ([camera(shots_per_day: 1)], [taken_at("07T03:00:00", svalbard().site)])
   orders = [Order { ..lisbon(), span: Span(at("07T00:00:00"), at("08T00:00:00")) }]
   expect plan(cameras, orders, at("07T11:00:00"), taken).outcomes == [:crowded_out]
   expect plan(cameras, orders, at("07T12:00:00"), taken).outcomes == [:no_chance]

@@ -1,8 +1,8 @@
 import overpass { Camera, Elements, Limits, Orbit, Order, Plan, Slot, Span, look }
 import random { Rng }
-import ../test/helpers/plain { Site }
-import ../test/helpers/plain_plan { Job, Past }
-import ../test/helpers/samples {
+import ./helpers/plain { Site }
+import ./helpers/plain_plan { Job, Past }
+import ./helpers/samples {
   any_elements, any_site, between, between_or_end, low_elements, site_under, target_of, today,
 }
 import ../src/earth

@@ -1,8 +1,8 @@
 import overpass { Elements, Limits, Orbit, Schedule, Span, Target, look, schedules }
 import random
 import time
-import ../test/helpers/plain { Run, Site }
-import ../test/helpers/samples {
+import ./helpers/plain { Run, Site }
+import ./helpers/samples {
   any_elements, any_site, between, between_or_end, low_elements, site_under, target_of, today,
 }
 import ../src/earth

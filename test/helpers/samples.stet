@@ -5,7 +5,7 @@ import random { Rng }
 import ./plain { Site }
 import ../../src/vector { Vector }
 
-// This is in January 2027.
+// This is 08:00 on 15 January 2027.
 pub const today = Moment.from_seconds(1_800_000_000)
 
 pub fn between(edit rng: Rng, low: F64, high: F64) -> F64 { low + (high - low) * rng.float() }

@@ -3,8 +3,9 @@
 import overpass { Camera, Order, Plan, Taken, plan }
 import random
 import unix
+import ../helpers/readme { camera, midnight, order_for }
 import ../helpers/workloads { carrying_shots, mixed }
-import ./jobs { camera_at, confirm, last_shot, order_for, today }
+import ./checks { confirm, last_shot }
 
 // An order of a large plan may take this many times as long as one of a small plan.
 const slack = 3
@@ -27,7 +28,7 @@ fn spiral(count: Int, days: Int) -> List<Order> {
 }
 
 fn plan_a_year() {
-  (cameras, orders) = ([camera_at(0.0, shots_per_day: 500)], spiral(100_000, days: 365))
+  (cameras, orders) = ([camera(shots_per_day: 500)], spiral(100_000, days: 365))
   (first, took) = timed_plan(cameras, orders)
   confirm(last_shot(first.outcomes) == "08-02T15:14:18", "the last shot is wrong")
 
@@ -57,18 +58,18 @@ fn scattered(count: Int) -> List<Order> {
 type Load = full_days | many_days | told_in_any_order | taken | taken_at_once | beside_a_dead_camera
 
 fn time_for(load: Load, count: Int) -> Duration {
-  camera = camera_at(0.0, shots_per_day: if load is :many_days { 100 } else { 500 })
+  busy = camera(shots_per_day: if load is :many_days { 100 } else { 500 })
   var orders = scattered(count), rng = random.new(2)
   if load is :beside_a_dead_camera {
-    return timed_plan([camera, camera_at(180.0, shots_per_day: 0)], orders).1
+    return timed_plan([busy, camera(shots_per_day: 0, mean_anomaly: 180.0)], orders).1
   }
 
-  (first, took) = timed_plan([camera], orders)
+  (first, took) = timed_plan([busy], orders)
   match load {
     :told_in_any_order => {
       orders = carrying_shots(orders, first)
       rng.shuffle(edit orders)
-      timed_plan([camera], orders).1
+      timed_plan([busy], orders).1
     }
     :taken => {
       taken = first.bookings[0].map(it => Taken {
@@ -77,11 +78,11 @@ fn time_for(load: Load, count: Int) -> Duration {
         second: it.shot.second,
       })
 
-      timed_plan([camera], orders, taken).1
+      timed_plan([busy], orders, taken).1
     }
     :taken_at_once => {
-      taken = orders.map(order => Taken { satellite: 0, site: order.site, second: today - 1h })
-      timed_plan([camera], orders, taken).1
+      taken = orders.map(order => Taken { satellite: 0, site: order.site, second: midnight - 1h })
+      timed_plan([busy], orders, taken).1
     }
     else => took
   }

@@ -2,10 +2,13 @@
 // moves.
 
 import overpass { Camera, Order, plan }
+import ../helpers/readme { camera, order_for }
 import ../helpers/workloads { carrying_shots }
-import ./jobs { camera_at, confirm, last_shot, order_for }
+import ./checks { confirm, last_shot }
 
-fn train(drift: F64) -> List<Camera> { List.filled_by(200, i => camera_at(1.8 * F64(i) + drift)) }
+fn train(drift: F64) -> List<Camera> {
+  List.filled_by(200, i => camera(mean_anomaly: 1.8 * F64(i) + drift))
+}
 
 fn main() {
   tiles = List.filled_by(

@@ -2,7 +2,8 @@
 
 import overpass { Limits, Order, plan }
 import unix
-import ./jobs { camera_at, confirm, last_shot, order_for }
+import ../helpers/readme { camera, order_for }
+import ./checks { confirm, last_shot }
 
 fn confirm_memory(what: Str) {
   :ok(_, _, peak) = Process.resource_usage() else panic("the memory can't be measured")
@@ -10,7 +11,8 @@ fn confirm_memory(what: Str) {
 }
 
 fn main() {
-  cameras = List.filled_by(200, i => camera_at(137.0 * F64(i), ascending_node: 1.8 * F64(i)))
+  cameras =
+    List.filled_by(200, i => camera(mean_anomaly: 137.0 * F64(i), ascending_node: 1.8 * F64(i)))
   grid = List.filled_by(20_000, i => order_for(F64(i / 200 - 50), 1.8 * F64(i % 200), days: 365))
   alone = plan(cameras, grid).outcomes
   confirm(last_shot(alone) == "01-08T20:48:46", "the grid ends at {last_shot(alone)}")

@@ -1,7 +1,7 @@
 import overpass { Camera, Elements, Limits, Orbit, Order, Plan, Slot, Span, look }
 import random { Rng }
 import ./helpers/plain { Site }
-import ./helpers/plain_plan { Job, Past }
+import ./helpers/plain_plan { Customer, Job, Past, Satellite }
 import ./helpers/samples {
   any_elements, any_site, between, between_or_end, low_elements, site_under, target_of, today,
 }
@@ -28,24 +28,22 @@ fn job_of(
 ) -> Job {
   midnight = today + 16h + 24h * if rng.chance(0.2) { -rng.below(40_000) } else { rng.below(400) }
   start = midnight - 1s * rng.below(seconds)
-  var job = Job { cameras: [], fleet: [], orders: [], sites: [] }
+  var job = Job {}
   var elements = elements_near(edit rng, start)
   for _ in 0..rng.between(1, 4) {
     if rng.chance(0.5) { elements = elements_near(edit rng, start) }
-    job.fleet.push(elements)
-    job.cameras.push(any_camera(edit rng, elements))
+    job.fleet.push(Satellite { camera: any_camera(edit rng, elements), elements })
   }
 
   for _ in 0..2 {
     overhead = if rng.chance(0.4) { midnight } else { start + 1s * rng.below(seconds) }
-    [x, y, z] = plain.satellite_at(job.fleet[rng.below(job.fleet.size)], overhead)
+    [x, y, z] = plain.satellite_at(job.fleet[rng.below(job.fleet.size)].elements, overhead)
     turned = earth.rotation_at(overhead.seconds()).to_degrees()
     var near = site_under(edit rng, Vector { x, y, z })
     for _ in 0..crowd + rng.between(1, 12) {
       if rng.chance(0.7) { near = site_under(edit rng, Vector { x, y, z }) }
       site = Site { ..near, longitude: near.longitude - turned }
-      job.sites.push(site)
-      job.orders.push(any_order(edit rng, site, start, seconds))
+      job.customers.push(Customer { order: any_order(edit rng, site, start, seconds), site })
     }
   }
 
@@ -79,33 +77,31 @@ fn any_job(seed: u64) -> Job {
 // The job after its customers were told of their shots, and things have changed. Orbits have
 // drifted, a camera may be gone, and orders are cancelled, new, promoted or carry the wrong shot.
 fn later_job(edit rng: Rng, job: Job) -> Job {
-  var later = Job { cameras: [], fleet: [], orders: [], sites: [] }
-  for i in 0..job.cameras.size - if rng.chance(0.2) { 1 } else { 0 } {
+  var later = Job {}
+  for i in 0..job.fleet.size - if rng.chance(0.2) { 1 } else { 0 } {
     drift = between_or_end(edit rng, 0.0, 1.0).powi(3)
-    elements = Elements { ..job.fleet[i], mean_anomaly: job.fleet[i].mean_anomaly + drift }
-    Camera { max_tilt, turn_rate, settling_seconds, shots_per_day, .. } = job.cameras[i]
-    later.fleet.push(elements)
-    later.cameras.push(
-      Camera(Orbit(elements), max_tilt, turn_rate, settling_seconds, shots_per_day)
-    )
+    before = job.fleet[i].elements
+    elements = Elements { ..before, mean_anomaly: before.mean_anomaly + drift }
+    Camera { max_tilt, turn_rate, settling_seconds, shots_per_day, .. } = job.fleet[i].camera
+    camera = Camera(Orbit(elements), max_tilt, turn_rate, settling_seconds, shots_per_day)
+    later.fleet.push(Satellite { camera, elements })
   }
 
   for i, outcome in job.plan().outcomes {
-    var order = Order { ..job.orders[i], told: outcome.slot() }
+    var order = Order { ..job.customers[i].order, told: outcome.slot() }
     near = order.told?.second else order.span.end
     match rng.below(10) {
       0 => continue
       1 => order.told = none
       2 => order.priority += 1
       3 | 4 => order.told = Slot {
-        satellite: rng.between(-1, job.cameras.size),
+        satellite: rng.between(-1, job.fleet.size),
         second: near + 1ms * rng.between(-20_000, 20_000),
       }
       else => {}
     }
 
-    later.orders.push(order)
-    later.sites.push(job.sites[i])
+    later.customers.push(Customer { ..job.customers[i], order })
   }
 
   later
@@ -120,15 +116,15 @@ fn any_later_job(seed: u64) -> Job {
 // taken shots near the told ones, which may clash, be out of sight or be on a camera that's gone.
 fn any_midway_job(seed: u64) -> Job {
   var rng = random.new(seed +% 1), job = any_later_job(seed)
-  Order { told: first, span, .. } = rng.choice(job.orders) else return job
+  Order { told: first, span, .. } = rng.choice(job.orders()) else return job
   near = first?.second else (span.start + span.duration() / 2)
   job.start = near + if rng.chance(0.5) { 500ms * rng.between(-4, 4) } else { -1s * rng.below(600) }
-  for place, order in job.orders {
-    told = order.told else continue
+  for customer in job.customers {
+    told = customer.order.told else continue
     for _ in 0..rng.below(4) {
       job.past.push(Past {
         satellite: told.satellite,
-        site: if rng.chance(0.5) { job.sites[place] } else { any_site(edit rng) },
+        site: if rng.chance(0.5) { customer.site } else { any_site(edit rng) },
         second: told.second + Duration.from_ms(rng.between(-1000, 1000) << rng.below(16)),
       })
     }
@@ -164,11 +160,10 @@ test "a perfectly stationary camera, whose seconds tie for tilt, gets the plain 
   tilts = List.filled_by(60, i => look(orbit, site, span.start + 1s * i).tilt)
   expect tilts[..30].any(tilt => tilts[30..].has(tilt))
 
+  order = Order { site, limits: Limits(45.0, -90.0), span, priority: 0 }
   job = Job {
-    cameras: [Camera(orbit, 45.0, 90.0, 1, 100)],
-    fleet: [elements],
-    orders: List.filled(31, Order { site, limits: Limits(45.0, -90.0), span, priority: 0 }),
-    sites: List.filled(31, below),
+    fleet: [Satellite { camera: Camera(orbit, 45.0, 90.0, 1, 100), elements }],
+    customers: List.filled(31, Customer { order, site: below }),
   }
 
   job.expect_plain_plan()
@@ -184,7 +179,7 @@ test "the random jobs have every kind of outcome" {
 test "nobody's outcome depends on the orders that rank below theirs" (seed: u64, pick: u8) {
   set_time_limit(120s)
   job = each(any_job(seed), any_later_job(seed), any_midway_job(seed))
-  orders = job.orders
+  orders = job.orders()
   if orders.is_empty() { return }
   Plan { outcomes: with_all, changed, .. } = job.plan()
   rank = List.filled_by(orders.size, i => {
@@ -193,7 +188,7 @@ test "nobody's outcome depends on the orders that rank below theirs" (seed: u64,
   })
 
   kept = rank.filter(it => it <= rank[pick % orders.size]).map(it => it.3)
-  expect Job { ..job, orders: kept.map(i => orders[i]) }.plan().outcomes
+  expect Job { ..job, customers: kept.map(i => job.customers[i]) }.plan().outcomes
     == kept.map(i => with_all[i])
 }
 
@@ -204,18 +199,18 @@ test "a told shot is only lost to a higher priority, or to an equal that keeps i
   job = each(any_later_job(seed), any_midway_job(seed))
   changed = job.plan().changed
   for loser in changed {
-    var orders = List<Order>(), place = 0
-    for i, order in job.orders {
-      priority = job.orders[loser].priority
+    var customers = List<Customer>(), place = 0
+    for i, customer in job.customers {
+      (order, priority) = (customer.order, job.customers[loser].order.priority)
       is_keeping = order.told is not none and not changed.has(i)
-      if i == loser { place = orders.size }
+      if i == loser { place = customers.size }
       if i == loser or order.priority > priority or (order.priority == priority and is_keeping) {
-        orders.push(order)
+        customers.push(customer)
       }
     }
 
     // It's lost even when all the others are gone.
-    expect Job { ..job, orders }.plan().changed.has(place)
+    expect Job { ..job, customers }.plan().changed.has(place)
   }
 }
 
@@ -236,16 +231,19 @@ test "orders that wait for days while the stores are full get the plain version'
 ) {
   set_time_limit(120s)
   var rng = random.new(seed), job = job_of(edit rng, 600, low_elements)
-  job.orders.truncate(4)
-  for edit order in job.orders {
-    order.span = Span(order.span.start - 24h * 12, order.span.end)
+  job.customers.truncate(4)
+  for edit customer in job.customers {
+    span = customer.order.span
+    customer.order.span = Span(span.start - 24h * 12, span.end)
   }
 
-  for satellite, edit camera in job.cameras {
-    camera = Camera(camera.orbit, camera.max_tilt, camera.turn_rate, camera.settling_seconds, 1)
+  first = job.customers[0]
+  for satellite in 0..job.fleet.size {
+    Camera { orbit, max_tilt, turn_rate, settling_seconds, .. } = job.fleet[satellite].camera
+    job.fleet[satellite].camera = Camera(orbit, max_tilt, turn_rate, settling_seconds, 1)
     for day in 0..rng.between(11, 13) {
-      second = job.orders[0].span.start + 24h * day - 6h
-      job.past.push(Past { satellite, site: job.sites[0], second })
+      second = first.order.span.start + 24h * day - 6h
+      job.past.push(Past { satellite, site: first.site, second })
     }
   }
 
@@ -262,7 +260,7 @@ test "hundreds of orders that carry shots get the plain version's plan" {
 
 test "the later jobs have both kept shots and changed ones" {
   jobs = List.filled_by(30, seed => any_later_job(u64(seed)))
-  carried = jobs.sum(job => job.orders.count(order => order.told is not none))
+  carried = jobs.sum(job => job.orders().count(order => order.told is not none))
   changed = jobs.sum(job => job.plan().changed.size)
   expect changed > 40 and carried - changed > 40
 }
@@ -276,6 +274,6 @@ test "planning again with each order's shot changes nothing" (seed: u64) {
   set_time_limit(120s)
   var job = each(any_job(seed), any_later_job(seed), any_midway_job(seed))
   first = job.plan()
-  for i, outcome in first.outcomes { job.orders[i].told = outcome.slot() }
+  for i, outcome in first.outcomes { job.customers[i].order.told = outcome.slot() }
   expect job.plan() == Plan { ..first, changed: [] }
 }

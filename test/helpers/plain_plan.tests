@@ -7,31 +7,35 @@ import overpass {
 import ./plain { Point, Site }
 import ./samples { target_of }
 
-// `fleet` has the elements of each camera's orbit, and `sites` has each order's coordinates.
 pub data Job {
-  cameras: List<Camera>,
-  fleet: List<Elements>,
-  orders: List<Order>,
-  sites: List<Site>,
+  fleet: List<Satellite> = [],
+  customers: List<Customer> = [],
   start: Moment? = none,
   past: List<Past> = [],
 }
 
+// The plain geometry can't use an Orbit or a Target, so each is kept with what it was made from.
+pub data Satellite { camera: Camera, elements: Elements }
+pub data Customer { order: Order, site: Site }
+
 // A shot that a camera has taken.
 pub data Past { satellite: Int, site: Site, second: Moment }
+
+pub fn Job.orders(self) -> List<Order> { @customers.map(it => it.order) }
 
 // The package's plan.
 pub fn Job.plan(self) -> Plan {
   taken =
     @past.map(it => Taken { satellite: it.satellite, site: target_of(it.site), second: it.second })
-  plan(@cameras, @orders, @start, taken)
+  plan(@fleet.map(it => it.camera), @orders(), @start, taken)
 }
 
 data Aim { second: Moment, line: Point }
 data Pick { order: Int, shot: Shot, aim: Aim }
 
 fn Job.aim(self, satellite: Int, site: Site, second: Moment) -> Aim {
-  Aim { second, line: plain.line_to(plain.satellite_at(@fleet[satellite], second), site, second) }
+  position = plain.satellite_at(@fleet[satellite].elements, second)
+  Aim { second, line: plain.line_to(position, site, second) }
 }
 
 // The camera's taken shots, and those of the picks that are its own.
@@ -47,7 +51,7 @@ fn Job.windows_of(self, order: Order) -> List<Window> {
   if from >= order.span.end { return [] }
 
   var windows = List<Window>()
-  for satellite, camera in @cameras {
+  for satellite, camera in @fleet.map(it => it.camera) {
     limits = Limits(min(camera.max_tilt, order.limits.max_tilt), order.limits.min_sun)
     found = schedules([camera.orbit], [order.site], limits, Span(from, order.span.end))
     windows.append(found[0].windows.map(window => Window { ..window, satellite }))
@@ -78,12 +82,13 @@ fn told_window(order: Order, windows: [Window]) -> Window? {
 
 fn Job.best_in(self, window: Window, order: Int, picks: [Pick]) -> Pick? {
   satellite = window.satellite
-  (camera, booked) = (@cameras[satellite], @aims_of(satellite, picks))
+  (camera, booked) = (@fleet[satellite].camera, @aims_of(satellite, picks))
+  customer = @customers[order]
   var free = List<Pick>()
   for since_1970 in window.start.seconds()..window.end.seconds() {
     second = Moment.from_seconds(since_1970)
-    shot = Shot { satellite, second, view: look(camera.orbit, @orders[order].site, second) }
-    aim = @aim(satellite, @sites[order], second)
+    shot = Shot { satellite, second, view: look(camera.orbit, customer.order.site, second) }
+    aim = @aim(satellite, customer.site, second)
     if is_free(aim, camera, booked) { free.push(Pick { order, shot, aim }) }
   }
 
@@ -91,20 +96,20 @@ fn Job.best_in(self, window: Window, order: Int, picks: [Pick]) -> Pick? {
 }
 
 pub fn Job.expect_plain_plan(self) {
-  found = @plan()
-  var places = List.filled_by(@orders.size, i => i), picks = List<Pick>(), changed = List<Int>()
-  places.sort_by(i => (-i128(@orders[i].priority), @orders[i].span.end, i))
-  windows = @orders.map(order => @windows_of(order))
-  for peers in places.chunks_by(i => @orders[i].priority) {
+  (orders, found) = (@orders(), @plan())
+  var places = List.filled_by(orders.size, i => i), picks = List<Pick>(), changed = List<Int>()
+  places.sort_by(i => (-i128(orders[i].priority), orders[i].span.end, i))
+  windows = orders.map(order => @windows_of(order))
+  for peers in places.chunks_by(i => orders[i].priority) {
     var others = List<Int>()
     for place in peers {
-      if told_window(@orders[place], windows[place]) is some(told)
+      if told_window(orders[place], windows[place]) is some(told)
           and @best_in(told, place, picks) is some(kept) {
         picks.push(kept)
         expect found.outcomes[place] == :shot(kept.shot)
       } else {
         others.push(place)
-        if @orders[place].told is not none { changed.push(place) }
+        if orders[place].told is not none { changed.push(place) }
       }
     }
 
@@ -123,7 +128,7 @@ pub fn Job.expect_plain_plan(self) {
   }
 
   expect found.changed.map(place => Int(place)) == changed.sorted()
-  expect (found.outcomes.size, found.bookings.size) == (@orders.size, @cameras.size)
+  expect (found.outcomes.size, found.bookings.size) == (orders.size, @fleet.size)
   for satellite, bookings in found.bookings {
     booked = picks.filter(it => it.shot.satellite == satellite).sorted_by(it => it.shot.second)
     expect bookings.map(it => (Int(it.order), it.shot)) == booked.map(it => (it.order, it.shot))

@@ -95,9 +95,9 @@ fn Hunt.first_offer(edit self, approaches: [Approach], diaries: [Diary]) -> Offe
   for approach in approaches {
     (start, end) = (max(approach.start, @from), min(approach.end, span_end))
     if first is some(offer) and offer.piece.start < start { break }
-    if start < end and not approach.is_dark_at(@order.site, min_sun) {
-      first = @offer_in(approach, start, end, diaries[approach.satellite], rival: first) else first
-    }
+    if start >= end or approach.is_dark_at(@order.site, min_sun) { continue }
+    diary = diaries[approach.satellite]
+    if @offer_in(approach, start, end, diary, rival: first) is some(offer) { first = offer }
   }
 
   first

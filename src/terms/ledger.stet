@@ -40,7 +40,7 @@ proof fn keeps_diary_rules(books: Ledger, satellite: Size, entries: [Entry], boo
   claim books.has_shots_of(satellite, bookings)
   claim can_be_flown(bookings, books.taken, satellite, camera, books.orders)
 
-  history = books.diaries[satellite].history
+  // Each booking has its entry's aim, so what the diary says of the entries is true of them.
   prove every i, booking in bookings {
     booking.shot.second.seconds() == entries[i].aim.second
       and identical(booking.aim(camera, books.orders), some(entries[i].aim))
@@ -51,7 +51,9 @@ proof fn keeps_diary_rules(books: Ledger, satellite: Size, entries: [Entry], boo
   }
 
   prove leave_time(bookings, camera, books.orders)
-  prove have_true_turns(bookings, camera, books.orders)
+
+  // The history has an aim for each of this camera's taken shots.
+  history = books.diaries[satellite].history
   prove every booking in bookings {
     booking.aim(camera, books.orders) is some(aim) and history.is_clear_of(aim, camera)
   }
@@ -62,15 +64,10 @@ proof fn keeps_diary_rules(books: Ledger, satellite: Size, entries: [Entry], boo
     }
   }
 
-  prove are_clear_of(bookings, books.taken, satellite, camera, books.orders)
   have_same_counts(bookings, entries)
-  prove every day: Int {
-    count_taken(books.taken, satellite, day) == history.size_on(day)
-  }
-
-  prove fit_in_store(bookings, books.taken, satellite, camera)
 }
 
+// Each day has as many bookings as entries.
 proof fn have_same_counts(bookings: [Booking], entries: [Entry]) {
   require bookings.size == entries.size
   require every i, booking in bookings { booking.shot.day() == entries[i].aim.day() }

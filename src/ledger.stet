@@ -9,8 +9,7 @@ import ./diary { Diary, Entry }
 import ./history { Taken }
 import ./order { Order }
 import ./plan {
-  Booking, Outcome, Plan, Shot, aim_at, are_clear_of, fit_in_store, have_true_turns, leave_time,
-  are_served, are_the_changed, can_be_flown, count_taken,
+  Booking, Outcome, Plan, Shot, aim_at, are_served, are_the_changed, can_be_flown, leave_time,
 }
 import ./view { View, view_at }
 

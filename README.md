@@ -286,7 +286,7 @@ The rest of this page is for someone who works on the package, or needs to know 
 | overpass.stet | This is all that callers import, with the claims on `schedules` and `plan`. |
 | src/ | This has the code, and a module's own tests are beside it. A search starts in search.stet, and a plan in planner.stet. |
 | src/terms/ | This has the terms that the claims on `schedules` and `plan` are written in, and the lemmas. A term that only describes one step is beside that step. |
-| test/ | This has the tests of the whole package, and the scripts that the gate runs. Their plain versions, samples and workloads are in helpers/, and the programs that large_plans.sh builds are in large/. |
+| test/ | This has the tests of the whole package, and the scripts that the gate runs. Their plain versions, samples and workloads are in helpers/, and the large plans are in large/. `stet test` lists those as not run, but large_plans.sh builds and runs them. |
 | slow/ | This has a check that takes too long for the gate. Build and run it before you finish a change to the planner. |
 | bench/ | These programs time searches and plans. |
 | demo/ | This searches and plans for three satellites. Run it with `stet build demo/main.stet -o tmp/demo && tmp/demo`. |
@@ -329,7 +329,7 @@ bench/orders.stet times plans for 200 such satellites and 20,000 orders around 6
 
 Planning those again, with each order carrying its shot, takes less time than the first plan did. In the first row, cancelling 200 orders changes none of the other 17,098 shots, and moving each satellite about 5 km along its orbit changes 301 of 17,275. Where 20,000 orders fill the passes over Iberia, that changes 725, and one urgent order changes 3 (test/large/told_shots.stet).
 
-One camera takes 2 s for 100,000 shots, and 0.2 s to plan them again (test/large/busy_camera.stet). 20,000 year-long orders and one with no chance take 1 s and 150 MB (test/large/waiting.stet). These take longer:
+One camera takes 2 s for 100,000 shots, and 0.2 s to plan them again (test/large/busy_year.stet). 20,000 year-long orders and one with no chance take 1 s and 150 MB (test/large/waiting.stet). These take longer:
 - With 200 cameras that all tilt by 90° and turn at 0.01° a second, it's 5 s. With the second row's cameras and orders that allow no tilt at all, it's 7 s. With that row's cameras and sites all over the globe, it's 2 s and 600 MB.
 - A window that lasts for days is swept to its end. One geosynchronous camera in the fleet takes 19 s if every order lasts 14 days and accepts the night, and 0.7 s if they want daylight.
 - An order that gets no shot is followed to the end of its span, which takes about 2 s a year with 200 cameras.

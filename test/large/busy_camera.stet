@@ -1,14 +1,14 @@
-// Times plans that put many shots on one camera.
+// Checks that a plan's time grows in proportion to the shots on one camera.
 
 import overpass { Camera, Order, Plan, Taken, plan }
 import random
 import unix
 import ../helpers/readme { camera, midnight, order_for }
-import ../helpers/workloads { carrying_shots, mixed }
-import ./checks { confirm, last_shot }
+import ../helpers/workloads { carrying_shots }
+import ./checks { confirm }
 
 // An order of a large plan may take this many times as long as one of a small plan.
-const slack = 3
+pub const slack = 3
 
 // This is the time on all cores together, which other programs hardly change.
 fn busy_time() -> Duration {
@@ -16,35 +16,15 @@ fn busy_time() -> Duration {
   1us * (user + system)
 }
 
-fn timed_plan(cameras: [Camera], orders: [Order], taken: [Taken] = []) -> (Plan, Duration) {
+pub fn timed_plan(cameras: [Camera], orders: [Order], taken: [Taken] = []) -> (Plan, Duration) {
   began = busy_time()
   found = plan(cameras, orders, taken: taken)
   (found, busy_time() - began)
 }
 
 // The orders wind round the globe, from south to north.
-fn spiral(count: Int, days: Int) -> List<Order> {
+pub fn spiral(count: Int, days: Int) -> List<Order> {
   List.filled_by(count, i => order_for(F64(i) / F64(count / 100) - 50.0, 137.5 * F64(i), days))
-}
-
-fn plan_a_year() {
-  (cameras, orders) = ([camera(shots_per_day: 500)], spiral(100_000, days: 365))
-  (first, took) = timed_plan(cameras, orders)
-  confirm(last_shot(first.outcomes) == "08-02T15:14:18", "the last shot is wrong")
-
-  var digest: u64 = 0
-  for booking in first.bookings[0] {
-    digest = mixed(mixed(digest, booking.order), booking.shot.second.seconds())
-  }
-
-  confirm(digest == 2410962155126176914, "the shots have changed, and their digest is {digest}")
-  confirm(took < 30s, "the plan took {took}")
-  (_, fifth) = timed_plan(cameras, spiral(20_000, days: 365))
-  confirm(took < slack * 5 * fifth, "the plan took {took}, and a fifth of its orders took {fifth}")
-
-  (again, took_again) = timed_plan(cameras, carrying_shots(orders, first))
-  confirm(again == first, "planning again changed the plan")
-  confirm(took_again < 30s, "planning again took {took_again}")
 }
 
 // These are all over the globe from the first, so it's the store that fills, and not the passes.
@@ -101,5 +81,4 @@ fn grow(load: Load) {
 
 fn main() {
   for load in Load.all { grow(load) }
-  plan_a_year()
 }
